@@ -1,0 +1,23 @@
+// These tests call the real Python.
+
+fn read(text: Str) -> Text { marked_up(glyphs_of(Scripts.split(text))) }
+
+test "superscripts and subscripts stay apart, though they flatten to the same text" {
+  expect read("K*⁰") == "K*^0" and read("K*₀") == "K*_0" and read("K*0") == "K*0"
+  expect flattened(glyphs_of(Scripts.split(each("K*⁰", "K*₀", "K*0")))) == "K*0"
+  expect read("Δ⁺⁺ Bₛ⁰ νₑ") == `Δ^{++} B_s^0 ν_e`
+}
+
+test "other compatibility characters are normalized" {
+  expect read("\u{b5}") == "μ"  // The micro sign.
+  expect read("𝜋ϕϒＫ＋") == "πφΥK+"
+  expect read("ē") == "e\u{304}"
+}
+
+test "a superscript inside another character keeps its level" { expect read("㎡") == "m^2" }
+
+test "ASCII is left as it is" (chars: List<Ascii>) {
+  var text = ""
+  for char in chars { text.push(char) }
+  expect read(text) == text
+}
