@@ -1,0 +1,131 @@
+// Replaces the many ways to type a symbol with one character, so that "pi", "\pi" and "π" agree.
+
+pub const arrow = '→'
+
+// A combining macron, which marks the letter before it as an antiparticle's.
+pub const bar = '\u{304}'
+
+// Asks for a bar on what follows. Normalized text never has this character of its own.
+pub const bar_next = '‾'
+
+// Characters that people use for one another, and that Unicode's normalization keeps apart.
+table usual_char(char: Char) -> Char {
+  '−' or '‐' or '‒' or '–' or '˗' => '-'
+  '˖'                             => '+'
+  '∗' or '⋆'                      => '*'
+  '′' or '’' or 'ʹ' or 'ʼ'        => '\''
+  '∆'                             => 'Δ'
+  '\u{2044}' or '\u{2215}'        => '/'
+  '⟶' or '⇒' or '➔'               => arrow
+  '\u{305}'                       => bar
+  else                            => char
+}
+
+// The soft hyphen, the zero-width space, the word joiner and the byte-order mark.
+fn is_invisible(char: Char) -> Bool { char is '\u{ad}' | '\u{200b}' | '\u{2060}' | '\u{feff}' }
+
+const greek_names = "alpha beta gamma delta epsilon zeta eta theta iota kappa lambda mu nu xi "
+  + "omicron pi rho sigma tau upsilon phi chi psi omega"
+
+const greek_lower = "αβγδεζηθικλμνξοπρστυφχψω"
+const greek_upper = "ΑΒΓΔΕΖΗΘΙΚΛΜΝΞΟΠΡΣΤΥΦΧΨΩ"
+
+// These may follow a name directly, or after a space or a hyphen.
+const suffixes: List<(Text, Text)> = [
+  ("plus", "+"),
+  ("minus", "-"),
+  ("zero", "0"),
+  ("star", "*"),
+  ("prime", "'"),
+  ("bar", "{bar}"),
+]
+
+const other_spellings: List<(Text, Text)> = [
+  ("+-", "±"),
+  ("+/-", "±"),
+  (`\pm`, "±"),
+  ("-+", "∓"),
+  ("-/+", "∓"),
+  (`\mp`, "∓"),
+  ("->", "{arrow}"),
+  ("=>", "{arrow}"),
+  (`\to`, "{arrow}"),
+  (`\rightarrow`, "{arrow}"),
+  // In "K+->" and "K-->", the first character is the charge.
+  ("+->", "+{arrow}"),
+  (" -->", "{arrow}"),
+  ("anti", "{bar_next}"),
+  ("anti-", "{bar_next}"),
+  (`\bar`, "{bar_next}"),
+  (`\overline`, "{bar_next}"),
+  ("°", "^0"),
+  (`\ast`, "*"),
+  (`\prime`, "'"),
+  (`\varphi`, "φ"),
+  (`\ell`, "l"),
+  ("$", ""),
+  (`\mathrm`, ""),
+  (`\rm`, ""),
+  (`\!`, ""),
+  (`\,`, " "),
+]
+
+data Spelling { typed: Text, symbol: Text, must_end_word: Bool = false }
+
+fn all_spellings() -> List<Spelling> {
+  var spellings = other_spellings.map(((typed, symbol)) => Spelling { typed, symbol })
+  for (word, symbol) in suffixes {
+    spellings.push(Spelling { typed: word, symbol })
+    for joiner in [" ", "-"] {
+      spellings.push(Spelling { typed: "{joiner}{word}", symbol, must_end_word: true })
+    }
+  }
+
+  lower = greek_lower.char_list()
+  upper = greek_upper.char_list()
+  for index, name in greek_names.words().list() {
+    capitalized = "{name[..1].upper_ascii()}{name[1..]}"
+    for prefix in ["", `\`] {
+      spellings.push(Spelling { typed: "{prefix}{name}", symbol: "{lower[index]}" })
+      spellings.push(Spelling { typed: "{prefix}{capitalized}", symbol: "{upper[index]}" })
+    }
+  }
+
+  spellings
+}
+
+// Keyed by first byte, with the longest spellings first.
+const spellings_by_byte: Map<u8, List<Spelling>> = all_spellings()
+  .sorted_by(spelling => -spelling.typed.size)
+  .group_by(spelling => spelling.typed[0])
+
+fn Spelling.begins(self, text: Str) -> Bool {
+  rest = text.strip_prefix(@typed) else return false
+  not (@must_end_word and rest.get(0) is some(next) and next.is_letter())
+}
+
+fn spelling_at_start(text: Str) -> read Spelling? {
+  spellings = try spellings_by_byte.get(text[0])
+  spellings.first_where(spelling => spelling.begins(text))
+}
+
+// The text has to be normalized, and all at one level.
+pub fn standardized(text: Str) -> Text {
+  var usual = ""
+  for char in text.chars {
+    if not is_invisible(char) { usual.push_char(usual_char(char)) }
+  }
+
+  var standard = "", rest = usual[..]
+  while rest.decode_char(0) is some((char, size)) {
+    if spelling_at_start(rest) is some(spelling) {
+      standard.add(spelling.symbol)
+      rest = rest[spelling.typed.size..]
+    } else {
+      standard.push_char(char)
+      rest = rest[size..]
+    }
+  }
+
+  standard
+}
