@@ -1,0 +1,116 @@
+// Turns typed text into words whose glyphs are at the level that the author meant.
+import unicode
+import ./scripts { Glyph, Level, Run, Scripts }
+import ./symbols
+
+// A word is one particle's name, or several that were run together.
+pub type Token = word(List<Glyph>) | arrow | plus
+
+pub table BadMarkup | message: Str {
+  unmatched_brace   | "the braces don't match"
+  dangling_mark     | "a ^, a _ or a bar has nothing after it"
+  nested_script     | "a superscript or a subscript is inside another"
+  wide_bar          | "a bar covers more than one letter"
+}
+
+pub fn tokens(text: Str) -> List<Token> {
+  glyphs = scripts.glyphs_of(Scripts.split(text).map(run => standardized(run)))
+  var markup = Markup {}
+  for glyph in glyphs { markup.add(glyph) }
+
+  var found = List<Token>()
+  for index, side in markup.finish().split_where(glyph => glyph == on_baseline(symbols.arrow)) {
+    if index > 0 { found.push(:arrow) }
+    for word in side.split_where(glyph => is_separator(glyph)) {
+      if word == [on_baseline('+')] {
+        found.push(:plus)
+      } else if not word.is_empty() {
+        found.push(:word(word.map(glyph => with_usual_level(glyph))))
+      }
+    }
+  }
+
+  found
+}
+
+fn standardized(run: Run) -> Run {
+  // A lone raised o, as in πº, is a typist's zero.
+  if run.level == :raised and run.text == "o" { return Run { ..run, text: "0" } }
+  Run { ..run, text: symbols.standardized(run.text) }
+}
+
+fn on_baseline(char: Char) -> Glyph { Glyph { char, level: :baseline } }
+
+fn is_separator(glyph: Glyph) -> Bool {
+  glyph.level == :baseline and (glyph.char.is_space() or glyph.char == ',')
+}
+
+// These marks mean the same raised or not. A 0 isn't among them, since it may be a subscript.
+fn with_usual_level(glyph: Glyph) -> Glyph {
+  is_mark = glyph.char is '+' | '-' | '±' | '∓' | '*' | '\''
+  if is_mark and glyph.level == :baseline { Glyph { ..glyph, level: :raised } } else { glyph }
+}
+
+data Group { level: Level, is_barred: Bool }
+
+// Carries out TeX's marks. A ^ or a _ applies to the next glyph, or to a group in braces, and a bar
+// goes on the next glyph.
+type Markup {
+  glyphs: List<Glyph> = [],
+  open_groups: List<Group> = [],
+  next_level: Level? = none,
+  is_next_barred: Bool = false,
+}
+
+fn Markup.level(self) -> Level { @next_level else @open_groups.last()?.level else :baseline }
+
+fn Markup.is_mark_waiting(self) -> Bool { @next_level is not none or @is_next_barred }
+
+fn Markup.is_under_bar(self) -> Bool { @open_groups.last() is some(group) and group.is_barred }
+
+fn Markup.add(edit self, glyph: Glyph) {
+  match glyph.char {
+    '^' | '_' => {
+      if @level() != :baseline { fail BadMarkup.nested_script }
+      @next_level = if glyph.char == '^' { Level.raised } else { Level.lowered }
+    }
+    symbols.bar_next => {
+      if @is_next_barred { fail BadMarkup.dangling_mark }
+      @is_next_barred = true
+    }
+    '{' => {
+      @open_groups.push(Group { level: @level(), is_barred: @is_next_barred or @is_under_bar() })
+      @next_level = none
+    }
+    '}' => {
+      if @is_mark_waiting() { fail BadMarkup.dangling_mark }
+      if @open_groups.pop() is none { fail BadMarkup.unmatched_brace }
+    }
+    else => @place(glyph)
+  }
+}
+
+fn Markup.place(edit self, glyph: Glyph) {
+  marked = @level()
+  if glyph.char.is_space() and (@is_mark_waiting() or marked != :baseline) { return }
+
+  level = if glyph.level == :baseline { marked } else { glyph.level }
+  if marked != :baseline and marked != level { fail BadMarkup.nested_script }
+  if @is_under_bar()
+      and not @is_next_barred
+      and level == :baseline
+      and unicode.is_letter(glyph.char) {
+    fail BadMarkup.wide_bar
+  }
+
+  @glyphs.push(Glyph { ..glyph, level })
+  if @is_next_barred { @glyphs.push(Glyph { char: symbols.bar, level }) }
+  @next_level = none
+  @is_next_barred = false
+}
+
+fn Markup.finish(take self) -> List<Glyph> {
+  if @is_mark_waiting() { fail BadMarkup.dangling_mark }
+  if not @open_groups.is_empty() { fail BadMarkup.unmatched_brace }
+  take @glyphs
+}

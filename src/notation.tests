@@ -1,0 +1,40 @@
+fn read(text: Str) -> Text {
+  shown = tokens(text).map(token => match token {
+    :word(glyphs) => scripts.marked_up(glyphs)
+    :arrow => "ARROW"
+    :plus => "PLUS"
+  })
+
+  shown.join(" ")
+}
+
+test "a raised sign can be typed in many ways" {
+  expect read(each("π⁻", "pi-", "π−", "pi^-", `$\pi^{-}$`, "pi minus", "π˗")) == "π^-"
+  expect read(each("π⁰", "pi^0", "π°", "πº")) == "π^0"
+  expect read(each("Δ⁺⁺", "Delta++", "Delta^++", `\Delta^{+ +}`)) == `Δ^{++}`
+}
+
+test "a zero stays at the level where it was typed" {
+  expect read("K*⁰ K*₀ K*0") == `K^{*0} K^*_0 K^*0`
+}
+
+test "a mark applies to one symbol, or to a group" {
+  expect read(`nu_mu chi_c1 \chi_{c1} K_{\rm S}^0`) == `ν_μ χ_c1 χ_{c1} K_S^0`
+}
+
+test "a bar follows its letter" {
+  typed = each("K̄⁰", "Kbar^0", "anti-K⁰", `\bar K^0`, `\bar{K}^0`, `\overline{K^0}`)
+  expect read(typed) == "K\u{304}^0"
+}
+
+test "only a plus that stands alone on the baseline is a separator" {
+  expect read("n→p + e⁻,\u{a0}nu") == "n ARROW p PLUS e^- ν"
+  expect read("K+->pi ⁺") == "K^+ ARROW π ^+"
+}
+
+test "broken markup is refused" {
+  expect read(each(`K^{0`, `K}`)) fails :unmatched_brace
+  expect read(each("K^", `{K_}`, "p anti", "anti-anti-p")) fails :dangling_mark
+  expect read(each(`K_{S^0}`, `K_{S⁰}`, "K^_0")) fails :nested_script
+  expect read(each(`\overline{pn}`, `\bar{p{n}}`)) fails :wide_bar
+}
