@@ -1,0 +1,102 @@
+// The forms that a name from the table can take in a paper, and which typed names fit them.
+import ./scripts { Glyph }
+
+// A typed glyph on the baseline may be a script that was flattened. One that was typed raised or
+// lowered has to be so in the form too.
+pub fn fits(typed: [Glyph], form: [Glyph]) -> Bool {
+  claim result
+    == (typed.size == form.size and every i in 0..typed.size {
+      typed[i] == form[i] or typed[i] == Glyph { char: form[i].char, level: :baseline }
+    })
+
+  if typed.size != form.size { return false }
+  for i, glyph in typed {
+    if glyph.char != form[i].char { return false }
+    if glyph.level != :baseline and glyph.level != form[i].level { return false }
+  }
+
+  true
+}
+
+// A name without its charge sign, and the charge that the sign showed if it had one.
+pub data Name { stem: List<Glyph>, sign: Int? }
+
+// The sign is in a superscript that ends the name, or comes before a subscript or a mass. So
+// neither ⁴He nor K-short has one.
+pub fn Name.of(glyphs: [Glyph]) -> Name {
+  var end = glyphs.size
+  for run in reverse glyphs.chunks_by(glyph => glyph.level) {
+    start = end - run.size
+    is_in_place = start > 0 and (end == glyphs.size or may_follow_sign(glyphs[end]))
+    sign = charge_shown(scripts.flattened(run.filter(glyph => not is_star_or_prime(glyph))))
+    if run[0].level == :raised and is_in_place and sign is not none {
+      marks = run.filter(glyph => is_star_or_prime(glyph))
+      return Name { stem: glyphs[..start] + marks + glyphs[end..], sign }
+    }
+
+    end = start
+  }
+
+  Name { stem: glyphs, sign: none }
+}
+
+fn may_follow_sign(glyph: Glyph) -> Bool { glyph.level != :baseline or glyph.char == '(' }
+
+fn is_star_or_prime(glyph: Glyph) -> Bool { glyph.char is '*' | '\'' }
+
+// Reads 0, +, --, 2+ and the like.
+fn charge_shown(sign: Str) -> Int? {
+  if sign == "0" { return 0 }
+  for (mark, unit) in [("+", 1), ("-", -1)] {
+    before = sign.strip_suffix(mark) else continue
+    if before.count(mark) == before.size { return unit * sign.size }
+    return unit * try Int.of(try before.parse_digits(10))
+  }
+
+  none
+}
+
+fn signs_for(charge: i32) -> List<Text> {
+  mark = if charge > 0 { "+" } else { "-" }
+  match Int(charge).abs() {
+    0 => ["0"]
+    1 => [mark]
+    2 => [mark.repeat(2), "2{mark}"]
+    3 => [mark.repeat(3), "3{mark}"]
+    size => ["{size}{mark}"]
+  }
+}
+
+// The same for all the charge states of a particle, such as π⁺, π⁰ and π⁻.
+pub fn Name.family(self) -> List<Glyph> { with_first(@stem, :lowered) }
+
+// Print stacks a subscript under a superscript, so either may be typed first.
+pub fn Name.unsigned_forms(self) -> List<List<Glyph>> {
+  var found: List<List<Glyph>> = [@stem]
+  found.push_unique(with_first(@stem, :lowered))
+  found.push_unique(with_first(@stem, :raised))
+  found
+}
+
+fn with_first(stem: [Glyph], first: scripts.Level) -> List<Glyph> {
+  stem
+    .chunks_by(glyph => glyph.level == :baseline)
+    .flat_map(run => run.sorted_by(glyph => glyph.level != first))
+}
+
+// The sign may come at the end, beside a script, or before a mass, as in K*⁰(892).
+pub fn Name.signed_forms(self, charge: i32) -> List<List<Glyph>> {
+  var found = List<List<Glyph>>()
+  for sign in signs_for(charge) {
+    raised = sign.char_list().map(char => Glyph { char, level: :raised })
+    for stem in @unsigned_forms() {
+      for at in 1..=stem.size {
+        if at == stem.size or stem[at].level != stem[at - 1].level or stem[at].char == '(' {
+          found.push_unique(stem[..at] + raised + stem[at..])
+        }
+      }
+    }
+  }
+
+  found
+}

@@ -1,0 +1,33 @@
+import ./helpers { word }
+
+fn shown(forms: [List<Glyph>]) -> Text { forms.map(form => scripts.marked_up(form)).join(" ") }
+
+test "a flattened script fits, and one at the wrong level doesn't" {
+  expect fits(word(each("K*⁰", "K*0")), word("K*⁰"))
+  expect not fits(word(each("K*₀", "K*", "D*⁰")), word("K*⁰"))
+  expect not fits(word("K⁰"), word("K0"))
+}
+
+test "a name's sign is taken off" {
+  expect Name.of(word("π⁻")) == Name { stem: word("π"), sign: -1 }
+  expect Name.of(word("K⁰_S")) == Name { stem: word("K_S"), sign: 0 }
+  expect Name.of(word(each("K*⁺(892)", "K*(892)⁺"))) == Name { stem: word("K*(892)"), sign: 1 }
+  expect Name.of(word(each("⁴He²⁺", "⁴He++"))) == Name { stem: word("⁴He"), sign: 2 }
+}
+
+test "other scripts and hyphens aren't signs" {
+  name = word(each("p", "f₀", "f0", "K*", "K-short", "⁰X", "X¹⁰", `X(1^{--})`))
+  expect Name.of(name) == Name { stem: name, sign: none }
+}
+
+test "scripts can come in either order, with the sign among them" {
+  name = Name.of(word("D*⁺ₛ"))
+  expect shown(name.unsigned_forms()) == "D^*_s D_s^*"
+  expect shown(name.signed_forms(1)) == `D^{+*}_s D^{*+}_s D^*_s^+ D^+_s^* D_s^{+*} D_s^{*+}`
+  expect name.family() == Name.of(word("Dₛ*⁻")).family()
+}
+
+test "the sign that's written for a charge reads back as that charge" (charge: i32) {
+  forms = Name.of(word("X")).signed_forms(charge)
+  expect not forms.is_empty() and forms.all(form => Name.of(form).sign == Int(charge))
+}
