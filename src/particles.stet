@@ -1,0 +1,109 @@
+// The group's particle table, indexed by every form of each name.
+import ./decay { Particle }
+import ./forms { Name }
+import ./scripts { Glyph }
+
+// What a name stands for: one particle, or each charge state if its sign was left out.
+pub type Choices = List<Particle>
+
+pub data Row { name: Text, charge: i32, glyphs: List<Glyph>, aliases: List<List<Glyph>> }
+
+// Two rows, by index, have a name or an alias that reads the same.
+pub data SharedName { name: List<Glyph>, first: Size, second: Size }
+
+data Form { glyphs: List<Glyph>, choices: Choices }
+
+pub type Table {
+  names: List<Text>,
+  listed: Map<List<Glyph>, Particle> = Map(),
+  // Flattened text only narrows the search. `forms.fits` decides.
+  forms_by_flattened: Map<Text, List<Form>> = Map(),
+  pub readonly longest_form: Size = 0,
+}
+
+pub fn Table.of(rows: [Row]) -> Table {
+  var families = Map<List<Glyph>, Choices>()
+  for index, row in rows {
+    particle = Particle { index, charge: row.charge }
+    families.get_or_insert(Name.of(row.glyphs).family(), []).push(particle)
+  }
+
+  var known = Table { names: rows.map(row => row.name) }
+  for index, row in rows {
+    particle = Particle { index, charge: row.charge }
+    family = families[Name.of(row.glyphs).family()]
+    for spelling in [row.glyphs] + row.aliases {
+      known.list(spelling, particle)
+      known.add_forms(Name.of(spelling), particle, family)
+    }
+  }
+
+  known
+}
+
+fn Table.list(edit self, spelling: [Glyph], particle: Particle) {
+  // A name is never taken over by a second particle.
+  claim fails == ((old @listed).get(spelling) is some(owner) and owner != particle)
+  claim if succeeds { @listed.get(spelling) == particle }
+  claim every name, owner in old @listed { @listed.get(name) == owner }
+
+  if @listed.get(spelling) is some(owner) and owner != particle {
+    fail SharedName { name: spelling, first: owner.index, second: particle.index }
+  }
+
+  @listed[spelling] = particle
+  @longest_form = max(@longest_form, spelling.size)
+}
+
+fn Table.add_forms(edit self, name: Name, particle: Particle, family: Choices) {
+  for glyphs in name.signed_forms(particle.charge) { @add_form(glyphs, [particle]) }
+
+  // A name such as "electron" has no sign to leave out, so it means just its own particle.
+  unsigned: Choices = if name.sign is none { [particle] } else { family }
+  for glyphs in name.unsigned_forms() { @add_form(glyphs, unsigned) }
+}
+
+fn Table.add_form(edit self, glyphs: [Glyph], choices: Choices) {
+  @forms_by_flattened.get_or_insert(scripts.flattened(glyphs), []).push(Form { glyphs, choices })
+  @longest_form = max(@longest_form, glyphs.size)
+}
+
+pub fn Table.name(self, particle: Particle) -> Str { @names[particle.index] }
+
+// Returns the particle that has exactly this name or alias.
+pub fn Table.listed_as(self, typed: [Glyph]) -> Particle? { @listed.get(typed) }
+
+// Returns everything that one typed name can stand for. More than one means that it's ambiguous.
+pub fn Table.meanings(self, typed: [Glyph]) -> List<Choices> {
+  claim if @listed.get(typed) is some(particle) { result.size == 1 and result[0] == [particle] }
+  claim if not @listed.has(typed) {
+    every meaning in result {
+      any form in @forms_like(typed) { forms.fits(typed, form.glyphs) and form.choices == meaning }
+    }
+  }
+
+  // No meaning is left out, which would make an ambiguous name look settled.
+  claim if not @listed.has(typed) {
+    every form in @forms_like(typed) {
+      if forms.fits(typed, form.glyphs) { result.has(form.choices) }
+    }
+  }
+
+  if @listed_as(typed) is some(particle) { return [[particle]] }
+  var found = List<Choices>()
+  for form in @forms_like(typed) {
+    if forms.fits(typed, form.glyphs) { found.push_unique(form.choices) }
+  }
+
+  found
+}
+
+// Returns a particle whose name differs from this one at most in its levels, for use as a hint.
+pub fn Table.lookalike(self, typed: [Glyph]) -> Particle? {
+  form = try @forms_like(typed).first()
+  form.choices[0]
+}
+
+fn Table.forms_like(self, typed: [Glyph]) -> [Form] {
+  @forms_by_flattened.get(scripts.flattened(typed)) else []
+}
