@@ -1,0 +1,97 @@
+// Reads the particle table from CSV, and refuses one that could give a wrong answer.
+import csv
+import unicode
+import ./forms { Name }
+import ./notation
+import ./particles { Row, Table }
+import ./scripts { Glyph }
+
+pub data BadTable { line: Size, message: Text }
+
+type BadRow { message: Text }
+
+pub fn read(text: Str) -> Table {
+  (rows, lines) = read_rows(text) catch csv.ParseError(e) {
+    fail BadTable { line: e.line, message: "{e.kind.message()}" }
+  }
+
+  Table.of(rows) catch shared {
+    name = scripts.marked_up(shared.name)
+    fail BadTable {
+      line: lines[shared.second],
+      message: "{name} already names the particle on line {lines[shared.first]}",
+    }
+  }
+}
+
+// Also returns each row's line number.
+fn read_rows(text: Str) -> (List<Row>, List<Size>) {
+  var reader = csv.named_reader(text, ',')
+  reader.rename_columns(name => name.trim().lower_ascii())
+  if not reader.names.has("name") or not reader.names.has("charge") {
+    fail BadTable { line: 1, message: "the header needs the columns name and charge" }
+  }
+
+  var rows = List<Row>(), lines = List<Size>()
+  while reader.next() {
+    name = reader.get("name") else panic("the header has a name column")
+    charge = reader.get("charge") else panic("the header has a charge column")
+    row = read_row(
+      unicode.trim(name),
+      unicode.trim(charge),
+      reader.get("aliases") else "",
+    ) catch e {
+      fail BadTable { line: reader.line, message: e.message }
+    }
+
+    rows.push(row)
+    lines.push(reader.line)
+  }
+
+  (rows, lines)
+}
+
+fn read_row(name: Str, charge_text: Str, alias_text: Str) -> Row {
+  charge = read_charge(charge_text)
+  [glyphs] = read_names(name) else fail BadRow { message: "the name has to be one word" }
+  aliases = read_names(alias_text)
+  for spelling in [glyphs] + aliases {
+    if Name.of(spelling).sign is some(sign) and sign != charge {
+      fail BadRow {
+        message: "the sign of {scripts.marked_up(spelling)} isn't its charge, {charge}",
+      }
+    }
+  }
+
+  // Otherwise "pi0" wouldn't be a charge state of π, and "π π" would be settled as π⁺ π⁻.
+  if charge == 0 and Name.of(glyphs).sign is none and ends_in_plain_zero(glyphs) {
+    fail BadRow { message: "write the last 0 of {name} as ^0 for a charge, or _0 for a subscript" }
+  }
+
+  Row { name, charge, glyphs, aliases }
+}
+
+fn read_charge(text: Str) -> i32 {
+  number = text.replace("−", "-").to_int()
+    else fail BadRow { message: "the charge has to be a whole number" }
+  i32.of(number) else fail BadRow { message: "the charge is too large" }
+}
+
+fn read_names(cell: Str) -> List<List<Glyph>> {
+  tokens = notation.tokens(cell) catch e { fail BadRow { message: e.message } }
+  tokens.map(token => {
+    :word(glyphs) = token else fail BadRow { message: "an arrow or a lone + isn't a name" }
+    if glyphs.any(glyph => glyph.char is '±' | '∓') {
+      fail BadRow { message: "give each charge of {scripts.marked_up(glyphs)} its own row" }
+    }
+
+    glyphs
+  })
+}
+
+// A longer number, as in X3940, is part of the name.
+fn ends_in_plain_zero(glyphs: [Glyph]) -> Bool {
+  [.., before, last] = glyphs else return false
+  is_in_number = before.level == :baseline and before.char.is_digit()
+  last == Glyph { char: '0', level: :baseline } and not is_in_number
+}

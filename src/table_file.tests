@@ -1,0 +1,46 @@
+import ./decay { Particle }
+import ./helpers { word }
+
+fn refusal(rows: Str) -> Text {
+  _ = read("name,charge,aliases\n{rows}") catch e { return "{e.line}: {e.message}" }
+  "accepted"
+}
+
+test "a table has names, charges and aliases, among any other columns" {
+  known = read("\u{feff}Mass, Charge ,Name,Aliases\r\n938,+1, p ,proton H+\r\n140,−1,π⁻,\r\n")
+  proton = Particle { index: 0, charge: 1 }
+  expect known.listed_as(word(each("p", "proton", "H⁺"))) == proton and known.name(proton) == "p"
+  expect known.listed_as(word("pi-")) == Particle { index: 1, charge: -1 }
+}
+
+test "the aliases column is optional, and the others aren't" {
+  expect read("name,charge\nγ,0\n").listed_as(word("gamma")) is not none
+  expect read(each("", "name\nγ\n", "γ,0\n")) fails BadTable { line: 1, .. }
+}
+
+test "a charge is a whole number" {
+  expect refusal("u,{each("2/3", "0.5", "1.0", "")},") == "2: the charge has to be a whole number"
+  expect refusal("X,4294967296,") == "2: the charge is too large"
+}
+
+test "a sign has to agree with the charge" {
+  expect refusal("π⁺,-1,") == "2: the sign of π^+ isn't its charge, -1"
+  expect refusal("π⁺,1,pion-") == "2: the sign of πon^- isn't its charge, 1"
+  expect refusal("π±,1,") == "2: give each charge of π^± its own row"
+}
+
+test "a name has to say what its last 0 is" {
+  expect refusal("pi0,0,") == "2: write the last 0 of pi0 as ^0 for a charge, or _0 for a subscript"
+  expect refusal("pi^0,0,pion0\nf_0,0,\nX3940,0,") == "accepted"
+}
+
+test "a name belongs to one row" {
+  expect refusal("η,0,\n\nγ,0,eta") == "4: η already names the particle on line 2"
+}
+
+test "a malformed row is refused with its line" {
+  expect refusal(each(",0,", "a b,0,")) == "2: the name has to be one word"
+  expect refusal("a,0,b + c") == "2: an arrow or a lone + isn't a name"
+  expect refusal(`K_{S,0,`) == "2: the braces don't match"
+  expect refusal("γ,0,\nη,0").starts_with("3: ")
+}
