@@ -1,0 +1,97 @@
+// Settles one entry: finds the decays that it stands for, or the reason that it can't be settled.
+import ./balance
+import ./decay { Decay }
+import ./notation { BadMarkup, Token }
+import ./particles { Choices, Table }
+import ./scripts { Glyph }
+import ./splitting
+
+pub type Problem =
+  | not_utf8
+  | bad_markup(BadMarkup)
+  | no_arrow
+  | several_arrows
+  | not_one_parent
+  | too_few_products
+  | stray_plus
+  | unknown_name(List<Glyph>)
+  | ambiguous_name(List<Glyph>, first: List<Choices>, second: List<Choices>)
+  | unbalanced(parent: Choices, products: List<Choices>)
+  | ambiguous_signs(Decay, Decay)
+
+// Returns one decay, or two if a ± gives two different ones. The line may begin with a label and a
+// colon.
+pub fn settle(known: Table, line: [u8]) -> List<Decay> {
+  claim if succeeds { 1 <= result.size <= 2 }
+  claim if succeeds and result.size == 2 { result[0] != result[1] }
+
+  text = line.utf8() else fail Problem.not_utf8
+  (before, after) = text.cut_last(':')
+  tokens = notation.tokens(after else before) catch e { fail Problem.bad_markup(e) }
+  written = Written.of(tokens)
+
+  upper = written.with_signs(:upper).resolve(known)
+  if not written.has_double_sign() { return [upper] }
+  lower = written.with_signs(:lower).resolve(known)
+  if lower == upper { [upper] } else { [upper, lower] }
+}
+
+// The words on each side of the arrow.
+data Written { parent: List<Glyph>, products: List<List<Glyph>> }
+
+fn Written.of(tokens: [Token]) -> Written {
+  sides = tokens.split_where(token => token == :arrow)
+  if sides.size > 2 { fail Problem.several_arrows }
+  [left, right] = sides else fail Problem.no_arrow
+  [:word(parent)] = left else fail Problem.not_one_parent
+
+  // A + that isn't between two names may be a charge that came adrift.
+  if right.has(:plus) and right.split_where(token => token == :plus).any(part => part.is_empty()) {
+    fail Problem.stray_plus
+  }
+
+  products = right.filter_map(token => if token is :word(glyphs) { copy glyphs } else { none })
+  Written { parent, products }
+}
+
+// By convention, all the upper signs of an entry go together, and so do all the lower.
+type Half = upper | lower
+
+table sign_in(half: Half, char: Char) -> Char {
+  :upper | '±' => '+'
+  :upper | '∓' => '-'
+  :lower | '±' => '-'
+  :lower | '∓' => '+'
+  _      | _   => char
+}
+
+fn Written.has_double_sign(self) -> Bool { @with_signs(:upper) != self }
+
+fn Written.with_signs(self, half: Half) -> Written {
+  Written { parent: word_in(half, @parent), products: @products.map(word => word_in(half, word)) }
+}
+
+fn word_in(half: Half, word: [Glyph]) -> List<Glyph> {
+  word.map(glyph => Glyph { ..glyph, char: sign_in(half, glyph.char) })
+}
+
+fn Written.resolve(self, known: Table) -> Decay {
+  [parent] = names_in(known, @parent) else fail Problem.not_one_parent
+  products = @products.flat_map(word => names_in(known, word))
+  if products.size < 2 { fail Problem.too_few_products }
+
+  match balance.fill_signs(parent, products) {
+    :only(decay) => decay
+    :unbalanced => fail Problem.unbalanced(parent, products)
+    :several(first, second) => fail Problem.ambiguous_signs(first, second)
+  }
+}
+
+// Charge never picks between two readings of a word, as that could hide a mistake in the entry.
+fn names_in(known: Table, word: [Glyph]) -> List<Choices> {
+  match splitting.readings(known, word) {
+    [] => fail Problem.unknown_name(word)
+    [names] => names
+    [first, second, ..] => fail Problem.ambiguous_name(word, first, second)
+  }
+}
