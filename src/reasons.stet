@@ -1,0 +1,56 @@
+// Puts decays, and the reasons for unsettled entries, into words.
+import ./decay { Decay }
+import ./entry { Problem }
+import ./particles { Choices, Table }
+import ./scripts { marked_up }
+
+pub fn decay_text(known: Table, decay: Decay) -> Text {
+  products = decay.products.map(product => known.name(product)).join(" ")
+  "{known.name(decay.parent)} → {products}"
+}
+
+pub fn explain(known: Table, problem: Problem) -> Text {
+  match problem {
+    :not_utf8 => "the line isn't UTF-8"
+    :bad_markup(reason) => reason.message
+    :no_arrow => "there's no arrow"
+    :several_arrows => "there's more than one arrow"
+    :not_one_parent => "a decay has one particle before its arrow"
+    :too_few_products => "a decay has at least two products"
+    :stray_plus => "a + isn't on a name or between two names"
+    :unknown_name(name) => {
+      hint = known.lookalike(name)
+        .map(particle => " ({known.name(particle)} has different superscripts or subscripts)")
+      "{marked_up(name)} isn't in the table{hint else ""}"
+    }
+    :ambiguous_name(name, first, second) =>
+      "{marked_up(name)} could be {names_text(known, first)} or {names_text(known, second)}"
+    :unbalanced(parent, products) => explain_imbalance(known, parent, products)
+    :ambiguous_signs(first, second) =>
+      "the missing signs could give {decay_text(known, first)} or {decay_text(known, second)}"
+  }
+}
+
+fn explain_imbalance(known: Table, parent: Choices, products: [Choices]) -> Text {
+  before = choices_text(known, parent)
+  after = names_text(known, products)
+  if parent.size > 1 or products.any(choices => choices.size > 1) {
+    return "no choice of signs balances the charges of {before} → {after}"
+  }
+
+  total = decay.total_charge(products.map(choices => choices[0]))
+  "the charges don't balance: {before} has {signed(parent[0].charge)}, and {after} have {signed(total)}"
+}
+
+fn signed(charge: Int) -> Text {
+  if charge > 0 { "+{charge}" } else { "{charge}" }
+}
+
+fn names_text(known: Table, names: [Choices]) -> Text {
+  names.map(choices => choices_text(known, choices)).join(" ")
+}
+
+fn choices_text(known: Table, choices: Choices) -> Text {
+  names = choices.map(particle => known.name(particle)).join("|")
+  if choices.size == 1 { names } else { "[{names}]" }
+}
