@@ -1,0 +1,108 @@
+import ./helpers { sample }
+
+fn report_on(lines: [Text]) -> Report {
+  known = sample()
+  var report = Report.new()
+  for index, line in lines { report.add_line(known, "{index + 1}", line) }
+  report
+}
+
+test "groups come first, and then what's unsettled" {
+  lines: List<Text> = ["B⁰ → D∓ π±", "", " # a comment", "pi0 gamma", "Lee:\tB0 -> pi- D+ "]
+  expect report_on(lines).text(sample()) == """
+    B⁰ → D⁻ π⁺  (1 entry)
+      1: B⁰ → D∓ π±
+
+    B⁰ → D⁺ π⁻  (2 entries)
+      1: B⁰ → D∓ π±
+      5: Lee: B0 -> pi- D+
+
+    Unsettled  (1 entry)
+      4: pi0 gamma
+        there's no arrow
+
+    """
+}
+
+test "control characters don't reach the terminal" {
+  expect not report_on(["\u{1b}[2J -> γ γ"]).text(sample()).contains("\u{1b}")
+}
+
+// K*⁰ and K*₀⁰ are both neutral, so only their scripts tell them apart.
+table Kind | charge: Int | unicode: Str | ascii: Str | tex: Str {
+  pi_plus  | 1           | "π⁺"         | "pi+"      | `\pi^{+}`
+  pi_minus | -1          | "π⁻"         | "pi minus" | `\pi^-`
+  vector   | 0           | "K*⁰"        | "Kstar^0"  | `K^{*0}`
+  scalar   | 0           | "K*₀⁰"       | "K*_0^0"   | `K_{0}^{\ast 0}`
+}
+
+type Style = unicode | ascii | tex
+data Typed { kind: Kind, style: Style }
+type Products = List<Typed> where 2 <= it.size <= 4
+data Line { parent: Typed, products: Products }
+
+fn Typed.text(self) -> Str {
+  match @style {
+    :unicode => @kind.unicode
+    :ascii => @kind.ascii
+    :tex => @kind.tex
+  }
+}
+
+fn Line.text(self) -> Text {
+  "{@parent.text()} -> {@products.map(each => each.text()).join(" ")}"
+}
+
+fn Line.counts(self) -> List<Int> {
+  Kind.all.map(kind => @products.count(each => each.kind == kind))
+}
+
+test "entries share a group just when they have the same particles" (drawn: List<Line>) {
+  lines = drawn + drawn.map(line => Line { ..line, products: line.products.reversed() })
+  var groups = Map<(Kind, List<Int>), List<Text>>(), unsettled = List<Text>()
+  for index, line in lines {
+    if line.parent.kind.charge == line.products.sum(each => each.kind.charge) {
+      groups.get_or_insert((line.parent.kind, line.counts()), []).push("{index + 1}")
+    } else {
+      unsettled.push("{index + 1}")
+    }
+  }
+
+  report = report_on(lines.map(line => line.text()))
+  expect report.groups.values().map(members => members.map(each => each.place)) == groups.values()
+  expect report.unsettled.map(each => each.entry.place) == unsettled
+}
+
+const scraps: List<Text> = [
+  "K",
+  "pi",
+  "p",
+  "0",
+  "⁰",
+  "₀",
+  "*",
+  "+",
+  "-",
+  "±",
+  "^",
+  "_",
+  "\{",
+  "}",
+  " ",
+  "bar",
+  "anti",
+  "(",
+  "\u{304}",
+  "->",
+  "㎡",
+  "\u{0}",
+]
+
+test "a garbled entry is never lost" (parent: Typed, picks: List<u8>, noise: Text) {
+  garbled = picks.map(pick => scraps[Int(pick) % scraps.size]).join("")
+  report = report_on(["{parent.text()} -> {garbled}", "x{noise}"])
+  for place in ["1", "2"] {
+    is_grouped = report.groups.any((_, members) => members.any(each => each.place == place))
+    expect is_grouped != report.unsettled.any(each => each.entry.place == place)
+  }
+}
