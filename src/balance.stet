@@ -16,6 +16,8 @@ pub proof fn order_is_ignored(parent: Choices, a: [Choices], b: [Choices]) {
   require is_permutation(a, b)
 
   claim fill_signs(parent, a) == fill_signs(parent, b)
+
+  prove identical(a.sorted(), b.sorted())
 }
 
 // How many of each particle were chosen. π⁺ π⁻ and π⁻ π⁺ are one Tally.
