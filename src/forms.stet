@@ -1,5 +1,6 @@
 // The forms that a name from the table can take in a paper, and which typed names fit them.
 import ./scripts { Glyph }
+import ./symbols
 
 // A typed glyph on the baseline may be a script that was flattened. One that was typed raised or
 // lowered has to be so in the form too.
@@ -99,4 +100,11 @@ pub fn Name.signed_forms(self, charge: i32) -> List<List<Glyph>> {
   }
 
   found
+}
+
+// Moves a bar from the first letter to the end, as in D0bar.
+pub fn with_bar_last(form: [Glyph]) -> List<Glyph>? {
+  bar = try form.get(1)
+  if bar.char != symbols.bar { return none }
+  form[..1] + form[2..] + [bar]
 }

@@ -56,16 +56,24 @@ fn Table.list(edit self, spelling: [Glyph], particle: Particle) {
 }
 
 fn Table.add_forms(edit self, name: Name, particle: Particle, family: Choices) {
-  for glyphs in name.signed_forms(particle.charge) { @add_form(glyphs, [particle]) }
-
   // A name such as "electron" has no sign to leave out, so it means just its own particle.
   unsigned: Choices = if name.sign is none { [particle] } else { family }
-  for glyphs in name.unsigned_forms() { @add_form(glyphs, unsigned) }
+  all = name.signed_forms(particle.charge).map(glyphs => Form { glyphs, choices: [particle] })
+    + name.unsigned_forms().map(glyphs => Form { glyphs, choices: unsigned })
+
+  for form in all {
+    @add_form(form)
+
+    // A charged name can't end in its bar, since "Sigma+bar" has the opposite charge to Σ̄⁺.
+    if particle.charge == 0 and forms.with_bar_last(form.glyphs) is some(glyphs) {
+      @add_form(Form { ..form, glyphs })
+    }
+  }
 }
 
-fn Table.add_form(edit self, glyphs: [Glyph], choices: Choices) {
-  @forms_by_flattened.get_or_insert(scripts.flattened(glyphs), []).push(Form { glyphs, choices })
-  @longest_form = max(@longest_form, glyphs.size)
+fn Table.add_form(edit self, form: Form) {
+  @forms_by_flattened.get_or_insert(scripts.flattened(form.glyphs), []).push(form)
+  @longest_form = max(@longest_form, form.glyphs.size)
 }
 
 pub fn Table.name(self, particle: Particle) -> Str { @names[particle.index] }

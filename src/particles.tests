@@ -41,6 +41,13 @@ test "a sign can be added to a name that has none, if it's the right one" {
   expect look_up(rows, each("electron", "electron-")) == ["e⁻"]
 }
 
+test "only a neutral name can end in its bar" {
+  rows = [row("D⁰", 0), row("D̄⁰", 0), row("ν̄_μ", 0), row("Σ̄⁺", 1)]
+  expect look_up(rows, each("D0bar", "Dbar0")) == ["D̄⁰"] and look_up(rows, "D0") == ["D⁰"]
+  expect look_up(rows, each("nu_mubar", "numu bar")) == ["ν̄_μ"]
+  expect look_up(rows, "Sigma+bar").is_empty()
+}
+
 test "two particles can't have names that read the same" {
   expect Table.of([row("φ", 0), row("ϕ", 0)]) fails SharedName { first: 0, second: 1, .. }
   expect Table.of([row("η", 0), row("X", 0, ["eta"])]) fails SharedName { first: 0, second: 1, .. }
