@@ -1,0 +1,28 @@
+#!/bin/sh
+# Runs the built program, $PROGRAM, on far more than a review would collect.
+set -eu
+
+awk 'BEGIN {
+  print "name,charge"
+  for (i = 0; i < 5000; i++) printf "X(%d)⁺,1\nX(%d)⁰,0\nX(%d)⁻,-1\n", i, i, i
+  print "π⁺,1\nπ⁰,0\nπ⁻,-1"
+}' > table.csv
+
+# Each of 5,000 decays is written 20 times, in two ways.
+awk 'BEGIN {
+  for (i = 0; i < 50000; i++) printf "X(%d)⁺ → π⁺π⁰\nX(%d) -> pi0 pi+\n", i % 5000, i % 5000
+}' > many
+"$PROGRAM" --table table.csv many > out
+test "$(grep -c '(20 entries)$' out)" = 5000
+
+# One word of 100,000 names.
+awk 'BEGIN { printf "X(0)0 -> "; for (i = 0; i < 50000; i++) printf "pi+pi-"; print "" }' > long
+"$PROGRAM" --table table.csv long > out
+grep -q '(1 entry)$' out
+
+# A thousand missing signs.
+awk 'BEGIN { printf "X(0)0 ->"; for (i = 0; i < 1000; i++) printf " pi"; print "" }' > unsigned
+code=0
+"$PROGRAM" --table table.csv unsigned > out || code=$?
+test "$code" = 1
+grep -q 'the missing signs could give' out
