@@ -16,3 +16,23 @@
 3. A decay is accepted only if its whole-number charges balance exactly.
 4. An entry that could mean two things is reported, and never guessed.
 5. No entry is lost: each is in a group, or is listed as unsettled with a reason.
+
+## Other rules
+- A spelling that the table lists, as a name or an alias, always means that row, and isn't split
+  into shorter names. So an alias such as `K*0` is how a group decides a flattened name.
+- A character typed on the baseline can match a script in the table. One typed as a script matches
+  only that script. `+`, `-`, `*` and a prime mean the same raised or on the baseline.
+- Charge chooses among missing signs, but never among two readings of a name.
+- A missing bar is never filled in. `D` stands for D⁺, D⁰ and D⁻, and not D̄⁰.
+- A name that has no sign in the table may be typed with the right one, as in `p⁺` or `Z⁰`.
+- A bar may end a neutral name, as in `D0bar`, but not a charged one, where its meaning is unclear.
+- Without braces, `^` and `_` cover one character or one spelled-out Greek letter.
+- A decay has one parent, one arrow and at least two products. Chains, collisions, counts such as
+  `2γ`, and `+ c.c.` are unsettled.
+- A label runs to the line's last colon. A `+` between spaces separates two products.
+- An unsettled entry shows its first problem, and an ambiguous one shows two of its readings.
+- Groups and entries are printed in the order they were met, and products in the table's order.
+- The whole table is refused if two rows list spellings that read the same (such as `φ` and `ϕ`), a
+  sign disagrees with its charge, a name has a `±`, or a charge isn't a 32-bit whole number.
+- It's also refused if a neutral particle's name ends in a plain 0, as `pi0` does, since that could
+  be a charge or a subscript. An alias may.
