@@ -59,3 +59,98 @@ test "lost output isn't a success" with scenarios {
     expect process.wait_for_exit(1m) == 3
   })
 }
+
+const mesons = "name,charge\nΥ(4S),0\nB⁺,1\nB⁰,0\nB̄⁰,0\nB⁻,-1\nD⁺,1\nD⁰,0\nD̄⁰,0\nD⁻,-1\nη,0\n"
+  + "K⁺,1\nK⁰,0\nK̄⁰,0\nK⁻,-1\nπ⁺,1\nπ⁰,0\nπ⁻,-1\nγ,0\n"
+
+fn expect_run(rows: Str, input: Str, expected: CommandResult) {
+  with_tool(() => {
+    write_file("table.csv", rows)
+    expect run_command("--table table.csv", input: input) == expected
+  })
+}
+
+test "B B̄ isn't pooled with B⁰ B̄⁰" with scenarios {
+  input = "Υ(4S) → B B̄\nUpsilon(4S) -> B0 B0bar\nΥ(4S) → B⁺B⁻\n"
+  stdout = """
+    Υ(4S) → B⁰ B̄⁰  (1 entry)
+      stdin:2: Upsilon(4S) -> B0 B0bar
+
+    Υ(4S) → B⁺ B⁻  (1 entry)
+      stdin:3: Υ(4S) → B⁺B⁻
+
+    Unsettled  (1 entry)
+      stdin:1: Υ(4S) → B B̄
+        the missing signs could give Υ(4S) → B⁰ B̄⁰ or Υ(4S) → B⁺ B⁻
+
+    """
+
+  expect_run(mesons, input, CommandResult { exit_code: 1, stdout })
+}
+
+test "an open name is settled only if its negative row can't balance" with scenarios {
+  input = "D0 -> Kbar pi\nD^0 \\to \\pi\\bar\{K}\nD+ -> anti-K pi\nD0 -> Kbar0 pi\n"
+  stdout = """
+    D⁺ → K̄⁰ π⁺  (1 entry)
+      stdin:3: D+ -> anti-K pi
+
+    D⁰ → K̄⁰ π⁰  (1 entry)
+      stdin:4: D0 -> Kbar0 pi
+
+    Unsettled  (2 entries)
+      stdin:1: D0 -> Kbar pi
+        the missing signs could give D⁰ → K̄⁰ π⁰ or D⁰ → K⁻ π⁺
+      stdin:2: D^0 \\to \\pi\\bar\{K}
+        the missing signs could give D⁰ → K̄⁰ π⁰ or D⁰ → K⁻ π⁺
+
+    """
+
+  expect_run(mesons, input, CommandResult { exit_code: 1, stdout })
+}
+
+test "an open name may be the parent, or in one half of a ±" with scenarios {
+  input = "Bbar -> D pi-\nBbar -> D+ pi-\nD± -> Kbar pi\n"
+  stdout = """
+    B̄⁰ → D⁺ π⁻  (1 entry)
+      stdin:2: Bbar -> D+ pi-
+
+    Unsettled  (2 entries)
+      stdin:1: Bbar -> D pi-
+        the missing signs could give B̄⁰ → D⁺ π⁻ or B⁻ → D⁰ π⁻
+      stdin:3: D± -> Kbar pi
+        the missing signs could give D⁻ → K̄⁰ π⁻ or D⁻ → K⁻ π⁰
+
+    """
+
+  expect_run(mesons, input, CommandResult { exit_code: 1, stdout })
+}
+
+test "the negative row settles nothing, and a name with no bar isn't open" with scenarios {
+  input = "B0 -> Dbar pi+\nB+ -> D K+\n"
+  stdout = """
+    B⁺ → D⁰ K⁺  (1 entry)
+      stdin:2: B+ -> D K+
+
+    Unsettled  (1 entry)
+      stdin:1: B0 -> Dbar pi+
+        the charges don't balance: B⁰ has 0, and D̄⁰ π⁺ have +1
+
+    """
+
+  expect_run(mesons, input, CommandResult { exit_code: 1, stdout })
+}
+
+test "a name with several barred rows, or one that's listed, isn't open" with scenarios {
+  baryons = "name,charge\nJ/ψ,0\nΣ⁺,1\nΣ⁰,0\nΣ⁻,-1\nΣ̄⁻,-1\nΣ̄⁰,0\nΣ̄⁺,1\nΛ,0\nΛ̄,0\n"
+  input = "J/psi -> Sigma+ Sigmabar\nJ/ψ → Λ Λ̄\n"
+  stdout = """
+    J/ψ → Σ⁺ Σ̄⁻  (1 entry)
+      stdin:1: J/psi -> Sigma+ Sigmabar
+
+    J/ψ → Λ Λ̄  (1 entry)
+      stdin:2: J/ψ → Λ Λ̄
+
+    """
+
+  expect_run(baryons, input, CommandResult { stdout })
+}
