@@ -55,3 +55,81 @@ test "what isn't one particle turning into several is refused" {
   expect decays("π^ → γ γ^") fails :bad_markup(_)
   expect settle(sample(), [0xff]) fails :not_utf8
 }
+
+// The rows of the sample that each name stands for, and the one that a paper may also mean by it.
+table Word | spellings: Str               | rows: Str  | also: Str {
+  open_b   | `B̄ Bbar anti-B \overline{B}` | "B̄⁰"       | "B⁻"
+  open_k   | `K̄ Kbar anti-K \bar{K}`      | "K̄⁰"       | "K⁻"
+  signed_k | `K̄⁰ Kbar0 K0bar \bar{K}^0`   | "K̄⁰"       | ""
+  kaon     | "K kaon"                     | "K⁺ K⁰ K⁻" | ""
+  pion     | "π pi"                       | "π⁺ π⁰ π⁻" | ""
+  plus     | "π⁺ pi+"                     | "π⁺"       | ""
+  zero     | "π⁰ pi0"                     | "π⁰"       | ""
+  minus    | "π⁻ pi-"                     | "π⁻"       | ""
+  both     | `π± \pi^\pm`                 | "π±"       | ""
+}
+
+data Typed { word: Word, style: u8 }
+type Products = List<Typed> where 2 <= it.size <= 3
+data Line { parent: Typed, products: Products, is_run_together: Bool }
+
+fn Typed.text(self) -> Text {
+  spellings = @word.spellings.words().list()
+  spellings[Int(@style) % spellings.size]
+}
+
+fn Line.text(self) -> Text {
+  products = @products.map(each => each.text()).join(if @is_run_together { "" } else { " " })
+  "{@parent.text()} -> {products}"
+}
+
+fn charge_of(name: Str) -> Int { name.count("⁺") - name.count("⁻") }
+
+// Tries every combination of rows, with `sign` for each ±. Each decay has its parent first.
+fn Line.balanced(self, sign: Str, is_as_papers_mean: Bool) -> Set<List<Text>> {
+  var combinations: List<List<Text>> = [[]]
+  for typed in [@parent] + @products {
+    rows =
+      "{typed.word.rows.replace("±", sign)} {if is_as_papers_mean { typed.word.also } else { "" }}"
+    combinations = combinations.flat_map(before => rows.words().map(row => before + ["{row}"]))
+  }
+
+  Set.of(
+    combinations
+      .filter(names => charge_of(names[0]) == names[1..].sum(name => charge_of(name)))
+      .map(names => names[..1] + names[1..].sorted())
+  )
+}
+
+fn names_of(known: Table, decay: Decay) -> List<Text> {
+  ["{known.name(decay.parent)}"] + decay.products.map(each => "{known.name(each)}").sorted()
+}
+
+test "an entry is settled just when a paper could mean only one decay by it" (lines: List<Line>) {
+  known = sample()
+  for line in lines {
+    plain = ["⁺", "⁻"].map(sign => line.balanced(sign, false))
+    meant = ["⁺", "⁻"].map(sign => line.balanced(sign, true))
+
+    // A problem that either half has without the negative rows comes first.
+    unsettled_half =
+      plain.find_where(each => each.size != 1) else meant.find_where(each => each.size != 1)
+
+    found = settle(known, line.text()) catch problem {
+      half = unsettled_half else panic("{line.text()} has one meaning")
+      if plain[half].is_empty() {
+        expect problem is :unbalanced(_, _)
+        continue
+      }
+
+      :ambiguous_signs(first, second) = problem else panic("{line.text()} has several meanings")
+      others = if plain[half].size == 1 { meant[half] } else { plain[half] }
+      expect plain[half].has(names_of(known, first))
+      expect first != second and others.has(names_of(known, second))
+      continue
+    }
+
+    expect unsettled_half is none
+    expect Set.of(found.map(decay => names_of(known, decay))) == plain[0].union(plain[1])
+  }
+}
