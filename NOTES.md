@@ -8,6 +8,10 @@
   has a typing mistake.
 - **Is a decay equivalent to its charge conjugate?** Not here. They're made of different particles
   of the table, so they're two groups.
+- **Can an alias be an open name?** Yes. With the alias `antikaon⁰` on K̄⁰, `antikaon` is open. The
+  negative row is found by the typed name or the barred row's own, among names and aliases.
+- **Is the 0 of `Kbar*0` a sign if the only row that fits is K̄\*₀⁰?** No. It's read as the subscript,
+  so the name can be open.
 - **What do the table and the entries look like?** The spec doesn't say. README.md has the formats.
 
 ## Rules that must always hold
@@ -24,6 +28,8 @@
   only that script. `+`, `-`, `*` and a prime mean the same raised or on the baseline.
 - Charge chooses among missing signs, but never among two readings of a name.
 - A missing bar is never filled in. `D` stands for D⁺, D⁰ and D⁻, and not D̄⁰.
+- An open name (see README.md) can only unsettle an entry. It never settles one or changes its
+  groups, and any other problem, in either half of a `±`, is reported first.
 - A name that has no sign in the table may be typed with the right one, as in `p⁺` or `Z⁰`.
 - A bar may end a neutral name, as in `D0bar`, but not a charged one, where its meaning is unclear.
 - Without braces, `^` and `_` cover one character or one spelled-out Greek letter.

@@ -4,7 +4,7 @@ import ./decay { Decay }
 import ./notation { BadMarkup, Token }
 import ./particles { Choices, Table }
 import ./scripts { Glyph }
-import ./splitting
+import ./splitting { Named }
 
 pub type Problem =
   | not_utf8
@@ -31,9 +31,13 @@ pub fn settle(known: Table, line: [u8]) -> List<Decay> {
   written = Written.of(tokens)
 
   upper = written.with_signs(:upper).resolve(known)
-  if not written.has_double_sign() { return [upper] }
+  if not written.has_double_sign() { return [upper.unrivaled()] }
   lower = written.with_signs(:lower).resolve(known)
-  if lower == upper { [upper] } else { [upper, lower] }
+
+  // Any other problem, in either half, is reported before a rival.
+  first = upper.unrivaled()
+  second = lower.unrivaled()
+  if first == second { [first] } else { [first, second] }
 }
 
 // The words on each side of the arrow.
@@ -75,23 +79,57 @@ fn word_in(half: Half, word: [Glyph]) -> List<Glyph> {
   word.map(glyph => Glyph { ..glyph, char: sign_in(half, glyph.char) })
 }
 
-fn Written.resolve(self, known: Table) -> Decay {
+// The one decay that balances, and any other that does if an open name is read as its negative row.
+data Resolved { decay: Decay, rival: Decay? }
+
+fn Resolved.unrivaled(self) -> Decay {
+  if @rival is some(rival) { fail Problem.ambiguous_signs(@decay, rival) }
+  @decay
+}
+
+fn Written.resolve(self, known: Table) -> Resolved {
   [parent] = names_in(known, @parent) else fail Problem.not_one_parent
   products = @products.flat_map(word => names_in(known, word))
   if products.size < 2 { fail Problem.too_few_products }
 
-  match balance.fill_signs(parent, products) {
-    :only(decay) => decay
-    :unbalanced => fail Problem.unbalanced(parent, products)
+  match balance.fill_signs(parent.choices, choices_of(products)) {
+    :only(decay) => Resolved { decay, rival: rival_of(decay, parent, products) }
+    :unbalanced => fail Problem.unbalanced(parent.choices, choices_of(products))
     :several(first, second) => fail Problem.ambiguous_signs(first, second)
   }
 }
 
+fn choices_of(names: [Named]) -> List<Choices> { names.map(name => name.choices) }
+
+fn rival_of(decay: Decay, parent: Named, products: [Named]) -> Decay? {
+  if not parent.is_open() and products.all(name => not name.is_open()) { return none }
+  outcome = balance.fill_signs(parent.widened(), products.map(name => name.widened()))
+  :several(first, second) = outcome else return none
+  if first == decay { second } else { first }
+}
+
+pub proof fn rivals_ignore_order(decay: Decay, parent: Named, a: [Named], b: [Named]) {
+  require is_permutation(a, b)
+
+  claim if rival_of(decay, parent, a) returns rival {
+    if rival_of(decay, parent, b) returns reordered { reordered == rival }
+  }
+
+  permutation_all(a, b, name => not name.is_open())
+  permutation_all(b, a, name => not name.is_open())
+  permutation_map(a, b, name => name.widened())
+  balance.order_is_ignored(
+    parent.widened(),
+    a.map(name => name.widened()),
+    b.map(name => name.widened()),
+  )
+}
+
 // Charge never picks between two readings of a word, as that could hide a mistake in the entry.
-fn names_in(known: Table, word: [Glyph]) -> List<Choices> {
+fn names_in(known: Table, word: [Glyph]) -> List<Named> {
   match splitting.readings(known, word) {
     [] => fail Problem.unknown_name(word)
     [names] => names
-    [first, second, ..] => fail Problem.ambiguous_name(word, first, second)
+    [first, second, ..] => fail Problem.ambiguous_name(word, choices_of(first), choices_of(second))
   }
 }

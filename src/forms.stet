@@ -71,6 +71,21 @@ fn signs_for(charge: i32) -> List<Text> {
 // The same for all the charge states of a particle, such as π⁺, π⁰ and π⁻.
 pub fn Name.family(self) -> List<Glyph> { with_first(@stem, :lowered) }
 
+pub fn has_bar(glyphs: [Glyph]) -> Bool { glyphs.any(glyph => glyph.char == symbols.bar) }
+
+// The same for K̄⁰ as for K⁺, K⁰ and K⁻.
+pub fn Name.unbarred_family(self) -> List<Glyph> {
+  with_first(@stem.filter(glyph => glyph.char != symbols.bar), :lowered)
+}
+
+// An alias may have its sign flattened, as in Kbar0. A longer number, as in X3940, isn't a sign.
+pub fn Name.has_flattened_zero(self) -> Bool {
+  @sign is none
+    and @stem
+      .chunks_by(glyph => glyph.level == :baseline and glyph.char.is_digit())
+      .any(run => run == [Glyph { char: '0', level: :baseline }])
+}
+
 // Print stacks a subscript under a superscript, so either may be typed first.
 pub fn Name.unsigned_forms(self) -> List<List<Glyph>> {
   var found: List<List<Glyph>> = [@stem]

@@ -11,7 +11,11 @@ pub data Row { name: Text, charge: i32, glyphs: List<Glyph>, aliases: List<List<
 // Two rows, by index, have a name or an alias that reads the same.
 pub data SharedName { name: List<Glyph>, first: Size, second: Size }
 
-data Form { glyphs: List<Glyph>, choices: Choices }
+// `negatives` is empty unless the form is an open name (see Table.negatives).
+data Form { glyphs: List<Glyph>, choices: Choices, negatives: List<Particle> = [] }
+
+// Rows, by the family of a name.
+type Families = Map<List<Glyph>, List<Particle>>
 
 pub type Table {
   names: List<Text>,
@@ -22,10 +26,14 @@ pub type Table {
 }
 
 pub fn Table.of(rows: [Row]) -> Table {
-  var families = Map<List<Glyph>, Choices>()
+  var families = Families(), negative_rows = Families()
   for index, row in rows {
     particle = Particle { index, charge: row.charge }
     families.get_or_insert(Name.of(row.glyphs).family(), []).push(particle)
+    if row.charge != -1 or forms.has_bar(row.glyphs) { continue }
+    for spelling in [row.glyphs] + row.aliases {
+      negative_rows.get_or_insert(Name.of(spelling).family(), []).push(particle)
+    }
   }
 
   var known = Table { names: rows.map(row => row.name) }
@@ -34,11 +42,20 @@ pub fn Table.of(rows: [Row]) -> Table {
     family = families[Name.of(row.glyphs).family()]
     for spelling in [row.glyphs] + row.aliases {
       known.list(spelling, particle)
-      known.add_forms(Name.of(spelling), particle, family)
+      name = Name.of(spelling)
+      negatives = negatives_of(name, row, family, negative_rows)
+      known.add_forms(name, particle, family, negatives)
     }
   }
 
   known
+}
+
+// What else a paper may mean by one of a row's names, if it leaves the sign out.
+fn negatives_of(name: Name, row: Row, family: Choices, negative_rows: Families) -> List<Particle> {
+  is_only_neutral = family.size == 1 and row.charge == 0
+  if not is_only_neutral or not forms.has_bar(name.stem) or name.has_flattened_zero() { return [] }
+  [name, Name.of(row.glyphs)].flat_map(each => negative_rows.get(each.unbarred_family()) else [])
 }
 
 fn Table.list(edit self, spelling: [Glyph], particle: Particle) {
@@ -55,11 +72,17 @@ fn Table.list(edit self, spelling: [Glyph], particle: Particle) {
   @longest_form = max(@longest_form, spelling.size)
 }
 
-fn Table.add_forms(edit self, name: Name, particle: Particle, family: Choices) {
+fn Table.add_forms(
+  edit self,
+  name: Name,
+  particle: Particle,
+  family: Choices,
+  negatives: [Particle],
+) {
   // A name such as "electron" has no sign to leave out, so it means just its own particle.
   unsigned: Choices = if name.sign is none { [particle] } else { family }
   all = name.signed_forms(particle.charge).map(glyphs => Form { glyphs, choices: [particle] })
-    + name.unsigned_forms().map(glyphs => Form { glyphs, choices: unsigned })
+    + name.unsigned_forms().map(glyphs => Form { glyphs, choices: unsigned, negatives })
 
   for form in all {
     @add_form(form)
@@ -104,6 +127,14 @@ pub fn Table.meanings(self, typed: [Glyph]) -> List<Choices> {
   }
 
   found
+}
+
+// Papers write K̄ for K̄⁰ or K⁻. Such a name is open: it means the neutral row, and this returns the
+// negative one. For any other name it returns nothing.
+pub fn Table.negatives(self, typed: [Glyph]) -> List<Particle> {
+  if not forms.has_bar(typed) or @listed.has(typed) { return [] }
+  fitting = @forms_like(typed).filter(form => forms.fits(typed, form.glyphs))
+  Set.of(fitting.flat_map(form => form.negatives)).keys()
 }
 
 // Returns a particle whose name differs from this one at most in its levels, for use as a hint.

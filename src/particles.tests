@@ -48,6 +48,49 @@ test "only a neutral name can end in its bar" {
   expect look_up(rows, "Sigma+bar").is_empty()
 }
 
+fn negatives(rows: [Row], typed: Str) -> Text {
+  known = Table.of(rows)
+  expect known.meanings(word(typed)).size == 1
+  known.negatives(word(typed)).map(each => known.name(each)).join("/")
+}
+
+test "a name is open if it's typed with a bar and no sign" {
+  rows = [row("K̄*⁰", 0), row("K*⁺", 1), row("K*⁰", 0), row("K*⁻", -1)]
+  expect negatives(rows, each("K̄*", "Kbar*", "K*bar", "anti-Kstar", `\bar{K}^*`)) == "K*⁻"
+  expect negatives(rows, each("K̄*⁰", "Kbar*0", "K*0bar", "K*", "K*⁰")) == ""
+}
+
+test "a subscript 0 isn't a sign, even when it's flattened" {
+  rows = [row("K̄*₀⁰", 0), row("K₀*⁻", -1), row("K*⁻", -1)]
+  expect negatives(rows, each("K̄*₀", "K̄₀*", "Kbar*0")) == "K₀*⁻"
+  expect negatives(rows, each("K̄*₀⁰", "Kbar*00")) == ""
+}
+
+test "a spelling that the table lists isn't open" {
+  rows = each([row("K̄*", 0), row("K*⁻", -1)], [row("K̄*⁰", 0, ["K̄*"]), row("K*⁻", -1)])
+  expect negatives(rows, each("K̄*", "Kbar*", "anti-K*")) == ""
+  expect negatives(rows, "K*bar") == "K*⁻"
+}
+
+test "an open name has one barred row, which is neutral, and an unbarred one of charge -1" {
+  expect negatives([row("X̄⁰", 0), row("X̄⁺", 1), row("X⁻", -1)], "X̄") == ""
+  expect negatives([row("X̄⁺", 1), row("X⁻", -1)], "X̄") == ""
+  expect negatives([row("X̄⁰", 0), row("X⁺", 1), row("X⁻⁻", -2), row("Xₛ⁻", -1)], "X̄") == ""
+  expect negatives([row("X̄⁰", 0), row("X", -1)], "X̄") == "X"
+}
+
+test "an alias can be open, and can name the negative row" {
+  expect negatives([row("K̄⁰", 0, ["antikaon⁰"]), row("K⁻", -1)], "antikaon") == "K⁻"
+  expect negatives([row("aK⁰", 0, ["K̄⁰"]), row("K⁻", -1)], "K̄") == "K⁻"
+  expect negatives([row("K̄⁰", 0), row("mK", -1, ["K⁻"])], "K̄") == "mK"
+}
+
+test "an alias with no bar, or with a plain 0 for its sign, isn't open" {
+  rows = [row("K̄⁰", 0, ["aK⁰", "Kbar0", "antikaon0"]), row("K⁻", -1)]
+  expect negatives(rows, each("aK", "K0bar", "kaon0bar")) == ""
+  expect negatives(rows, "Kbar") == "K⁻"
+}
+
 test "two particles can't have names that read the same" {
   expect Table.of([row("φ", 0), row("ϕ", 0)]) fails SharedName { first: 0, second: 1, .. }
   expect Table.of([row("η", 0), row("X", 0, ["eta"])]) fails SharedName { first: 0, second: 1, .. }

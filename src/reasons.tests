@@ -17,6 +17,18 @@ test "an ambiguity shows two of its readings" {
   expect reason("K0S -> pi pi") == "the missing signs could give K⁰_S → π⁺ π⁻ or K⁰_S → π⁰ π⁰"
 }
 
+test "an open name's reason has the neutral reading first" {
+  expect reason(each("phi -> K Kbar", "φ → K̄K"))
+    == "the missing signs could give φ → K⁰ K̄⁰ or φ → K⁺ K⁻"
+}
+
+test "any other problem, in either half of a ±, comes before an open name's" {
+  expect reason("D+ -> Kbar pi+ pi")
+    == "the missing signs could give D⁺ → K̄⁰ π⁺ π⁰ or D⁺ → K⁻ π⁺ π⁺"
+  expect reason("D± -> Kbar pi+ pi")
+    == "no choice of signs balances the charges of D⁻ → K̄⁰ π⁺ [π⁺|π⁰|π⁻]"
+}
+
 test "an unknown name is shown as it was read, with any lookalike" {
   expect reason("X(3872) -> gamma gamma") == "X(3872) isn't in the table"
   expect reason("D₀ -> K- pi+")

@@ -4,7 +4,7 @@ import ./table_file
 fn split(rows: Str, typed: Str) -> List<Text> {
   known = table_file.read("name,charge\n{rows}")
   readings(known, word(typed))
-    .map(names => names.map(choices => choices.map(each => known.name(each)).join("/")).join(" "))
+    .map(names => names.map(name => name.choices.map(each => known.name(each)).join("/")).join(" "))
 }
 
 test "names that are run together are split" {

@@ -5,7 +5,7 @@ set -eu
 awk 'BEGIN {
   print "name,charge"
   for (i = 0; i < 5000; i++) printf "X(%d)⁺,1\nX(%d)⁰,0\nX(%d)⁻,-1\n", i, i, i
-  print "π⁺,1\nπ⁰,0\nπ⁻,-1"
+  print "π⁺,1\nπ⁰,0\nπ⁻,-1\nK̄⁰,0\nK⁻,-1"
 }' > table.csv
 
 # Each of 5,000 decays is written 20 times, in two ways.
@@ -26,3 +26,14 @@ code=0
 "$PROGRAM" --table table.csv unsigned > out || code=$?
 test "$code" = 1
 grep -q 'the missing signs could give' out
+
+# A thousand open names. Any one of them could be negative in the first entry, but not the second.
+awk 'BEGIN {
+  printf "X(0)0 ->"; for (i = 0; i < 1000; i++) printf " Kbar"; print " pi"
+  printf "X(0)+ ->"; for (i = 0; i < 1000; i++) printf " Kbar"; print " pi"
+}' > open
+code=0
+"$PROGRAM" --table table.csv open > out || code=$?
+test "$code" = 1
+grep -q '^X(0)⁺ → π⁺ K̄⁰ .*(1 entry)$' out
+grep -q 'the missing signs could give X(0)⁰ → π⁰ .* or X(0)⁰ → π⁺ .* K⁻$' out
