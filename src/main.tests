@@ -154,3 +154,37 @@ test "a name with several barred rows, or one that's listed, isn't open" with sc
 
   expect_run(baryons, input, CommandResult { stdout })
 }
+
+test "a list of decays isn't read as one decay" with scenarios {
+  input = "η → γγ, π⁺π⁻π⁰\nB+ -> K+ pi0, K0 pi+\nD0 -> K-, pi+ + pi0\nη → γγ, π⁰ X\n"
+  stdout = """
+    Unsettled  (4 entries)
+      stdin:1: η → γγ, π⁺π⁻π⁰
+        the commas may separate decays, so write one decay on each line
+      stdin:2: B+ -> K+ pi0, K0 pi+
+        the commas may separate decays, so write one decay on each line
+      stdin:3: D0 -> K-, pi+ + pi0
+        the commas may separate decays, so write one decay on each line
+      stdin:4: η → γγ, π⁰ X
+        X isn't in the table
+
+    """
+
+  expect_run(mesons, input, CommandResult { exit_code: 1, stdout })
+}
+
+test "commas may still separate single products" with scenarios {
+  input = "D0 -> K-, pi+\nD0 -> K- pi+,\nAbe, table 2: D0 -> pi+K-\nD0 -> K-,pi+,pi0\n"
+  stdout = """
+    D⁰ → K⁻ π⁺  (3 entries)
+      stdin:1: D0 -> K-, pi+
+      stdin:2: D0 -> K- pi+,
+      stdin:3: Abe, table 2: D0 -> pi+K-
+
+    D⁰ → K⁻ π⁺ π⁰  (1 entry)
+      stdin:4: D0 -> K-,pi+,pi0
+
+    """
+
+  expect_run(mesons, input, CommandResult { stdout })
+}
