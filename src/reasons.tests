@@ -34,3 +34,56 @@ test "an unknown name is shown as it was read, with any lookalike" {
   expect reason("D₀ -> K- pi+")
     == "D_0 isn't in the table (D⁰ has different superscripts or subscripts)"
 }
+
+// The sample has p⁺ but no p⁻, so p± is an unknown name in just its lower half.
+table Product | text: Str | is_known: Bool {
+  photon      | "γ"       | true
+  plus        | "π⁺"      | true
+  minus       | "pi^-"    | true
+  unsigned    | "π"       | true
+  both        | "K±"      | true
+  open        | "Kbar"    | true
+  half_known  | "p±"      | false
+}
+
+// What's typed between two products.
+table Gap         | text: Str | divides: Bool {
+  nothing         | ""        | false
+  space           | " "       | false
+  thin_space      | `\,`      | false
+  plus            | " + "     | false
+  comma           | ","       | true
+  comma_and_space | ", "      | true
+  empty_part      | " , , "   | true
+  comma_and_plus  | ", + "    | true
+}
+
+type MoreProducts = List<(Gap, Product)> where 1 <= it.size <= 3
+
+// The decays that an entry is grouped under, or the reason that it isn't.
+fn answer(known: Table, line: Str) -> Text {
+  decays = entry.settle(known, line) catch problem { return explain(known, problem) }
+  decays.map(decay => decay_text(known, decay)).join(" and ")
+}
+
+test "commas separate every product or none, or else the entry isn't settled" (
+  first: Product,
+  rest: MoreProducts,
+  has_outer_commas: Bool,
+) {
+  known = sample()
+  parent = each("D⁰", "D±")
+  outer = if has_outer_commas { "," } else { "" }
+  typed = first.text + rest.map(((gap, product)) => gap.text + product.text).join("")
+  found = answer(known, "Abe, 2019: {parent}{outer} → {outer}{typed}{outer}")
+
+  comma_count = rest.count(((gap, _)) => gap.divides)
+  if comma_count == 0 or comma_count == rest.size {
+    spaced = rest.map(((gap, product)) => (if gap == :nothing { "" } else { " " }) + product.text)
+    expect found == answer(known, "{parent} → {first.text}{spaced.join("")}")
+  } else if first.is_known and rest.all(((_, product)) => product.is_known) {
+    expect found == "the commas may separate decays, so write one decay on each line"
+  } else {
+    expect found.contains("isn't in the table")
+  }
+}
