@@ -36,7 +36,11 @@
 - A decay has one parent, one arrow and at least two products. Chains, collisions, counts such as
   `2γ`, and `+ c.c.` are unsettled.
 - A label runs to the line's last colon. A `+` between spaces separates two products.
+- A part between commas that has no name, such as a lone `+`, counts as empty. A comma in a label,
+  in a script or before the arrow divides nothing, and in the table it's the same as a space.
 - An unsettled entry shows its first problem, and an ambiguous one shows two of its readings.
+- Commas that may separate decays are reported after any problem with the notation or a name, and
+  before any with charges or missing signs, whichever half of a `±` has it.
 - Groups and entries are printed in the order they were met, and products in the table's order.
 - The whole table is refused if two rows list spellings that read the same (such as `φ` and `ϕ`), a
   sign disagrees with its charge, a name has a `±`, or a charge isn't a 32-bit whole number.

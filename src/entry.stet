@@ -16,6 +16,7 @@ pub type Problem =
   | stray_plus
   | unknown_name(List<Glyph>)
   | ambiguous_name(List<Glyph>, first: List<Choices>, second: List<Choices>)
+  | list_of_decays
   | unbalanced(parent: Choices, products: List<Choices>)
   | ambiguous_signs(Decay, Decay)
 
@@ -30,33 +31,45 @@ pub fn settle(known: Table, line: [u8]) -> List<Decay> {
   tokens = notation.tokens(after else before) catch e { fail Problem.bad_markup(e) }
   written = Written.of(tokens)
 
-  upper = written.with_signs(:upper).resolve(known)
-  if not written.has_double_sign() { return [upper.unrivaled()] }
-  lower = written.with_signs(:lower).resolve(known)
+  upper = written.with_signs(:upper).look_up(known)
+  if not written.has_double_sign() { return [upper.resolve().unrivaled()] }
 
-  // Any other problem, in either half, is reported before a rival.
-  first = upper.unrivaled()
-  second = lower.unrivaled()
+  // The upper half's problem is reported first, except that in either half the commas come after
+  // the names and before the charges, and a rival comes last.
+  lower = written.with_signs(:lower).look_up(known) catch problem {
+    if not upper.may_be_list { _ = upper.resolve() }
+    fail problem
+  }
+
+  if lower.may_be_list { fail Problem.list_of_decays }
+  halves = (upper.resolve(), lower.resolve())
+  first = halves.0.unrivaled()
+  second = halves.1.unrivaled()
   if first == second { [first] } else { [first, second] }
 }
 
-// The words on each side of the arrow.
-data Written { parent: List<Glyph>, products: List<List<Glyph>> }
+// The words on each side of the arrow. Commas divide the products into `part_count` parts, each of
+// which has a word.
+data Written { parent: List<Glyph>, products: List<List<Glyph>>, part_count: Int }
 
 fn Written.of(tokens: [Token]) -> Written {
   sides = tokens.split_where(token => token == :arrow)
   if sides.size > 2 { fail Problem.several_arrows }
   [left, right] = sides else fail Problem.no_arrow
-  [:word(parent)] = left else fail Problem.not_one_parent
+  [:word(parent)] = left.filter(token => token != :comma) else fail Problem.not_one_parent
 
   // A + that isn't between two names may be a charge that came adrift.
-  if right.has(:plus) and right.split_where(token => token == :plus).any(part => part.is_empty()) {
+  if right.has(:plus)
+      and right.split_where(token => token == :plus).any(part => not has_word(part)) {
     fail Problem.stray_plus
   }
 
   products = right.filter_map(token => if token is :word(glyphs) { copy glyphs } else { none })
-  Written { parent, products }
+  part_count = right.split_where(token => token == :comma).count(part => has_word(part))
+  Written { parent, products, part_count }
 }
+
+fn has_word(tokens: [Token]) -> Bool { tokens.any(token => token is :word(_)) }
 
 // By convention, all the upper signs of an entry go together, and so do all the lower.
 type Half = upper | lower
@@ -72,11 +85,27 @@ table sign_in(half: Half, char: Char) -> Char {
 fn Written.has_double_sign(self) -> Bool { @with_signs(:upper) != self }
 
 fn Written.with_signs(self, half: Half) -> Written {
-  Written { parent: word_in(half, @parent), products: @products.map(word => word_in(half, word)) }
+  Written {
+    parent: word_in(half, @parent),
+    products: @products.map(word => word_in(half, word)),
+    part_count: @part_count,
+  }
 }
 
 fn word_in(half: Half, word: [Glyph]) -> List<Glyph> {
   word.map(glyph => Glyph { ..glyph, char: sign_in(half, glyph.char) })
+}
+
+// One half of an entry, with its names looked up.
+data Names { parent: Named, products: List<Named>, may_be_list: Bool }
+
+fn Written.look_up(self, known: Table) -> Names {
+  [parent] = names_in(known, @parent) else fail Problem.not_one_parent
+  products = @products.flat_map(word => names_in(known, word))
+  if products.size < 2 { fail Problem.too_few_products }
+
+  // With more particles than parts, some part has several, as in "γγ, π⁺π⁻π⁰".
+  Names { parent, products, may_be_list: 2 <= @part_count < products.size }
 }
 
 // The one decay that balances, and any other that does if an open name is read as its negative row.
@@ -87,14 +116,12 @@ fn Resolved.unrivaled(self) -> Decay {
   @decay
 }
 
-fn Written.resolve(self, known: Table) -> Resolved {
-  [parent] = names_in(known, @parent) else fail Problem.not_one_parent
-  products = @products.flat_map(word => names_in(known, word))
-  if products.size < 2 { fail Problem.too_few_products }
+fn Names.resolve(self) -> Resolved {
+  if @may_be_list { fail Problem.list_of_decays }
 
-  match balance.fill_signs(parent.choices, choices_of(products)) {
-    :only(decay) => Resolved { decay, rival: rival_of(decay, parent, products) }
-    :unbalanced => fail Problem.unbalanced(parent.choices, choices_of(products))
+  match balance.fill_signs(@parent.choices, choices_of(@products)) {
+    :only(decay) => Resolved { decay, rival: rival_of(decay, @parent, @products) }
+    :unbalanced => fail Problem.unbalanced(@parent.choices, choices_of(@products))
     :several(first, second) => fail Problem.ambiguous_signs(first, second)
   }
 }

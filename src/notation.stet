@@ -4,7 +4,7 @@ import ./scripts { Glyph, Level, Run, Scripts }
 import ./symbols
 
 // A word is one particle's name, or several that were run together.
-pub type Token = word(List<Glyph>) | arrow | plus
+pub type Token = word(List<Glyph>) | arrow | plus | comma
 
 pub table BadMarkup | message: Str {
   unmatched_brace   | "the braces don't match"
@@ -21,16 +21,23 @@ pub fn tokens(text: Str) -> List<Token> {
   var found = List<Token>()
   for index, side in markup.finish().split_where(glyph => glyph == on_baseline(symbols.arrow)) {
     if index > 0 { found.push(:arrow) }
-    for word in side.split_where(glyph => is_separator(glyph)) {
-      if word == [on_baseline('+')] {
-        found.push(:plus)
-      } else if not word.is_empty() {
-        found.push(:word(word.map(glyph => with_usual_level(glyph))))
-      }
+    for part_index, part in side.split_where(glyph => glyph == on_baseline(',')) {
+      if part_index > 0 { found.push(:comma) }
+      add_words(edit found, part)
     }
   }
 
   found
+}
+
+fn add_words(edit found: List<Token>, glyphs: [Glyph]) {
+  for word in glyphs.split_where(glyph => glyph.level == :baseline and glyph.char.is_space()) {
+    if word == [on_baseline('+')] {
+      found.push(:plus)
+    } else if not word.is_empty() {
+      found.push(:word(word.map(glyph => with_usual_level(glyph))))
+    }
+  }
 }
 
 fn standardized(run: Run) -> Run {
@@ -40,10 +47,6 @@ fn standardized(run: Run) -> Run {
 }
 
 fn on_baseline(char: Char) -> Glyph { Glyph { char, level: :baseline } }
-
-fn is_separator(glyph: Glyph) -> Bool {
-  glyph.level == :baseline and (glyph.char.is_space() or glyph.char == ',')
-}
 
 // These marks mean the same raised or not. A 0 isn't among them, since it may be a subscript.
 fn with_usual_level(glyph: Glyph) -> Glyph {

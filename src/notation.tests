@@ -3,6 +3,7 @@ fn read(text: Str) -> Text {
     :word(glyphs) => scripts.marked_up(glyphs)
     :arrow => "ARROW"
     :plus => "PLUS"
+    :comma => "COMMA"
   })
 
   shown.join(" ")
@@ -28,8 +29,12 @@ test "a bar follows its letter" {
 }
 
 test "only a plus that stands alone on the baseline is a separator" {
-  expect read("n→p + e⁻,\u{a0}nu") == "n ARROW p PLUS e^- ν"
+  expect read("n→p + e⁻,\u{a0}nu") == "n ARROW p PLUS e^- COMMA ν"
   expect read("K+->pi ⁺") == "K^+ ARROW π ^+"
+}
+
+test "a comma in a script, or in TeX's thin space, isn't a separator" {
+  expect read(`X_{1,2}^{a,b}\,K`) == `X_{1,2}^{a,b} K`
 }
 
 test "broken markup is refused" {

@@ -25,6 +25,7 @@ pub fn explain(known: Table, problem: Problem) -> Text {
     }
     :ambiguous_name(name, first, second) =>
       "{marked_up(name)} could be {names_text(known, first)} or {names_text(known, second)}"
+    :list_of_decays => "the commas may separate decays, so write one decay on each line"
     :unbalanced(parent, products) => explain_imbalance(known, parent, products)
     :ambiguous_signs(first, second) =>
       "the missing signs could give {decay_text(known, first)} or {decay_text(known, second)}"

@@ -29,6 +29,14 @@ test "any other problem, in either half of a ±, comes before an open name's" {
     == "no choice of signs balances the charges of D⁻ → K̄⁰ π⁺ [π⁺|π⁰|π⁻]"
 }
 
+test "the commas come after the notation and the names, and before the charges" {
+  expect reason("D0 -> K- pi+, pi0 +,") == "a + isn't on a name or between two names"
+  expect reason("D0 -> K- pi+, K*0").starts_with("K^*0 could be")
+  expect reason("D± -> pi± pi0, p±") == "p^- isn't in the table"
+  expect reason(each("D0 -> pi+ pi+, K+", "D0 -> pi pi, K K")).starts_with("the commas")
+  expect reason("D0 -> pi±, p±").starts_with("the charges don't balance")
+}
+
 test "an unknown name is shown as it was read, with any lookalike" {
   expect reason("X(3872) -> gamma gamma") == "X(3872) isn't in the table"
   expect reason("D₀ -> K- pi+")

@@ -13,6 +13,11 @@ test "a table has names, charges and aliases, among any other columns" {
   expect known.listed_as(word("pi-")) == Particle { index: 1, charge: -1 }
 }
 
+test "a comma in a cell separates names as a space does" {
+  known = read("name,charge,aliases\n\"p,\",1,\"proton, H+ P\"\n")
+  expect known.listed_as(word(each("p", "proton", "H⁺", "P")))?.index == 0
+}
+
 test "the aliases column is optional, and the others aren't" {
   expect read("name,charge\nγ,0\n").listed_as(word("gamma")) is not none
   expect read(each("", "name\nγ\n", "γ,0\n")) fails BadTable { line: 1, .. }

@@ -20,6 +20,13 @@ awk 'BEGIN { printf "X(0)0 -> "; for (i = 0; i < 50000; i++) printf "pi+pi-"; pr
 "$PROGRAM" --table table.csv long > out
 grep -q '(1 entry)$' out
 
+# 100,000 parts between commas, of which the last has two particles.
+awk 'BEGIN { printf "X(0)0 -> "; for (i = 1; i < 100000; i++) printf "pi0, "; print "pi+pi-" }' > list
+code=0
+"$PROGRAM" --table table.csv list > out || code=$?
+test "$code" = 1
+grep -q 'the commas may separate decays' out
+
 # A thousand missing signs.
 awk 'BEGIN { printf "X(0)0 ->"; for (i = 0; i < 1000; i++) printf " pi"; print "" }' > unsigned
 code=0
