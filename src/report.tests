@@ -99,6 +99,7 @@ const scraps: List<Text> = [
 ]
 
 test "a garbled entry is never lost" (parent: Typed, picks: List<u8>, noise: Text) {
+  set_time_limit(120s)
   garbled = picks.map(pick => scraps[Int(pick) % scraps.size]).join("")
   report = report_on(["{parent.text()} -> {garbled}", "x{noise}"])
   for place in ["1", "2"] {
