@@ -142,9 +142,6 @@ pub proof fn rivals_ignore_order(decay: Decay, parent: Named, a: [Named], b: [Na
     if rival_of(decay, parent, b) returns reordered { reordered == rival }
   }
 
-  permutation_all(a, b, name => not name.is_open())
-  permutation_all(b, a, name => not name.is_open())
-  permutation_map(a, b, name => name.widened())
   balance.order_is_ignored(
     parent.widened(),
     a.map(name => name.widened()),
