@@ -78,12 +78,13 @@ pub fn Name.unbarred_family(self) -> List<Glyph> {
   with_first(@stem.filter(glyph => glyph.char != symbols.bar), :lowered)
 }
 
-// An alias may have its sign flattened, as in Kbar0. A longer number, as in X3940, isn't a sign.
-pub fn Name.has_flattened_zero(self) -> Bool {
+// An alias may have a sign that Name.of leaves in its stem, as Kbar0 and K⁰bar do. A subscript
+// isn't a sign, and nor is a longer number, as in X3940.
+pub fn Name.has_zero_in_stem(self) -> Bool {
   @sign is none
     and @stem
-      .chunks_by(glyph => glyph.level == :baseline and glyph.char.is_digit())
-      .any(run => run == [Glyph { char: '0', level: :baseline }])
+      .chunks_by(glyph => glyph.level != :lowered and glyph.char.is_digit())
+      .any(run => run is [only] and only.char == '0' and only.level != :lowered)
 }
 
 // Print stacks a subscript under a superscript, so either may be typed first.

@@ -54,7 +54,7 @@ pub fn Table.of(rows: [Row]) -> Table {
 // What else a paper may mean by one of a row's names, if it leaves the sign out.
 fn negatives_of(name: Name, row: Row, family: Choices, negative_rows: Families) -> List<Particle> {
   is_only_neutral = family.size == 1 and row.charge == 0
-  if not is_only_neutral or not forms.has_bar(name.stem) or name.has_flattened_zero() { return [] }
+  if not is_only_neutral or not forms.has_bar(name.stem) or name.has_zero_in_stem() { return [] }
   [name, Name.of(row.glyphs)].flat_map(each => negative_rows.get(each.unbarred_family()) else [])
 }
 

@@ -85,8 +85,8 @@ test "an alias can be open, and can name the negative row" {
   expect negatives([row("K̄⁰", 0), row("mK", -1, ["K⁻"])], "K̄") == "mK"
 }
 
-test "an alias with no bar, or with a plain 0 for its sign, isn't open" {
-  rows = [row("K̄⁰", 0, ["aK⁰", "Kbar0", "antikaon0"]), row("K⁻", -1)]
+test "an alias with no bar, or with a 0 that's flattened or before its bar, isn't open" {
+  rows = [row("K̄⁰", 0, ["aK⁰", "Kbar0", "antikaon0", "K⁰bar"]), row("K⁻", -1)]
   expect negatives(rows, each("aK", "K0bar", "kaon0bar")) == ""
   expect negatives(rows, "Kbar") == "K⁻"
 }
