@@ -97,15 +97,15 @@ fn word_in(half: Half, word: [Glyph]) -> List<Glyph> {
 }
 
 // One half of an entry, with its names looked up.
-data Names { parent: Named, products: List<Named>, may_be_list: Bool }
+data LookedUp { parent: Named, products: List<Named>, may_be_list: Bool }
 
-fn Written.look_up(self, known: Table) -> Names {
+fn Written.look_up(self, known: Table) -> LookedUp {
   [parent] = names_in(known, @parent) else fail Problem.not_one_parent
   products = @products.flat_map(word => names_in(known, word))
   if products.size < 2 { fail Problem.too_few_products }
 
   // With more particles than parts, some part has several, as in "γγ, π⁺π⁻π⁰".
-  Names { parent, products, may_be_list: 2 <= @part_count < products.size }
+  LookedUp { parent, products, may_be_list: 2 <= @part_count < products.size }
 }
 
 // The one decay that balances, and any other that does if an open name is read as its negative row.
@@ -116,7 +116,7 @@ fn Resolved.unrivaled(self) -> Decay {
   @decay
 }
 
-fn Names.resolve(self) -> Resolved {
+fn LookedUp.resolve(self) -> Resolved {
   if @may_be_list { fail Problem.list_of_decays }
 
   match balance.fill_signs(@parent.choices, choices_of(@products)) {
