@@ -1,15 +1,43 @@
 // Fills in the charge signs that an author left out, by finding the choices that balance.
+part proofs/balance
+
 import ./decay { Decay, Particle }
 import ./particles { Choices }
+import ./tally { Tally }
 
 pub type Outcome =
   | unbalanced
   | only(Decay)
   | several(Decay, Decay)  // two of them, as examples
 
+// Whether `picked` has one choice for each product, in order.
+pub spec fn is_pick(picked: [Particle], products: [Choices]) -> Bool {
+  picked.size == products.size and every i in 0..products.size { products[i].has(picked[i]) }
+}
+
+// Whether a decay is made of these choices. Every Decay balances.
+pub spec fn can_give(parent: [Particle], products: [Choices], decay: Decay) -> Bool {
+  parent.has(decay.parent) and any picked: List<Particle> {
+    is_pick(picked, products) and is_permutation(picked, decay.products)
+  }
+}
+
+pub spec fn is_right(outcome: Outcome, parent: [Particle], products: [Choices]) -> Bool {
+  match outcome {
+    :unbalanced => every decay: Decay { not can_give(parent, products, decay) }
+    :only(only) => every decay: Decay { can_give(parent, products, decay) == (decay == only) }
+    :several(first, second) =>
+      first != second and can_give(parent, products, first) and can_give(parent, products, second)
+  }
+}
+
 pub fn fill_signs(parent: Choices, products: [Choices]) -> Outcome {
+  claim is_right(result, parent, products)
+
   // Sorting makes even the examples independent of the written order.
-  search(parent, products.sorted())
+  sorted = products.sorted()
+  proof choices_ignore_order(parent, sorted, products)
+  search(parent, sorted)
 }
 
 pub proof fn order_is_ignored(parent: Choices, a: [Choices], b: [Choices]) {
@@ -20,22 +48,13 @@ pub proof fn order_is_ignored(parent: Choices, a: [Choices], b: [Choices]) {
   prove identical(a.sorted(), b.sorted())
 }
 
-// How many of each particle were chosen. π⁺ π⁻ and π⁻ π⁺ are one Tally.
-type Tally = Map<Particle, Int>
-
 fn search(parent: Choices, products: [Choices]) -> Outcome {
-  var by_charge = Map<Int, List<Tally>>()
-  by_charge[0] = [Tally()]
-  for choices in products { by_charge = with_product(by_charge, choices) }
+  claim is_right(result, parent, products)
 
-  var found = List<Decay>()
-  for particle in parent {
-    tallies = by_charge.get(particle.charge) else continue
-    for tally in tallies {
-      found.push(Decay.of(particle, listed(tally)) else panic("a tally is filed under its charge"))
-    }
-  }
-
+  by_charge = tallies_of(products)
+  found = decays_among(parent, by_charge)
+  proof none_is_missed(parent, products, by_charge, found)
+  prove every decay in found { can_give(parent, products, decay) }
   match found {
     [] => :unbalanced
     [decay] => :only(decay)
@@ -43,27 +62,121 @@ fn search(parent: Choices, products: [Choices]) -> Outcome {
   }
 }
 
-// Two tallies for each total charge are enough to tell one answer from several, since two that
-// differ still differ with a particle added. Keeping them all would take exponential time.
-fn with_product(by_charge: Map<Int, List<Tally>>, choices: Choices) -> Map<Int, List<Tally>> {
-  var next = Map<Int, List<Tally>>()
+// Tallies, by their total charge. Two for each charge are enough to tell one answer from several,
+// since two that differ still differ with a particle added. Keeping them all would take exponential
+// time.
+type ByCharge = Map<Int, List<Tally>>
+
+fn tallies_of(products: [Choices]) -> ByCharge {
+  claim is_filed(result, products)
+  claim every picked: List<Particle> {
+    if is_pick(picked, products) { accounts_for(result, picked) }
+  }
+
+  var by_charge = ByCharge()
+  by_charge[0] = [Tally.empty()]
+  for at, choices in products {
+    invariant is_filed(by_charge, products[..at])
+    invariant every picked: List<Particle> {
+      if is_pick(picked, products[..at]) { accounts_for(by_charge, picked) }
+    }
+
+    next = with_product(by_charge, choices, proof_only(products[..at]))
+    prove products[..at] + [choices] == products[..at + 1]
+    prove every picked: List<Particle> {
+      if is_pick(picked, products[..at + 1]) { accounts_for(next, picked) }
+    } by {
+      prove picked == picked[..at] + [picked[at]]
+      prove is_pick(picked[..at], products[..at])
+      longer_is_accounted_for(by_charge, next, products[..at], picked[..at], picked[at])
+    }
+
+    by_charge = next
+  }
+
+  by_charge
+}
+
+fn with_product(
+  by_charge: ByCharge,
+  choices: Choices,
+  earlier: ProofOnly<List<Choices>>,
+) -> ByCharge {
+  proved require is_filed(by_charge, earlier)
+  claim is_filed(result, earlier + [choices])
+  claim every charge, tallies in by_charge {
+    every particle in choices { carries_over(result, charge, tallies, particle) }
+  }
+
+  var next = ByCharge()
   for charge, tallies in by_charge {
-    for particle in choices {
-      edit kept = next.get_or_insert(charge + particle.charge, [])
-      for tally in tallies {
-        if kept.size == 2 { break }
-        var longer = tally
-        longer.increment(particle)
-        kept.push_unique(longer)
+    invariant is_filed(next, earlier + [choices])
+    invariant every done, its in by_charge {
+      _rest.has(done) or every particle in choices { carries_over(next, done, its, particle) }
+    }
+
+    spec at_start = next
+    for at, particle in choices {
+      invariant is_filed(next, earlier + [choices])
+      invariant only_grows(at_start, next)
+      invariant every each in choices[..at] { carries_over(next, charge, tallies, each) }
+
+      spec before = next
+      spec total = charge + particle.charge
+      add_longer(edit next.get_or_insert(charge + particle.charge, []), tallies, particle)
+      prove only_grows(before, next)
+      prove carries_over(next, charge, tallies, particle)
+      prove every tally in tallies {
+        is_pick(tally.picked + [particle], earlier + [choices])
+          and charge_of(tally.picked + [particle]) == total
       }
+
+      prove are_filed(next[total], total, earlier + [choices])
     }
   }
 
   next
 }
 
-fn listed(tally: Tally) -> List<Particle> {
-  var particles = List<Particle>()
-  for particle, count in tally { particles.grow_by(count, particle) }
-  particles
+fn add_longer(edit kept: List<Tally>, tallies: [Tally], particle: Particle) {
+  proved require are_two_at_most(kept)
+  claim are_two_at_most(kept) and (old kept).is_prefix_of(kept)
+  claim every tally in tallies { stand_for(kept, tally.picked + [particle]) }
+  claim every i in old kept.size..kept.size {
+    any tally in tallies { kept[i].picked == tally.picked + [particle] }
+  }
+
+  for tally in tallies {
+    if kept.size == 2 { break }
+    longer = tally.plus(particle)
+    if not kept.any(each => each.agrees_with(longer)) { kept.push(longer) }
+  }
+}
+
+fn decays_among(parent: Choices, by_charge: ByCharge) -> List<Decay> {
+  claim result.all_distinct(decay => decay)
+  claim every decay in result {
+    parent.has(decay.parent)
+      and by_charge.get(decay.parent.charge) is some(tallies)
+      and any tally in tallies { is_permutation(tally.picked, decay.products) }
+  }
+
+  claim every particle in parent { has_all_of(result, particle, by_charge) }
+
+  var found = List<Decay>()
+  for at, particle in parent {
+    invariant every each in parent[..at] { has_all_of(found, each, by_charge) }
+
+    tallies = by_charge.get(particle.charge) else continue
+    spec before = found
+    for done, tally in tallies {
+      invariant before.is_prefix_of(found)
+      invariant every each in tallies[..done] { has_decay(found, particle, each.picked) }
+
+      decay = Decay.of(particle, tally.particles()) else panic("a tally is filed under its charge")
+      found.push_unique(decay)
+    }
+  }
+
+  found
 }

@@ -67,3 +67,7 @@ test "it agrees with trying every combination" (parent: Written, products: Few) 
   expect Set.of(found).size == min(balanced.size, 2)
   expect found.all(decay => balanced.has((decay.parent, decay.products)))
 }
+
+test "a choice that's offered twice is still one answer" {
+  expect fill_signs([pi_zero, pi_zero], [[mu_plus, mu_plus], [mu_minus]]) is :only(_)
+}

@@ -8,6 +8,7 @@ pub Particle is Ordered
 // Two Decays are equal when they have the same parent, and as many of each product.
 pub type Decay { pub readonly parent: Particle, pub readonly products: List<Particle> }
   claim @parent.charge == @products.sum(product => Int(product.charge))
+  claim @products.is_sorted()
 
 pub Decay is Equal
 
@@ -30,6 +31,15 @@ pub proof fn order_is_ignored(parent: Particle, a: [Particle], b: [Particle]) {
   require is_permutation(a, b)
 
   claim Decay.of(parent, a) == Decay.of(parent, b)
+}
+
+// Two Decays never differ just in the order of their products.
+pub proof fn same_particles_are_one_decay(a: Decay, b: Decay) {
+  claim (a == b) == (a.parent == b.parent and is_permutation(a.products, b.products))
+
+  if is_permutation(a.products, b.products) {
+    permutation_sorted(a.products, b.products, (x, y) => x < y)
+  }
 }
 
 // The harm to rule out: measurements of two different decays being pooled.
