@@ -1,6 +1,6 @@
 // Settles one entry: finds the decays that it stands for, or the reason that it can't be settled.
 import ./balance
-import ./decay { Decay }
+import ./decay { Decay, Particle }
 import ./notation { BadMarkup, Token }
 import ./particles { Choices, Table }
 import ./scripts { Glyph }
@@ -108,6 +108,38 @@ fn Written.look_up(self, known: Table) -> LookedUp {
   LookedUp { parent, products, may_be_list: 2 <= @part_count < products.size }
 }
 
+// A decay that the names give. It may read an open name only as its neutral row.
+pub spec fn is_plain_decay(decay: Decay, parent: Named, products: [Named]) -> Bool {
+  balance.can_give(parent.choices, products.map(name => name.choices), decay)
+}
+
+// A decay that a paper could mean by the names. It may also read an open name as its negative row.
+pub spec fn is_possible_decay(decay: Decay, parent: Named, products: [Named]) -> Bool {
+  balance.can_give(
+    parent.choices + parent.negatives,
+    products.map(name => name.choices + name.negatives),
+    decay,
+  )
+}
+
+pub spec fn is_sole_decay(decay: Decay, parent: Named, products: [Named]) -> Bool {
+  is_plain_decay(decay, parent, products) and every other: Decay {
+    if is_possible_decay(other, parent, products) { other == decay }
+  }
+}
+
+proof fn widening_loses_nothing(parent: Named, products: [Named]) {
+  claim every decay: Decay {
+    if is_plain_decay(decay, parent, products) { is_possible_decay(decay, parent, products) }
+  }
+
+  prove every picked: List<Particle> {
+    if balance.is_pick(picked, products.map(name => name.choices)) {
+      balance.is_pick(picked, products.map(name => name.choices + name.negatives))
+    }
+  }
+}
+
 // The one decay that balances, and any other that does if an open name is read as its negative row.
 data Resolved { decay: Decay, rival: Decay? }
 
@@ -117,6 +149,15 @@ fn Resolved.unrivaled(self) -> Decay {
 }
 
 fn LookedUp.resolve(self) -> Resolved {
+  claim if succeeds and result.rival is none {
+    not @may_be_list and is_sole_decay(result.decay, @parent, @products)
+  }
+
+  claim if not @may_be_list and (fails or result.rival is not none) {
+    every decay: Decay { not is_sole_decay(decay, @parent, @products) }
+  }
+
+  proof widening_loses_nothing(@parent, @products)
   if @may_be_list { fail Problem.list_of_decays }
 
   match balance.fill_signs(@parent.choices, choices_of(@products)) {
@@ -129,8 +170,24 @@ fn LookedUp.resolve(self) -> Resolved {
 fn choices_of(names: [Named]) -> List<Choices> { names.map(name => name.choices) }
 
 fn rival_of(decay: Decay, parent: Named, products: [Named]) -> Decay? {
-  if not parent.is_open() and products.all(name => not name.is_open()) { return none }
-  outcome = balance.fill_signs(parent.widened(), products.map(name => name.widened()))
+  claim if every other: Decay { is_plain_decay(other, parent, products) == (other == decay) } {
+    (result is none) == is_sole_decay(decay, parent, products)
+  }
+
+  claim if result is some(rival) {
+    rival != decay and is_possible_decay(rival, parent, products)
+  }
+
+  proof widening_loses_nothing(parent, products)
+  if not parent.is_open() and products.all(name => not name.is_open()) {
+    prove products.map(name => name.choices + name.negatives) == products.map(name => name.choices)
+    prove parent.choices + parent.negatives == parent.choices
+    return none
+  }
+
+  widened = products.map(name => name.widened())
+  prove widened == products.map(name => name.choices + name.negatives)
+  outcome = balance.fill_signs(parent.widened(), widened)
   :several(first, second) = outcome else return none
   if first == decay { second } else { first }
 }
