@@ -4,11 +4,20 @@ import ./symbols
 
 // A typed glyph on the baseline may be a script that was flattened. One that was typed raised or
 // lowered has to be so in the form too.
+pub spec fn is_typed_as(typed: [Glyph], form: [Glyph]) -> Bool {
+  typed.size == form.size and every i in 0..typed.size {
+    typed[i] == form[i] or typed[i] == Glyph { char: form[i].char, level: :baseline }
+  }
+}
+
+pub proof fn flattening_loses_no_fit(typed: [Glyph], form: [Glyph]) {
+  require is_typed_as(typed, form)
+
+  claim scripts.characters(typed) == scripts.characters(form)
+}
+
 pub fn fits(typed: [Glyph], form: [Glyph]) -> Bool {
-  claim result
-    == (typed.size == form.size and every i in 0..typed.size {
-      typed[i] == form[i] or typed[i] == Glyph { char: form[i].char, level: :baseline }
-    })
+  claim result == is_typed_as(typed, form)
 
   if typed.size != form.size { return false }
   for i, glyph in typed {

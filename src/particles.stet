@@ -24,6 +24,35 @@ pub type Table {
   forms_by_flattened: Map<Text, List<Form>> = Map(),
   pub readonly longest_form: Size = 0,
 }
+  claim every spelling, _ in @listed { spelling.size <= @longest_form }
+  claim every key, filed in @forms_by_flattened {
+    every form in filed {
+      key == scripts.characters(form.glyphs) and form.glyphs.size <= @longest_form
+    }
+  }
+
+spec fn Table.has_form(self, form: Form) -> Bool {
+  any _, filed in @forms_by_flattened { filed.has(form) }
+}
+
+// A spelling that the table lists means just its row. Any other means what each form that it fits
+// does.
+pub spec fn Table.means(self, typed: [Glyph], choices: [Particle]) -> Bool {
+  if @listed.get(typed) is some(particle) { return choices == [particle] }
+  any form: Form {
+    @has_form(form) and forms.is_typed_as(typed, form.glyphs) and form.choices == choices
+  }
+}
+
+pub spec fn Table.may_also_mean(self, typed: [Glyph], negative: Particle) -> Bool {
+  forms.has_bar(typed) and not @listed.has(typed) and any form: Form {
+    @has_form(form) and forms.is_typed_as(typed, form.glyphs) and form.negatives.has(negative)
+  }
+}
+
+pub proof fn no_name_is_longer(known: Table, typed: [Glyph], choices: [Particle]) {
+  claim if known.means(typed, choices) { typed.size <= known.longest_form }
+}
 
 pub fn Table.of(rows: [Row]) -> Table {
   var families = Families(), negative_rows = Families()
@@ -106,23 +135,22 @@ pub fn Table.listed_as(self, typed: [Glyph]) -> Particle? { @listed.get(typed) }
 
 // Returns everything that one typed name can stand for. More than one means that it's ambiguous.
 pub fn Table.meanings(self, typed: [Glyph]) -> List<Choices> {
-  claim if @listed.get(typed) is some(particle) { result.size == 1 and result[0] == [particle] }
-  claim if not @listed.has(typed) {
-    every meaning in result {
-      any form in @forms_like(typed) { forms.fits(typed, form.glyphs) and form.choices == meaning }
-    }
-  }
+  claim every choices in result { @means(typed, choices) }
+  claim result.all_distinct(choices => choices)
 
   // No meaning is left out, which would make an ambiguous name look settled.
-  claim if not @listed.has(typed) {
-    every form in @forms_like(typed) {
-      if forms.fits(typed, form.glyphs) { result.has(form.choices) }
-    }
+  claim every choices: Choices {
+    if @means(typed, choices) { result.has(choices) }
   }
 
   if @listed_as(typed) is some(particle) { return [[particle]] }
   var found = List<Choices>()
-  for form in @forms_like(typed) {
+  candidates = @forms_like(typed)
+  for at, form in candidates {
+    invariant every each in candidates[..at] {
+      if forms.is_typed_as(typed, each.glyphs) { found.has(each.choices) }
+    }
+
     if forms.fits(typed, form.glyphs) { found.push_unique(form.choices) }
   }
 
@@ -132,6 +160,8 @@ pub fn Table.meanings(self, typed: [Glyph]) -> List<Choices> {
 // Papers write K̄ for K̄⁰ or K⁻. Such a name is open: it means the neutral row, and this returns the
 // negative one. For any other name it returns nothing.
 pub fn Table.negatives(self, typed: [Glyph]) -> List<Particle> {
+  claim every particle: Particle { result.has(particle) == @may_also_mean(typed, particle) }
+
   if not forms.has_bar(typed) or @listed.has(typed) { return [] }
   fitting = @forms_like(typed).filter(form => forms.fits(typed, form.glyphs))
   Set.of(fitting.flat_map(form => form.negatives)).keys()
@@ -144,5 +174,12 @@ pub fn Table.lookalike(self, typed: [Glyph]) -> Particle? {
 }
 
 fn Table.forms_like(self, typed: [Glyph]) -> [Form] {
+  claim every form in result { @has_form(form) }
+  claim every form: Form {
+    if @has_form(form) and forms.is_typed_as(typed, form.glyphs) { result.has(form) }
+  } by {
+    if forms.is_typed_as(typed, form.glyphs) { forms.flattening_loses_no_fit(typed, form.glyphs) }
+  }
+
   @forms_by_flattened.get(scripts.flattened(typed)) else []
 }

@@ -23,8 +23,12 @@ pub fn glyphs_of(runs: [Run]) -> List<Glyph> {
   glyphs
 }
 
+pub spec fn characters(glyphs: [Glyph]) -> [u8] { glyphs.flat_map(glyph => "{glyph.char}".bytes) }
+
 // What ordinary normalization would leave.
 pub fn flattened(glyphs: [Glyph]) -> Text {
+  claim result == characters(glyphs)
+
   var text = ""
   for glyph in glyphs { text.push_char(glyph.char) }
   text
