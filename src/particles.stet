@@ -1,4 +1,6 @@
 // The group's particle table, indexed by every form of each name.
+part specs/particles
+
 import ./decay { Particle }
 import ./forms { Name }
 import ./scripts { Glyph }
@@ -55,36 +57,136 @@ pub proof fn no_name_is_longer(known: Table, typed: [Glyph], choices: [Particle]
 }
 
 pub fn Table.of(rows: [Row]) -> Table {
-  var families = Families(), negative_rows = Families()
-  for index, row in rows {
-    particle = Particle { index, charge: row.charge }
-    families.get_or_insert(Name.of(row.glyphs).family(), []).push(particle)
-    if row.charge != -1 or forms.has_bar(row.glyphs) { continue }
-    for spelling in [row.glyphs] + row.aliases {
-      negative_rows.get_or_insert(Name.of(spelling).family(), []).push(particle)
-    }
-  }
+  claim if succeeds { result.is_made_of(rows) } else { has_shared_spelling(rows) }
 
+  families = families_of(rows)
+  negative_rows = negative_families_of(rows)
   var known = Table { names: rows.map(row => row.name) }
   for index, row in rows {
-    particle = Particle { index, charge: row.charge }
-    family = families[Name.of(row.glyphs).family()]
-    for spelling in [row.glyphs] + row.aliases {
-      known.list(spelling, particle)
-      name = Name.of(spelling)
-      negatives = negatives_of(name, row, family, negative_rows)
-      known.add_forms(name, particle, family, negatives)
-    }
+    invariant known.names == rows.map(each => each.name) and known.has_first_rows(rows, index)
+
+    known.add_row(rows, Particle { index, charge: row.charge }, families, negative_rows)
   }
 
   known
+}
+
+fn families_of(rows: [Row]) -> Families {
+  claim every family: List<Glyph> { (result.get(family) else []) == family_named(rows, family) }
+
+  var families = Families()
+  for index, row in rows {
+    invariant every family: List<Glyph> {
+      (families.get(family) else []) == family_named(rows[..index], family)
+    }
+
+    prove rows[..index + 1][..index] == rows[..index]
+    particle = Particle { index, charge: row.charge }
+    families.get_or_insert(Name.of(row.glyphs).family(), []).push(particle)
+  }
+
+  families
+}
+
+fn negative_families_of(rows: [Row]) -> Families {
+  claim every family: List<Glyph> {
+    (result.get(family) else []) == negatives_named(rows, family)
+  }
+
+  var families = Families()
+  for index, row in rows {
+    invariant every family: List<Glyph> {
+      (families.get(family) else []) == negatives_named(rows[..index], family)
+    }
+
+    prove rows[..index + 1][..index] == rows[..index]
+    if row.charge != -1 or forms.has_bar(row.glyphs) { continue }
+    particle = Particle { index, charge: row.charge }
+    named = Set.of(([row.glyphs] + row.aliases).map(spelling => Name.of(spelling).family()))
+    for family in named {
+      invariant every other: List<Glyph> {
+        (families.get(other) else [])
+          == negatives_named(rows[..index], other)
+            + if named.has(other) and not _rest.has(other) { [particle] } else { [] }
+      }
+
+      families.get_or_insert(family, []).push(particle)
+    }
+  }
+
+  families
+}
+
+fn Table.add_row(
+  edit self,
+  rows: [Row],
+  particle: Particle,
+  families: Families,
+  negative_rows: Families,
+) {
+  proved require is_row(particle, rows)
+  proved require every family: List<Glyph> {
+    (families.get(family) else []) == family_named(rows, family)
+  }
+
+  proved require every family: List<Glyph> {
+    (negative_rows.get(family) else []) == negatives_named(rows, family)
+  }
+
+  claim @names == old @names
+  claim if succeeds {
+    every spelling: List<Glyph> {
+      @listed.get(spelling)
+        == if is_spelling_of(spelling, particle, rows) {
+          particle
+        } else {
+          (old @listed).get(spelling)
+        }
+    }
+  }
+
+  claim every spelling, owner in old @listed { @listed.get(spelling) == owner }
+  claim if fails {
+    any spelling, owner in old @listed {
+      owner != particle and is_spelling_of(spelling, particle, rows)
+    }
+  }
+
+  claim if succeeds {
+    every form: Form {
+      @has_form(form) == ((old self).has_form(form) or is_form_of_row(form, particle, rows))
+    }
+  }
+
+  row = rows[particle.index]
+  family = families[Name.of(row.glyphs).family()]
+  all = [row.glyphs] + row.aliases
+  for at, spelling in all {
+    invariant every each: List<Glyph> {
+      @listed.get(each) == if all[..at].has(each) { particle } else { (old @listed).get(each) }
+    }
+
+    invariant every each, owner in old @listed { @listed.get(each) == owner }
+    invariant every form: Form {
+      @has_form(form)
+        == ((old self).has_form(form)
+          or any each in all[..at] { is_form_of_spelling(form, each, particle, rows) })
+    }
+
+    @list(spelling, particle)
+    name = Name.of(spelling)
+    negatives = negatives_of(name, row, family, negative_rows)
+    prove negatives == negatives_for(name, row, family, rows)
+    @add_forms(name, particle, family, negatives)
+  }
 }
 
 // What else a paper may mean by one of a row's names, if it leaves the sign out.
 fn negatives_of(name: Name, row: Row, family: Choices, negative_rows: Families) -> List<Particle> {
   is_only_neutral = family.size == 1 and row.charge == 0
   if not is_only_neutral or not forms.has_bar(name.stem) or name.has_zero_in_stem() { return [] }
-  [name, Name.of(row.glyphs)].flat_map(each => negative_rows.get(each.unbarred_family()) else [])
+  (negative_rows.get(name.unbarred_family()) else [])
+    + (negative_rows.get(Name.of(row.glyphs).unbarred_family()) else [])
 }
 
 fn Table.list(edit self, spelling: [Glyph], particle: Particle) {
@@ -92,6 +194,11 @@ fn Table.list(edit self, spelling: [Glyph], particle: Particle) {
   claim fails == ((old @listed).get(spelling) is some(owner) and owner != particle)
   claim if succeeds { @listed.get(spelling) == particle }
   claim every name, owner in old @listed { @listed.get(name) == owner }
+  claim every name: List<Glyph> {
+    name == spelling or @listed.get(name) == (old @listed).get(name)
+  }
+
+  claim identical(@forms_by_flattened, old @forms_by_flattened) and @names == old @names
 
   if @listed.get(spelling) is some(owner) and owner != particle {
     fail SharedName { name: spelling, first: owner.index, second: particle.index }
@@ -108,12 +215,28 @@ fn Table.add_forms(
   family: Choices,
   negatives: [Particle],
 ) {
+  claim every form: Form {
+    @has_form(form)
+      == ((old self).has_form(form) or is_form_of_name(form, name, particle, family, negatives))
+  }
+
+  claim identical(@listed, old @listed) and @names == old @names
+
   // A name such as "electron" has no sign to leave out, so it means just its own particle.
   unsigned: Choices = if name.sign is none { [particle] } else { family }
   all = name.signed_forms(particle.charge).map(glyphs => Form { glyphs, choices: [particle] })
     + name.unsigned_forms().map(glyphs => Form { glyphs, choices: unsigned, negatives })
 
-  for form in all {
+  for at, form in all {
+    invariant every each: Form {
+      @has_form(each)
+        == ((old self).has_form(each) or any done in all[..at] {
+          is_variant(each.glyphs, done.glyphs, particle)
+            and each.choices == done.choices
+            and each.negatives == done.negatives
+        })
+    }
+
     @add_form(form)
 
     // A charged name can't end in its bar, since "Sigma+bar" has the opposite charge to Σ̄⁺.
@@ -124,6 +247,12 @@ fn Table.add_forms(
 }
 
 fn Table.add_form(edit self, form: Form) {
+  claim every each: Form {
+    @has_form(each) == ((old self).has_form(each) or each == form)
+  }
+
+  claim identical(@listed, old @listed) and @names == old @names
+
   @forms_by_flattened.get_or_insert(scripts.flattened(form.glyphs), []).push(form)
   @longest_form = max(@longest_form, form.glyphs.size)
 }
