@@ -28,19 +28,40 @@ pub fn fits(typed: [Glyph], form: [Glyph]) -> Bool {
   true
 }
 
+// Whether two names have the same glyphs at the same levels, in any order, but for a raised sign.
+pub spec fn agree_but_for_sign(a: [Glyph], b: [Glyph]) -> Bool {
+  every glyph: Glyph {
+    may_be_in_sign(glyph) or a.count_of(glyph) == b.count_of(glyph)
+  }
+}
+
+pub spec fn may_be_in_sign(glyph: Glyph) -> Bool {
+  glyph.level == :raised and glyph.char is not '*' | '\''
+}
+
 // A name without its charge sign, and the charge that the sign showed if it had one.
 pub data Name { stem: List<Glyph>, sign: Int? }
 
 // The sign is in a superscript that ends the name, or comes before a subscript or a mass. So
 // neither ⁴He nor K-short has one.
 pub fn Name.of(glyphs: [Glyph]) -> Name {
+  claim agree_but_for_sign(result.stem, glyphs)
+
   var end = glyphs.size
-  for run in reverse glyphs.chunks_by(glyph => glyph.level) {
+  runs = glyphs.chunks_by(glyph => glyph.level)
+  for at, run in reverse runs {
+    invariant 0 <= end <= glyphs.size and glyphs[..end] == runs[..at].flat_map(each => each)
+
+    prove runs[..at + 1] == runs[..at] + [run]
+    prove glyphs[..end] == runs[..at].flat_map(each => each) + run
     start = end - run.size
     is_in_place = start > 0 and (end == glyphs.size or may_follow_sign(glyphs[end]))
     sign = charge_shown(scripts.flattened(run.filter(glyph => not is_star_or_prime(glyph))))
     if run[0].level == :raised and is_in_place and sign is not none {
       marks = run.filter(glyph => is_star_or_prime(glyph))
+      prove glyphs == glyphs[..start] + run + glyphs[end..]
+      prove every glyph in run { glyph.level == :raised }
+      prove agree_but_for_sign(marks, run)
       return Name { stem: glyphs[..start] + marks + glyphs[end..], sign }
     }
 
@@ -78,7 +99,11 @@ fn signs_for(charge: i32) -> List<Text> {
 }
 
 // The same for all the charge states of a particle, such as π⁺, π⁰ and π⁻.
-pub fn Name.family(self) -> List<Glyph> { with_first(@stem, :lowered) }
+pub fn Name.family(self) -> List<Glyph> {
+  claim is_permutation(result, @stem)
+
+  with_first(@stem, :lowered)
+}
 
 pub fn has_bar(glyphs: [Glyph]) -> Bool { glyphs.any(glyph => glyph.char == symbols.bar) }
 
@@ -98,6 +123,8 @@ pub fn Name.has_zero_in_stem(self) -> Bool {
 
 // Print stacks a subscript under a superscript, so either may be typed first.
 pub fn Name.unsigned_forms(self) -> List<List<Glyph>> {
+  claim every form in result { is_permutation(form, @stem) }
+
   var found: List<List<Glyph>> = [@stem]
   found.push_unique(with_first(@stem, :lowered))
   found.push_unique(with_first(@stem, :raised))
@@ -105,13 +132,27 @@ pub fn Name.unsigned_forms(self) -> List<List<Glyph>> {
 }
 
 fn with_first(stem: [Glyph], first: scripts.Level) -> List<Glyph> {
-  stem
-    .chunks_by(glyph => glyph.level == :baseline)
-    .flat_map(run => run.sorted_by(glyph => glyph.level != first))
+  claim is_permutation(result, stem)
+
+  runs = stem.chunks_by(glyph => glyph.level == :baseline)
+  sorted = runs.map(run => run.sorted_by(glyph => glyph.level != first))
+  proof {
+    copies = runs.map(run => copy run)
+    prove copies.flat_map(run => run) == stem
+    permutation_flat_map(sorted, copies, run => run)
+  }
+
+  sorted.flat_map(run => run)
 }
 
 // The sign may come at the end, beside a script, or before a mass, as in K*⁰(892).
 pub fn Name.signed_forms(self, charge: i32) -> List<List<Glyph>> {
+  claim every form in result {
+    every glyph: Glyph {
+      glyph.level == :raised or form.count_of(glyph) == @stem.count_of(glyph)
+    }
+  }
+
   var found = List<List<Glyph>>()
   for sign in signs_for(charge) {
     raised = sign.char_list().map(char => Glyph { char, level: :raised })
@@ -129,6 +170,8 @@ pub fn Name.signed_forms(self, charge: i32) -> List<List<Glyph>> {
 
 // Moves a bar from the first letter to the end, as in D0bar.
 pub fn with_bar_last(form: [Glyph]) -> List<Glyph>? {
+  claim if result is some(moved) { is_permutation(moved, form) }
+
   bar = try form.get(1)
   if bar.char != symbols.bar { return none }
   form[..1] + form[2..] + [bar]

@@ -1,4 +1,5 @@
-// What a Table's index should hold, worked out from the rows with no maps.
+// What a Table's index should hold, worked out from the rows with no maps. Each `returns _` only
+// rules out a name that's too long for memory, so that the claims in forms.stet apply.
 part of particles
 
 // The table has each row's spellings and forms, and nothing else.
@@ -54,11 +55,17 @@ spec fn is_form_of_spelling(
   particle: Particle,
   rows: [Row],
 ) -> Bool {
-  if not is_row(particle, rows) { return false }
+  claim if result {
+    form.choices.has(particle)
+      and every glyph in form.glyphs { glyph.level != :lowered or spelling.has(glyph) }
+  }
+
+  if not (is_row(particle, rows) and Name.of(spelling) returns _) { return false }
   row = rows[particle.index]
   name = Name.of(spelling)
   family = family_named(rows, Name.of(row.glyphs).family())
-  is_form_of_name(form, name, particle, family, negatives_for(name, row, family, rows))
+  family.has(particle)
+    and is_form_of_name(form, name, particle, family, negatives_for(name, row, family, rows))
 }
 
 // With its sign, a name means its own row. With a sign left out, it means the row's whole family.
@@ -69,6 +76,16 @@ spec fn is_form_of_name(
   family: [Particle],
   negatives: [Particle],
 ) -> Bool {
+  claim if result {
+    every glyph: Glyph {
+      glyph.level == :raised or form.glyphs.count_of(glyph) == name.stem.count_of(glyph)
+    }
+  }
+
+  if not (name.signed_forms(particle.charge) returns _ and name.unsigned_forms() returns _) {
+    return false
+  }
+
   is_signed = any glyphs in name.signed_forms(particle.charge) {
     is_variant(form.glyphs, glyphs, particle)
   }
@@ -95,7 +112,15 @@ spec fn negatives_for(name: Name, row: Row, family: [Particle], rows: [Row]) -> 
 }
 
 spec fn family_named(rows: [Row], family: [Glyph]) -> [Particle] {
-  rows_where(rows, row => Name.of(row.glyphs).family() == family)
+  rows_where(rows, row => is_in_family(row, family))
+}
+
+spec fn is_in_family(row: Row, family: [Glyph]) -> Bool {
+  claim if result { forms.agree_but_for_sign(row.glyphs, family) }
+
+  Name.of(row.glyphs) returns _
+    and Name.of(row.glyphs).family() returns _
+    and Name.of(row.glyphs).family() == family
 }
 
 spec fn negatives_named(rows: [Row], family: [Glyph]) -> [Particle] {
@@ -119,5 +144,65 @@ spec fn rows_where(rows: [Row], passes: fn(Row) -> Bool) -> [Particle] {
     before + [Particle { index: rows.size - 1, charge: last.charge }]
   } else {
     before
+  }
+}
+
+// The harms to rule out. A name never stands for a particle with a charge that isn't in the table.
+pub proof fn names_mean_rows(known: Table, rows: [Row], typed: [Glyph], choices: [Particle]) {
+  require known.is_made_of(rows)
+
+  claim if known.means(typed, choices) {
+    every particle in choices { is_row(particle, rows) }
+  }
+
+  claim every particle: Particle {
+    if known.may_also_mean(typed, particle) { is_row(particle, rows) and particle.charge == -1 }
+  }
+}
+
+// Rows such as K*⁰ and K*₀ are never taken for charge states of one particle.
+pub proof fn scripts_keep_rows_apart(
+  known: Table,
+  rows: [Row],
+  typed: [Glyph],
+  choices: [Particle],
+  a: Particle,
+  b: Particle,
+) {
+  require known.is_made_of(rows), known.means(typed, choices)
+  require choices.has(a), choices.has(b), is_row(a, rows), is_row(b, rows)
+
+  claim forms.agree_but_for_sign(rows[a.index].glyphs, rows[b.index].glyphs)
+}
+
+// D₀ is never taken for D⁰.
+pub proof fn subscripts_stay_lowered(
+  known: Table,
+  rows: [Row],
+  typed: [Glyph],
+  choices: [Particle],
+) {
+  require known.is_made_of(rows), known.means(typed, choices)
+
+  claim any particle in choices { has_subscripts_of(typed, particle, rows) }
+
+  if known.listed.get(typed) is some(particle) {
+    prove is_spelling_of(typed, particle, rows)
+    prove has_subscripts_of(typed, particle, rows)
+    return
+  }
+
+  prove every form: Form {
+    every particle: Particle {
+      if is_form_of_row(form, particle, rows) and forms.is_typed_as(typed, form.glyphs) {
+        form.choices.has(particle) and has_subscripts_of(typed, particle, rows)
+      }
+    }
+  }
+}
+
+pub spec fn has_subscripts_of(typed: [Glyph], particle: Particle, rows: [Row]) -> Bool {
+  is_row(particle, rows) and any spelling in spellings(rows[particle.index]) {
+    every glyph in typed { glyph.level != :lowered or spelling.has(glyph) }
   }
 }
