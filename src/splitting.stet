@@ -1,49 +1,163 @@
 // Splits a word such as K⁻π⁺π⁺ into the table's names.
+part proofs/splitting
+
 import ./decay { Particle }
 import ./particles { Choices, Table }
 import ./scripts { Glyph }
 
 // One name in a word. It has `negatives` if it's open, as K̄ is.
-pub data Named { choices: Choices, negatives: List<Particle> = [] }
+pub data Named { typed: ProofOnly<List<Glyph>>, choices: Choices, negatives: List<Particle> = [] }
 
 pub fn Named.is_open(self) -> Bool { not @negatives.is_empty() }
 
 pub fn Named.widened(self) -> Choices { @choices + @negatives }
 
+spec fn is_name(known: Table, name: Named) -> Bool {
+  0 < name.typed.size <= Size.max_items()
+    and known.means(name.typed, name.choices)
+    and name.negatives == known.negatives(name.typed)
+}
+
+// Whether the names make up the whole word, with nothing left over.
+spec fn is_split(known: Table, word: [Glyph], names: [Named]) -> Bool {
+  names.flat_map(name => name.typed) == word and every name in names { is_name(known, name) }
+}
+
+// A word that the table lists is one name.
+pub spec fn is_reading(known: Table, word: [Glyph], names: [Named]) -> Bool {
+  if known.listed_as(word) is some(particle) {
+    return names is [name]
+      and name.typed == word
+      and name.choices == [particle]
+      and name.negatives.is_empty()
+  }
+
+  names.size > 0 and is_split(known, word, names)
+}
+
 // The last name of one way to read the start of a word. The way to read what's before that name is
 // `ways[start][way]`.
-data Step { name: Named, start: Size, way: Size }
+data Step { name: Named, start: Size, way: Size, names: ProofOnly<List<Named>> }
 
 // Returns the ways to read a word. It stops at two, which is enough to show that it's ambiguous.
 pub fn readings(known: Table, word: [Glyph]) -> List<List<Named>> {
-  if known.listed_as(word) is some(particle) { return [[Named { choices: [particle] }]] }
-
-  // ways[end] has the ways to read word[..end].
-  var ways = List.filled(word.size + 1, List<Step>())
-  for start in 0..word.size {
-    ways_before = if start == 0 { 1 } else { ways[start].size }
-    if ways_before == 0 { continue }
-    for end in start + 1..=min(word.size, start + known.longest_form) {
-      for choices in known.meanings(word[start..end]) {
-        name = Named { choices, negatives: known.negatives(word[start..end]) }
-        for way in 0..ways_before {
-          if ways[end].size < 2 { ways[end].push(Step { name, start, way }) }
-        }
-      }
-    }
+  claim every names in result { is_reading(known, word, names) }
+  claim result.size < 2 or (result.size == 2 and result[0] != result[1])
+  claim every names: List<Named> {
+    if result.size < 2 and is_reading(known, word, names) { result.has(names) }
   }
 
+  if known.listed_as(word) is some(particle) {
+    return [[Named { typed: proof_only(word), choices: [particle] }]]
+  }
+
+  // ways[end] has the ways to read word[..end].
+  var ways = List<List<Step>>()
+  ways.reserve(word.size + 1)
+  ways.push([])
+  for end in 1..word.size + 1 {
+    invariant ways.size == end and ways[0].is_empty() and are_linked(ways)
+    invariant every done in 1..end { are_ways(known, word[..done], ways[done]) }
+
+    prove every done in 1..end { word[..end][..done] == word[..done] }
+    ways.push(last_steps(known, word[..end], ways))
+  }
+
+  prove word[..word.size] == word
   ways[word.size].map(last => names_up_to(last, ways))
 }
 
+fn last_steps(known: Table, word: [Glyph], ways: [List<Step>]) -> List<Step> {
+  proved require ways.size == word.size and word.size > 0
+  proved require every end in 1..word.size { are_ways(known, word[..end], ways[end]) }
+  claim are_ways(known, word, result) and every step in result { is_linked(step, ways) }
+
+  proof last_name_is_short(known, word)
+  var steps = List<Step>()
+  for start in max(word.size - known.longest_form, 0)..word.size {
+    invariant are_steps_before(known, word, steps, start, ways)
+
+    add_steps(edit steps, known, word, start, ways)
+  }
+
+  steps.truncate(2)
+  steps
+}
+
+// Adds the ways to read a word whose last name begins at `start`.
+fn add_steps(edit steps: List<Step>, known: Table, word: [Glyph], start: Size, ways: [List<Step>]) {
+  proved require start < word.size and ways.size == word.size
+  proved require start == 0 or are_ways(known, word[..start], ways[start])
+  proved require are_steps_before(known, word, steps, start, ways)
+  claim are_steps_before(known, word, steps, start + 1, ways) by {
+    prove every names: List<Named> {
+      if names.size > 0 and is_split(known, word, names) and last_start(word, names) == start {
+        stand_for(steps, names)
+      }
+    } by {
+      if names.size > 0 and is_split(known, word, names) { split_without_last(known, word, names) }
+    }
+  }
+
+  ways_before = if start == 0 { 1 } else { ways[start].size }
+  if ways_before == 0 { return }
+
+  typed = word[start..]
+  meanings = known.meanings(typed)
+  for at, choices in meanings {
+    invariant (old steps).is_prefix_of(steps) and steps.all_distinct(step => step.names)
+    invariant every step in steps {
+      is_step(known, word, step, ways)
+        and (step.start < start or (step.start == start and meanings[..at].has(step.name.choices)))
+    }
+
+    invariant steps.size >= at and (at == 0 or steps.size >= ways_before)
+    invariant at == 0 or any step in steps {
+      step.start == start and step.way == 0 and step.name.choices == meanings[0]
+    }
+
+    name = Named { typed: proof_only(typed), choices, negatives: known.negatives(typed) }
+    spec before = steps
+    for way in 0..ways_before {
+      invariant steps.size == before.size + way and before.is_prefix_of(steps)
+      invariant every done in 0..way {
+        steps[before.size + done].name == name
+          and steps[before.size + done].way == done
+          and steps[before.size + done].start == start
+      }
+
+      invariant every step in steps { is_step(known, word, step, ways) }
+
+      proof split_with_last(known, word, start, names_before(ways, start, way), name)
+      steps.push(Step {
+        name,
+        start,
+        way,
+        names: proof_only(names_before(ways, start, way) + [name]),
+      })
+    }
+
+    prove steps[before.size].start == start
+      and steps[before.size].way == 0
+      and steps[before.size].name == name
+  }
+}
+
 fn names_up_to(last: Step, ways: [List<Step>]) -> List<Named> {
+  proved require are_linked(ways) and is_linked(last, ways)
+  claim result == last.names
+
   var names: List<Named> = [last.name], start = last.start, way = last.way
   while start > 0 {
+    invariant start < ways.size and (start == 0 or way < ways[start].size)
+    invariant names_before(ways, start, way) + names.reversed() == last.names
+
     step = ways[start][way]
     names.push(step.name)
     start = step.start
     way = step.way
   }
 
-  names.reversed()
+  names.reverse()
+  names
 }

@@ -1,0 +1,97 @@
+// Why keeping two ways to read each start of a word never misses a second reading.
+part of splitting
+
+spec fn names_before(ways: [List<Step>], start: Int, way: Int) -> [Named] {
+  if 0 < start < ways.size and 0 <= way < ways[start].size { ways[start][way].names } else { [] }
+}
+
+spec fn is_linked(step: Step, ways: [List<Step>]) -> Bool {
+  step.start < ways.size
+    and (step.start == 0 or step.way < ways[step.start].size)
+    and step.names == names_before(ways, step.start, step.way) + [step.name]
+}
+
+spec fn are_linked(ways: [List<Step>]) -> Bool {
+  every steps in ways {
+    every step in steps { is_linked(step, ways) }
+  }
+}
+
+spec fn last_start(word: [Glyph], names: [Named]) -> Int {
+  word.size - (names.last()?.typed.size else 0)
+}
+
+spec fn is_step(known: Table, word: [Glyph], step: Step, ways: [List<Step>]) -> Bool {
+  is_split(known, word, step.names)
+    and is_linked(step, ways)
+    and step.start == last_start(word, step.names)
+}
+
+// The steps stand for all the readings whose last name begins before `limit`.
+spec fn are_steps_before(
+  known: Table,
+  word: [Glyph],
+  steps: [Step],
+  limit: Int,
+  ways: [List<Step>],
+) -> Bool {
+  steps.all_distinct(step => step.names)
+    and (every step in steps { step.start < limit and is_step(known, word, step, ways) })
+    and every names: List<Named> {
+      if names.size > 0 and is_split(known, word, names) and last_start(word, names) < limit {
+        stand_for(steps, names)
+      }
+    }
+}
+
+// A reading may only be left out once two others have been kept.
+spec fn stand_for(steps: [Step], names: [Named]) -> Bool {
+  steps.size >= 2 or (steps.size == 1 and steps[0].names == names)
+}
+
+spec fn are_ways(known: Table, word: [Glyph], steps: [Step]) -> Bool {
+  (steps.size < 2 or (steps.size == 2 and steps[0].names != steps[1].names))
+    and (every step in steps { is_split(known, word, step.names) })
+    and every names: List<Named> {
+      if is_split(known, word, names) { stand_for(steps, names) }
+    }
+}
+
+proof fn last_name_is_short(known: Table, word: [Glyph]) {
+  claim every names: List<Named> {
+    if names.size > 0 and is_split(known, word, names) {
+      max(word.size - known.longest_form, 0) <= last_start(word, names) < word.size
+    }
+  } by {
+    if names.size > 0 and is_split(known, word, names) {
+      split_without_last(known, word, names)
+      particles.no_name_is_longer(known, names[names.size - 1].typed, names[names.size - 1].choices)
+    }
+  }
+}
+
+proof fn split_with_last(known: Table, word: [Glyph], start: Size, names: [Named], name: Named) {
+  require start <= word.size,
+    is_split(known, word[..start], names),
+    is_name(known, name),
+    name.typed == word[start..]
+
+  claim is_split(known, word, names + [name])
+
+  flat_map_join(names, [name], each => each.typed)
+  prove word == word[..start] + word[start..]
+}
+
+proof fn split_without_last(known: Table, word: [Glyph], names: [Named]) {
+  require names.size > 0, is_split(known, word, names)
+
+  spec start = last_start(word, names)
+  spec last = names[names.size - 1]
+  claim 0 <= start < word.size and last.typed == word[start..] and is_name(known, last)
+  claim is_split(known, word[..start], names[..names.size - 1])
+    and (start == 0) == (names.size == 1)
+  claim names == names[..names.size - 1] + [last]
+
+  prove names == names[..names.size - 1] + [last]
+  flat_map_join(names[..names.size - 1], [last], each => each.typed)
+}
