@@ -1,4 +1,6 @@
 // Settles one entry: finds the decays that it stands for, or the reason that it can't be settled.
+part specs/entry, proofs/entry
+
 import ./balance
 import ./decay { Decay, Particle }
 import ./notation { BadMarkup, Token }
@@ -29,14 +31,29 @@ pub fn settle(known: Table, line: [u8]) -> List<Decay> {
   text = line.utf8() else fail Problem.not_utf8
   (before, after) = text.cut_last(':')
   tokens = notation.tokens(after else before) catch e { fail Problem.bad_markup(e) }
-  written = Written.of(tokens)
+  Written.of(tokens).settle(known)
+}
 
-  upper = written.with_signs(:upper).look_up(known)
-  if not written.has_double_sign() { return [upper.resolve().unrivaled()] }
+fn Written.settle(self, known: Table) -> List<Decay> {
+  claim if succeeds {
+    1 <= result.size <= 2 and (result.size == 1 or result[0] != result[1])
+  }
+
+  claim if succeeds {
+    @means(known, :upper, result[0]) and @means(known, :lower, result[result.size - 1])
+  }
+
+  claim if fails {
+    (every decay: Decay { not @means(known, :upper, decay) })
+      or every decay: Decay { not @means(known, :lower, decay) }
+  }
+
+  upper = @look_up(known, :upper)
+  if not @has_double_sign() { return [upper.resolve().unrivaled()] }
 
   // The upper half's problem is reported first, except that in either half the commas come after
   // the names and before the charges, and a rival comes last.
-  lower = written.with_signs(:lower).look_up(known) catch problem {
+  lower = @look_up(known, :lower) catch problem {
     if not upper.may_be_list { _ = upper.resolve() }
     fail problem
   }
@@ -82,62 +99,46 @@ table sign_in(half: Half, char: Char) -> Char {
   _      | _   => char
 }
 
-fn Written.has_double_sign(self) -> Bool { @with_signs(:upper) != self }
+fn Written.has_double_sign(self) -> Bool {
+  claim result
+    or (as_in(:upper, @parent) == as_in(:lower, @parent)
+      and @products.map(word => as_in(:upper, word)) == @products.map(word => as_in(:lower, word)))
 
-fn Written.with_signs(self, half: Half) -> Written {
-  Written {
-    parent: word_in(half, @parent),
-    products: @products.map(word => word_in(half, word)),
-    part_count: @part_count,
-  }
+  is_double_signed(@parent) or @products.any(word => is_double_signed(word))
+}
+
+fn is_double_signed(word: [Glyph]) -> Bool {
+  claim result or as_in(:upper, word) == as_in(:lower, word)
+
+  word.any(glyph => sign_in(:upper, glyph.char) != glyph.char)
 }
 
 fn word_in(half: Half, word: [Glyph]) -> List<Glyph> {
+  claim result == as_in(half, word)
+
   word.map(glyph => Glyph { ..glyph, char: sign_in(half, glyph.char) })
 }
 
 // One half of an entry, with its names looked up.
 data LookedUp { parent: Named, products: List<Named>, may_be_list: Bool }
 
-fn Written.look_up(self, known: Table) -> LookedUp {
-  [parent] = names_in(known, @parent) else fail Problem.not_one_parent
-  products = @products.flat_map(word => names_in(known, word))
+fn Written.look_up(self, known: Table, half: Half) -> LookedUp {
+  claim every decay: Decay {
+    @means(known, half, decay)
+      == (succeeds
+        and not result.may_be_list
+        and is_sole_decay(decay, result.parent, result.products))
+  }
+
+  [parent] = names_in(known, word_in(half, @parent)) else fail Problem.not_one_parent
+  words = @products.map(word => word_in(half, word))
+  prove words == @products.map(word => as_in(half, word))
+  products = names_in_all(known, words)
+  prove @has_names(known, half, parent, products)
   if products.size < 2 { fail Problem.too_few_products }
 
   // With more particles than parts, some part has several, as in "γγ, π⁺π⁻π⁰".
   LookedUp { parent, products, may_be_list: 2 <= @part_count < products.size }
-}
-
-// A decay that the names give. It may read an open name only as its neutral row.
-pub spec fn is_plain_decay(decay: Decay, parent: Named, products: [Named]) -> Bool {
-  balance.can_give(parent.choices, products.map(name => name.choices), decay)
-}
-
-// A decay that a paper could mean by the names. It may also read an open name as its negative row.
-pub spec fn is_possible_decay(decay: Decay, parent: Named, products: [Named]) -> Bool {
-  balance.can_give(
-    parent.choices + parent.negatives,
-    products.map(name => name.choices + name.negatives),
-    decay,
-  )
-}
-
-pub spec fn is_sole_decay(decay: Decay, parent: Named, products: [Named]) -> Bool {
-  is_plain_decay(decay, parent, products) and every other: Decay {
-    if is_possible_decay(other, parent, products) { other == decay }
-  }
-}
-
-proof fn widening_loses_nothing(parent: Named, products: [Named]) {
-  claim every decay: Decay {
-    if is_plain_decay(decay, parent, products) { is_possible_decay(decay, parent, products) }
-  }
-
-  prove every picked: List<Particle> {
-    if balance.is_pick(picked, products.map(name => name.choices)) {
-      balance.is_pick(picked, products.map(name => name.choices + name.negatives))
-    }
-  }
 }
 
 // The one decay that balances, and any other that does if an open name is read as its negative row.
@@ -206,8 +207,35 @@ pub proof fn rivals_ignore_order(decay: Decay, parent: Named, a: [Named], b: [Na
   )
 }
 
+fn names_in_all(known: Table, words: [List<Glyph>]) -> List<Named> {
+  claim if succeeds { are_names_of(known, words, result) }
+  claim every names: List<Named> {
+    if are_names_of(known, words, names) { succeeds and result == names }
+  }
+
+  var names = List<Named>()
+  spec var readings: List<List<Named>> = []
+  for at, word in words {
+    invariant are_sole_readings(known, words[..at], readings)
+      and names == readings.flat_map(reading => reading)
+
+    reading = names_in(known, word)
+    spec readings = readings + [reading]
+    names.append(reading)
+  }
+
+  prove words[..words.size] == words
+  proof names_are_unique(known, words, readings)
+  names
+}
+
 // Charge never picks between two readings of a word, as that could hide a mistake in the entry.
 fn names_in(known: Table, word: [Glyph]) -> List<Named> {
+  claim if succeeds { is_sole_reading(known, word, result) }
+  claim if fails {
+    every names: List<Named> { not is_sole_reading(known, word, names) }
+  }
+
   match splitting.readings(known, word) {
     [] => fail Problem.unknown_name(word)
     [names] => names

@@ -1,0 +1,76 @@
+// What an entry means, said without any of the searches that find it.
+part of entry
+
+// Whether one half of an entry stands for this decay, and could be read as no other.
+spec fn Written.means(self, known: Table, half: Half, decay: Decay) -> Bool {
+  any parent: Named {
+    any products: List<Named> {
+      @has_names(known, half, parent, products)
+        and products.size >= 2
+        and (@part_count < 2 or @part_count >= products.size)
+        and is_sole_decay(decay, parent, products)
+    }
+  }
+}
+
+spec fn Written.has_names(
+  self,
+  known: Table,
+  half: Half,
+  parent: Named,
+  products: [Named],
+) -> Bool {
+  is_sole_reading(known, as_in(half, @parent), [parent])
+    and are_names_of(known, @products.map(word => as_in(half, word)), products)
+}
+
+// The upper half has + for ± and - for ∓, and the lower half has the opposite.
+spec fn as_in(half: Half, word: [Glyph]) -> List<Glyph> {
+  word.map(glyph => {
+    if glyph.char is not '±' | '∓' { return glyph }
+    Glyph {
+      level: glyph.level,
+      char: if (glyph.char == '±') == (half == :upper) { '+' } else { '-' },
+    }
+  })
+}
+
+// Whether the names are those of each word in turn.
+spec fn are_names_of(known: Table, words: [List<Glyph>], names: [Named]) -> Bool {
+  any readings: List<List<Named>> {
+    are_sole_readings(known, words, readings) and readings.flat_map(reading => reading) == names
+  }
+}
+
+spec fn are_sole_readings(known: Table, words: [List<Glyph>], readings: [List<Named>]) -> Bool {
+  readings.size == words.size
+    and every i in 0..words.size { is_sole_reading(known, words[i], readings[i]) }
+}
+
+spec fn is_sole_reading(known: Table, word: [Glyph], names: [Named]) -> Bool {
+  word.size <= Size.max_items()
+    and splitting.is_reading(known, word, names)
+    and every other: List<Named> {
+      if splitting.is_reading(known, word, other) { other == names }
+    }
+}
+
+// A decay that the names give. It may read an open name only as its neutral row.
+spec fn is_plain_decay(decay: Decay, parent: Named, products: [Named]) -> Bool {
+  balance.can_give(parent.choices, products.map(name => name.choices), decay)
+}
+
+// A decay that a paper could mean by the names. It may also read an open name as its negative row.
+spec fn is_possible_decay(decay: Decay, parent: Named, products: [Named]) -> Bool {
+  balance.can_give(
+    parent.choices + parent.negatives,
+    products.map(name => name.choices + name.negatives),
+    decay,
+  )
+}
+
+spec fn is_sole_decay(decay: Decay, parent: Named, products: [Named]) -> Bool {
+  is_plain_decay(decay, parent, products) and every other: Decay {
+    if is_possible_decay(other, parent, products) { other == decay }
+  }
+}
