@@ -3,7 +3,7 @@ part specs/entry, proofs/entry
 
 import ./balance
 import ./decay { Decay, Particle }
-import ./notation { BadMarkup, Token }
+import ./notation { BadMarkup, Token, TokenKind }
 import ./particles { Choices, Table }
 import ./scripts { Glyph }
 import ./splitting { Named }
@@ -28,25 +28,55 @@ pub fn settle(known: Table, line: [u8]) -> List<Decay> {
   claim if succeeds { 1 <= result.size <= 2 }
   claim if succeeds and result.size == 2 { result[0] != result[1] }
 
-  text = line.utf8() else fail Problem.not_utf8
-  (before, after) = text.cut_last(':')
-  tokens = notation.tokens(after else before) catch e { fail Problem.bad_markup(e) }
-  Written.of(tokens).settle(known)
-}
-
-fn Written.settle(self, known: Table) -> List<Decay> {
+  // Proofs can't call the Python code, so the other claims start from the tokens that it led to.
   claim if succeeds {
-    1 <= result.size <= 2 and (result.size == 1 or result[0] != result[1])
-  }
-
-  claim if succeeds {
-    @means(known, :upper, result[0]) and @means(known, :lower, result[result.size - 1])
+    last notation.tokens returned tokens and settle_tokens(known, tokens) == result
   }
 
   claim if fails {
-    (every decay: Decay { not @means(known, :upper, decay) })
-      or every decay: Decay { not @means(known, :lower, decay) }
+    every notation.tokens(_) returned tokens { settle_tokens(known, tokens) fails _ }
   }
+
+  text = line.utf8() else fail Problem.not_utf8
+  (before, after) = text.cut_last(':')
+  tokens = notation.tokens(after else before) catch e { fail Problem.bad_markup(e) }
+  settle_tokens(known, tokens)
+}
+
+fn settle_tokens(known: Table, tokens: [Token]) -> List<Decay> {
+  claim if Written.of(tokens) returns written {
+    if succeeds { written.is_settled_as(known, result) } else { not written.has_meaning(known) }
+  }
+
+  claim if Written.of(tokens) fails _ { fails }
+
+  Written.of(tokens).settle(known)
+}
+
+// If one order of the products is settled, so is every other, and as the same decays.
+pub proof fn order_is_ignored(known: Table, a: [Token], b: [Token]) {
+  require is_reordering(a, b)
+
+  claim if settle_tokens(known, a) returns decays { settle_tokens(known, b) == decays }
+
+  if Written.of(a) returns first {
+    prove Written.of(b) succeeds
+    second = Written.of(b)
+    prove is_permutation([first.parent] + first.products, [first.parent] + second.products)
+    meaning_ignores_order(known, :upper, first, second)
+    meaning_ignores_order(known, :lower, first, second)
+    meaning_is_unique(known, :upper, second)
+    meaning_is_unique(known, :lower, second)
+    if settle_tokens(known, a) returns decays {
+      prove second.is_settled_as(known, decays)
+      prove second.has_meaning(known)
+    }
+  }
+}
+
+fn Written.settle(self, known: Table) -> List<Decay> {
+  claim if succeeds { @is_settled_as(known, result) }
+  claim if fails { not @has_meaning(known) }
 
   upper = @look_up(known, :upper)
   if not @has_double_sign() { return [upper.resolve().unrivaled()] }
@@ -70,23 +100,36 @@ fn Written.settle(self, known: Table) -> List<Decay> {
 data Written { parent: List<Glyph>, products: List<List<Glyph>>, part_count: Int }
 
 fn Written.of(tokens: [Token]) -> Written {
-  sides = tokens.split_where(token => token == :arrow)
+  claim if succeeds { [result.parent] + result.products == words_in(tokens) }
+
+  part_count = count_parts(layout_of(tokens))
+  var words = tokens.filter_map(token => if token is :word(glyphs) { copy glyphs } else { none })
+  parent = words.remove(0)
+  Written { parent, products: words, part_count }
+}
+
+fn layout_of(tokens: [Token]) -> List<TokenKind> { tokens.map(token => token.kind()) }
+
+// Fails unless there's one arrow, with one word before it. It isn't given the words themselves, so
+// their order can't matter to it.
+fn count_parts(layout: [TokenKind]) -> Int {
+  claim if succeeds {
+    layout.split_where(kind => kind == :arrow) is [left, _] and left.count_of(:word) == 1
+  }
+
+  sides = layout.split_where(kind => kind == :arrow)
   if sides.size > 2 { fail Problem.several_arrows }
   [left, right] = sides else fail Problem.no_arrow
-  [:word(parent)] = left.filter(token => token != :comma) else fail Problem.not_one_parent
+  if left.filter(kind => kind != :comma) is not [:word] { fail Problem.not_one_parent }
 
   // A + that isn't between two names may be a charge that came adrift.
   if right.has(:plus)
-      and right.split_where(token => token == :plus).any(part => not has_word(part)) {
+      and right.split_where(kind => kind == :plus).any(part => not part.has(:word)) {
     fail Problem.stray_plus
   }
 
-  products = right.filter_map(token => if token is :word(glyphs) { copy glyphs } else { none })
-  part_count = right.split_where(token => token == :comma).count(part => has_word(part))
-  Written { parent, products, part_count }
+  right.split_where(kind => kind == :comma).count(part => part.has(:word))
 }
-
-fn has_word(tokens: [Token]) -> Bool { tokens.any(token => token is :word(_)) }
 
 // By convention, all the upper signs of an entry go together, and so do all the lower.
 type Half = upper | lower
@@ -135,6 +178,7 @@ fn Written.look_up(self, known: Table, half: Half) -> LookedUp {
   prove words == @products.map(word => as_in(half, word))
   products = names_in_all(known, words)
   prove @has_names(known, half, parent, products)
+  proof meaning_follows_names(known, half, self, parent, products)
   if products.size < 2 { fail Problem.too_few_products }
 
   // With more particles than parts, some part has several, as in "γγ, π⁺π⁻π⁰".

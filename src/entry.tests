@@ -143,3 +143,35 @@ test "an entry is settled just when a paper could mean only one decay by it" (li
     expect Set.of(found.map(decay => names_of(known, decay))) == plain[0].union(plain[1])
   }
 }
+
+// The proof starts from tokens. This covers the text, where a word could take from the next one.
+const typed_names =
+  `K+ K- K± K-+ K0 K0S K-short Kstar^0 K*0 Kbar K0bar anti-K0 \bar{K}^0 \overline{K} `
+    + `pi \pi^- π⁰ piplus pizero pi+- mu e- nu_e nu_mubar p pbar antiproton n eta etaprime φ photon X`
+
+type Picks = List<u8> where 2 <= it.size <= 4
+
+fn outcome(known: Table, line: Str) -> List<Decay>? {
+  settle(known, line) catch _ { return none }
+}
+
+test "products that are typed in another order give the same decays" (entries: List<Picks>) {
+  known = sample()
+  separator = each(" ", ",", " + ")
+  all = typed_names.words().list()
+  for picks in entries {
+    words = picks.map(pick => all[Int(pick) % all.size])
+    for parent in ["Z", "D±", "Bbar"] {
+      expected = outcome(known, "{parent} -> {words.join(separator)}")
+      for reordered in [words.reversed(), words[1..] + words[..1]] {
+        expect outcome(known, "{parent} -> {reordered.join(separator)}") == expected
+      }
+    }
+  }
+}
+
+test "names that are run together may spell something else, and are then reported" {
+  known = table_file.read("name,charge\nZ,0\ne⁺,1\ne⁻,-1\nτ⁺,1\nτ⁻,-1\nη,0\n")
+  expect settle(known, each("Z -> tau+e", "Z -> e-tau+")) == settle(known, "Z -> e tau+")
+  expect settle(known, "Z -> etau+") fails :unknown_name(_)
+}

@@ -6,6 +6,17 @@ import ./symbols
 // A word is one particle's name, or several that were run together.
 pub type Token = word(List<Glyph>) | arrow | plus | comma
 
+pub type TokenKind = word | arrow | plus | comma
+
+pub fn Token.kind(self) -> TokenKind {
+  match self {
+    :word(_) => :word
+    :arrow => :arrow
+    :plus => :plus
+    :comma => :comma
+  }
+}
+
 pub table BadMarkup | message: Str {
   unmatched_brace   | "the braces don't match"
   dangling_mark     | "a ^, a _ or a bar has nothing after it"

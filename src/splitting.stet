@@ -25,6 +25,7 @@ spec fn is_split(known: Table, word: [Glyph], names: [Named]) -> Bool {
 
 // A word that the table lists is one name.
 pub spec fn is_reading(known: Table, word: [Glyph], names: [Named]) -> Bool {
+  opaque
   if known.listed_as(word) is some(particle) {
     return names is [name]
       and name.typed == word

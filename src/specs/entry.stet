@@ -1,6 +1,31 @@
 // What an entry means, said without any of the searches that find it.
 part of entry
 
+spec fn words_in(tokens: [Token]) -> [List<Glyph>] {
+  tokens.filter_map(token => if token is :word(glyphs) { glyphs } else { none })
+}
+
+// The separators and the first word stay where they are, and the other words may change places.
+spec fn is_reordering(a: [Token], b: [Token]) -> Bool {
+  layout_of(a) == layout_of(b)
+    and words_in(a).first() == words_in(b).first()
+    and is_permutation(words_in(a), words_in(b))
+}
+
+spec fn Written.has_meaning(self, known: Table) -> Bool {
+  (any decay: Decay { @means(known, :upper, decay) })
+    and any decay: Decay { @means(known, :lower, decay) }
+}
+
+spec fn Written.is_settled_as(self, known: Table, decays: [Decay]) -> Bool {
+  match decays {
+    [both] => @means(known, :upper, both) and @means(known, :lower, both)
+    [upper, lower] =>
+      upper != lower and @means(known, :upper, upper) and @means(known, :lower, lower)
+    else => false
+  }
+}
+
 // Whether one half of an entry stands for this decay, and could be read as no other.
 spec fn Written.means(self, known: Table, half: Half, decay: Decay) -> Bool {
   any parent: Named {
@@ -26,6 +51,7 @@ spec fn Written.has_names(
 
 // The upper half has + for ± and - for ∓, and the lower half has the opposite.
 spec fn as_in(half: Half, word: [Glyph]) -> List<Glyph> {
+  opaque
   word.map(glyph => {
     if glyph.char is not '±' | '∓' { return glyph }
     Glyph {
@@ -48,7 +74,7 @@ spec fn are_sole_readings(known: Table, words: [List<Glyph>], readings: [List<Na
 }
 
 spec fn is_sole_reading(known: Table, word: [Glyph], names: [Named]) -> Bool {
-  word.size <= Size.max_items()
+  max(word.size, names.size) <= Size.max_items()
     and splitting.is_reading(known, word, names)
     and every other: List<Named> {
       if splitting.is_reading(known, word, other) { other == names }
@@ -70,6 +96,7 @@ spec fn is_possible_decay(decay: Decay, parent: Named, products: [Named]) -> Boo
 }
 
 spec fn is_sole_decay(decay: Decay, parent: Named, products: [Named]) -> Bool {
+  opaque
   is_plain_decay(decay, parent, products) and every other: Decay {
     if is_possible_decay(other, parent, products) { other == decay }
   }
