@@ -35,6 +35,8 @@
 - Without braces, `^` and `_` cover one character or one spelled-out Greek letter.
 - A decay has one parent, one arrow and at least two products. Chains, collisions, counts such as
   `2γ`, and `+ c.c.` are unsettled.
+- A line ends at LF or CR LF. One with any other line break in the middle (a lone CR, VT, FF, NEL,
+  U+2028 or U+2029) is unsettled, even if it begins with `#`, since it may hold several entries.
 - A label runs to the line's last colon. A `+` between spaces separates two products.
 - A part between commas that has no name, such as a lone `+`, counts as empty. A comma in a label,
   in a script or before the arrow divides nothing, and in the table it's the same as a space.

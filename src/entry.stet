@@ -1,6 +1,7 @@
 // Settles one entry: finds the decays that it stands for, or the reason that it can't be settled.
 part specs/entry, proofs/entry
 
+import unicode
 import ./balance
 import ./decay { Decay, Particle }
 import ./notation { BadMarkup, Token, TokenKind }
@@ -10,6 +11,7 @@ import ./splitting { Named }
 
 pub type Problem =
   | not_utf8
+  | several_lines
   | bad_markup(BadMarkup)
   | no_arrow
   | several_arrows
@@ -28,6 +30,14 @@ pub fn settle(known: Table, line: [u8]) -> List<Decay> {
   claim if succeeds { 1 <= result.size <= 2 }
   claim if succeeds and result.size == 2 { result[0] != result[1] }
 
+  // All of the line after its last colon is read.
+  claim if line.utf8() is some(whole) and not may_be_several_lines(whole) { notation.tokens called }
+  claim before notation.tokens(typed) {
+    line.ends_with(typed)
+      and not typed.has(':')
+      and (typed == line or line[line.size - typed.size - 1] == ':')
+  }
+
   // Proofs can't call the Python code, so the other claims start from the tokens that it led to.
   claim if succeeds {
     last notation.tokens returned tokens and settle_tokens(known, tokens) == result
@@ -38,9 +48,17 @@ pub fn settle(known: Table, line: [u8]) -> List<Decay> {
   }
 
   text = line.utf8() else fail Problem.not_utf8
+  if may_be_several_lines(text) { fail Problem.several_lines }
   (before, after) = text.cut_last(':')
   tokens = notation.tokens(after else before) catch e { fail Problem.bad_markup(e) }
   settle_tokens(known, tokens)
+}
+
+// An editor may show any of these as the end of a line. What follows would be lost in a comment,
+// and what comes before it in a label.
+pub fn may_be_several_lines(text: Str) -> Bool {
+  unicode.trim(text).chars
+    .any(char => char is '\r' | '\u{b}' | '\u{c}' | '\u{85}' | '\u{2028}' | '\u{2029}')
 }
 
 fn settle_tokens(known: Table, tokens: [Token]) -> List<Decay> {

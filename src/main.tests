@@ -188,3 +188,21 @@ test "commas may still separate single products" with scenarios {
 
   expect_run(mesons, input, CommandResult { stdout })
 }
+
+test "a label or a comment doesn't swallow the entry beside a stray line break" with scenarios {
+  line_break = each("\r", "\u{b}", "\u{c}", "\u{85}", "\u{2028}", "\u{2029}")
+  first = each("Abe: D0 -> K- pi+", "# My list")
+  with_tool(() => {
+    write_file("table.csv", mesons)
+    ran = run_command("-t table.csv", input: "{first}{line_break}Lee: D0 -> K+ pi-\n")
+    expect ran.exit_code == 1 and ran.stdout.starts_with("Unsettled  (1 entry)\n  stdin:1: {first}")
+    expect ran.stdout.ends_with(
+      "K+ pi-\n    this may be several lines, so end each with LF or CR LF\n"
+    )
+  })
+}
+
+test "a line may begin or end with a stray line break" with scenarios {
+  stdout = "η → γ γ  (1 entry)\n  stdin:2: η → γγ\n"
+  expect_run(mesons, "\u{c}# Page 2\r\r\n\u{c}η → γγ\r", CommandResult { stdout })
+}

@@ -12,6 +12,7 @@ pub fn decay_text(known: Table, decay: Decay) -> Text {
 pub fn explain(known: Table, problem: Problem) -> Text {
   match problem {
     :not_utf8 => "the line isn't UTF-8"
+    :several_lines => "this may be several lines, so end each with LF or CR LF"
     :bad_markup(reason) => reason.message
     :no_arrow => "there's no arrow"
     :several_arrows => "there's more than one arrow"

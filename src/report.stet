@@ -20,7 +20,7 @@ pub fn Report.new() -> Report { Report { groups: Map(), unsettled: [] } }
 pub fn Report.add_line(edit self, known: Table, place: Str, line: [u8]) {
   typed = line.utf8_lossy()
   text = unicode.trim(typed)
-  if text.is_empty() or text.starts_with("#") { return }
+  if text.is_empty() or (text.starts_with("#") and not entry.may_be_several_lines(text)) { return }
 
   current = Entry { place, text }
   decays = entry.settle(known, line) catch problem {
