@@ -13,22 +13,70 @@ data Unsettled { entry: Entry, problem: Problem }
 
 // Groups, and the entries in each, are in the order in which they were first met.
 pub type Report { groups: Map<Decay, List<Entry>>, unsettled: List<Unsettled> }
+  claim every pub method {
+    every each: Entry {
+      if (old self).has(each) { @has(each) }
+    }
+  }
+
+pub spec fn Report.has(self, wanted: Entry) -> Bool {
+  (any _, members in @groups { members.has(wanted) })
+    or any each in @unsettled { each.entry == wanted }
+}
+
+spec fn Report.members(self, decay: Decay) -> [Entry] { @groups.get(decay) else [] }
 
 pub fn Report.new() -> Report { Report { groups: Map(), unsettled: [] } }
 
-// Skips a line that's blank or a comment.
-pub fn Report.add_line(edit self, known: Table, place: Str, line: [u8]) {
+// Returns none for a line that's blank or a comment.
+pub fn Entry.of(place: Str, line: [u8]) -> Entry? {
+  spec trimmed = unicode.trim(line.utf8_lossy())
+  claim if result is some(found) { found.place == place and found.text == trimmed }
+  claim (result is none)
+    == (trimmed.is_empty()
+      or (trimmed.starts_with("#") and not entry.may_be_several_lines(trimmed)))
+
   typed = line.utf8_lossy()
   text = unicode.trim(typed)
-  if text.is_empty() or (text.starts_with("#") and not entry.may_be_several_lines(text)) { return }
+  if text.is_empty() or (text.starts_with("#") and not entry.may_be_several_lines(text)) {
+    return none
+  }
 
-  current = Entry { place, text }
+  Entry { place, text }
+}
+
+pub fn Report.add_line(edit self, known: Table, place: Str, line: [u8]) {
+  claim if Entry.of(place, line) returns some(added) { @has(added) }
+  claim before entry.settle(table, typed) { identical(table, known) and typed == line }
+
+  // The entry joins the groups of its own decays, or else is listed with its own problem.
+  claim if Entry.of(place, line) returns some(added) {
+    (last entry.settle returned decays and @unsettled == old @unsettled and every decay: Decay {
+      @members(decay) == (old self).members(decay) + if decays.has(decay) { [added] } else { [] }
+    })
+      or any entry.settle(_, _) failed problem {
+        identical(@groups, old @groups)
+          and @unsettled == old @unsettled + [Unsettled { entry: added, problem }]
+      }
+  }
+
+  current = Entry.of(place, line) else return
   decays = entry.settle(known, line) catch problem {
     @unsettled.push(Unsettled { entry: current, problem })
     return
   }
 
-  for decay in decays { @add_to_group(decay, current) }
+  for at, decay in decays {
+    invariant @unsettled == old @unsettled
+    invariant every each: Decay {
+      @members(each)
+        == (old self).members(each) + if decays[..at].has(each) { [current] } else { [] }
+    }
+
+    @add_to_group(decay, current)
+  }
+
+  prove @members(decays[0]).has(current)
 }
 
 fn Report.add_to_group(edit self, decay: Decay, member: Entry) {
@@ -43,29 +91,63 @@ fn Report.add_to_group(edit self, decay: Decay, member: Entry) {
 
 pub fn Report.is_settled(self) -> Bool { @unsettled.is_empty() }
 
+// Whether the text has a decay's heading, followed by each of its entries.
+spec fn shows_group(text: [u8], known: Table, decay: Decay, members: [Entry]) -> Bool {
+  text.contains(
+    heading(reasons.decay_text(known, decay), members.size).bytes
+      + members.flat_map(member => member.line().bytes)
+  )
+}
+
+spec fn with_reasons(known: Table, unsettled: [Unsettled]) -> [u8] {
+  unsettled.flat_map(each => each.entry.line().bytes + each.reason_line(known).bytes)
+}
+
 pub fn Report.text(self, known: Table) -> Text {
+  claim every decay, members in @groups { shows_group(result, known, decay, members) }
+  claim @is_settled()
+    or result.ends_with(
+      heading("Unsettled", @unsettled.size).bytes + with_reasons(known, @unsettled)
+    )
+
   var text = ""
   for decay, members in @groups {
-    add_heading(edit text, reasons.decay_text(known, decay), members.size)
-    for member in members { add_printable(edit text, "  {member.place}: {member.text}") }
+    invariant every done, its in @groups { _rest.has(done) or shows_group(text, known, done, its) }
+
+    if not text.is_empty() { text.add("\n") }
+    spec before = text.bytes
+    title = heading(reasons.decay_text(known, decay), members.size)
+    text.add(title)
+    for at, member in members {
+      invariant text == before + title.bytes + members[..at].flat_map(each => each.line().bytes)
+
+      text.add(member.line())
+    }
   }
 
-  if not @is_settled() { add_heading(edit text, "Unsettled", @unsettled.size) }
-  for each in @unsettled {
-    add_printable(edit text, "  {each.entry.place}: {each.entry.text}")
-    add_printable(edit text, "    {reasons.explain(known, each.problem)}")
+  if @is_settled() { return text }
+  if not text.is_empty() { text.add("\n") }
+  text.add(heading("Unsettled", @unsettled.size))
+  spec before = text.bytes
+  for at, each in @unsettled {
+    invariant text == before + with_reasons(known, @unsettled[..at])
+
+    text.add(each.entry.line())
+    text.add(each.reason_line(known))
   }
 
   text
 }
 
-fn add_heading(edit text: Text, title: Str, entry_count: Int) {
-  if not text.is_empty() { text.add("\n") }
-  add_printable(edit text, "{title}  ({entry_count.with_noun("entry", "entries")})")
+fn heading(title: Str, entry_count: Int) -> Text {
+  printable("{title}  ({entry_count.with_noun("entry", "entries")})")
+}
+
+pub fn Entry.line(self) -> Text { printable("  {@place}: {@text}") }
+
+fn Unsettled.reason_line(self, known: Table) -> Text {
+  printable("    {reasons.explain(known, @problem)}")
 }
 
 // Pasted text may have control characters, which a terminal would obey.
-fn add_printable(edit text: Text, line: Str) {
-  text.add(printf.replace_control_chars(line.replace("\t", " ")))
-  text.add("\n")
-}
+fn printable(line: Str) -> Text { printf.replace_control_chars(line.replace("\t", " ")) + "\n" }
