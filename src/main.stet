@@ -5,8 +5,9 @@
 import cli
 import io
 import system
+import ./entry
 import ./particles { Table }
-import ./report { Report }
+import ./report { Entry, Report }
 import ./table_file
 
 // Groups the entries that are the same particle decay, and lists those that it can't settle.
@@ -16,6 +17,19 @@ data Options {
 }
 
 Options is cli.Cli { table_path as "-t --table TABLE", files as "FILE" }
+
+// No entry is lost: what's printed has each line that was read, unless it's blank or a comment.
+claim before io.write_stdout(printed) {
+  every Report.add_line(_, _, place, line) returned _ {
+    if Entry.of(place, line) returns some(added) { printed.contains(added.line()) }
+  }
+}
+
+spec fn has_every_entry(findings: Report) -> Bool {
+  every Report.add_line(_, _, place, line) returned _ {
+    if Entry.of(place, line) returns some(added) { findings.has(added) }
+  }
+}
 
 type BadInput { message: Text }
 
@@ -28,9 +42,17 @@ fn read_table(file: cli.File) -> Table {
 
 // Reads standard input if there's no file.
 fn read_entries(edit findings: Report, known: Table, file: cli.File?) {
+  claim has_every_entry(findings)
+  claim findings.is_settled() == ((old findings).is_settled() and entry.settle never failed)
+  claim every each: Entry {
+    if (old findings).has(each) { findings.has(each) }
+  }
+
   name = file?.text() else "stdin"
   var line_number = 0
   io.reader_or_stdin(file?.path()).each_line(line => {
+    claim Report.add_line(line: line) called
+
     line_number += 1
     findings.add_line(known, "{name}:{line_number}", line)
   }) catch e {
@@ -39,6 +61,15 @@ fn read_entries(edit findings: Report, known: Table, file: cli.File?) {
 }
 
 fn reconcile(known: Table, files: [cli.File]) -> Report {
+  claim if succeeds {
+    has_every_entry(result) and result.is_settled() == (entry.settle never failed)
+  }
+
+  claim if succeeds and files.is_empty() { read_entries(file: none) returned _ }
+  claim if succeeds {
+    every each in files { read_entries(file: each) returned _ }
+  }
+
   var findings = Report.new()
   if files.is_empty() { read_entries(edit findings, known, none) }
   for file in files { read_entries(edit findings, known, file) }
@@ -50,6 +81,14 @@ fn refuse(input: BadInput) -> u8 {
 }
 
 fn main() -> u8 {
+  claim before io.write_stdout(_) {
+    last cli.read<Options> returned given and reconcile(files: given.files) returned _
+  }
+
+  claim if result < 2 and cli.report never called { io.write_stdout returned _ }
+  claim if result == 0 { entry.settle never failed }
+  claim if result == 1 and cli.report never called { entry.settle failed _ }
+
   options = cli.read<Options>("reconcile") catch e { return cli.report(e) }
   known = read_table(options.table_path) catch e { return refuse(e) }
   findings = reconcile(known, options.files) catch e { return refuse(e) }

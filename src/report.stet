@@ -1,4 +1,6 @@
 // Gathers entries into groups of equal decays, and prints them.
+part proofs/report
+
 import printf
 import unicode
 import ./decay { Decay }
@@ -47,6 +49,7 @@ pub fn Entry.of(place: Str, line: [u8]) -> Entry? {
 
 pub fn Report.add_line(edit self, known: Table, place: Str, line: [u8]) {
   claim if Entry.of(place, line) returns some(added) { @has(added) }
+  claim @is_settled() == ((old self).is_settled() and entry.settle never failed)
   claim before entry.settle(table, typed) { identical(table, known) and typed == line }
 
   // The entry joins the groups of its own decays, or else is listed with its own problem.
@@ -109,6 +112,12 @@ pub fn Report.text(self, known: Table) -> Text {
     or result.ends_with(
       heading("Unsettled", @unsettled.size).bytes + with_reasons(known, @unsettled)
     )
+
+  claim every each: Entry {
+    if @has(each) { result.contains(each.line()) }
+  } by {
+    shows_every_entry(self, known, result)
+  }
 
   var text = ""
   for decay, members in @groups {
