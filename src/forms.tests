@@ -31,3 +31,23 @@ test "the sign that's written for a charge reads back as that charge" (charge: i
   forms = Name.of(word("X")).signed_forms(charge)
   expect not forms.is_empty() and forms.all(form => Name.of(form).sign == Int(charge))
 }
+
+test "a star or a prime beside the sign stays in the name" {
+  stem = each("X*", "X'", "X''")
+  expect Name.of(word(each("{stem}⁺", "X⁺{stem[1..]}"))) == Name { stem: word(stem), sign: 1 }
+}
+
+test "either script may come first, whichever the table has first" {
+  expect shown(Name.of(word("Dₛ*⁺")).unsigned_forms()) == "D_s^* D^*_s"
+}
+
+test "a sign may come before a mass, and a large one may be a number" {
+  expect shown(Name.of(word("φ(1020)")).signed_forms(0)) == "φ^0(1020) φ(1020)^0"
+  expect shown(Name.of(word("X")).signed_forms(2)) == `X^{++} X^{2+}`
+  expect shown(Name.of(word("X")).signed_forms(-3)) == `X^{---} X^{3-}`
+}
+
+test "a 0 in a subscript or a longer number isn't a sign" {
+  expect Name.of(word(each("Kbar0", "K⁰bar", "K0(700)"))).has_zero_in_stem()
+  expect not Name.of(word(each("K̄₀", "X3940", "K̄(700)", "K̄⁰"))).has_zero_in_stem()
+}

@@ -43,3 +43,15 @@ test "broken markup is refused" {
   expect read(each(`K_{S^0}`, `K_{S⁰}`, "K^_0")) fails :nested_script
   expect read(each(`\overline{pn}`, `\bar{p{n}}`)) fails :wide_bar
 }
+
+test "a star, a prime or a sign is the same raised or not, but not lowered" {
+  mark = each("+", "-", "±", "∓", "*", "'")
+  expect read(each("X{mark}", "X^{mark}")) == "X^{mark}"
+  expect read("X_{mark}") == "X_{mark}"
+}
+
+test "only a raised o is a zero" { expect read("Xᵒ Xₒ Xo") == "X^0 X_o Xo" }
+
+test "a bar in a script stays in that script" {
+  expect read(each(`X_{\bar c}`, `X_{cbar}`, `X_\bar{c}`)) == "X_\{c\u{304}}"
+}

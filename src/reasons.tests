@@ -95,3 +95,10 @@ test "commas separate every product or none, or else the entry isn't settled" (
     expect found.contains("isn't in the table")
   }
 }
+
+test reason {
+  "K0 -> γ γ}"      => "the braces don't match"
+  "K0 -> π0 -> γ γ" => "there's more than one arrow"
+  "e+ e- -> γ γ"    => "a decay has one particle before its arrow"
+  "K0 -> γ"         => "a decay has at least two products"
+}

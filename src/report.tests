@@ -107,3 +107,8 @@ test "a garbled entry is never lost" (parent: Typed, picks: List<u8>, noise: Tex
     expect is_grouped != report.unsettled.any(each => each.entry.place == place)
   }
 }
+
+test "a long entry is printed whole, whether it's settled or not" {
+  line = "{"Abe et al., ".repeat(100)}: π⁰ → {each("γ γ", "X")}"
+  expect report_on([line]).text(sample()).contains("\n  1: {line}\n")
+}

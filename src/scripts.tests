@@ -21,3 +21,15 @@ test "ASCII is left as it is" (chars: List<Ascii>) {
   for char in chars { text.push(char) }
   expect read(text) == text
 }
+
+test "every kind of raised or lowered character keeps its level" {
+  expect read("⁰¹²³⁴⁵⁶⁷⁸⁹⁺⁽⁾ⁿʰʷˢᴬᴸᵃᵇᵈᵝᵞᵡᶜᶠᶿª") == `^{0123456789+()nhwsALabdβγχcfθa}`
+  expect read("₀₁₂₃₄₅₆₇₈₉₊₍₎ₐₑₕₗₛₜᵢᵣᵤᵦᵧᵨᵪⱼ") == `_{0123456789+()aehlstiruβγρχj}`
+}
+
+test "a line is read as its pieces are, whatever their order" (picks: List<u8>) {
+  pieces = ["K", "⁰", "₀", "0", "⁺", "ₛ", "ᵦ", "㎡", "µ", "ē", " "]
+  picked = picks.map(pick => pieces[Int(pick) % pieces.size])
+  expect glyphs_of(Scripts.split(picked.join("")))
+    == picked.flat_map(piece => glyphs_of(Scripts.split(piece)))
+}

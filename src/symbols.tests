@@ -21,3 +21,34 @@ test "an arrow doesn't take the parent's charge" {
 }
 
 test "characters that can't be seen are dropped" { expect standardized("p\u{200b}i") == "π" }
+
+// A slip in these tables could turn one particle into another, so each symbol is tried.
+test standardized {
+  "−‐‒–˗"                               => "-----"
+  "˖"                                   => "+"
+  `∗⋆\ast`                              => "***"
+  `′’ʹʼ\prime`                          => "'''''"
+  "∆"                                   => "Δ"
+  "\u{2044}\u{2215}"                    => "//"
+  `⟶⇒➔=>\rightarrow`                    => "→→→→→"
+  "p\u{305}"                            => "p\u{304}"
+  `+- +/- \pm`                          => "± ± ±"
+  `-+ -/+ \mp`                          => "∓ ∓ ∓"
+  `\varphi\ell`                         => "φl"
+  `$\mathrm K\!\rm S\,L$`               => " K S L"
+  "K\u{ad}\u{200b}\u{2060}\u{feff}plus" => "K+"
+}
+
+test "each Greek letter has its own name" {
+  pair = each(
+    ("alpha beta gamma delta epsilon zeta eta theta", "α β γ δ ε ζ η θ"),
+    ("iota kappa lambda mu nu xi omicron pi", "ι κ λ μ ν ξ ο π"),
+    ("rho sigma tau upsilon phi chi psi omega", "ρ σ τ υ φ χ ψ ω"),
+    ("Alpha Beta Gamma Delta Epsilon Zeta Eta Theta", "Α Β Γ Δ Ε Ζ Η Θ"),
+    ("Iota Kappa Lambda Mu Nu Xi Omicron Pi", "Ι Κ Λ Μ Ν Ξ Ο Π"),
+    ("Rho Sigma Tau Upsilon Phi Chi Psi Omega", "Ρ Σ Τ Υ Φ Χ Ψ Ω"),
+  )
+
+  expect standardized(pair.0) == pair.1
+  expect standardized(`\` + pair.0.replace(" ", ` \`)) == pair.1
+}

@@ -49,3 +49,27 @@ test "a malformed row is refused with its line" {
   expect refusal(`K_{S,0,`) == "2: the braces don't match"
   expect refusal("γ,0,\nη,0").starts_with("3: ")
 }
+
+test "each row has the charge that the file gives it" (charges: List<i32>, is_typeset: Bool) {
+  var text = "name,charge\n"
+  for index, charge in charges {
+    text.add("X({index}),{if is_typeset { "{charge}".replace("-", "−") } else { "{charge}" }}\n")
+  }
+
+  known = read(text)
+  for index, charge in charges {
+    expect known.listed_as(word("X({index})")) == Particle { index, charge }
+  }
+}
+
+test "a charge is refused just outside 32 bits" {
+  expect refusal("X,{each("2147483647", "-2147483648")},") == "accepted"
+  expect refusal("X,{each("2147483648", "-2147483649")},") == "2: the charge is too large"
+}
+
+test "every alias is checked" {
+  expect refusal("π⁺,1,a b c-") == "2: the sign of c^- isn't its charge, 1"
+  expect refusal("π⁺,1,a b c∓") == "2: give each charge of c^∓ its own row"
+}
+
+test "a charged particle's name may end in a plain 0" { expect refusal("a0,1,") == "accepted" }
