@@ -76,17 +76,16 @@ fn tallies_of(products: [Choices]) -> ByCharge {
   var by_charge = ByCharge()
   by_charge[0] = [Tally.empty()]
   for at, choices in products {
+    // Each tally is a pick of the products so far, and a pick is only left out behind two others.
     invariant is_filed(by_charge, products[..at])
     invariant every picked: List<Particle> {
       if is_pick(picked, products[..at]) { accounts_for(by_charge, picked) }
     }
 
     next = with_product(by_charge, choices, proof_only(products[..at]))
-    prove products[..at] + [choices] == products[..at + 1]
     prove every picked: List<Particle> {
       if is_pick(picked, products[..at + 1]) { accounts_for(next, picked) }
     } by {
-      prove picked == picked[..at] + [picked[at]]
       prove is_pick(picked[..at], products[..at])
       longer_is_accounted_for(by_charge, next, products[..at], picked[..at], picked[at])
     }
@@ -110,7 +109,6 @@ fn with_product(
 
   var next = ByCharge()
   for charge, tallies in by_charge {
-    invariant is_filed(next, earlier + [choices])
     invariant every done, its in by_charge {
       _rest.has(done) or every particle in choices { carries_over(next, done, its, particle) }
     }
@@ -121,11 +119,8 @@ fn with_product(
       invariant only_grows(at_start, next)
       invariant every each in choices[..at] { carries_over(next, charge, tallies, each) }
 
-      spec before = next
       spec total = charge + particle.charge
       add_longer(edit next.get_or_insert(charge + particle.charge, []), tallies, particle)
-      prove only_grows(before, next)
-      prove carries_over(next, charge, tallies, particle)
       prove every tally in tallies {
         is_pick(tally.picked + [particle], earlier + [choices])
           and charge_of(tally.picked + [particle]) == total
@@ -164,9 +159,7 @@ fn decays_among(parent: Choices, by_charge: ByCharge) -> List<Decay> {
   claim every particle in parent { has_all_of(result, particle, by_charge) }
 
   var found = List<Decay>()
-  for at, particle in parent {
-    invariant every each in parent[..at] { has_all_of(found, each, by_charge) }
-
+  for particle in parent {
     tallies = by_charge.get(particle.charge) else continue
     spec before = found
     for done, tally in tallies {

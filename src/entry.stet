@@ -78,17 +78,11 @@ pub proof fn order_is_ignored(known: Table, a: [Token], b: [Token]) {
   claim if settle_tokens(known, a) returns decays { settle_tokens(known, b) == decays }
 
   if Written.of(a) returns first {
-    prove Written.of(b) succeeds
     second = Written.of(b)
-    prove is_permutation([first.parent] + first.products, [first.parent] + second.products)
     meaning_ignores_order(known, :upper, first, second)
     meaning_ignores_order(known, :lower, first, second)
     meaning_is_unique(known, :upper, second)
     meaning_is_unique(known, :lower, second)
-    if settle_tokens(known, a) returns decays {
-      prove second.is_settled_as(known, decays)
-      prove second.has_meaning(known)
-    }
   }
 }
 
@@ -193,10 +187,7 @@ fn Written.look_up(self, known: Table, half: Half) -> LookedUp {
 
   [parent] = names_in(known, word_in(half, @parent)) else fail Problem.not_one_parent
   words = @products.map(word => word_in(half, word))
-  prove words == @products.map(word => as_in(half, word))
   products = names_in_all(known, words)
-  prove @has_names(known, half, parent, products)
-  proof meaning_follows_names(known, half, self, parent, products)
   if products.size < 2 { fail Problem.too_few_products }
 
   // With more particles than parts, some part has several, as in "γγ, π⁺π⁻π⁰".
@@ -242,11 +233,7 @@ fn rival_of(decay: Decay, parent: Named, products: [Named]) -> Decay? {
   }
 
   proof widening_loses_nothing(parent, products)
-  if not parent.is_open() and products.all(name => not name.is_open()) {
-    prove products.map(name => name.choices + name.negatives) == products.map(name => name.choices)
-    prove parent.choices + parent.negatives == parent.choices
-    return none
-  }
+  if not parent.is_open() and products.all(name => not name.is_open()) { return none }
 
   widened = products.map(name => name.widened())
   prove widened == products.map(name => name.choices + name.negatives)
@@ -286,7 +273,6 @@ fn names_in_all(known: Table, words: [List<Glyph>]) -> List<Named> {
     names.append(reading)
   }
 
-  prove words[..words.size] == words
   proof names_are_unique(known, words, readings)
   names
 }

@@ -52,7 +52,6 @@ pub fn Name.of(glyphs: [Glyph]) -> Name {
   for at, run in reverse runs {
     invariant 0 <= end <= glyphs.size and glyphs[..end] == runs[..at].flat_map(each => each)
 
-    prove runs[..at + 1] == runs[..at] + [run]
     prove glyphs[..end] == runs[..at].flat_map(each => each) + run
     start = end - run.size
     is_in_place = start > 0 and (end == glyphs.size or may_follow_sign(glyphs[end]))

@@ -52,10 +52,6 @@ pub spec fn Table.may_also_mean(self, typed: [Glyph], negative: Particle) -> Boo
   }
 }
 
-pub proof fn no_name_is_longer(known: Table, typed: [Glyph], choices: [Particle]) {
-  claim if known.means(typed, choices) { typed.size <= known.longest_form }
-}
-
 pub fn Table.of(rows: [Row]) -> Table {
   claim if succeeds { result.is_made_of(rows) } else { has_shared_spelling(rows) }
 

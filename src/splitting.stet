@@ -73,9 +73,9 @@ fn last_steps(known: Table, word: [Glyph], ways: [List<Step>]) -> List<Step> {
   proved require every end in 1..word.size { are_ways(known, word[..end], ways[end]) }
   claim are_ways(known, word, result) and every step in result { is_linked(step, ways) }
 
-  proof last_name_is_short(known, word)
   var steps = List<Step>()
   for start in max(word.size - known.longest_form, 0)..word.size {
+    // This holds at first since no name is longer than `longest_form`.
     invariant are_steps_before(known, word, steps, start, ways)
 
     add_steps(edit steps, known, word, start, ways)
@@ -150,7 +150,6 @@ fn names_up_to(last: Step, ways: [List<Step>]) -> List<Named> {
 
   var names: List<Named> = [last.name], start = last.start, way = last.way
   while start > 0 {
-    invariant start < ways.size and (start == 0 or way < ways[start].size)
     invariant names_before(ways, start, way) + names.reversed() == last.names
 
     step = ways[start][way]

@@ -67,9 +67,7 @@ proof fn none_is_missed(parent: Choices, products: [Choices], by_charge: ByCharg
         found.has(wanted)
       }
     } by {
-      prove charge_of(picked) == wanted.parent.charge
       tallies = by_charge[wanted.parent.charge]
-      prove has_all_of(found, wanted.parent, by_charge)
       prove has_decay(found, wanted.parent, tallies[0].picked)
       if tallies.size >= 2 { prove has_decay(found, wanted.parent, tallies[1].picked) }
       prove is_permutation(tallies[0].picked, picked)
@@ -91,11 +89,7 @@ proof fn longer_is_accounted_for(
   claim accounts_for(next, picked + [particle])
 
   tallies = by_charge[charge_of(picked)]
-  kept = next[charge_of(picked) + particle.charge]
-  prove charge_of(picked + [particle]) == charge_of(picked) + particle.charge
-  prove stand_for(kept, tallies[0].picked + [particle])
   if tallies.size >= 2 {
-    prove stand_for(kept, tallies[1].picked + [particle])
     prove not is_permutation(tallies[0].picked + [particle], tallies[1].picked + [particle])
   }
 }

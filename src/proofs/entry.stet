@@ -5,12 +5,6 @@ proof fn widening_loses_nothing(parent: Named, products: [Named]) {
   claim every decay: Decay {
     if is_plain_decay(decay, parent, products) { is_possible_decay(decay, parent, products) }
   }
-
-  prove every picked: List<Particle> {
-    if balance.is_pick(picked, products.map(name => name.choices)) {
-      balance.is_pick(picked, products.map(name => name.choices + name.negatives))
-    }
-  }
 }
 
 proof fn names_are_unique(known: Table, words: [List<Glyph>], readings: [List<Named>]) {
@@ -78,12 +72,6 @@ proof fn meaning_follows_names(
   } by {
     names_are_unique(known, words, readings)
   }
-
-  prove every other: Named {
-    every others: List<Named> {
-      if written.has_names(known, half, other, others) { other == parent and others == products }
-    }
-  }
 }
 
 proof fn meaning_ignores_order(known: Table, half: Half, a: Written, b: Written) {
@@ -95,7 +83,6 @@ proof fn meaning_ignores_order(known: Table, half: Half, a: Written, b: Written)
 
   from = a.products.map(word => as_in(half, word))
   to = b.products.map(word => as_in(half, word))
-  prove is_permutation(from, to)
   prove every parent: Named {
     every products: List<Named> {
       every readings: List<List<Named>> {
@@ -109,11 +96,8 @@ proof fn meaning_ignores_order(known: Table, half: Half, a: Written, b: Written)
   } by {
     lists = reordered(known, readings, from, to)
     moved = lists.flat_map(reading => reading)
-    prove lists.size <= Size.max_items() and every list in lists { list.size <= Size.max_items() }
     names_are_unique(known, to, lists)
-    permutation_size(products, moved)
     meaning_follows_names(known, half, a, parent, products)
-    meaning_follows_names(known, half, b, parent, moved)
     sole_decay_ignores_order(parent, products, moved)
   }
 }

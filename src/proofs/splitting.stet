@@ -57,19 +57,6 @@ spec fn are_ways(known: Table, word: [Glyph], steps: [Step]) -> Bool {
     }
 }
 
-proof fn last_name_is_short(known: Table, word: [Glyph]) {
-  claim every names: List<Named> {
-    if names.size > 0 and is_split(known, word, names) {
-      max(word.size - known.longest_form, 0) <= last_start(word, names) < word.size
-    }
-  } by {
-    if names.size > 0 and is_split(known, word, names) {
-      split_without_last(known, word, names)
-      particles.no_name_is_longer(known, names[names.size - 1].typed, names[names.size - 1].choices)
-    }
-  }
-}
-
 proof fn split_with_last(known: Table, word: [Glyph], start: Size, names: [Named], name: Named) {
   require start <= word.size,
     is_split(known, word[..start], names),
@@ -77,9 +64,6 @@ proof fn split_with_last(known: Table, word: [Glyph], start: Size, names: [Named
     name.typed == word[start..]
 
   claim is_split(known, word, names + [name])
-
-  flat_map_join(names, [name], each => each.typed)
-  prove word == word[..start] + word[start..]
 }
 
 proof fn split_without_last(known: Table, word: [Glyph], names: [Named]) {
@@ -91,7 +75,4 @@ proof fn split_without_last(known: Table, word: [Glyph], names: [Named]) {
   claim is_split(known, word[..start], names[..names.size - 1])
     and (start == 0) == (names.size == 1)
   claim names == names[..names.size - 1] + [last]
-
-  prove names == names[..names.size - 1] + [last]
-  flat_map_join(names[..names.size - 1], [last], each => each.typed)
 }

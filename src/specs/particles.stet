@@ -186,11 +186,7 @@ pub proof fn subscripts_stay_lowered(
 
   claim any particle in choices { has_subscripts_of(typed, particle, rows) }
 
-  if known.listed.get(typed) is some(particle) {
-    prove is_spelling_of(typed, particle, rows)
-    prove has_subscripts_of(typed, particle, rows)
-    return
-  }
+  if known.listed.has(typed) { return }
 
   prove every form: Form {
     every particle: Particle {
