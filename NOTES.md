@@ -1,6 +1,10 @@
 # Notes
 
 ## Open questions about the spec
+- **Does rule 1 cover names that are typed with nothing between them?** Not where one order spells
+  something else. `tau+e` is settled, but `etau+` begins with `eta`, and is unsettled. `munu` is
+  settled, but `numu` is unsettled if the table has both ν and ν_μ. Spelled-out letters are read
+  before the table is consulted, and rule 4 forbids choosing between two readings.
 - **What is an "optional charge sign"?** Both likely readings are built. `±` and `∓` expand to two
   decays, one with all the upper signs and one with all the lower. A sign that's left out is filled
   in if exactly one decay then balances. A sign in parentheses, as in `B⁰⁽⁺⁾`, isn't expanded.
