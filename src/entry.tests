@@ -175,3 +175,9 @@ test "names that are run together may spell something else, and are then reporte
   expect settle(known, each("Z -> tau+e", "Z -> e-tau+")) == settle(known, "Z -> e tau+")
   expect settle(known, "Z -> etau+") fails :unknown_name(_)
 }
+
+test "a bar over Σ⁺ and its sign isn't read as Σ̄⁺" {
+  known = table_file.read("name,charge\nZ,0\nΣ⁺,1\nΣ⁻,-1\nΣ̄⁺,1\nΣ̄⁻,-1\n")
+  expect settle(known, `Z \to \Sigma^- \overline{\Sigma^+}`) fails :bad_markup(_)
+  expect settle(known, `Z \to \Sigma^- \overline{\Sigma}^+`) == settle(known, "Z → Σ⁻ Σ̄⁺")
+}
