@@ -55,3 +55,18 @@ test "only a raised o is a zero" { expect read("Xᵒ Xₒ Xo") == "X^0 X_o Xo" }
 test "a bar in a script stays in that script" {
   expect read(each(`X_{\bar c}`, `X_{cbar}`, `X_\bar{c}`)) == "X_\{c\u{304}}"
 }
+
+test "a bar may cover a name's scripts, unless they show a charge" {
+  command = each(`\bar`, `\overline`, "anti-")
+  (before, after) = each(("", ""), ("_c", ""), ("", "_c"), ("*", ""), ("(1385)", ""))
+  for sign in `^0 ⁰ 0 ^{0}`.words() {
+    rest = "{before}{sign}{after}"
+    expect read("{command}\{Σ{rest}}") == read("Σ̄{rest}")
+  }
+
+  for sign in `+ - ⁺ ⁻ ^+ ^{-} {^+} ^{++} ²⁺ ± ^\mp plus`.words() {
+    rest = "{before}{sign}{after}"
+    expect read("{command}\{Σ}{rest}") == read("Σ̄{rest}")
+    expect read("{command}\{Σ{rest}}") fails _
+  }
+}
