@@ -36,6 +36,7 @@
   groups, and any other problem, in either half of a `±`, is reported first.
 - A name that has no sign in the table may be typed with the right one, as in `p⁺` or `Z⁰`.
 - A bar may end a neutral name, as in `D0bar`, but not a charged one, where its meaning is unclear.
+  Likewise its braces may cover a 0, but no other sign: `\overline{\Sigma^+}` is unsettled.
 - Without braces, `^` and `_` cover one character or one spelled-out Greek letter.
 - A decay has one parent, one arrow and at least two products. Chains, collisions, counts such as
   `2γ`, and `+ c.c.` are unsettled.

@@ -22,6 +22,7 @@ pub table BadMarkup | message: Str {
   dangling_mark     | "a ^, a _ or a bar has nothing after it"
   nested_script     | "a superscript or a subscript is inside another"
   wide_bar          | "a bar covers more than one letter"
+  barred_sign       | "a bar covers a sign, which may or may not reverse the charge"
 }
 
 pub fn tokens(text: Str) -> List<Token> {
@@ -59,9 +60,13 @@ fn standardized(run: Run) -> Run {
 
 fn on_baseline(char: Char) -> Glyph { Glyph { char, level: :baseline } }
 
+fn is_sign(glyph: Glyph) -> Bool {
+  glyph.level != :lowered and glyph.char is '+' | '-' | '±' | '∓'
+}
+
 // These marks mean the same raised or not. A 0 isn't among them, since it may be a subscript.
 fn with_usual_level(glyph: Glyph) -> Glyph {
-  is_mark = glyph.char is '+' | '-' | '±' | '∓' | '*' | '\''
+  is_mark = is_sign(glyph) or glyph.char is '*' | '\''
   if is_mark and glyph.level == :baseline { Glyph { ..glyph, level: :raised } } else { glyph }
 }
 
@@ -110,14 +115,16 @@ fn Markup.place(edit self, glyph: Glyph) {
 
   level = if glyph.level == :baseline { marked } else { glyph.level }
   if marked != :baseline and marked != level { fail BadMarkup.nested_script }
-  if @is_under_bar()
-      and not @is_next_barred
-      and level == :baseline
-      and unicode.is_letter(glyph.char) {
-    fail BadMarkup.wide_bar
+
+  placed = Glyph { ..glyph, level }
+  if @is_under_bar() and not @is_next_barred {
+    if level == :baseline and unicode.is_letter(glyph.char) { fail BadMarkup.wide_bar }
+
+    // The antiparticle of Σ⁺ is Σ̄⁻, but people also type Σ̄⁺ this way.
+    if is_sign(placed) { fail BadMarkup.barred_sign }
   }
 
-  @glyphs.push(Glyph { ..glyph, level })
+  @glyphs.push(placed)
   if @is_next_barred { @glyphs.push(Glyph { char: symbols.bar, level }) }
   @next_level = none
   @is_next_barred = false
