@@ -181,3 +181,9 @@ test "a bar over Σ⁺ and its sign isn't read as Σ̄⁺" {
   expect settle(known, `Z \to \Sigma^- \overline{\Sigma^+}`) fails :bad_markup(_)
   expect settle(known, `Z \to \Sigma^- \overline{\Sigma}^+`) == settle(known, "Z → Σ⁻ Σ̄⁺")
 }
+
+test "a minus sign before a spelled-out star isn't dropped" {
+  name = each("K^-star", "K−star")
+  expect decays("B+ -> {name} gamma") fails :unbalanced(_, _)
+  expect decays("B -> {name} gamma") == ["B⁻ → K*⁻ γ"]
+}
