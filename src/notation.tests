@@ -70,3 +70,36 @@ test "a bar may cover a name's scripts, unless they show a charge" {
     expect read("{command}\{Σ{rest}}") fails _
   }
 }
+
+const suffixes = [
+  ("star", "*"),
+  ("prime", "'"),
+  ("bar", "\u{304}"),
+  ("zero", "0"),
+  ("plus", "+"),
+  ("minus", "-"),
+]
+
+test "spelling out a suffix never changes the sign before it" {
+  for (spelled, symbol) in suffixes {
+    for sign in `+ ⁺ ^+ ⁻ − ˗ ^- ^− ^– ^{-} −− ± +- +− -+ 0`.words() {
+      expect read("X{sign}{spelled}") == read("X{sign}\{{symbol}}")
+    }
+
+    for sign in "+ - − -- 2- *-".words() {
+      expect read("X^\{{sign}{spelled}}") == read("X^\{{sign}\{{symbol}}}")
+    }
+  }
+}
+
+test "a hyphen that's outside a superscript only joins a suffix to its name" {
+  for (spelled, _) in suffixes {
+    for hyphen in "- ‐ ‑ ‒ –".words() {
+      for name in `X X⁰ X^0 X^{+} X_c X(12)`.words() {
+        expect read("{name}{hyphen}{spelled}") == read("{name}{spelled}")
+      }
+
+      expect read("X_\{c{hyphen}{spelled}}") == read("X_\{c{spelled}}")
+    }
+  }
+}
