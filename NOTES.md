@@ -37,7 +37,9 @@
 - A name that has no sign in the table may be typed with the right one, as in `p⁺` or `Z⁰`.
 - A bar may end a neutral name, as in `D0bar`, but not a charged one, where its meaning is unclear.
   Likewise its braces may cover a 0, but no other sign: `\overline{\Sigma^+}` is unsettled.
-- Without braces, `^` and `_` cover one character or one spelled-out Greek letter.
+- Without braces, `^` and `_` cover one symbol, which may be spelled out, as `mu`, `star` and `+-` are.
+- A hyphen or an en dash before `star`, `prime`, `bar`, `plus`, `minus` or `zero` only joins it to its
+  name, as in `K-star`. A true minus (U+2212), or any dash in a superscript, is a sign.
 - A decay has one parent, one arrow and at least two products. Chains, collisions, counts such as
   `2γ`, and `+ c.c.` are unsettled.
 - A line ends at LF or CR LF. One with any other line break in the middle (a lone CR, VT, FF, NEL,

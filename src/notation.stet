@@ -105,6 +105,7 @@ fn Markup.add(edit self, glyph: Glyph) {
       if @is_mark_waiting() { fail BadMarkup.dangling_mark }
       if @open_groups.pop() is none { fail BadMarkup.unmatched_brace }
     }
+    symbols.hyphen => if @level() == :raised { @place(Glyph { ..glyph, char: '-' }) }
     else => @place(glyph)
   }
 }

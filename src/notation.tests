@@ -10,7 +10,7 @@ fn read(text: Str) -> Text {
 }
 
 test "a raised sign can be typed in many ways" {
-  expect read(each("π⁻", "pi-", "π−", "pi^-", `$\pi^{-}$`, "pi minus", "π˗")) == "π^-"
+  expect read(each("π⁻", "pi-", "π−", "pi^-", `$\pi^{-}$`, "pi minus", "pi-minus", "π˗")) == "π^-"
   expect read(each("π⁰", "pi^0", "π°", "πº")) == "π^0"
   expect read(each("Δ⁺⁺", "Delta++", "Delta^++", `\Delta^{+ +}`)) == `Δ^{++}`
 }

@@ -8,17 +8,24 @@ pub const bar = '\u{304}'
 // Asks for a bar on what follows. Normalized text never has this character of its own.
 pub const bar_next = '‾'
 
+// Stands for a "-" before a suffix. It joins the two in K-star, but it's a sign in K^-star.
+pub const hyphen = '\u{2010}'
+
+// Unlike "-", this is never a hyphen.
+const minus = '\u{2212}'
+
 // Characters that people use for one another, and that Unicode's normalization keeps apart.
 table usual_char(char: Char) -> Char {
-  '−' or '‐' or '‒' or '–' or '˗' => '-'
-  '˖'                             => '+'
-  '∗' or '⋆'                      => '*'
-  '′' or '’' or 'ʹ' or 'ʼ'        => '\''
-  '∆'                             => 'Δ'
-  '\u{2044}' or '\u{2215}'        => '/'
-  '⟶' or '⇒' or '➔'               => arrow
-  '\u{305}'                       => bar
-  else                            => char
+  '‐' or '‒' or '–'        => '-'
+  '˗'                      => minus
+  '˖'                      => '+'
+  '∗' or '⋆'               => '*'
+  '′' or '’' or 'ʹ' or 'ʼ' => '\''
+  '∆'                      => 'Δ'
+  '\u{2044}' or '\u{2215}' => '/'
+  '⟶' or '⇒' or '➔'        => arrow
+  '\u{305}'                => bar
+  else                     => char
 }
 
 // The soft hyphen, the zero-width space, the word joiner and the byte-order mark.
@@ -74,11 +81,17 @@ data Spelling { typed: Text, symbol: Text, must_end_word: Bool = false }
 
 fn all_spellings() -> List<Spelling> {
   var spellings = other_spellings.map(((typed, symbol)) => Spelling { typed, symbol })
+  spellings.push(Spelling { typed: "{minus}", symbol: "-" })
+  for (typed, symbol) in other_spellings {
+    if typed.has('-') {
+      spellings.push(Spelling { typed: typed.replace("-", "{minus}"), symbol })
+    }
+  }
+
   for (word, symbol) in suffixes {
     spellings.push(Spelling { typed: word, symbol })
-    for joiner in [" ", "-"] {
-      spellings.push(Spelling { typed: "{joiner}{word}", symbol, must_end_word: true })
-    }
+    spellings.push(Spelling { typed: " {word}", symbol, must_end_word: true })
+    spellings.push(Spelling { typed: "-{word}", symbol: "{hyphen}{symbol}", must_end_word: true })
   }
 
   lower = greek_lower.char_list()

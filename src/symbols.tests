@@ -5,7 +5,8 @@ test "Greek letters can be spelled out, and their case matters" {
 }
 
 test "signs can be spelled out" {
-  expect standardized(each("piminus", "pi minus", "pi-minus", "π−", "π–")) == "π-"
+  expect standardized(each("piminus", "pi minus", "π−", "π–")) == "π-"
+  expect standardized("pi-minus") == "π{hyphen}-"
   expect standardized("K star zero eta prime pbar") == "K*0 η' p\u{304}"
   expect standardized(`pi+- K-/+ mu^\pm`) == "π± K∓ μ^±"
 }
@@ -34,6 +35,7 @@ test standardized {
   "p\u{305}"                            => "p\u{304}"
   `+- +/- \pm`                          => "± ± ±"
   `-+ -/+ \mp`                          => "∓ ∓ ∓"
+  "+− +/− −+ −/+ −> +−> −−> anti−"      => "± ± ∓ ∓ → +→→ ‾"
   `\varphi\ell`                         => "φl"
   `$\mathrm K\!\rm S\,L$`               => " K S L"
   "K\u{ad}\u{200b}\u{2060}\u{feff}plus" => "K+"
