@@ -187,3 +187,7 @@ test "a minus sign before a spelled-out star isn't dropped" {
   expect decays("B+ -> {name} gamma") fails :unbalanced(_, _)
   expect decays("B -> {name} gamma") == ["B⁻ → K*⁻ γ"]
 }
+
+test "a bar that touches the next name isn't put on the one before" {
+  expect decays(`B0 -> D0 bar{K}0`) fails :unknown_name(_)
+}
