@@ -103,3 +103,13 @@ test "a hyphen that's outside a superscript only joins a suffix to its name" {
     }
   }
 }
+
+test "a detached bar joins the name before it, unless it touches another name" {
+  for name in `K Sigma Σ 𝛴 \Sigma \ell {K} $K$ \mathrm{K}`.words() {
+    expect read("X bar{name}").starts_with("X ")
+  }
+
+  for rest in `| K|,K|\,K|0|⁰|₀|ₛ|^0|{}^0|_s|+|*|(12)|$|->K|\to K`.split('|') {
+    expect read("X bar{rest}") == read("X̄{rest}")
+  }
+}
