@@ -40,6 +40,8 @@
 - Without braces, `^` and `_` cover one symbol, which may be spelled out, as `mu`, `star` and `+-` are.
 - A hyphen or an en dash before `star`, `prime`, `bar`, `plus`, `minus` or `zero` only joins it to its
   name, as in `K-star`. A true minus (U+2212), or any dash in a superscript, is a sign.
+- Those words also join the name before them across one space, unless they run on into an ASCII
+  letter. A `bar` that runs on into any other letter, as in `D0 bar{K}0`, is unsettled too.
 - A decay has one parent, one arrow and at least two products. Chains, collisions, counts such as
   `2γ`, and `+ c.c.` are unsettled.
 - A line ends at LF or CR LF. One with any other line break in the middle (a lone CR, VT, FF, NEL,

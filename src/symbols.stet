@@ -1,4 +1,5 @@
 // Replaces the many ways to type a symbol with one character, so that "pi", "\pi" and "π" agree.
+import unicode
 
 pub const arrow = '→'
 
@@ -122,6 +123,22 @@ fn spelling_at_start(text: Str) -> read Spelling? {
   spellings.first_where(spelling => spelling.begins(text))
 }
 
+// Looks past opening braces, and markup that stands for nothing.
+fn begins_with_letter(text: Str) -> Bool {
+  var rest = text
+  while rest.decode_char(0) is some((char, size)) {
+    if spelling_at_start(rest) is some(spelling) {
+      if spelling.symbol.decode_char(0) is some((first, _)) { return unicode.is_letter(first) }
+      rest = rest[spelling.typed.size..]
+    } else {
+      if char != '{' { return unicode.is_letter(char) }
+      rest = rest[size..]
+    }
+  }
+
+  false
+}
+
 // The text has to be normalized, and all at one level.
 pub fn standardized(text: Str) -> Text {
   var usual = ""
@@ -132,8 +149,11 @@ pub fn standardized(text: Str) -> Text {
   var standard = "", rest = usual[..]
   while rest.decode_char(0) is some((char, size)) {
     if spelling_at_start(rest) is some(spelling) {
-      standard.add(spelling.symbol)
       rest = rest[spelling.typed.size..]
+
+      // The bar of "D bar{K}" isn't the D's, so the two stay apart.
+      if spelling.typed == " bar" and begins_with_letter(rest) { standard.add(" ") }
+      standard.add(spelling.symbol)
     } else {
       standard.push_char(char)
       rest = rest[size..]
