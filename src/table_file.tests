@@ -73,3 +73,8 @@ test "every alias is checked" {
 }
 
 test "a charged particle's name may end in a plain 0" { expect refusal("a0,1,") == "accepted" }
+
+test "a flattened charge state is refused when a mass follows its 0" {
+  expect refusal("rho+(770),1,\nrho0(770),0,\nrho-(770),-1,")
+    == "3: write rho0(770) as ρ(770)^0 if its 0 is a charge, or with _0 for a subscript"
+}
