@@ -78,3 +78,37 @@ test "a flattened charge state is refused when a mass follows its 0" {
   expect refusal("rho+(770),1,\nrho0(770),0,\nrho-(770),-1,")
     == "3: write rho0(770) as ρ(770)^0 if its 0 is a charge, or with _0 for a subscript"
 }
+
+test "a table is refused, or else a name with no sign stands for its neutral row too" {
+  pattern =
+    each(`X# X#(770) X(770)# X#* X*# X#_c X_c# X1# X#' X̄#_c X*#(892) X0#(980)`.words().list())
+  (plus, minus) = (pattern.replace("#", "⁺"), pattern.replace("#", "⁻"))
+  for (zero, is_raised) in [("⁰", true), ("^0", true), ("°", true), ("0", false), ("zero", false)] {
+    neutral = "{pattern.replace("#", zero)},0,\n"
+    charged = "{plus},1,\n{minus},-1,\n"
+    for rows in [neutral + charged, charged + neutral] {
+      known = read("name,charge,aliases\n{rows}") catch _ {
+        expect not is_raised
+        continue
+      }
+
+      expect known.meanings(word(pattern.replace("#", ""))) is [[_, _, _]]
+    }
+  }
+}
+
+test "a neutral charge state can't hide its sign before a bar" {
+  expect refusal("Σ̄⁺,1,\n{each("Sigma0bar", "Σ⁰bar")},0,").contains("as Σ̄^0 if its 0 is a charge")
+}
+
+test "a plain 0 inside a name is accepted if no particle is missing its neutral row" {
+  rows = each(
+    "f0(980),0,\nK0S,0,\nK⁺,1,",
+    "a0(980),0,\na0(980)⁺,1,",
+    "D0*,0,\nD*⁺,1,\nD*⁰,0,",
+    "D₀*,0,\nD*⁺,1,",
+    "X3940,0,\nX394,1,",
+  )
+
+  expect refusal(rows) == "accepted"
+}
