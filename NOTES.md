@@ -57,3 +57,5 @@
   sign disagrees with its charge, a name has a `±`, or a charge isn't a 32-bit whole number.
 - It's also refused if a neutral particle's name ends in a plain 0, as `pi0` does, since that could
   be a charge or a subscript. An alias may.
+- Nor may a neutral particle's name have a 0 that only looks like its sign, as in `rho0(770)`, `a10` or
+  `Σ⁰bar`, if the table has charged states of that particle and no other neutral one. An alias may.

@@ -15,6 +15,7 @@ pub fn read(text: Str) -> Table {
     fail BadTable { line: e.line, message: "{e.kind.message()}" }
   }
 
+  check_neutral_rows(rows, lines)
   Table.of(rows) catch shared {
     name = scripts.marked_up(shared.name)
     fail BadTable {
@@ -94,4 +95,41 @@ fn ends_in_plain_zero(glyphs: [Glyph]) -> Bool {
   [.., before, last] = glyphs else return false
   is_in_number = before.level == :baseline and before.char.is_digit()
   last == Glyph { char: '0', level: :baseline } and not is_in_number
+}
+
+// A row such as "rho0(770)" shows no sign, so it isn't a charge state of ρ(770). If the other
+// states were accepted without it, "ρ(770) ρ(770)" would be settled as the charged pair.
+fn check_neutral_rows(rows: [Row], lines: [Size]) {
+  missing = missing_neutral_forms(rows).group_by(each => scripts.flattened(each.form))
+  for index, row in rows {
+    if row.charge != 0 or Name.of(row.glyphs).sign is not none { continue }
+    alike = missing.get(scripts.flattened(row.glyphs)) else continue
+    found = alike.first_where(each => forms.fits(row.glyphs, each.form)) else continue
+    name = "{scripts.marked_up(found.family)}^0"
+    fail BadTable {
+      line: lines[index],
+      message: "write {row.name} as {name} if its 0 is a charge, or with _0 for a subscript",
+    }
+  }
+}
+
+data NeutralForm { form: List<Glyph>, family: List<Glyph> }
+
+// How a neutral state would be typed, for each particle that has only charged ones.
+fn missing_neutral_forms(rows: [Row]) -> List<NeutralForm> {
+  neutral = Set.of(rows.filter(row => row.charge == 0).map(row => Name.of(row.glyphs).family()))
+  var missing = List<NeutralForm>()
+  for row in rows {
+    name = Name.of(row.glyphs)
+    family = name.family()
+    if name.sign is none or neutral.has(family) { continue }
+    for form in name.signed_forms(0) {
+      missing.push(NeutralForm { form, family })
+      if forms.with_bar_last(form) is some(moved) {
+        missing.push(NeutralForm { form: moved, family })
+      }
+    }
+  }
+
+  missing
 }
