@@ -206,3 +206,8 @@ test "a line may begin or end with a stray line break" with scenarios {
   stdout = "η → γ γ  (1 entry)\n  stdin:2: η → γγ\n"
   expect_run(mesons, "\u{c}# Page 2\r\r\n\u{c}η → γγ\r", CommandResult { stdout })
 }
+
+test "a comment is still one after a byte-order mark, where two files were joined" with scenarios {
+  stdout = "η → γ γ  (1 entry)\n  stdin:1: η → γγ\n"
+  expect_run(mesons, "\u{feff}η → γγ\n\u{feff}# Withdrawn: η → γγ\n", CommandResult { stdout })
+}
