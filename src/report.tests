@@ -112,3 +112,14 @@ test "a long entry is printed whole, whether it's settled or not" {
   line = "{"Abe et al., ".repeat(100)}: π⁰ → {each("γ γ", "X")}"
   expect report_on([line]).text(sample()).contains("\n  1: {line}\n")
 }
+
+test "a character that can't be seen never decides whether a line is an entry" {
+  unseen = each("\u{ad}", "\u{200b}", "\u{2060}", "\u{feff}")
+  for (line, is_entry) in [("", false), ("  ", false), (" # a: b", false), (" a # b", true)] {
+    for at in 0..=line.size {
+      expect (Entry.of("1", "{line[..at]}{unseen}{line[at..]}") is not none) == is_entry
+    }
+  }
+
+  expect Entry.of("1", "{unseen}# a\rb") is not none
+}
