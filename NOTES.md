@@ -46,6 +46,8 @@
   `2γ`, and `+ c.c.` are unsettled.
 - A line ends at LF or CR LF. One with any other line break in the middle (a lone CR, VT, FF, NEL,
   U+2028 or U+2029) is unsettled, even if it begins with `#`, since it may hold several entries.
+- A soft hyphen, a zero-width space, a word joiner or a byte-order mark is ignored wherever it is,
+  even before the `#` of a comment.
 - A label runs to the line's last colon. A `+` between spaces separates two products.
 - A part between commas that has no name, such as a lone `+`, counts as empty. A comma in a label,
   in a script or before the arrow divides nothing, and in the table it's the same as a space.

@@ -7,6 +7,7 @@ import ./decay { Decay }
 import ./entry { Problem }
 import ./particles { Table }
 import ./reasons
+import ./symbols
 
 // A line of the input. `place` is its file and line number.
 pub data Entry { place: Text, text: Text }
@@ -35,16 +36,33 @@ pub fn Entry.of(place: Str, line: [u8]) -> Entry? {
   spec trimmed = unicode.trim(line.utf8_lossy())
   claim if result is some(found) { found.place == place and found.text == trimmed }
   claim (result is none)
-    == (trimmed.is_empty()
-      or (trimmed.starts_with("#") and not entry.may_be_several_lines(trimmed)))
+    == (first_visible(trimmed) is none
+      or (first_visible(trimmed) == '#' and not entry.may_be_several_lines(trimmed)))
 
   typed = line.utf8_lossy()
   text = unicode.trim(typed)
-  if text.is_empty() or (text.starts_with("#") and not entry.may_be_several_lines(text)) {
-    return none
+  first = try first_visible(text)
+  if first == '#' and not entry.may_be_several_lines(text) { return none }
+  Entry { place, text }
+}
+
+spec fn can_be_seen(char: Char) -> Bool {
+  not char.is_space() and char is not '\u{ad}' | '\u{200b}' | '\u{2060}' | '\u{feff}'
+}
+
+fn first_visible(text: Str) -> Char? {
+  spec chars = text.char_list()
+  claim if result is none {
+    every char in chars { not can_be_seen(char) }
   }
 
-  Entry { place, text }
+  claim if result is some(first) {
+    can_be_seen(first) and any at in 0..chars.size {
+      chars[at] == first and every i in 0..at { not can_be_seen(chars[i]) }
+    }
+  }
+
+  text.char_list().first_where(char => not char.is_space() and not symbols.is_invisible(char))
 }
 
 pub fn Report.add_line(edit self, known: Table, place: Str, line: [u8]) {

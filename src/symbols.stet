@@ -30,7 +30,7 @@ table usual_char(char: Char) -> Char {
 }
 
 // The soft hyphen, the zero-width space, the word joiner and the byte-order mark.
-fn is_invisible(char: Char) -> Bool { char is '\u{ad}' | '\u{200b}' | '\u{2060}' | '\u{feff}' }
+pub fn is_invisible(char: Char) -> Bool { char is '\u{ad}' | '\u{200b}' | '\u{2060}' | '\u{feff}' }
 
 const greek_names = "alpha beta gamma delta epsilon zeta eta theta iota kappa lambda mu nu xi "
   + "omicron pi rho sigma tau upsilon phi chi psi omega"
