@@ -170,10 +170,10 @@ test "products that are typed in another order give the same decays" (entries: L
   }
 }
 
-test "names that are run together may spell something else, and are then reported" {
+test "e and tau can be run together in either order" {
   known = table_file.read("name,charge\nZ,0\ne⁺,1\ne⁻,-1\nτ⁺,1\nτ⁻,-1\nη,0\n")
-  expect settle(known, each("Z -> tau+e", "Z -> e-tau+")) == settle(known, "Z -> e tau+")
-  expect settle(known, "Z -> etau+") fails :unknown_name(_)
+  expect settle(known, each("Z -> tau+e", "Z -> e-tau+", "Z -> etau+"))
+    == settle(known, "Z -> e tau+")
 }
 
 test "a bar over Σ⁺ and its sign isn't read as Σ̄⁺" {
