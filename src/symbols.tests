@@ -54,3 +54,15 @@ test "each Greek letter has its own name" {
   expect standardized(pair.0) == pair.1
   expect standardized(`\` + pair.0.replace(" ", ` \`)) == pair.1
 }
+
+// These are the letters that end particles' names, but for b: "beta" is β (see NOTES.md).
+test "a Latin letter or a Greek name never takes letters from the Greek name after it" {
+  greek =
+    greek_names.words().list().flat_map(name => ["{name}", "{name[..1].upper_ascii()}{name[1..]}"])
+  latin = "a c d e f g h l n p s t B D H J K L N S W X Y Z".words().map(letter => "{letter}")
+  for first in latin + greek {
+    for second in greek {
+      expect standardized(first + second) == standardized(first) + standardized(second)
+    }
+  }
+}
