@@ -2,9 +2,9 @@
 
 ## Open questions about the spec
 - **Does rule 1 cover names that are typed with nothing between them?** Not where one order spells
-  something else. `tau+e` is settled, but `etau+` begins with `eta`, and is unsettled. `munu` is
-  settled, but `numu` is unsettled if the table has both ν and ν_μ. Spelled-out letters are read
-  before the table is consulted, and rule 4 forbids choosing between two readings.
+  something else. `etaLambda_b` is settled, but `Lambda_beta` is Λ_β. With ν and ν_μ in the table,
+  `munu` is settled and `numu` is ambiguous. If the table also lists `numu` as an alias, the two can
+  join different groups. The alternative is to report a listed spelling that also splits into names.
 - **What is an "optional charge sign"?** Both likely readings are built. `±` and `∓` expand to two
   decays, one with all the upper signs and one with all the lower. A sign that's left out is filled
   in if exactly one decay then balances. A sign in parentheses, as in `B⁰⁽⁺⁾`, isn't expanded.
@@ -30,6 +30,8 @@
   into shorter names. So an alias such as `K*0` is how a group decides a flattened name.
 - A character typed on the baseline can match a script in the table. One typed as a script matches
   only that script. `+`, `-`, `*` and a prime mean the same raised or on the baseline.
+- Spelled-out letters are read before the table is consulted. A Latin letter before a Greek name stays
+  Latin, as in `etau`, `psigma`, `Beta` and `Zeta`, but for `beta` and `zeta`. `\etau` is η u.
 - Charge chooses among missing signs, but never among two readings of a name.
 - A missing bar is never filled in. `D` stands for D⁺, D⁰ and D⁻, and not D̄⁰.
 - An open name (see README.md) can only unsettle an entry. It never settles one or changes its

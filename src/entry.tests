@@ -191,3 +191,9 @@ test "a minus sign before a spelled-out star isn't dropped" {
 test "a bar that touches the next name isn't put on the one before" {
   expect decays(`B0 -> D0 bar{K}0`) fails :unknown_name(_)
 }
+
+test "names that are run together may still spell a Greek letter, and are then reported" {
+  known = table_file.read("name,charge\nX,0\nΛ_b,0\nη,0\n")
+  expect settle(known, "X -> etaLambda_b") == settle(known, "X -> Lambda_b eta")
+  expect settle(known, "X -> Lambda_beta") fails :unknown_name(_)
+}

@@ -95,17 +95,47 @@ fn all_spellings() -> List<Spelling> {
     spellings.push(Spelling { typed: "-{word}", symbol: "{hyphen}{symbol}", must_end_word: true })
   }
 
+  greek = greek_spellings()
+  spellings + greek + overlaps(greek)
+}
+
+fn greek_spellings() -> List<Spelling> {
+  var spellings = List<Spelling>()
   lower = greek_lower.char_list()
   upper = greek_upper.char_list()
   for index, name in greek_names.words().list() {
     capitalized = "{name[..1].upper_ascii()}{name[1..]}"
     for prefix in ["", `\`] {
       spellings.push(Spelling { typed: "{prefix}{name}", symbol: "{lower[index]}" })
+
+      // These are B η and Z η. The Greek capitals look just like B and Z, so they name no
+      // particles.
+      if prefix.is_empty() and name is "beta" | "zeta" { continue }
       spellings.push(Spelling { typed: "{prefix}{capitalized}", symbol: "{upper[index]}" })
     }
   }
 
   spellings
+}
+
+// "etau" begins with one Greek name and ends with another. It's e τ and not η u, unless that u
+// begins a name too, as in "etaupsilon".
+fn overlaps(greek: [Spelling]) -> List<Spelling> {
+  var found = List<Spelling>()
+  for first in greek {
+    (letter, rest) = (first.typed[..1], first.typed[1..])
+    for second in greek {
+      if second.typed == rest or not second.typed.starts_with(rest) { continue }
+      typed = letter + second.typed
+      found.push(Spelling { typed, symbol: letter + second.symbol })
+      for next in greek {
+        pair = Spelling { typed: first.typed + next.typed, symbol: first.symbol + next.symbol }
+        if pair.typed.starts_with(typed) { found.push(pair) }
+      }
+    }
+  }
+
+  found
 }
 
 // Keyed by first byte, with the longest spellings first.

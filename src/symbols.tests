@@ -46,13 +46,17 @@ test "each Greek letter has its own name" {
     ("alpha beta gamma delta epsilon zeta eta theta", "α β γ δ ε ζ η θ"),
     ("iota kappa lambda mu nu xi omicron pi", "ι κ λ μ ν ξ ο π"),
     ("rho sigma tau upsilon phi chi psi omega", "ρ σ τ υ φ χ ψ ω"),
-    ("Alpha Beta Gamma Delta Epsilon Zeta Eta Theta", "Α Β Γ Δ Ε Ζ Η Θ"),
+    ("Alpha Gamma Delta Epsilon Eta Theta", "Α Γ Δ Ε Η Θ"),
     ("Iota Kappa Lambda Mu Nu Xi Omicron Pi", "Ι Κ Λ Μ Ν Ξ Ο Π"),
     ("Rho Sigma Tau Upsilon Phi Chi Psi Omega", "Ρ Σ Τ Υ Φ Χ Ψ Ω"),
   )
 
   expect standardized(pair.0) == pair.1
   expect standardized(`\` + pair.0.replace(" ", ` \`)) == pair.1
+}
+
+test "Beta and Zeta are two names, except in TeX" {
+  expect standardized(`Beta Zeta Zetau \Beta \Zeta \etau`) == "Bη Zη Zeτ \u{392} \u{396} ηu"
 }
 
 // These are the letters that end particles' names, but for b: "beta" is β (see NOTES.md).
