@@ -197,3 +197,8 @@ test "names that are run together may still spell a Greek letter, and are then r
   expect settle(known, "X -> etaLambda_b") == settle(known, "X -> Lambda_b eta")
   expect settle(known, "X -> Lambda_beta") fails :unknown_name(_)
 }
+
+test "a raised o is a zero whichever product comes next" {
+  known = table_file.read("name,charge\nX,2\n³He,2\nπ⁰,0\n")
+  expect settle(known, "X → πº³He") == settle(known, "X → ³Heπº")
+}
