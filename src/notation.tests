@@ -113,3 +113,13 @@ test "a detached bar joins the name before it, unless it touches another name" {
     expect read("X bar{rest}") == read("X̄{rest}")
   }
 }
+
+test "a raised o is a zero however it was raised, unless it's in a raised word" {
+  for (o, zero) in [("º", "⁰"), ("ᵒ", "⁰"), ("^o", "^0"), (`^{o}`, `^{0}`)] {
+    for pattern in `π# π#³He π#^3He π#γ K*# K#* K#_S Kₛ# K̄# B#⁽⁺⁾`.words() {
+      expect read(pattern.replace("#", o)) == read(pattern.replace("#", zero))
+    }
+  }
+
+  expect read(`K^{*o} X^{odd} Xⁱˢᵒ`) == `K^{*0} X^{odd} X^{iso}`
+}
