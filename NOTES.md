@@ -32,6 +32,7 @@
   only that script. `+`, `-`, `*` and a prime mean the same raised or on the baseline.
 - Spelled-out letters are read before the table is consulted. A Latin letter before a Greek name stays
   Latin, as in `etau`, `psigma`, `Beta` and `Zeta`, but for `beta` and `zeta`. `\etau` is η u.
+- A raised o, as in `πº` or `pi^o`, is a zero unless another raised letter is beside it.
 - Charge chooses among missing signs, but never among two readings of a name.
 - A missing bar is never filled in. `D` stands for D⁺, D⁰ and D⁻, and not D̄⁰.
 - An open name (see README.md) can only unsettle an entry. It never settles one or changes its

@@ -31,7 +31,8 @@ pub fn tokens(text: Str) -> List<Token> {
   for glyph in glyphs { markup.add(glyph) }
 
   var found = List<Token>()
-  for index, side in markup.finish().split_where(glyph => glyph == on_baseline(symbols.arrow)) {
+  placed = with_zeros(markup.finish())
+  for index, side in placed.split_where(glyph => glyph == on_baseline(symbols.arrow)) {
     if index > 0 { found.push(:arrow) }
     for part_index, part in side.split_where(glyph => glyph == on_baseline(',')) {
       if part_index > 0 { found.push(:comma) }
@@ -52,10 +53,21 @@ fn add_words(edit found: List<Token>, glyphs: [Glyph]) {
   }
 }
 
-fn standardized(run: Run) -> Run {
-  // A lone raised o, as in πº, is a typist's zero.
-  if run.level == :raised and run.text == "o" { return Run { ..run, text: "0" } }
-  Run { ..run, text: symbols.standardized(run.text) }
+fn standardized(run: Run) -> Run { Run { ..run, text: symbols.standardized(run.text) } }
+
+// A raised o, as in πº, is a typist's zero unless it's part of a raised word.
+fn with_zeros(take glyphs: List<Glyph>) -> List<Glyph> {
+  for at in 0..glyphs.size {
+    if glyphs[at] != (Glyph { char: 'o', level: :raised }) { continue }
+    if is_raised_letter(glyphs.get(at - 1)) or is_raised_letter(glyphs.get(at + 1)) { continue }
+    glyphs[at].char = '0'
+  }
+
+  glyphs
+}
+
+fn is_raised_letter(glyph: Glyph?) -> Bool {
+  glyph is some(found) and found.level == :raised and unicode.is_letter(found.char)
 }
 
 fn on_baseline(char: Char) -> Glyph { Glyph { char, level: :baseline } }
