@@ -115,3 +115,10 @@ test "a name only resolves to the one particle that it fits" (
 fn name_at(levels: (scripts.Level, scripts.Level)) -> List<Glyph> {
   word("X") + [Glyph { char: 'a', level: levels.0 }, Glyph { char: 'b', level: levels.1 }]
 }
+
+// The claims only count a name's glyphs, and let any superscript but a star or a prime be a sign.
+test "rows whose scripts differ, if only in their order, aren't charge states of one particle" {
+  stems = `X X₁₂ X₂₁ X_{cs} X_{sc} Xcs Xsc X*' X'* ¹²X ²¹X X₁Y XY₁ X̄Y XȲ`.words().list()
+  rows = stems.flat_map(stem => [row("{stem}⁺", 1), row("{stem}⁰", 0)])
+  for stem in stems { expect look_up(rows, stem).has("{stem}⁺/{stem}⁰") }
+}
