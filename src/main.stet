@@ -70,6 +70,9 @@ fn reconcile(known: Table, files: [cli.File]) -> Report {
     every each in files { read_entries(file: each) returned _ }
   }
 
+  // No file is read more often than it's named, which would count its entries twice.
+  claim if succeeds { read_entries.calls.size == max(files.size, 1) }
+
   var findings = Report.new()
   if files.is_empty() { read_entries(edit findings, known, none) }
   for file in files { read_entries(edit findings, known, file) }
@@ -83,6 +86,13 @@ fn refuse(input: BadInput) -> u8 {
 fn main() -> u8 {
   claim before io.write_stdout(_) {
     last cli.read<Options> returned given and reconcile(files: given.files) returned _
+  }
+
+  // What's printed is the report itself, with names from the table that settled the entries.
+  claim before io.write_stdout(printed) { last Report.text returned text and printed == text }
+
+  claim before Report.text(shown, names) {
+    last reconcile(known: names) returned found and identical(shown, found)
   }
 
   claim if result < 2 and cli.report never called { io.write_stdout returned _ }
