@@ -5,6 +5,19 @@
   something else. `etaLambda_b` is settled, but `Lambda_beta` is Λ_β. With ν and ν_μ in the table,
   `munu` is settled and `numu` is ambiguous. If the table also lists `numu` as an alias, the two can
   join different groups. The alternative is to report a listed spelling that also splits into names.
+- **May a label have an arrow?** Yes, as a paper's title might. So `Abe: D0 -> K- pi+; Lee: D0 -> K+ pi-`
+  is settled as Lee's decay alone. The alternative is to report any line with an arrow in its label.
+- **Is a `+` or a `-` that touches a name always a sign?** Yes. So `K+pi` is K⁺ π, `Δ⁺+K` is Δ⁺⁺ K,
+  `e^-+nu` is e∓ ν, and the parent of `B-->J/psi K` is B⁻, though a paper may mean a separator or a
+  long arrow. Where another sign is left out, such an entry can join the wrong group. The
+  alternative is to report it whenever the other reading also balances.
+- **What is the charge of `anti-Sigma+`?** +1, since `anti-` is a bar and the name is Σ̄⁺. Some authors
+  mean the antiparticle of Σ⁺. The alternative is to report it, as `Sigma+bar` is.
+- **Whose is the bar of `D0 bar K0`?** The D's. And the `-` of `Sigma-bar` is a hyphen, not a sign. The
+  alternative is to report both.
+- **Should the table say which rows are charge states of one particle?** Only their names do. If the
+  neutral pion is named `pi^\circ`, or has `pi0` just as an alias, `pi pi` is settled as π⁺ π⁻. The
+  alternative is another column.
 - **What is an "optional charge sign"?** Both likely readings are built. `±` and `∓` expand to two
   decays, one with all the upper signs and one with all the lower. A sign that's left out is filled
   in if exactly one decay then balances. A sign in parentheses, as in `B⁰⁽⁺⁾`, isn't expanded.
@@ -15,7 +28,8 @@
 - **Can an alias be an open name?** Yes. With the alias `antikaon⁰` on K̄⁰, `antikaon` is open. The
   negative row is found by the typed name or the barred row's own, among names and aliases.
 - **Is the 0 of `Kbar*0` a sign if the only row that fits is K̄\*₀⁰?** No. It's read as the subscript,
-  so the name can be open.
+  so the name can be open. Likewise `B+ -> K*0 gamma` is settled as K\*₀⁺ γ if the table has no K\*⁰.
+  The alternative is to report a flattened name whose last 0 could be a sign.
 - **What do the table and the entries look like?** The spec doesn't say. README.md has the formats.
 
 ## Rules that must always hold
@@ -33,6 +47,7 @@
 - Spelled-out letters are read before the table is consulted. A Latin letter before a Greek name stays
   Latin, as in `etau`, `psigma`, `Beta` and `Zeta`, but for `beta` and `zeta`. `\etau` is η u.
 - A raised o, as in `πº` or `pi^o`, is a zero unless another raised letter is beside it.
+- `ℓ` is a plain l, so `Kℓ` can match a table's Kₗ.
 - Charge chooses among missing signs, but never among two readings of a name.
 - A missing bar is never filled in. `D` stands for D⁺, D⁰ and D⁻, and not D̄⁰.
 - An open name (see README.md) can only unsettle an entry. It never settles one or changes its
