@@ -211,3 +211,34 @@ test "a comment is still one after a byte-order mark, where two files were joine
   stdout = "η → γ γ  (1 entry)\n  stdin:1: η → γγ\n"
   expect_run(mesons, "\u{feff}η → γγ\n\u{feff}# Withdrawn: η → γγ\n", CommandResult { stdout })
 }
+
+const hadrons_and_leptons = "name,charge\nZ,0\nJ/ψ,0\nB⁺,1\nB⁰,0\nB⁻,-1\nD⁺,1\nD⁰,0\nD⁻,-1\nΛ,0\n"
+  + "Δ⁺⁺,2\nΔ⁺,1\np,1\nK⁺,1\nK⁰,0\nK⁻,-1\nπ⁺,1\nπ⁰,0\nπ⁻,-1\n"
+  + "τ⁺,1\nτ⁻,-1\nμ⁺,1\nμ⁻,-1\ne⁺,1\ne⁻,-1\nν,0\nγ,0\n"
+
+test "a decay isn't lost in a label" with scenarios {
+  input = """
+    Abe: D0 -> K- pi+; Lee: D0 -> K+ pi-
+    Study of D \\to K\\pi: D0 -> K- pi+
+    D⁰ → K⁻ π⁺: 3.9%
+    # Abe: D0 -> K- pi+; Lee: D0 -> K+ pi-
+    arXiv:0704.1234, p_T > 2 \{GeV: D0 -> K- pi+
+
+    """
+
+  stdout = """
+    D⁰ → K⁻ π⁺  (1 entry)
+      stdin:5: arXiv:0704.1234, p_T > 2 \{GeV: D0 -> K- pi+
+
+    Unsettled  (3 entries)
+      stdin:1: Abe: D0 -> K- pi+; Lee: D0 -> K+ pi-
+        the label has an arrow, so it may hold a decay
+      stdin:2: Study of D \\to K\\pi: D0 -> K- pi+
+        the label has an arrow, so it may hold a decay
+      stdin:3: D⁰ → K⁻ π⁺: 3.9%
+        the label has an arrow, so it may hold a decay
+
+    """
+
+  expect_run(hadrons_and_leptons, input, CommandResult { exit_code: 1, stdout })
+}
