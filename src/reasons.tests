@@ -102,3 +102,42 @@ test reason {
   "e+ e- -> γ γ"    => "a decay has one particle before its arrow"
   "K0 -> γ"         => "a decay has at least two products"
 }
+
+// Each way to type an arrow, even with a character that's ignored or that's full width.
+const arrows = `→ ⟶ ⇒ ➔ -> --> => –> −> \to \rightarrow －＞ ＝> ` + "-\u{200b}> \\t\u{ad}o"
+
+// No run of these makes an arrow, though many aren't notation that an entry could have.
+const label_scraps = `Abe|K|pi|anti|+|-|+/|=|<|2 > 1|⁻|₀|^|_|{|}|$|\bar|\tau|,|;|:| |é`
+
+fn label_of(picks: [u8]) -> Text {
+  scraps = label_scraps.split('|').list()
+  picks.map(pick => scraps[Int(pick) % scraps.size]).join("")
+}
+
+test "a label changes an entry's answer just when it has an arrow" (
+  before: List<u8>,
+  after: List<u8>,
+) {
+  known = sample()
+  for rest in ["D0 -> K- pi+", "D0 -> K+ pi+", "D0 -> K^", "3.9%"] {
+    expect answer(known, "{label_of(before + after)}: {rest}") == answer(known, rest)
+    for arrow in arrows.words() {
+      expect answer(known, "{label_of(before)}{arrow}{label_of(after)}: {rest}")
+        == "the label has an arrow, so it may hold a decay"
+    }
+  }
+}
+
+test "an arrow in a label is found whatever is just before it" {
+  known = sample()
+  for scrap in label_scraps.split('|') {
+    for arrow in arrows.words() {
+      expect answer(known, "{scrap}{arrow}: D0 -> K- pi+").starts_with("the label has an arrow")
+    }
+  }
+}
+
+test "bad UTF-8 and a stray line break come before an arrow in a label" {
+  expect reason("a -> b\rLee: D0 -> K- pi+").starts_with("this may be several lines")
+  expect entry.settle(sample(), concat(["a -> b: ", [0xff]])) fails :not_utf8
+}
