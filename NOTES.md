@@ -5,8 +5,6 @@
   something else. `etaLambda_b` is settled, but `Lambda_beta` is Λ_β. With ν and ν_μ in the table,
   `munu` is settled and `numu` is ambiguous. If the table also lists `numu` as an alias, the two can
   join different groups. The alternative is to report a listed spelling that also splits into names.
-- **May a label have an arrow?** Yes, as a paper's title might. So `Abe: D0 -> K- pi+; Lee: D0 -> K+ pi-`
-  is settled as Lee's decay alone. The alternative is to report any line with an arrow in its label.
 - **Is a `+` or a `-` that touches a name always a sign?** Yes. So `K+pi` is K⁺ π, `Δ⁺+K` is Δ⁺⁺ K,
   `e^-+nu` is e∓ ν, and the parent of `B-->J/psi K` is B⁻, though a paper may mean a separator or a
   long arrow. Where another sign is left out, such an entry can join the wrong group. The
@@ -38,6 +36,7 @@
 3. A decay is accepted only if its whole-number charges balance exactly.
 4. An entry that could mean two things is reported, and never guessed.
 5. No entry is lost: each is in a group, or is listed as unsettled with a reason.
+6. No line with an arrow in its label joins a group.
 
 ## Other rules
 - A spelling that the table lists, as a name or an alias, always means that row, and isn't split
@@ -66,7 +65,9 @@
   U+2028 or U+2029) is unsettled, even if it begins with `#`, since it may hold several entries.
 - A soft hyphen, a zero-width space, a word joiner or a byte-order mark is ignored wherever it is,
   even before the `#` of a comment.
-- A label runs to the line's last colon. A `+` between spaces separates two products.
+- A label runs to the line's last colon. An arrow counts anywhere in it, even in a script or as the
+  start of `\top`. It's reported after bad UTF-8 and a stray line break, and before any other problem.
+- A `+` between spaces separates two products.
 - A part between commas that has no name, such as a lone `+`, counts as empty. A comma in a label,
   in a script or before the arrow divides nothing, and in the table it's the same as a space.
 - An unsettled entry shows its first problem, and an ambiguous one shows two of its readings.

@@ -12,6 +12,7 @@ import ./splitting { Named }
 pub type Problem =
   | not_utf8
   | several_lines
+  | arrow_in_label
   | bad_markup(BadMarkup)
   | no_arrow
   | several_arrows
@@ -30,8 +31,17 @@ pub fn settle(known: Table, line: [u8]) -> List<Decay> {
   claim if succeeds { 1 <= result.size <= 2 }
   claim if succeeds and result.size == 2 { result[0] != result[1] }
 
-  // All of the line after its last colon is read.
-  claim if line.utf8() is some(whole) and not may_be_several_lines(whole) { notation.tokens called }
+  // All of the line before its last colon is searched for an arrow, and a settled one has none.
+  claim if succeeds and line.has(':') { notation.has_arrow returned false }
+  claim before notation.has_arrow(label) {
+    line.starts_with(label) and line.get(label.size) == ':' and not line[label.size + 1..].has(':')
+  }
+
+  // Unless there is one, all of the line after that colon is read.
+  claim if line.utf8() is some(whole) and not may_be_several_lines(whole) {
+    notation.has_arrow returned true or notation.tokens called
+  }
+
   claim before notation.tokens(typed) {
     line.ends_with(typed)
       and not typed.has(':')
@@ -50,6 +60,7 @@ pub fn settle(known: Table, line: [u8]) -> List<Decay> {
   text = line.utf8() else fail Problem.not_utf8
   if may_be_several_lines(text) { fail Problem.several_lines }
   (before, after) = text.cut_last(':')
+  if after is not none and notation.has_arrow(before) { fail Problem.arrow_in_label }
   tokens = notation.tokens(after else before) catch e { fail Problem.bad_markup(e) }
   settle_tokens(known, tokens)
 }

@@ -43,6 +43,13 @@ pub fn tokens(text: Str) -> List<Token> {
   found
 }
 
+// The text may be anything, such as a title whose braces don't match.
+pub fn has_arrow(text: Str) -> Bool {
+  // ASCII is already normalized, which saves a call to Python.
+  if text.is_ascii() { return symbols.has_arrow(text) }
+  Scripts.split(text).any(run => symbols.has_arrow(run.text))
+}
+
 fn add_words(edit found: List<Token>, glyphs: [Glyph]) {
   for word in glyphs.split_where(glyph => glyph.level == :baseline and glyph.char.is_space()) {
     if word == [on_baseline('+')] {

@@ -13,6 +13,7 @@ pub fn explain(known: Table, problem: Problem) -> Text {
   match problem {
     :not_utf8 => "the line isn't UTF-8"
     :several_lines => "this may be several lines, so end each with LF or CR LF"
+    :arrow_in_label => "the label has an arrow, so it may hold a decay"
     :bad_markup(reason) => reason.message
     :no_arrow => "there's no arrow"
     :several_arrows => "there's more than one arrow"

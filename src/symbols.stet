@@ -169,13 +169,27 @@ fn begins_with_letter(text: Str) -> Bool {
   false
 }
 
-// The text has to be normalized, and all at one level.
-pub fn standardized(text: Str) -> Text {
+fn with_usual_chars(text: Str) -> Text {
   var usual = ""
   for char in text.chars {
     if not is_invisible(char) { usual.push_char(usual_char(char)) }
   }
 
+  usual
+}
+
+const arrow_spellings: List<Text> =
+  ["{arrow}"] + all_spellings().filter(each => each.symbol == "{arrow}").map(each => each.typed)
+
+// The text has to be normalized. Unlike in an entry, the "->" of "Avanti->" counts.
+pub fn has_arrow(text: Str) -> Bool {
+  usual = with_usual_chars(text)
+  arrow_spellings.any(typed => usual.contains(typed))
+}
+
+// The text has to be normalized, and all at one level.
+pub fn standardized(text: Str) -> Text {
+  usual = with_usual_chars(text)
   var standard = "", rest = usual[..]
   while rest.decode_char(0) is some((char, size)) {
     if spelling_at_start(rest) is some(spelling) {
