@@ -126,7 +126,7 @@ fn Written.of(tokens: [Token]) -> Written {
   claim if succeeds { [result.parent] + result.products == words_in(tokens) }
 
   part_count = count_parts(layout_of(tokens))
-  var words = tokens.filter_map(token => if token is :word(glyphs) { copy glyphs } else { none })
+  var words = tokens.filter_map(token => if token is :word(word) { copy word.glyphs } else { none })
   parent = words.remove(0)
   Written { parent, products: words, part_count }
 }

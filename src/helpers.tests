@@ -4,8 +4,8 @@ import ./scripts { Glyph }
 import ./table_file
 
 pub fn word(text: Str) -> List<Glyph> {
-  [:word(glyphs)] = notation.tokens(text) else panic("a test's word is one word")
-  glyphs
+  [:word(only)] = notation.tokens(text) else panic("a test's word is one word")
+  only.glyphs
 }
 
 pub const sample_table: [u8] = embed "../examples/particles.csv"

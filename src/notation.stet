@@ -3,8 +3,14 @@ import unicode
 import ./scripts { Glyph, Level, Run, Scripts }
 import ./symbols
 
-// A word is one particle's name, or several that were run together.
-pub type Token = word(List<Glyph>) | arrow | plus | comma
+pub type Token = word(Word) | arrow | plus | comma
+
+// One particle's name, or several that were run together.
+pub data Word { glyphs: List<Glyph> = [], marks: List<PlainMark> = [] }
+
+// An ASCII +, or the first - of "-->", that no ^, _ or braces put in a script. It's read as the
+// glyph at `at`, or as the end of it. `rest` is that glyph without the mark, such as the - of "-+".
+pub data PlainMark { char: Char, at: Size, rest: List<Glyph> }
 
 pub type TokenKind = word | arrow | plus | comma
 
@@ -26,20 +32,24 @@ pub table BadMarkup | message: Str {
 }
 
 pub fn tokens(text: Str) -> List<Token> {
-  glyphs = scripts.glyphs_of(Scripts.split(text).map(run => standardized(run)))
   var markup = Markup {}
-  for glyph in glyphs { markup.add(glyph) }
+  for run in Scripts.split(symbols.without_wide_signs(text)) { markup.add_run(run) }
+  (glyphs, marks) = markup.finish()
 
-  var found = List<Token>()
-  placed = with_zeros(markup.finish())
-  for index, side in placed.split_where(glyph => glyph == on_baseline(symbols.arrow)) {
-    if index > 0 { found.push(:arrow) }
-    for part_index, part in side.split_where(glyph => glyph == on_baseline(',')) {
-      if part_index > 0 { found.push(:comma) }
-      add_words(edit found, part)
+  var found = List<Token>(), word = Word {}
+  for at, glyph in with_zeros(glyphs) {
+    if glyph.level != :baseline
+        or not (glyph.char.is_space() or glyph.char is symbols.arrow | ',') {
+      word.add(glyph, marks.get(at))
+      continue
     }
+
+    add_word(edit found, replace(edit word, Word {}))
+    if glyph.char == symbols.arrow { found.push(:arrow) }
+    if glyph.char == ',' { found.push(:comma) }
   }
 
+  add_word(edit found, word)
   found
 }
 
@@ -50,17 +60,24 @@ pub fn has_arrow(text: Str) -> Bool {
   Scripts.split(text).any(run => symbols.has_arrow(run.text))
 }
 
-fn add_words(edit found: List<Token>, glyphs: [Glyph]) {
-  for word in glyphs.split_where(glyph => glyph.level == :baseline and glyph.char.is_space()) {
-    if word == [on_baseline('+')] {
-      found.push(:plus)
-    } else if not word.is_empty() {
-      found.push(:word(word.map(glyph => with_usual_level(glyph))))
-    }
+fn Word.add(edit self, glyph: Glyph, mark: symbols.Mark?) {
+  if mark is some(typed) {
+    level = with_usual_level(glyph).level
+    rest = typed.rest.chars.map(char => Glyph { char, level })
+    @marks.push(PlainMark { char: typed.char, at: @glyphs.size, rest })
   }
+
+  @glyphs.push(glyph)
 }
 
-fn standardized(run: Run) -> Run { Run { ..run, text: symbols.standardized(run.text) } }
+fn add_word(edit found: List<Token>, take word: Word) {
+  if word.glyphs == [on_baseline('+')] {
+    found.push(:plus)
+  } else if not word.glyphs.is_empty() {
+    for edit glyph in word.glyphs { glyph = with_usual_level(glyph) }
+    found.push(:word(word))
+  }
+}
 
 // A raised o, as in πº, is a typist's zero unless it's part of a raised word.
 fn with_zeros(take glyphs: List<Glyph>) -> List<Glyph> {
@@ -95,6 +112,7 @@ data Group { level: Level, is_barred: Bool }
 // goes on the next glyph.
 type Markup {
   glyphs: List<Glyph> = [],
+  plain_marks: Map<Size, symbols.Mark> = Map(),  // by the position of each one's glyph
   open_groups: List<Group> = [],
   next_level: Level? = none,
   is_next_barred: Bool = false,
@@ -105,6 +123,27 @@ fn Markup.level(self) -> Level { @next_level else @open_groups.last()?.level els
 fn Markup.is_mark_waiting(self) -> Bool { @next_level is not none or @is_next_barred }
 
 fn Markup.is_under_bar(self) -> Bool { @open_groups.last() is some(group) and group.is_barred }
+
+fn Markup.add_run(edit self, run: Run) {
+  standard = symbols.Standard.of(run.text)
+  var end = 0
+  for char in standard.text.chars {
+    end += char.utf8_size()
+    glyph = Glyph { char, level: run.level }
+    if is_sign(glyph) and standard.marks.get(end) is some(mark) and @is_plain(mark, run.level) {
+      @plain_marks[@glyphs.size] = mark
+    }
+
+    @add(glyph)
+  }
+}
+
+// A ^ covers all of the "-+" in "e^-+", but only the - is directly after it.
+fn Markup.is_plain(self, mark: symbols.Mark, typed_at: Level) -> Bool {
+  typed_at == :baseline
+    and (@open_groups.last()?.level else :baseline) == :baseline
+    and (@next_level is none or not mark.rest.is_empty())
+}
 
 fn Markup.add(edit self, glyph: Glyph) {
   match glyph.char {
@@ -150,8 +189,8 @@ fn Markup.place(edit self, glyph: Glyph) {
   @is_next_barred = false
 }
 
-fn Markup.finish(take self) -> List<Glyph> {
+fn Markup.finish(take self) -> (List<Glyph>, Map<Size, symbols.Mark>) {
   if @is_mark_waiting() { fail BadMarkup.dangling_mark }
   if not @open_groups.is_empty() { fail BadMarkup.unmatched_brace }
-  take @glyphs
+  (take @glyphs, take @plain_marks)
 }

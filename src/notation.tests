@@ -1,6 +1,6 @@
 fn read(text: Str) -> Text {
   shown = tokens(text).map(token => match token {
-    :word(glyphs) => scripts.marked_up(glyphs)
+    :word(word) => scripts.marked_up(word.glyphs)
     :arrow => "ARROW"
     :plus => "PLUS"
     :comma => "COMMA"
@@ -122,4 +122,46 @@ test "a raised o is a zero however it was raised, unless it's in a raised word" 
   }
 
   expect read(`K^{*o} X^{odd} Xⁱˢᵒ`) == `K^{*0} X^{odd} X^{iso}`
+}
+
+// Shows each plain mark in brackets, after the glyphs that its word has before it.
+fn plain_marks(text: Str) -> Text {
+  words = tokens(text).filter_map(token => if token is :word(word) { copy word } else { none })
+  shown = words.flat_map(word => word.marks.map(mark => {
+    "{scripts.marked_up(word.glyphs[..mark.at] + mark.rest)}[{mark.char}]"
+  }))
+
+  shown.join(" ")
+}
+
+test plain_marks {
+  "D0 -> gamma K+pi+"  => "K[+] K^+π[+]"
+  `K{+}\bar{K} {K+}pi` => "K[+] K[+]"
+  "K\u{200b}+\u{ad}pi" => "K[+]"
+  `Δ⁺+K Δ^++K Δ^{+}+K` => "Δ^+[+] Δ^+[+] Δ^+[+]"
+  "e-+nu e^-+nu e−+nu" => "e^-[+] e^-[+] e^-[+]"
+  "e-/+nu D_-+K"       => `e^{-/}[+] D_-[+]`
+  "B-->K"              => "B[-]"
+  "B+-->K B^+-->K"     => "B^+[-] B^+[-]"
+  "B--->K"             => "B^-[-]"
+}
+
+test "a sign that's in a script, or that isn't ASCII, is no plain mark" {
+  for plus in `⁺ ₊ ^+ _+ ^{+} ^{*+} ^{{+}} ^{-+} ˖ ＋ ﹢ ﬩ plus \pm +-`.words() {
+    expect plain_marks("K{plus}pi") == ""
+  }
+
+  for minus in `⁻ ^- ^{-} − ˗ – ‐ ‑ － ﹣ minus`.words() { expect plain_marks("B{minus}->K") == "" }
+}
+
+test "a - is only a plain mark where it touches ->" {
+  expect plain_marks(each("K-pi", "B- ->K", "B -->K", "B->K", "B-→K", `B-\to K`, "B-=>K")) == ""
+}
+
+test "a full-width sign reads as an ASCII one does" {
+  for pattern in "K+pi K+- K-+ K-star K^-star anti-K B-->K B+->K".words() {
+    for (plus, minus) in [("＋", "－"), ("﹢", "﹣"), ("﬩", "－")] {
+      expect read(pattern.replace("+", plus).replace("-", minus)) == read(pattern)
+    }
+  }
 }

@@ -14,15 +14,6 @@ pub port Scripts {
 // A normalized character, and the level at which it was written.
 pub data Glyph { char: Char, level: Level }
 
-pub fn glyphs_of(runs: [Run]) -> List<Glyph> {
-  var glyphs = List<Glyph>()
-  for run in runs {
-    for char in run.text.chars { glyphs.push(Glyph { char, level: run.level }) }
-  }
-
-  glyphs
-}
-
 pub spec fn characters(glyphs: [Glyph]) -> [u8] { glyphs.flat_map(glyph => "{glyph.char}".bytes) }
 
 // What ordinary normalization would leave.

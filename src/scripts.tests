@@ -1,5 +1,14 @@
 // These tests call the real Python.
 
+fn glyphs_of(runs: [Run]) -> List<Glyph> {
+  var glyphs = List<Glyph>()
+  for run in runs {
+    for char in run.text.chars { glyphs.push(Glyph { char, level: run.level }) }
+  }
+
+  glyphs
+}
+
 fn read(text: Str) -> Text { marked_up(glyphs_of(Scripts.split(text))) }
 
 test "superscripts and subscripts stay apart, though they flatten to the same text" {

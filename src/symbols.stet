@@ -187,20 +187,52 @@ pub fn has_arrow(text: Str) -> Bool {
   arrow_spellings.any(typed => usual.contains(typed))
 }
 
+// Normalization would turn a full-width sign into an ASCII one. These stand-ins read the same, but
+// don't pass for a Mark.
+pub fn without_wide_signs(text: Str) -> Text {
+  var kept = ""
+  for char in text.chars {
+    kept.push_char(match char {
+      '＋' | '﹢' | '﬩' => '˖'
+      '－' | '﹣' => '–'
+      else => char
+    })
+  }
+
+  kept
+}
+
+// An ASCII +, or the first - of "-->", that ends a symbol. `rest` is what the symbol has before it,
+// such as the "-" of "-+".
+pub data Mark { char: Char, rest: Text }
+
+// `marks` is keyed by where in the text each one's symbol ends.
+pub data Standard { text: Text = "", marks: Map<Size, Mark> = Map() }
+
 // The text has to be normalized, and all at one level.
-pub fn standardized(text: Str) -> Text {
+pub fn Standard.of(text: Str) -> Standard {
+  typed = text.chars.filter(char => not is_invisible(char))
   usual = with_usual_chars(text)
-  var standard = "", rest = usual[..]
+  var standard = Standard {}, rest = usual[..], chars_read = 0
   while rest.decode_char(0) is some((char, size)) {
+    var spelled = rest[..size]
     if spelling_at_start(rest) is some(spelling) {
-      rest = rest[spelling.typed.size..]
+      spelled = spelling.typed
 
       // The bar of "D bar{K}" isn't the D's, so the two stay apart.
-      if spelling.typed == " bar" and begins_with_letter(rest) { standard.add(" ") }
-      standard.add(spelling.symbol)
+      if spelled == " bar" and begins_with_letter(rest[spelled.size..]) { standard.text.add(" ") }
+      standard.text.add(spelling.symbol)
     } else {
-      standard.push_char(char)
-      rest = rest[size..]
+      standard.text.push_char(char)
+    }
+
+    rest = rest[spelled.size..]
+    chars_read += spelled.char_count()
+    if typed[chars_read - 1..] is ['+', ..] | ['-', '-', '>', ..] {
+      standard.marks[standard.text.size] = Mark {
+        char: typed[chars_read - 1],
+        rest: spelled[..spelled.size - 1].replace("{minus}", "-"),
+      }
     }
   }
 

@@ -1,3 +1,5 @@
+fn standardized(text: Str) -> Text { Standard.of(text).text }
+
 test "Greek letters can be spelled out, and their case matters" {
   expect standardized(each("pi", `\pi`, "π")) == "π"
   expect standardized("alpha omega Omega sigma Sigma") == "α ω Ω σ Σ"

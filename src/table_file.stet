@@ -2,7 +2,7 @@
 import csv
 import unicode
 import ./forms { Name }
-import ./notation
+import ./notation { Word }
 import ./particles { Row, Table }
 import ./scripts { Glyph }
 
@@ -81,7 +81,8 @@ fn read_charge(text: Str) -> i32 {
 fn read_names(cell: Str) -> List<List<Glyph>> {
   tokens = notation.tokens(cell) catch e { fail BadRow { message: e.message } }
   tokens.filter(token => token != :comma).map(token => {
-    :word(glyphs) = token else fail BadRow { message: "an arrow or a lone + isn't a name" }
+    :word(Word { glyphs, .. }) = token
+      else fail BadRow { message: "an arrow or a lone + isn't a name" }
     if glyphs.any(glyph => glyph.char is '±' | '∓') {
       fail BadRow { message: "give each charge of {scripts.marked_up(glyphs)} its own row" }
     }

@@ -2,7 +2,7 @@
 part of entry
 
 spec fn words_in(tokens: [Token]) -> [List<Glyph>] {
-  tokens.filter_map(token => if token is :word(glyphs) { glyphs } else { none })
+  tokens.filter_map(token => if token is :word(word) { word.glyphs } else { none })
 }
 
 // The separators and the first word stay where they are, and the other words may change places.
