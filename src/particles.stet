@@ -14,7 +14,7 @@ pub data Row { name: Text, charge: i32, glyphs: List<Glyph>, aliases: List<List<
 pub data SharedName { name: List<Glyph>, first: Size, second: Size }
 
 // `negatives` is empty unless the form is an open name (see Table.negatives).
-data Form { glyphs: List<Glyph>, choices: Choices, negatives: List<Particle> = [] }
+data Form { glyphs: List<Glyph>, choices: Choices, has_sign: Bool, negatives: List<Particle> = [] }
 
 // Rows, by the family of a name.
 type Families = Map<List<Glyph>, List<Particle>>
@@ -220,8 +220,10 @@ fn Table.add_forms(
 
   // A name such as "electron" has no sign to leave out, so it means just its own particle.
   unsigned: Choices = if name.sign is none { [particle] } else { family }
-  all = name.signed_forms(particle.charge).map(glyphs => Form { glyphs, choices: [particle] })
-    + name.unsigned_forms().map(glyphs => Form { glyphs, choices: unsigned, negatives })
+  has_sign = name.has_zero_in_stem()
+  all = name.signed_forms(particle.charge)
+      .map(glyphs => Form { glyphs, choices: [particle], has_sign: true })
+    + name.unsigned_forms().map(glyphs => Form { glyphs, choices: unsigned, has_sign, negatives })
 
   for at, form in all {
     invariant every each: Form {
@@ -229,6 +231,7 @@ fn Table.add_forms(
         == ((old self).has_form(each) or any done in all[..at] {
           is_variant(each.glyphs, done.glyphs, particle)
             and each.choices == done.choices
+            and each.has_sign == done.has_sign
             and each.negatives == done.negatives
         })
     }
@@ -290,6 +293,17 @@ pub fn Table.negatives(self, typed: [Glyph]) -> List<Particle> {
   if not forms.has_bar(typed) or @listed.has(typed) { return [] }
   fitting = @forms_like(typed).filter(form => forms.fits(typed, form.glyphs))
   Set.of(fitting.flat_map(form => form.negatives)).keys()
+}
+
+// Whether a name is typed with no sign. As for an open name, a 0 is a sign unless it's read as a
+// subscript or as part of a number.
+pub fn Table.is_unsigned(self, typed: [Glyph]) -> Bool {
+  if @listed.has(typed) {
+    name = Name.of(typed)
+    return name.sign is none and not name.has_zero_in_stem()
+  }
+
+  @forms_like(typed).any(form => not form.has_sign and forms.fits(typed, form.glyphs))
 }
 
 // Returns a particle whose name differs from this one at most in its levels, for use as a hint.

@@ -122,3 +122,27 @@ test "rows whose scripts differ, if only in their order, aren't charge states of
   rows = stems.flat_map(stem => [row("{stem}⁺", 1), row("{stem}⁰", 0)])
   for stem in stems { expect look_up(rows, stem).has("{stem}⁺/{stem}⁰") }
 }
+
+test "a name is unsigned unless it's typed with a sign, or with a 0 that stands for one" {
+  known = Table.of([
+    row("π⁺", 1),
+    row("π⁰", 0, ["pion0"]),
+    row("p", 1),
+    row("Z", 0),
+    row("e⁻", -1, ["electron"]),
+    row("K̄⁰", 0),
+    row("K⁰_S", 0, ["K-short"]),
+    row("K*₀⁺", 1),
+    row("ρ⁰(770)", 0),
+    row("a0(980)⁺", 1),
+    row("X3940", 0),
+    row("³He", 2),
+  ])
+
+  unsigned = "pi p Z e electron Kbar KS K-short K*0 K*_0 rho(770) a0(980) X3940 ³He"
+  signed = "pi+ pi0 π⁰ pion0 p+ Z0 e- Kbar0 K0bar K0S K*0+ rho0(770) a0(980)+ X3940^0 ³He++"
+  for typed in "{unsigned} {signed}".words() {
+    expect known.meanings(word(typed)).size == 1
+    expect known.is_unsigned(word(typed)) == unsigned.words().has(typed)
+  }
+}

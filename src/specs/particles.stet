@@ -92,8 +92,11 @@ spec fn is_form_of_name(
 
   is_unsigned = any glyphs in name.unsigned_forms() { is_variant(form.glyphs, glyphs, particle) }
   unsigned = if name.sign is none { [particle] } else { family }
-  (is_signed and form.choices == [particle] and form.negatives.is_empty())
-    or (is_unsigned and form.choices == unsigned and form.negatives == negatives)
+  (is_signed and form.choices == [particle] and form.has_sign and form.negatives.is_empty())
+    or (is_unsigned
+      and form.choices == unsigned
+      and form.has_sign == name.has_zero_in_stem()
+      and form.negatives == negatives)
 }
 
 spec fn is_variant(variant: [Glyph], glyphs: [Glyph], particle: Particle) -> Bool {
