@@ -242,3 +242,97 @@ test "a decay isn't lost in a label" with scenarios {
 
   expect_run(hadrons_and_leptons, input, CommandResult { exit_code: 1, stdout })
 }
+
+test "a + that may be a separator isn't taken for a charge" with scenarios {
+  input = """
+    D0 -> K+pi
+    D0 -> pi+K
+    K0 → π+π
+    pi -> mu+nu
+    D0 -> K+ pi
+    D0 -> K^+pi
+    D0 -> K⁺π
+
+    """
+
+  stdout = """
+    D⁰ → K⁺ π⁻  (3 entries)
+      stdin:5: D0 -> K+ pi
+      stdin:6: D0 -> K^+pi
+      stdin:7: D0 -> K⁺π
+
+    Unsettled  (4 entries)
+      stdin:1: D0 -> K+pi
+        a + or - might not be a sign, so put a space beside it
+      stdin:2: D0 -> pi+K
+        a + or - might not be a sign, so put a space beside it
+      stdin:3: K0 → π+π
+        a + or - might not be a sign, so put a space beside it
+      stdin:4: pi -> mu+nu
+        a + or - might not be a sign, so put a space beside it
+
+    """
+
+  expect_run(hadrons_and_leptons, input, CommandResult { exit_code: 1, stdout })
+}
+
+test "a + is still a sign if a separator would give no other decay" with scenarios {
+  input = """
+    Lambda -> p+pi
+    pi+ -> mu+nu
+    J/psi -> mu+mu
+    B -> K+pi-
+    B -> K+pi0
+    tau -> pi-pi-pi+nu
+
+    """
+
+  stdout = """
+    Λ → p π⁻  (1 entry)
+      stdin:1: Lambda -> p+pi
+
+    π⁺ → μ⁺ ν  (1 entry)
+      stdin:2: pi+ -> mu+nu
+
+    J/ψ → μ⁺ μ⁻  (1 entry)
+      stdin:3: J/psi -> mu+mu
+
+    B⁰ → K⁺ π⁻  (1 entry)
+      stdin:4: B -> K+pi-
+
+    B⁺ → K⁺ π⁰  (1 entry)
+      stdin:5: B -> K+pi0
+
+    τ⁻ → π⁺ π⁻ π⁻ ν  (1 entry)
+      stdin:6: tau -> pi-pi-pi+nu
+
+    """
+
+  expect_run(hadrons_and_leptons, input, CommandResult { stdout })
+}
+
+test "a + may be a separator after another sign" with scenarios {
+  input = """
+    pi -> e^-+nu
+    Z -> tau+e
+    Z -> etau+
+    B+ -> Δ⁺+K
+
+    """
+
+  stdout = """
+    Z → τ⁺ e⁻  (1 entry)
+      stdin:3: Z -> etau+
+
+    Unsettled  (3 entries)
+      stdin:1: pi -> e^-+nu
+        a + or - might not be a sign, so put a space beside it
+      stdin:2: Z -> tau+e
+        a + or - might not be a sign, so put a space beside it
+      stdin:4: B+ -> Δ⁺+K
+        a + or - might not be a sign, so put a space beside it
+
+    """
+
+  expect_run(hadrons_and_leptons, input, CommandResult { exit_code: 1, stdout })
+}
