@@ -141,3 +141,75 @@ test "bad UTF-8 and a stray line break come before an arrow in a label" {
   expect reason("a -> b\rLee: D0 -> K- pi+").starts_with("this may be several lines")
   expect entry.settle(sample(), concat(["a -> b: ", [0xff]])) fails :not_utf8
 }
+
+const doubt = "a + or - might not be a sign, so put a space beside it"
+
+// `bare` is a name without the plain + that ends it, if one does.
+table Piece   | text: Str | is_unsigned: Bool | bare: Str {
+  pion        | "pi"      | true              | ""
+  kaon        | "K"       | true              | ""
+  muon        | `\mu`     | true              | ""
+  photon      | "gamma"   | true              | ""
+  open        | `\bar{K}` | true              | ""
+  zero        | "pi0"     | false             | ""
+  minus       | "pi-"     | false             | ""
+  raised      | "K⁺"      | false             | ""
+  after_caret | "pi^+"    | false             | ""
+  both        | "pi+-"    | false             | ""
+  pion_plus   | "pi+"     | false             | "pi"
+  kaon_plus   | "K+"      | false             | "K"
+  muon_plus   | "mu+"     | false             | "mu"
+  proton      | "p+"      | false             | "p"
+  opposite    | "K^-+"    | false             | "K^-"
+  doubled     | "Delta++" | false             | "Delta+"
+}
+
+table Parent | text: Str {
+  neutral    | "D0"
+  charged    | "D+"
+  unsigned   | "B"
+  both       | "B+-"
+}
+
+type Pieces = List<Piece> where 2 <= it.size <= 4
+
+// The rule in the ticket's words. `first` and `second` are typed with spaces, so neither is in
+// doubt.
+fn after_second_reading(known: Table, first: Str, second: Str) -> Text {
+  decays = entry.settle(known, first) catch problem { return explain(known, problem) }
+  is_in_doubt = (Set.of(entry.settle(known, second)) != Set.of(decays)) catch problem {
+    problem is :ambiguous_name(_, _, _) | :ambiguous_signs(_, _)
+  }
+
+  if is_in_doubt { doubt } else { answer(known, first) }
+}
+
+fn expect_both_readings_are_tried(known: Table, parent: Parent, pieces: [Piece]) {
+  var first = "{parent.text} ->", second = "{parent.text} ->"
+  for at, piece in pieces {
+    is_doubtful = not piece.bare.is_empty() and pieces.get(at + 1)?.is_unsigned == true
+    first.add(" {piece.text}")
+    second.add(if is_doubtful { " {piece.bare} +" } else { " {piece.text}" })
+  }
+
+  typed = "{parent.text} ->{pieces.map(piece => piece.text).join("")}"
+  expect answer(known, typed) == after_second_reading(known, first, second)
+}
+
+test "any two products are reported just when the second reading leaves a doubt" {
+  known = sample()
+  for parent in Parent.all {
+    for a in Piece.all {
+      for b in Piece.all { expect_both_readings_are_tried(known, parent, [a, b]) }
+    }
+  }
+}
+
+test "more products are reported just when the second reading leaves a doubt" (
+  drawn: List<Pieces>,
+) {
+  known = sample()
+  for pieces in drawn {
+    for parent in Parent.all { expect_both_readings_are_tried(known, parent, pieces) }
+  }
+}
