@@ -5,10 +5,9 @@
   something else. `etaLambda_b` is settled, but `Lambda_beta` is Λ_β. With ν and ν_μ in the table,
   `munu` is settled and `numu` is ambiguous. If the table also lists `numu` as an alias, the two can
   join different groups. The alternative is to report a listed spelling that also splits into names.
-- **Is a `+` or a `-` that touches a name always a sign?** Yes. So `K+pi` is K⁺ π, `Δ⁺+K` is Δ⁺⁺ K,
-  `e^-+nu` is e∓ ν, and the parent of `B-->J/psi K` is B⁻, though a paper may mean a separator or a
-  long arrow. Where another sign is left out, such an entry can join the wrong group. The
-  alternative is to report it whenever the other reading also balances.
+- **What if a second reading has both an unknown name and an ambiguous one?** The entry is reported,
+  as for the ambiguous name alone. Going by whichever is typed first would break rule 1. The
+  alternative is to leave it settled, as for the unknown name alone.
 - **What is the charge of `anti-Sigma+`?** +1, since `anti-` is a bar and the name is Σ̄⁺. Some authors
   mean the antiparticle of Σ⁺. The alternative is to report it, as `Sigma+bar` is.
 - **Whose is the bar of `D0 bar K0`?** The D's. And the `-` of `Sigma-bar` is a hyphen, not a sign. The
@@ -37,6 +36,8 @@
 4. An entry that could mean two things is reported, and never guessed.
 5. No entry is lost: each is in a group, or is listed as unsettled with a reason.
 6. No line with an arrow in its label joins a group.
+7. The rules on labels and doubtful marks only move entries to the unsettled list. They never settle
+   one, or put one in another group.
 
 ## Other rules
 - A spelling that the table lists, as a name or an alias, always means that row, and isn't split
@@ -68,6 +69,10 @@
 - A label runs to the line's last colon. An arrow counts anywhere in it, even in a script or as the
   start of `\top`. It's reported after bad UTF-8 and a stray line break, and before any other problem.
 - A `+` between spaces separates two products.
+- Which marks are doubtful (see README.md) goes by the names of the first reading, in either half of
+  a `±`. So only the last `+` of `K+pi+pi` is, as the first is followed by π⁺.
+- A `+` touches the next name across braces and `$`, as in `K{+}\pi`. One that a `^` or a `_` makes a
+  script by itself, as in `K^ +pi` or `D_+K`, isn't plain.
 - A part between commas that has no name, such as a lone `+`, counts as empty. A comma in a label,
   in a script or before the arrow divides nothing, and in the table it's the same as a space.
 - An unsettled entry shows its first problem, and an ambiguous one shows two of its readings.

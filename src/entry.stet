@@ -1,5 +1,5 @@
 // Settles one entry: finds the decays that it stands for, or the reason that it can't be settled.
-part specs/entry, proofs/entry
+part second_reading, specs/entry, proofs/entry
 
 import unicode
 import ./balance
@@ -24,6 +24,7 @@ pub type Problem =
   | list_of_decays
   | unbalanced(parent: Choices, products: List<Choices>)
   | ambiguous_signs(Decay, Decay)
+  | doubtful_mark
 
 // Returns one decay, or two if a ± gives two different ones. The line may begin with a label and a
 // colon.
@@ -79,7 +80,12 @@ fn settle_tokens(known: Table, tokens: [Token]) -> List<Decay> {
 
   claim if Written.of(tokens) fails _ { fails }
 
-  Written.of(tokens).settle(known)
+  decays = Written.of(tokens).settle(known)
+  if second_reading(known, tokens) is some(second) and second.casts_doubt(known, decays) {
+    fail Problem.doubtful_mark
+  }
+
+  decays
 }
 
 // If one order of the products is settled, so is every other, and as the same decays.

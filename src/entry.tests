@@ -111,6 +111,23 @@ fn Line.balanced(self, sign: Str, is_as_papers_mean: Bool) -> Set<List<Text>> {
   )
 }
 
+// Reads the + of each "pi+" as a separator if it touches a name with no sign.
+fn Line.is_in_doubt(self) -> Bool {
+  var second = copy self
+  for at in 1..@products.size {
+    is_unsigned = @products[at].word is :open_b | :open_k | :kaon | :pion
+    if @is_run_together and is_unsigned and @products[at - 1].text() == "pi+" {
+      second.products[at - 1].word = :pion
+    }
+  }
+
+  plain = ["⁺", "⁻"].map(sign => second.balanced(sign, false))
+  if plain.first_where(each => each.size != 1) is some(half) { return half.size > 1 }
+  second.balanced("⁺", true).union(second.balanced("⁻", true))
+      != @balanced("⁺", false).union(@balanced("⁻", false))
+    or ["⁺", "⁻"].any(sign => second.balanced(sign, true).size > 1)
+}
+
 fn names_of(known: Table, decay: Decay) -> List<Text> {
   ["{known.name(decay.parent)}"] + decay.products.map(each => "{known.name(each)}").sorted()
 }
@@ -124,6 +141,11 @@ test "an entry is settled just when a paper could mean only one decay by it" (li
     // A problem that either half has without the negative rows comes first.
     unsettled_half =
       plain.find_where(each => each.size != 1) else meant.find_where(each => each.size != 1)
+
+    if unsettled_half is none and line.is_in_doubt() {
+      expect settle(known, line.text()) fails :doubtful_mark
+      continue
+    }
 
     found = settle(known, line.text()) catch problem {
       half = unsettled_half else panic("{line.text()} has one meaning")
@@ -147,7 +169,8 @@ test "an entry is settled just when a paper could mean only one decay by it" (li
 // The proof starts from tokens. This covers the text, where a word could take from the next one.
 const typed_names =
   `K+ K- K± K-+ K0 K0S K-short Kstar^0 K*0 Kbar K0bar anti-K0 \bar{K}^0 \overline{K} `
-    + `pi \pi^- π⁰ piplus pizero pi+- mu e- nu_e nu_mubar p pbar antiproton n eta etaprime φ photon X`
+    + `pi \pi^- π⁰ piplus pizero pi+- mu e- nu_e nu_mubar p pbar antiproton n eta etaprime φ photon X `
+    + "K+pi mu+nu_mu p+pi K-+gamma K*0+gamma Delta++K"
 
 type Picks = List<u8> where 2 <= it.size <= 4
 
@@ -170,10 +193,11 @@ test "products that are typed in another order give the same decays" (entries: L
   }
 }
 
-test "e and tau can be run together in either order" {
+test "e and tau can be run together in either order, unless the + between them is doubtful" {
   known = table_file.read("name,charge\nZ,0\ne⁺,1\ne⁻,-1\nτ⁺,1\nτ⁻,-1\nη,0\n")
-  expect settle(known, each("Z -> tau+e", "Z -> e-tau+", "Z -> etau+"))
+  expect settle(known, each("Z -> tau^+e", "Z -> e-tau+", "Z -> etau+"))
     == settle(known, "Z -> e tau+")
+  expect settle(known, "Z -> tau+e") fails :doubtful_mark
 }
 
 test "a bar over Σ⁺ and its sign isn't read as Σ̄⁺" {
@@ -201,4 +225,30 @@ test "names that are run together may still spell a Greek letter, and are then r
 test "a raised o is a zero whichever product comes next" {
   known = table_file.read("name,charge\nX,2\n³He,2\nπ⁰,0\n")
   expect settle(known, "X → πº³He") == settle(known, "X → ³Heπº")
+}
+
+test "a second reading casts doubt if it has an ambiguous name, but not an unknown one" {
+  expect decays("B+ -> K*0+gamma") fails :doubtful_mark
+  expect decays("B+ -> Delta++K") == ["B⁺ → Δ⁺⁺ K⁻"]
+}
+
+test "a second reading with an unknown name and an ambiguous one casts doubt in either order" {
+  products = each("Delta++gamma K*0+gamma", "K*0+gamma Delta++gamma")
+  expect decays("B+ -> {products} pi- pi-") fails :doubtful_mark
+}
+
+test "a + can be doubtful anywhere in a longer word or entry" {
+  expect decays(each("D0 -> K+pipi0", "D0 -> pi0K+pi", "D0 -> gamma K+pi,")) fails :doubtful_mark
+}
+
+test "a + that doesn't end a name isn't doubtful" {
+  known = table_file.read("name,charge\nX,0\na⁺,1\na⁰,0\nb⁰,0\nb⁻,-1\nc⁺d,0\n")
+  expect settle(known, "X -> a+b") fails :doubtful_mark
+  expect settle(known, "X -> c+db") == settle(known, "X -> c⁺d b⁰")
+}
+
+test "a flattened 0 is the next name's sign, unless it's read as a subscript" {
+  known = table_file.read("name,charge\nX,0\nπ⁺,1\nπ⁰,0\nK*₀⁰,0\nK*₀⁻,-1\nD⁰,0\nD⁻,-1\n")
+  expect settle(known, "X -> pi+K*0") fails :doubtful_mark
+  expect settle(known, "X -> pi+D0 D") == settle(known, "X -> pi+ D0 D-")
 }

@@ -31,6 +31,7 @@ pub fn explain(known: Table, problem: Problem) -> Text {
     :unbalanced(parent, products) => explain_imbalance(known, parent, products)
     :ambiguous_signs(first, second) =>
       "the missing signs could give {decay_text(known, first)} or {decay_text(known, second)}"
+    :doubtful_mark => "a + or - might not be a sign, so put a space beside it"
   }
 }
 

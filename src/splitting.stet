@@ -5,8 +5,13 @@ import ./decay { Particle }
 import ./particles { Choices, Table }
 import ./scripts { Glyph }
 
-// One name in a word. It has `negatives` if it's open, as K̄ is.
-pub data Named { typed: ProofOnly<List<Glyph>>, choices: Choices, negatives: List<Particle> = [] }
+// One name in a word, of `size` glyphs. It has `negatives` if it's open, as K̄ is.
+pub data Named {
+  typed: ProofOnly<List<Glyph>>,
+  size: Size,
+  choices: Choices,
+  negatives: List<Particle> = [],
+}
 
 pub fn Named.is_open(self) -> Bool { not @negatives.is_empty() }
 
@@ -14,6 +19,7 @@ pub fn Named.widened(self) -> Choices { @choices + @negatives }
 
 spec fn is_name(known: Table, name: Named) -> Bool {
   0 < name.typed.size <= Size.max_items()
+    and name.size == name.typed.size
     and known.means(name.typed, name.choices)
     and name.negatives == known.negatives(name.typed)
 }
@@ -29,6 +35,7 @@ pub spec fn is_reading(known: Table, word: [Glyph], names: [Named]) -> Bool {
   if known.listed_as(word) is some(particle) {
     return names is [name]
       and name.typed == word
+      and name.size == word.size
       and name.choices == [particle]
       and name.negatives.is_empty()
   }
@@ -49,7 +56,7 @@ pub fn readings(known: Table, word: [Glyph]) -> List<List<Named>> {
   }
 
   if known.listed_as(word) is some(particle) {
-    return [[Named { typed: proof_only(word), choices: [particle] }]]
+    return [[Named { typed: proof_only(word), size: word.size, choices: [particle] }]]
   }
 
   // ways[end] has the ways to read word[..end].
@@ -117,7 +124,13 @@ fn add_steps(edit steps: List<Step>, known: Table, word: [Glyph], start: Size, w
       step.start == start and step.way == 0 and step.name.choices == meanings[0]
     }
 
-    name = Named { typed: proof_only(typed), choices, negatives: known.negatives(typed) }
+    name = Named {
+      typed: proof_only(typed),
+      size: typed.size,
+      choices,
+      negatives: known.negatives(typed),
+    }
+
     spec before = steps
     for way in 0..ways_before {
       invariant steps.size == before.size + way and before.is_prefix_of(steps)

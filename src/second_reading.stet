@@ -1,0 +1,71 @@
+// Reads an entry again, without taking its doubtful marks for signs.
+part of entry
+
+// Returns none if the entry has no doubtful mark.
+fn second_reading(known: Table, tokens: [Token]) -> Written? {
+  words = tokens.filter_map(token => if token is :word(word) { copy word } else { none })
+  cut = words[1..].map(word => cut_at_doubtful_pluses(known, word))
+  if cut.all(pieces => pieces.size == 1) { return none }
+
+  products = ambiguous_first(known, cut.flat_map(pieces => pieces))
+  Written { parent: words[0].glyphs, products, part_count: count_parts(layout_of(tokens)) }
+}
+
+// Whether this second reading leaves the decays of the first in doubt.
+fn Written.casts_doubt(self, known: Table, decays: [Decay]) -> Bool {
+  others = @settle(known) catch problem {
+    return problem is :ambiguous_name(_, _, _) | :ambiguous_signs(_, _)
+  }
+
+  others != decays and others.reversed() != decays
+}
+
+// A plain + is doubtful if it ends one name, and the next has no sign.
+fn cut_at_doubtful_pluses(known: Table, word: notation.Word) -> List<List<Glyph>> {
+  inner = word.marks.filter(mark => mark.char == '+' and mark.at + 1 < word.glyphs.size)
+  if inner.is_empty() { return [word.glyphs] }
+
+  var starts = unsigned_starts(known, word_in(:upper, word.glyphs))
+  if is_double_signed(word.glyphs) {
+    starts.add_all(unsigned_starts(known, word_in(:lower, word.glyphs)))
+  }
+
+  var pieces = List<List<Glyph>>(), start = 0
+  for mark in inner {
+    if not starts.has(mark.at + 1) { continue }
+    pieces.push(word.glyphs[start..mark.at] + mark.rest)
+    start = mark.at + 1
+  }
+
+  pieces + [word.glyphs[start..]]
+}
+
+// Where each name that's typed with no sign begins.
+fn unsigned_starts(known: Table, word: [Glyph]) -> Set<Size> {
+  var starts = Set<Size>()
+  for names in splitting.readings(known, word) {
+    var start = 0
+    for name in names {
+      if known.is_unsigned(word[start..start + name.size]) { starts.add(start) }
+      start += name.size
+    }
+  }
+
+  starts
+}
+
+// A reading stops at its first problem, and an ambiguous name casts doubt where an unknown one
+// doesn't. So the order in which the words were typed mustn't decide which is met first.
+fn ambiguous_first(known: Table, words: [List<Glyph>]) -> List<List<Glyph>> {
+  words.sorted_by(
+    word => (
+      not is_ambiguous(known, :upper, word),
+      not is_ambiguous(known, :lower, word),
+      word.map(glyph => (glyph.char, Int(glyph.level))),
+    )
+  )
+}
+
+fn is_ambiguous(known: Table, half: Half, word: [Glyph]) -> Bool {
+  splitting.readings(known, word_in(half, word)).size > 1
+}
