@@ -336,3 +336,57 @@ test "a + may be a separator after another sign" with scenarios {
 
   expect_run(hadrons_and_leptons, input, CommandResult { exit_code: 1, stdout })
 }
+
+test "a long arrow isn't taken for the parent's charge" with scenarios {
+  input = """
+    B-->J/psi K
+    B+-->J/psi K
+    B- ->J/psi K
+    B^-->J/psi K
+    B-->J/psi K-
+    B+-->J/psi K+-
+
+    """
+
+  stdout = """
+    B⁻ → J/ψ K⁻  (4 entries)
+      stdin:3: B- ->J/psi K
+      stdin:4: B^-->J/psi K
+      stdin:5: B-->J/psi K-
+      stdin:6: B+-->J/psi K+-
+
+    B⁺ → J/ψ K⁺  (1 entry)
+      stdin:6: B+-->J/psi K+-
+
+    Unsettled  (2 entries)
+      stdin:1: B-->J/psi K
+        a + or - might not be a sign, so put a space beside it
+      stdin:2: B+-->J/psi K
+        a + or - might not be a sign, so put a space beside it
+
+    """
+
+  expect_run(hadrons_and_leptons, input, CommandResult { exit_code: 1, stdout })
+}
+
+test "an entry that the first reading can't settle keeps its reason" with scenarios {
+  input = """
+    pi- -> mu+nu
+    B-->J/psi K+
+    D0 -> K + pi
+
+    """
+
+  stdout = """
+    Unsettled  (3 entries)
+      stdin:1: pi- -> mu+nu
+        the charges don't balance: π⁻ has -1, and μ⁺ ν have +1
+      stdin:2: B-->J/psi K+
+        the charges don't balance: B⁻ has -1, and J/ψ K⁺ have +1
+      stdin:3: D0 -> K + pi
+        the missing signs could give D⁰ → K⁺ π⁻ or D⁰ → K⁰ π⁰
+
+    """
+
+  expect_run(hadrons_and_leptons, input, CommandResult { exit_code: 1, stdout })
+}
