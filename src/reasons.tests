@@ -164,11 +164,16 @@ table Piece   | text: Str | is_unsigned: Bool | bare: Str {
   doubled     | "Delta++" | false             | "Delta+"
 }
 
-table Parent | text: Str {
-  neutral    | "D0"
-  charged    | "D+"
-  unsigned   | "B"
-  both       | "B+-"
+// `bare` is a parent without the plain - that ends it, if one does.
+table Parent | text: Str | bare: Str {
+  neutral    | "D0"      | "D0"
+  charged    | "D+"      | "D+"
+  unsigned   | "B"       | "B"
+  raised     | "B^-"     | "B^-"
+  minus      | "B-"      | "B"
+  both       | "B+-"     | "B+"
+  caret_both | "D^+-"    | "D^+"
+  opposite   | "B-+"     | "B-+"
 }
 
 type Pieces = List<Piece> where 2 <= it.size <= 4
@@ -185,15 +190,15 @@ fn after_second_reading(known: Table, first: Str, second: Str) -> Text {
 }
 
 fn expect_both_readings_are_tried(known: Table, parent: Parent, pieces: [Piece]) {
-  var first = "{parent.text} ->", second = "{parent.text} ->"
+  var first = "{parent.text} ->", second = "{parent.bare} -->"
   for at, piece in pieces {
     is_doubtful = not piece.bare.is_empty() and pieces.get(at + 1)?.is_unsigned == true
     first.add(" {piece.text}")
     second.add(if is_doubtful { " {piece.bare} +" } else { " {piece.text}" })
   }
 
-  typed = "{parent.text} ->{pieces.map(piece => piece.text).join("")}"
-  expect answer(known, typed) == after_second_reading(known, first, second)
+  products = pieces.map(piece => piece.text).join("")
+  expect answer(known, "{parent.text}->{products}") == after_second_reading(known, first, second)
 }
 
 test "any two products are reported just when the second reading leaves a doubt" {
