@@ -4,11 +4,12 @@ part of entry
 // Returns none if the entry has no doubtful mark.
 fn second_reading(known: Table, tokens: [Token]) -> Written? {
   words = tokens.filter_map(token => if token is :word(word) { copy word } else { none })
+  parent = without_long_dash(words[0])
   cut = words[1..].map(word => cut_at_doubtful_pluses(known, word))
-  if cut.all(pieces => pieces.size == 1) { return none }
+  if parent == words[0].glyphs and cut.all(pieces => pieces.size == 1) { return none }
 
   products = ambiguous_first(known, cut.flat_map(pieces => pieces))
-  Written { parent: words[0].glyphs, products, part_count: count_parts(layout_of(tokens)) }
+  Written { parent, products, part_count: count_parts(layout_of(tokens)) }
 }
 
 // Whether this second reading leaves the decays of the first in doubt.
@@ -18,6 +19,12 @@ fn Written.casts_doubt(self, known: Table, decays: [Decay]) -> Bool {
   }
 
   others != decays and others.reversed() != decays
+}
+
+// A plain - touches the arrow, so it's always doubtful.
+fn without_long_dash(parent: notation.Word) -> List<Glyph> {
+  dash = parent.marks.first_where(mark => mark.char == '-') else return parent.glyphs
+  parent.glyphs[..dash.at] + dash.rest
 }
 
 // A plain + is doubtful if it ends one name, and the next has no sign.
