@@ -74,8 +74,22 @@ pub fn may_be_several_lines(text: Str) -> Bool {
 }
 
 fn settle_tokens(known: Table, tokens: [Token]) -> List<Decay> {
-  claim if Written.of(tokens) returns written {
-    if succeeds { written.is_settled_as(known, result) } else { not written.has_meaning(known) }
+  // A second reading never settles an entry, or changes its decays or its problem.
+  claim if succeeds and Written.of(tokens) returns written { written.is_settled_as(known, result) }
+
+  claim if Written.of(tokens) returns written and written.settle(known) fails problem {
+    fails problem
+  }
+
+  // The harm to rule out: an entry joins its groups though a second reading would join others.
+  claim if succeeds and second_reading(known, tokens) returns some(second) {
+    if second.has_meaning(known) { second.has_just(known, result) }
+  }
+
+  // An entry that has a meaning is only refused for a second reading that doesn't have the same.
+  claim if fails and Written.of(tokens) returns written and written.settle(known) returns decays {
+    second_reading(known, tokens) returns some(second)
+      and not (second.has_meaning(known) and second.has_just(known, decays))
   }
 
   claim if Written.of(tokens) fails _ { fails }
@@ -92,14 +106,19 @@ fn settle_tokens(known: Table, tokens: [Token]) -> List<Decay> {
 pub proof fn order_is_ignored(known: Table, a: [Token], b: [Token]) {
   require is_reordering(a, b)
 
-  claim if settle_tokens(known, a) returns decays { settle_tokens(known, b) == decays }
+  claim if settle_tokens(known, a) returns _ { not (settle_tokens(known, b) fails _) }
+  claim if settle_tokens(known, a) returns decays and settle_tokens(known, b) returns reordered {
+    reordered == decays
+  }
 
   if Written.of(a) returns first {
     second = Written.of(b)
-    meaning_ignores_order(known, :upper, first, second)
-    meaning_ignores_order(known, :lower, first, second)
-    meaning_is_unique(known, :upper, second)
-    meaning_is_unique(known, :lower, second)
+    prove first.parent == second.parent and is_permutation(first.products, second.products) by {
+      permutation_map(words_in(a), words_in(b), word => word.glyphs)
+    }
+
+    first_reading_ignores_order(known, first, second)
+    second_reading_ignores_order(known, a, b)
   }
 }
 
@@ -129,12 +148,20 @@ fn Written.settle(self, known: Table) -> List<Decay> {
 data Written { parent: List<Glyph>, products: List<List<Glyph>>, part_count: Int }
 
 fn Written.of(tokens: [Token]) -> Written {
-  claim if succeeds { [result.parent] + result.products == words_in(tokens) }
+  claim if succeeds {
+    [result.parent] + result.products == words_in(tokens).map(word => word.glyphs)
+  }
 
   part_count = count_parts(layout_of(tokens))
-  var words = tokens.filter_map(token => if token is :word(word) { copy word.glyphs } else { none })
+  var words = words_of(tokens).map(word => word.glyphs)
   parent = words.remove(0)
   Written { parent, products: words, part_count }
+}
+
+fn words_of(tokens: [Token]) -> List<notation.Word> {
+  claim result == words_in(tokens)
+
+  tokens.filter_map(token => if token is :word(word) { copy word } else { none })
 }
 
 fn layout_of(tokens: [Token]) -> List<TokenKind> { tokens.map(token => token.kind()) }

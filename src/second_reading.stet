@@ -3,22 +3,33 @@ part of entry
 
 // Returns none if the entry has no doubtful mark.
 fn second_reading(known: Table, tokens: [Token]) -> Written? {
-  words = tokens.filter_map(token => if token is :word(word) { copy word } else { none })
+  words = words_of(tokens)
   parent = without_long_dash(words[0])
-  cut = words[1..].map(word => cut_at_doubtful_pluses(known, word))
-  if parent == words[0].glyphs and cut.all(pieces => pieces.size == 1) { return none }
+  products = cut_all(known, words[1..])
+  if parent == words[0].glyphs and products.size == words.size - 1 { return none }
 
-  products = ambiguous_first(known, cut.flat_map(pieces => pieces))
-  Written { parent, products, part_count: count_parts(layout_of(tokens)) }
+  part_count = count_parts(layout_of(tokens))
+  Written { parent, products: ambiguous_first(known, products), part_count }
+}
+
+fn cut_all(known: Table, words: [notation.Word]) -> List<List<Glyph>> {
+  words.flat_map(word => cut_at_doubtful_pluses(known, word))
 }
 
 // Whether this second reading leaves the decays of the first in doubt.
 fn Written.casts_doubt(self, known: Table, decays: [Decay]) -> Bool {
+  claim if @has_meaning(known) { result == not @has_just(known, decays) }
+
+  proof {
+    meaning_is_unique(known, :upper, self)
+    meaning_is_unique(known, :lower, self)
+  }
+
   others = @settle(known) catch problem {
     return problem is :ambiguous_name(_, _, _) | :ambiguous_signs(_, _)
   }
 
-  others != decays and others.reversed() != decays
+  Set.of(others) != Set.of(decays)
 }
 
 // A plain - touches the arrow, so it's always doubtful.
@@ -64,13 +75,17 @@ fn unsigned_starts(known: Table, word: [Glyph]) -> Set<Size> {
 // A reading stops at its first problem, and an ambiguous name casts doubt where an unknown one
 // doesn't. So the order in which the words were typed mustn't decide which is met first.
 fn ambiguous_first(known: Table, words: [List<Glyph>]) -> List<List<Glyph>> {
-  words.sorted_by(
-    word => (
-      not is_ambiguous(known, :upper, word),
-      not is_ambiguous(known, :lower, word),
-      word.map(glyph => (glyph.char, Int(glyph.level))),
-    )
+  alphabetized(words).sorted_by(
+    word => (not is_ambiguous(known, :upper, word), not is_ambiguous(known, :lower, word))
   )
+}
+
+fn alphabetized(words: [List<Glyph>]) -> List<List<Glyph>> {
+  words.sorted_by(word => sort_key(word))
+}
+
+fn sort_key(word: [Glyph]) -> List<(Char, Int)> {
+  word.map(glyph => (glyph.char, Int(glyph.level)))
 }
 
 fn is_ambiguous(known: Table, half: Half, word: [Glyph]) -> Bool {

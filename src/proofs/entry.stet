@@ -148,3 +148,79 @@ spec fn reordered(
   )
   reordered(known, readings.without(at), from.without(at), to[..to.size - 1]) + [readings[at]]
 }
+
+proof fn first_reading_ignores_order(known: Table, a: Written, b: Written) {
+  require a.parent == b.parent, a.part_count == b.part_count, is_permutation(a.products, b.products)
+
+  claim if a.settle(known) returns decays {
+    not (b.settle(known) fails _) and if b.settle(known) returns reordered { reordered == decays }
+  }
+
+  meaning_ignores_order(known, :upper, a, b)
+  meaning_ignores_order(known, :lower, a, b)
+  meaning_is_unique(known, :upper, b)
+  meaning_is_unique(known, :lower, b)
+}
+
+proof fn second_reading_ignores_order(known: Table, a: [Token], b: [Token]) {
+  require is_reordering(a, b), words_in(a).size > 0
+
+  claim if second_reading(known, a) returns first {
+    if second_reading(known, b) returns second { identical(first, second) }
+  }
+
+  permutation_size(words_in(a), words_in(b))
+  prove is_permutation(words_in(a)[1..], words_in(b)[1..])
+  cutting_ignores_order(known, words_in(a)[1..], words_in(b)[1..])
+  if cut_all(known, words_in(a)[1..]) returns from and cut_all(known, words_in(b)[1..]) returns to {
+    sorting_ignores_order(from, to)
+  }
+}
+
+proof fn cutting_ignores_order(known: Table, a: [notation.Word], b: [notation.Word]) {
+  require is_permutation(a, b)
+
+  claim if cut_all(known, a) returns from and cut_all(known, b) returns to {
+    is_permutation(from, to)
+  }
+
+  if cut_all(known, a) returns _ and cut_all(known, b) returns _ {
+    joining_ignores_order(a, b, word => cut_at_doubtful_pluses(known, word))
+  }
+}
+
+proof fn joining_ignores_order<T: Exact, U: Exact>(a: [T], b: [T], parts: fn(T) -> List<U>) {
+  require is_permutation(a, b)
+  decreases b.size
+
+  claim is_permutation(a.flat_map(parts), b.flat_map(parts))
+
+  permutation_size(a, b)
+  last = b.last() else return
+  permutation_has_same_items(a, b)
+  at = a.find(last) else never
+  prove is_permutation(a.without(at), b[..b.size - 1])
+  joining_ignores_order(a.without(at), b[..b.size - 1], parts)
+  prove a == a[..at] + [last] + a[at + 1..]
+  prove is_permutation(a.flat_map(parts), a.without(at).flat_map(parts) + parts(last))
+}
+
+proof fn sorting_ignores_order(a: [List<Glyph>], b: [List<Glyph>]) {
+  require is_permutation(a, b)
+
+  claim identical(alphabetized(a), alphabetized(b))
+
+  prove every x in a {
+    every y in a {
+      if sort_key(x) == sort_key(y) { x == y }
+    }
+  } by {
+    keys_differ(x, y)
+  }
+
+  permutation_sorted(alphabetized(a), alphabetized(b), (x, y) => sort_key(x) < sort_key(y))
+}
+
+proof fn keys_differ(a: [Glyph], b: [Glyph]) {
+  claim if sort_key(a) == sort_key(b) { a == b }
+}

@@ -1,8 +1,8 @@
 // What an entry means, said without any of the searches that find it.
 part of entry
 
-spec fn words_in(tokens: [Token]) -> [List<Glyph>] {
-  tokens.filter_map(token => if token is :word(word) { word.glyphs } else { none })
+spec fn words_in(tokens: [Token]) -> [notation.Word] {
+  tokens.filter_map(token => if token is :word(word) { word } else { none })
 }
 
 // The separators and the first word stay where they are, and the other words may change places.
@@ -23,6 +23,13 @@ spec fn Written.is_settled_as(self, known: Table, decays: [Decay]) -> Bool {
     [upper, lower] =>
       upper != lower and @means(known, :upper, upper) and @means(known, :lower, lower)
     else => false
+  }
+}
+
+// Whether the two halves stand for these decays and no others, in any order.
+spec fn Written.has_just(self, known: Table, decays: [Decay]) -> Bool {
+  every decay: Decay {
+    decays.has(decay) == (@means(known, :upper, decay) or @means(known, :lower, decay))
   }
 }
 
