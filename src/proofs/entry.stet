@@ -170,7 +170,6 @@ proof fn second_reading_ignores_order(known: Table, a: [Token], b: [Token]) {
   }
 
   permutation_size(words_in(a), words_in(b))
-  prove is_permutation(words_in(a)[1..], words_in(b)[1..])
   cutting_ignores_order(known, words_in(a)[1..], words_in(b)[1..])
   if cut_all(known, words_in(a)[1..]) returns from and cut_all(known, words_in(b)[1..]) returns to {
     sorting_ignores_order(from, to)
@@ -195,13 +194,9 @@ proof fn joining_ignores_order<T: Exact, U: Exact>(a: [T], b: [T], parts: fn(T) 
 
   claim is_permutation(a.flat_map(parts), b.flat_map(parts))
 
-  permutation_size(a, b)
   last = b.last() else return
-  permutation_has_same_items(a, b)
   at = a.find(last) else never
-  prove is_permutation(a.without(at), b[..b.size - 1])
   joining_ignores_order(a.without(at), b[..b.size - 1], parts)
-  prove a == a[..at] + [last] + a[at + 1..]
   prove is_permutation(a.flat_map(parts), a.without(at).flat_map(parts) + parts(last))
 }
 
