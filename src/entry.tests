@@ -235,6 +235,19 @@ test "a second reading casts doubt if it has an ambiguous name, but not an unkno
 test "a second reading with an unknown name and an ambiguous one casts doubt in either order" {
   products = each("Delta++gamma K*0+gamma", "K*0+gamma Delta++gamma")
   expect decays("B+ -> {products} pi- pi-") fails :doubtful_mark
+
+  known = table_file.read("name,charge\nX,3\nγ,0\nc⁺⁺,2\nyz⁺,1\ny,0\nz,0\n")
+  expect settle(known, each("X -> c++γ yz+γ", "X -> yz+γ c++γ")) fails :doubtful_mark
+}
+
+// Without their last +, the c's name is unknown and the y's is ambiguous, but only in the lower
+// half.
+test "that holds in either half of a ±, whichever name sorts first" {
+  rows =
+    "X⁴⁺,4\nX²⁺,2\nX⁰,0\nγ,0\nc⁺⁺,2\nc^-^+,0\nc⁺,1\nyz⁺⁺,2\nyz^-^+,0\nyz⁺,1\ny_z⁻,-1\ny,0\nz⁻,-1\n"
+  known = table_file.read("name,charge\n{rows}")
+  expect settle(known, each("X -> c±+γ yz±+γ", "X -> yz±+γ c±+γ")) fails :doubtful_mark
+  expect settle(known, "X -> c±+γ c±+γ").size == 2
 }
 
 test "a + can be doubtful anywhere in a longer word or entry" {

@@ -44,3 +44,20 @@ code=0
 test "$code" = 1
 grep -q '^X(0)⁺ → π⁺ K̄⁰ .*(1 entry)$' out
 grep -q 'the missing signs could give X(0)⁰ → π⁰ .* or X(0)⁰ → π⁺ .* K⁻$' out
+
+# 100,000 doubtful marks in one word, which a second reading settles the same way.
+awk 'BEGIN { printf "X(0)0 -> "; for (i = 0; i < 100000; i++) printf "p+γK-"; print "" }' > marks
+printf 'p,1\nγ,0\n' | cat table.csv - > more.csv
+"$PROGRAM" --table more.csv marks > out
+grep -q '(1 entry)$' out
+
+# A thousand that leave a doubt, and an arrow at the end of a label of a million characters.
+awk 'BEGIN {
+  printf "X(0)0 -> "; for (i = 0; i < 1000; i++) printf "pi+γK-"; print "pi+pi"
+  for (i = 0; i < 250000; i++) printf "é -="; print "->: X(0)0 -> pi+ pi-"
+}' > doubts
+code=0
+"$PROGRAM" --table more.csv doubts > out || code=$?
+test "$code" = 1
+grep -q 'might not be a sign' out
+grep -q 'the label has an arrow' out
