@@ -1,36 +1,13 @@
 # Notes
 
 ## Open questions about the spec
-- **Does rule 1 cover names that are typed with nothing between them?** Not where one order spells
-  something else. `etaLambda_b` is settled, but `Lambda_beta` is Λ_β. With ν and ν_μ in the table,
-  `munu` is settled and `numu` is ambiguous. If the table also lists `numu` as an alias, the two can
-  join different groups. The alternative is to report a listed spelling that also splits into names.
 - **What if a second reading has both an unknown name and an ambiguous one?** The entry is reported,
   as for the ambiguous name alone. Going by whichever is typed first would break rule 1. The
   alternative is to leave it settled, as for the unknown name alone.
-- **What is the charge of `anti-Sigma+`?** +1, since `anti-` is a bar and the name is Σ̄⁺. Some authors
-  mean the antiparticle of Σ⁺. The alternative is to report it, as `Sigma+bar` is.
-- **Whose is the bar of `D0 bar K0`?** The D's. And the `-` of `Sigma-bar` is a hyphen, not a sign. The
-  alternative is to report both.
-- **Should the table say which rows are charge states of one particle?** Only their names do. If the
-  neutral pion is named `pi^\circ`, or has `pi0` just as an alias, `pi pi` is settled as π⁺ π⁻. The
-  alternative is another column.
-- **What is an "optional charge sign"?** Both likely readings are built. `±` and `∓` expand to two
-  decays, one with all the upper signs and one with all the lower. A sign that's left out is filled
-  in if exactly one decay then balances. A sign in parentheses, as in `B⁰⁽⁺⁾`, isn't expanded.
-- **What if only one half of a `±` entry balances?** The whole entry is unsettled, since it probably
-  has a typing mistake.
-- **Is a decay equivalent to its charge conjugate?** Not here. They're made of different particles
-  of the table, so they're two groups.
-- **Can an alias be an open name?** Yes. With the alias `antikaon⁰` on K̄⁰, `antikaon` is open. The
-  negative row is found by the typed name or the barred row's own, among names and aliases.
-- **Is the 0 of `Kbar*0` a sign if the only row that fits is K̄\*₀⁰?** No. It's read as the subscript,
-  so the name can be open. Likewise `B+ -> K*0 gamma` is settled as K\*₀⁺ γ if the table has no K\*⁰.
-  The alternative is to report a flattened name whose last 0 could be a sign.
-- **What do the table and the entries look like?** The spec doesn't say. README.md has the formats.
 
 ## Rules that must always hold
-1. The order in which products are written never affects grouping.
+1. The order in which products are written never affects grouping, if they have spaces between them.
+   README.md gives the limits for names that are run together.
 2. Particles that differ in the table are never merged because their flattened names agree.
 3. A decay is accepted only if its whole-number charges balance exactly.
 4. An entry that could mean two things is reported, and never guessed.
@@ -40,10 +17,15 @@
    one, or put one in another group.
 
 ## Other rules
+- A `±` entry is unsettled as a whole if only one half balances. A sign in parentheses, as in `B⁰⁽⁺⁾`,
+  isn't expanded.
+- A decay and its charge conjugate are two groups.
 - A spelling that the table lists, as a name or an alias, always means that row, and isn't split
   into shorter names. So an alias such as `K*0` is how a group decides a flattened name.
 - A character typed on the baseline can match a script in the table. One typed as a script matches
   only that script. `+`, `-`, `*` and a prime mean the same raised or on the baseline.
+- A word that the table doesn't list is ambiguous if it's one name and also several. With ν and ν_μ
+  in the table, `numu` is, though `munu` is settled.
 - Spelled-out letters are read before the table is consulted. A Latin letter before a Greek name stays
   Latin, as in `etau`, `psigma`, `Beta` and `Zeta`, but for `beta` and `zeta`. `\etau` is η u.
 - A raised o, as in `πº` or `pi^o`, is a zero unless another raised letter is beside it.
@@ -52,12 +34,15 @@
 - A missing bar is never filled in. `D` stands for D⁺, D⁰ and D⁻, and not D̄⁰.
 - An open name (see README.md) can only unsettle an entry. It never settles one or changes its
   groups, and any other problem, in either half of a `±`, is reported first.
+- An alias can be open. With the alias `antikaon⁰` on K̄⁰, `antikaon` is. The negative row is found by
+  the typed name or the barred row's own, among names and aliases.
+- A 0 that's read as a subscript isn't a sign. So `Kbar*0` can be open if only K̄\*₀⁰ fits it.
 - A name that has no sign in the table may be typed with the right one, as in `p⁺` or `Z⁰`.
 - A bar may end a neutral name, as in `D0bar`, but not a charged one, where its meaning is unclear.
   Likewise its braces may cover a 0, but no other sign: `\overline{\Sigma^+}` is unsettled.
 - Without braces, `^` and `_` cover one symbol, which may be spelled out, as `mu`, `star` and `+-` are.
 - A hyphen or an en dash before `star`, `prime`, `bar`, `plus`, `minus` or `zero` only joins it to its
-  name, as in `K-star`. A true minus (U+2212), or any dash in a superscript, is a sign.
+  name, as in `K-star` and `Sigma-bar`. A true minus (U+2212), or any dash in a superscript, is a sign.
 - Those words also join the name before them across one space, unless they run on into an ASCII
   letter. A `bar` that runs on into any other letter, as in `D0 bar{K}0`, is unsettled too.
 - A decay has one parent, one arrow and at least two products. Chains, collisions, counts such as

@@ -265,3 +265,16 @@ test "a flattened 0 is the next name's sign, unless it's read as a subscript" {
   expect settle(known, "X -> pi+K*0") fails :doubtful_mark
   expect settle(known, "X -> pi+D0 D") == settle(known, "X -> pi+ D0 D-")
 }
+
+test "what README.md says gets one reading, with no warning" {
+  rows = "Z,0\nB⁺,1\nΣ⁻,-1\nΣ̄⁺,1\nΣ̄⁻,-1\nD̄⁰,0\nD⁰,0\nK̄⁰,0\nK⁰,0\nK*₀⁺,1\nK*₀⁰,0\nγ,0\n"
+  known = table_file.read("name,charge\n{rows}")
+  expect settle(known, "Z -> anti-Sigma+ Sigma") == settle(known, "Z → Σ̄⁺ Σ⁻")
+  expect settle(known, "Z -> D0 bar K0") == settle(known, "Z → D̄⁰ K⁰")
+  expect settle(known, "B+ -> K*0 gamma") == settle(known, "B⁺ → K*₀⁺ γ")
+}
+
+test "an alias doesn't make a row a charge state" {
+  known = table_file.read("name,charge,aliases\nZ,0,\nπ⁺,1,\nπ⁻,-1,\nneutral,0,pi0\n")
+  expect settle(known, "Z -> pi pi") == settle(known, "Z → π⁺ π⁻")
+}
