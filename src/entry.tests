@@ -132,7 +132,7 @@ fn names_of(known: Table, decay: Decay) -> List<Text> {
   ["{known.name(decay.parent)}"] + decay.products.map(each => "{known.name(each)}").sorted()
 }
 
-test "an entry is settled just when a paper could mean only one decay by it" (lines: List<Line>) {
+fn expect_as_papers_mean(lines: [Line]) {
   known = sample()
   for line in lines {
     plain = ["⁺", "⁻"].map(sign => line.balanced(sign, false))
@@ -164,6 +164,19 @@ test "an entry is settled just when a paper could mean only one decay by it" (li
     expect unsettled_half is none
     expect Set.of(found.map(decay => names_of(known, decay))) == plain[0].union(plain[1])
   }
+}
+
+test "an entry is settled just when a paper could mean only one decay by it" (lines: List<Line>) {
+  expect_as_papers_mean(lines)
+}
+
+// Drawn lines seldom have a doubtful +.
+test "that holds for pi+ run together with each other name" {
+  names = Word.all.map(word => Typed { word, style: 0 })
+  plus = Typed { word: :plus, style: 1 }
+  expect_as_papers_mean(names.flat_map(parent => names.map(next => {
+    Line { parent, products: [plus, next], is_run_together: true }
+  })))
 }
 
 // The proof starts from tokens. This covers the text, where a word could take from the next one.
