@@ -1,13 +1,20 @@
 # Notes
 
 ## Open questions about the spec
-- **What if a second reading has both an unknown name and an ambiguous one?** The entry is reported,
-  as for the ambiguous name alone. Going by whichever is typed first would break rule 1. The
-  alternative is to leave it settled, as for the unknown name alone.
+- **What if a later decay fits one product, but several in a second reading?** The ticket doesn't say.
+  The entry is reported if a different chain then balances, with the later decays where the first
+  reading put them, or with one moved to another product that it fits. So `Z -> tau+ tau-, tau-->pi nu`
+  is reported, and `Z -> tau+ tau-, tau-->pi- nu` is settled. Settling both would break rule 4. The
+  alternative is to report both.
+- **Does an open name's negative row count in fitting a later decay?** Not in choosing its product. But
+  `B- -> Dbar0 D-, Dbar -> K pi-` is reported, since read as D⁻ its parent fits the other product, and
+  that chain balances too. The alternative is to refuse every later decay that fits two products in
+  that way, even `Υ(4S) -> B Bbar, Bbar -> D+ pi-`.
 
 ## Rules that must always hold
 1. The order in which products are written never affects grouping, if they have spaces between them.
-   README.md gives the limits for names that are run together.
+   That goes for any step's products, each with its brackets. README.md gives the limits for names
+   that are run together.
 2. Particles that differ in the table are never merged because their flattened names agree.
 3. A decay is accepted only if its whole-number charges balance exactly.
 4. An entry that could mean two things is reported, and never guessed.
@@ -15,6 +22,11 @@
 6. No line with an arrow in its label joins a group.
 7. The rules on labels and doubtful marks only move entries to the unsettled list. They never settle
    one, or put one in another group.
+8. A chain is accepted only if charge balances exactly at every step, and each step's parent is the
+   very particle that an earlier step produced.
+9. Without `--first-step`, different chains never share a group.
+10. `--first-step` never changes which entries are unsettled, or why.
+11. No entry is listed twice in a group.
 
 ## Other rules
 - A `±` entry is unsettled as a whole if only one half balances. A sign in parentheses, as in `B⁰⁽⁺⁾`,
@@ -45,8 +57,16 @@
   name, as in `K-star` and `Sigma-bar`. A true minus (U+2212), or any dash in a superscript, is a sign.
 - Those words also join the name before them across one space, unless they run on into an ASCII
   letter. A `bar` that runs on into any other letter, as in `D0 bar{K}0`, is unsettled too.
-- A decay has one parent, one arrow and at least two products. Chains, collisions, counts such as
-  `2γ`, and `+ c.c.` are unsettled.
+- Each step has one parent and at least two products. Collisions, counts such as `2γ`, and `+ c.c.`
+  are unsettled.
+- Brackets and semicolons only make steps in a line with several arrows, and only on the baseline.
+  Any other semicolon, `\left`, `\right` or bracket, even a spare `)`, is part of a name.
+- A step's brackets follow no product if a comma or a lone `+` is just before them. `(-->` opens a step.
+- An arrow inside any brackets, even a name's, never begins a later decay.
+- A later decay's own products count among those that its parent may fit, so `…, K -> K gamma` is
+  unsettled. Each half of a `±` finds its own product.
+- A chain's reasons come in README.md's order, whichever half of a `±` has them. Of several chains
+  that balance, the first two are shown. An open name's two are in that order too.
 - A line ends at LF or CR LF. One with any other line break in the middle (a lone CR, VT, FF, NEL,
   U+2028 or U+2029) is unsettled, even if it begins with `#`, since it may hold several entries.
 - A soft hyphen, a zero-width space, a word joiner or a byte-order mark is ignored wherever it is,
@@ -56,6 +76,8 @@
 - A `+` between spaces separates two products.
 - Which marks are doubtful (see README.md) goes by the names of the first reading, in either half of
   a `±`. So only the last `+` of `K+pi+pi` is, as the first is followed by π⁺.
+- A second reading with both an unknown name and an ambiguous one is reported, whichever steps they're
+  in.
 - A `+` touches the next name across braces and `$`, as in `K{+}\pi`. One that a `^` or a `_` makes a
   script by itself, as in `K^ +pi` or `D_+K`, isn't plain.
 - A part between commas that has no name, such as a lone `+`, counts as empty. A comma in a label,
