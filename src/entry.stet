@@ -3,6 +3,7 @@ part second_reading, specs/entry, proofs/entry
 
 import unicode
 import ./balance
+import ./chain { Chain }
 import ./decay { Decay, Particle }
 import ./notation { BadMarkup, Token, TokenKind }
 import ./particles { Choices, Table }
@@ -23,12 +24,12 @@ pub type Problem =
   | ambiguous_name(List<Glyph>, first: List<Choices>, second: List<Choices>)
   | list_of_decays
   | unbalanced(parent: Choices, products: List<Choices>)
-  | ambiguous_signs(Decay, Decay)
+  | ambiguous_signs(Chain, Chain)
   | doubtful_mark
 
-// Returns one decay, or two if a ± gives two different ones. The line may begin with a label and a
+// Returns one chain, or two if a ± gives two different ones. The line may begin with a label and a
 // colon.
-pub fn settle(known: Table, line: [u8]) -> List<Decay> {
+pub fn settle(known: Table, line: [u8]) -> List<Chain> {
   claim if succeeds { 1 <= result.size <= 2 }
   claim if succeeds and result.size == 2 { result[0] != result[1] }
 
@@ -73,7 +74,11 @@ pub fn may_be_several_lines(text: Str) -> Bool {
     .any(char => char is '\r' | '\u{b}' | '\u{c}' | '\u{85}' | '\u{2028}' | '\u{2029}')
 }
 
-fn settle_tokens(known: Table, tokens: [Token]) -> List<Decay> {
+fn settle_tokens(known: Table, tokens: [Token]) -> List<Chain> {
+  settle_decay(known, tokens).map(decay => Chain.of_decay(decay))
+}
+
+fn settle_decay(known: Table, tokens: [Token]) -> List<Decay> {
   // A second reading never settles an entry, or changes its decays or its problem.
   claim if succeeds and Written.of(tokens) returns written { written.is_settled_as(known, result) }
 
@@ -242,7 +247,7 @@ fn Written.look_up(self, known: Table, half: Half) -> LookedUp {
 data Resolved { decay: Decay, rival: Decay? }
 
 fn Resolved.unrivaled(self) -> Decay {
-  if @rival is some(rival) { fail Problem.ambiguous_signs(@decay, rival) }
+  if @rival is some(rival) { fail could_give(@decay, rival) }
   @decay
 }
 
@@ -261,8 +266,12 @@ fn LookedUp.resolve(self) -> Resolved {
   match balance.fill_signs(@parent.choices, choices_of(@products)) {
     :only(decay) => Resolved { decay, rival: rival_of(decay, @parent, @products) }
     :unbalanced => fail Problem.unbalanced(@parent.choices, choices_of(@products))
-    :several(first, second) => fail Problem.ambiguous_signs(first, second)
+    :several(first, second) => fail could_give(first, second)
   }
+}
+
+fn could_give(first: Decay, second: Decay) -> Problem {
+  :ambiguous_signs(Chain.of_decay(first), Chain.of_decay(second))
 }
 
 fn choices_of(names: [Named]) -> List<Choices> { names.map(name => name.choices) }

@@ -1,12 +1,10 @@
 import ./helpers { sample }
+import ./reasons
 import ./table_file
 
 fn decays(line: Str) -> List<Text> {
   known = sample()
-  settle(known, line).map(decay => {
-    products = decay.products.map(product => known.name(product)).join(" ")
-    "{known.name(decay.parent)} → {products}"
-  })
+  settle(known, line).map(chain => reasons.chain_text(known, chain))
 }
 
 test "one decay, as different papers type it" {
@@ -128,8 +126,9 @@ fn Line.is_in_doubt(self) -> Bool {
     or ["⁺", "⁻"].any(sign => second.balanced(sign, true).size > 1)
 }
 
-fn names_of(known: Table, decay: Decay) -> List<Text> {
-  ["{known.name(decay.parent)}"] + decay.products.map(each => "{known.name(each)}").sorted()
+fn names_of(known: Table, decay: Chain) -> List<Text> {
+  ["{known.name(decay.particle)}"]
+    + decay.products.map(each => "{known.name(each.particle)}").sorted()
 }
 
 fn expect_as_papers_mean(lines: [Line]) {
@@ -187,7 +186,7 @@ const typed_names =
 
 type Picks = List<u8> where 2 <= it.size <= 4
 
-fn outcome(known: Table, line: Str) -> List<Decay>? {
+fn outcome(known: Table, line: Str) -> List<Chain>? {
   settle(known, line) catch _ { return none }
 }
 

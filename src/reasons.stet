@@ -1,12 +1,25 @@
-// Puts decays, and the reasons for unsettled entries, into words.
-import ./decay { Decay }
+// Puts chains, and the reasons for unsettled entries, into words.
+import ./chain { Chain }
+import ./decay
 import ./entry { Problem }
 import ./particles { Choices, Table }
 import ./scripts { marked_up }
 
-pub fn decay_text(known: Table, decay: Decay) -> Text {
-  products = decay.products.map(product => known.name(product)).join(" ")
-  "{known.name(decay.parent)} → {products}"
+pub fn chain_text(known: Table, chain: Chain) -> Text {
+  var text = "{known.name(chain.particle)} "
+  add_step(edit text, known, chain)
+  text
+}
+
+fn add_step(edit text: Text, known: Table, chain: Chain) {
+  text.add("→")
+  for product in chain.products.value {
+    text.add(" {known.name(product.particle)}")
+    if product.products.is_empty() { continue }
+    text.add("(")
+    add_step(edit text, known, product)
+    text.add(")")
+  }
 }
 
 pub fn explain(known: Table, problem: Problem) -> Text {
@@ -30,7 +43,7 @@ pub fn explain(known: Table, problem: Problem) -> Text {
     :list_of_decays => "the commas may separate decays, so write one decay on each line"
     :unbalanced(parent, products) => explain_imbalance(known, parent, products)
     :ambiguous_signs(first, second) =>
-      "the missing signs could give {decay_text(known, first)} or {decay_text(known, second)}"
+      "the missing signs could give {chain_text(known, first)} or {chain_text(known, second)}"
     :doubtful_mark => "a + or - might not be a sign, so put a space beside it"
   }
 }

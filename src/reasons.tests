@@ -71,7 +71,7 @@ type MoreProducts = List<(Gap, Product)> where 1 <= it.size <= 3
 // The decays that an entry is grouped under, or the reason that it isn't.
 fn answer(known: Table, line: Str) -> Text {
   decays = entry.settle(known, line) catch problem { return explain(known, problem) }
-  decays.map(decay => decay_text(known, decay)).join(" and ")
+  decays.map(decay => chain_text(known, decay)).join(" and ")
 }
 
 test "commas separate every product or none, or else the entry isn't settled" (

@@ -1,9 +1,9 @@
-// Gathers entries into groups of equal decays, and prints them.
+// Gathers entries into groups of equal chains, and prints them.
 part proofs/report
 
 import printf
 import unicode
-import ./decay { Decay }
+import ./chain { Chain }
 import ./entry { Problem }
 import ./particles { Table }
 import ./reasons
@@ -15,7 +15,7 @@ pub data Entry { place: Text, text: Text }
 data Unsettled { entry: Entry, problem: Problem }
 
 // Groups, and the entries in each, are in the order in which they were first met.
-pub type Report { groups: Map<Decay, List<Entry>>, unsettled: List<Unsettled> }
+pub type Report { groups: Map<Chain, List<Entry>>, unsettled: List<Unsettled> }
   claim every pub method {
     every each: Entry {
       if (old self).has(each) { @has(each) }
@@ -27,7 +27,7 @@ pub spec fn Report.has(self, wanted: Entry) -> Bool {
     or any each in @unsettled { each.entry == wanted }
 }
 
-spec fn Report.members(self, decay: Decay) -> [Entry] { @groups.get(decay) else [] }
+spec fn Report.members(self, chain: Chain) -> [Entry] { @groups.get(chain) else [] }
 
 pub fn Report.new() -> Report { Report { groups: Map(), unsettled: [] } }
 
@@ -70,10 +70,10 @@ pub fn Report.add_line(edit self, known: Table, place: Str, line: [u8]) {
   claim @is_settled() == ((old self).is_settled() and entry.settle never failed)
   claim before entry.settle(table, typed) { identical(table, known) and typed == line }
 
-  // The entry joins the groups of its own decays, or else is listed with its own problem.
+  // The entry joins the groups of its own chains, or else is listed with its own problem.
   claim if Entry.of(place, line) returns some(added) {
-    (last entry.settle returned decays and @unsettled == old @unsettled and every decay: Decay {
-      @members(decay) == (old self).members(decay) + if decays.has(decay) { [added] } else { [] }
+    (last entry.settle returned chains and @unsettled == old @unsettled and every chain: Chain {
+      @members(chain) == (old self).members(chain) + if chains.has(chain) { [added] } else { [] }
     })
       or any entry.settle(_, _) failed problem {
         identical(@groups, old @groups)
@@ -82,40 +82,40 @@ pub fn Report.add_line(edit self, known: Table, place: Str, line: [u8]) {
   }
 
   current = Entry.of(place, line) else return
-  decays = entry.settle(known, line) catch problem {
+  chains = entry.settle(known, line) catch problem {
     @unsettled.push(Unsettled { entry: current, problem })
     return
   }
 
-  for at, decay in decays {
+  for at, chain in chains {
     invariant @unsettled == old @unsettled
-    invariant every each: Decay {
+    invariant every each: Chain {
       @members(each)
-        == (old self).members(each) + if decays[..at].has(each) { [current] } else { [] }
+        == (old self).members(each) + if chains[..at].has(each) { [current] } else { [] }
     }
 
-    @add_to_group(decay, current)
+    @add_to_group(chain, current)
   }
 
-  prove @members(decays[0]).has(current)
+  prove @members(chains[0]).has(current)
 }
 
-fn Report.add_to_group(edit self, decay: Decay, member: Entry) {
-  // The entry joins this decay's group and no other, and no entry leaves a group.
-  claim @groups.get(decay) == ((old @groups).get(decay) else []) + [member]
-  claim every other: Decay {
-    if other != decay { @groups.get(other) == (old @groups).get(other) }
+fn Report.add_to_group(edit self, chain: Chain, member: Entry) {
+  // The entry joins this chain's group and no other, and no entry leaves a group.
+  claim @groups.get(chain) == ((old @groups).get(chain) else []) + [member]
+  claim every other: Chain {
+    if other != chain { @groups.get(other) == (old @groups).get(other) }
   }
 
-  @groups.get_or_insert(decay, []).push(member)
+  @groups.get_or_insert(chain, []).push(member)
 }
 
 pub fn Report.is_settled(self) -> Bool { @unsettled.is_empty() }
 
-// Whether the text has a decay's heading, followed by each of its entries.
-spec fn shows_group(text: [u8], known: Table, decay: Decay, members: [Entry]) -> Bool {
+// Whether the text has a chain's heading, followed by each of its entries.
+spec fn shows_group(text: [u8], known: Table, chain: Chain, members: [Entry]) -> Bool {
   text.contains(
-    heading(reasons.decay_text(known, decay), members.size).bytes
+    heading(reasons.chain_text(known, chain), members.size).bytes
       + members.flat_map(member => member.line().bytes)
   )
 }
@@ -125,7 +125,7 @@ spec fn with_reasons(known: Table, unsettled: [Unsettled]) -> [u8] {
 }
 
 pub fn Report.text(self, known: Table) -> Text {
-  claim every decay, members in @groups { shows_group(result, known, decay, members) }
+  claim every chain, members in @groups { shows_group(result, known, chain, members) }
   claim @is_settled()
     or result.ends_with(
       heading("Unsettled", @unsettled.size).bytes + with_reasons(known, @unsettled)
@@ -138,12 +138,12 @@ pub fn Report.text(self, known: Table) -> Text {
   }
 
   var text = ""
-  for decay, members in @groups {
+  for chain, members in @groups {
     invariant every done, its in @groups { _rest.has(done) or shows_group(text, known, done, its) }
 
     if not text.is_empty() { text.add("\n") }
     spec before = text.bytes
-    title = heading(reasons.decay_text(known, decay), members.size)
+    title = heading(reasons.chain_text(known, chain), members.size)
     text.add(title)
     for at, member in members {
       invariant text == before + title.bytes + members[..at].flat_map(each => each.line().bytes)

@@ -8,7 +8,7 @@ proof fn has_each_part<T: Exact>(text: [u8], before: [u8], items: [T], part: fn(
 }
 
 proof fn shows_every_entry(report: Report, known: Table, text: [u8]) {
-  require every decay, members in report.groups { shows_group(text, known, decay, members) }
+  require every chain, members in report.groups { shows_group(text, known, chain, members) }
   require report.is_settled()
     or text.ends_with(
       heading("Unsettled", report.unsettled.size).bytes + with_reasons(known, report.unsettled)
@@ -18,12 +18,12 @@ proof fn shows_every_entry(report: Report, known: Table, text: [u8]) {
     if report.has(each) { text.contains(each.line()) }
   }
 
-  prove every decay, members in report.groups {
+  prove every chain, members in report.groups {
     every member in members { text.contains(member.line()) }
   } by {
     has_each_part(
       text,
-      heading(reasons.decay_text(known, decay), members.size),
+      heading(reasons.chain_text(known, chain), members.size),
       members,
       each => each.line().bytes,
     )
