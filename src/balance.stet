@@ -10,6 +10,10 @@ pub type Outcome =
   | only(Decay)
   | several(Decay, Decay)  // two of them, as examples
 
+// Which two of several decays to give. `least` takes longer, and gives each parent the two whose
+// products come first in the table's order.
+pub type Examples = any_two | least
+
 // Whether `picked` has one choice for each product, in order.
 pub spec fn is_pick(picked: [Particle], products: [Choices]) -> Bool {
   picked.size == products.size and every i in 0..products.size { products[i].has(picked[i]) }
@@ -31,27 +35,27 @@ pub spec fn is_right(outcome: Outcome, parent: [Particle], products: [Choices]) 
   }
 }
 
-pub fn fill_signs(parent: Choices, products: [Choices]) -> Outcome {
+pub fn fill_signs(parent: Choices, products: [Choices], examples: Examples = :any_two) -> Outcome {
   claim is_right(result, parent, products)
 
   // Sorting makes even the examples independent of the written order.
   sorted = products.sorted()
   proof choices_ignore_order(parent, sorted, products)
-  search(parent, sorted)
+  search(parent, sorted, examples)
 }
 
-pub proof fn order_is_ignored(parent: Choices, a: [Choices], b: [Choices]) {
+pub proof fn order_is_ignored(parent: Choices, a: [Choices], b: [Choices], examples: Examples) {
   require is_permutation(a, b)
 
-  claim fill_signs(parent, a) == fill_signs(parent, b)
+  claim fill_signs(parent, a, examples) == fill_signs(parent, b, examples)
 
   prove identical(a.sorted(), b.sorted())
 }
 
-fn search(parent: Choices, products: [Choices]) -> Outcome {
+fn search(parent: Choices, products: [Choices], examples: Examples) -> Outcome {
   claim is_right(result, parent, products)
 
-  by_charge = tallies_of(products)
+  by_charge = tallies_of(products, examples)
   found = decays_among(parent, by_charge)
   proof none_is_missed(parent, products, by_charge, found)
   prove every decay in found { can_give(parent, products, decay) }
@@ -67,7 +71,7 @@ fn search(parent: Choices, products: [Choices]) -> Outcome {
 // time.
 type ByCharge = Map<Int, List<Tally>>
 
-fn tallies_of(products: [Choices]) -> ByCharge {
+fn tallies_of(products: [Choices], examples: Examples) -> ByCharge {
   claim is_filed(result, products)
   claim every picked: List<Particle> {
     if is_pick(picked, products) { accounts_for(result, picked) }
@@ -82,7 +86,7 @@ fn tallies_of(products: [Choices]) -> ByCharge {
       if is_pick(picked, products[..at]) { accounts_for(by_charge, picked) }
     }
 
-    next = with_product(by_charge, choices, proof_only(products[..at]))
+    next = with_product(by_charge, choices, examples, proof_only(products[..at]))
     prove every picked: List<Particle> {
       if is_pick(picked, products[..at + 1]) { accounts_for(next, picked) }
     } by {
@@ -99,6 +103,7 @@ fn tallies_of(products: [Choices]) -> ByCharge {
 fn with_product(
   by_charge: ByCharge,
   choices: Choices,
+  examples: Examples,
   earlier: ProofOnly<List<Choices>>,
 ) -> ByCharge {
   proved require is_filed(by_charge, earlier)
@@ -120,7 +125,7 @@ fn with_product(
       invariant every each in choices[..at] { carries_over(next, charge, tallies, each) }
 
       spec total = charge + particle.charge
-      add_longer(edit next.get_or_insert(charge + particle.charge, []), tallies, particle)
+      add_longer(edit next.get_or_insert(charge + particle.charge, []), tallies, particle, examples)
       prove every tally in tallies {
         is_pick(tally.picked + [particle], earlier + [choices])
           and charge_of(tally.picked + [particle]) == total
@@ -133,7 +138,7 @@ fn with_product(
   next
 }
 
-fn add_longer(edit kept: List<Tally>, tallies: [Tally], particle: Particle) {
+fn add_longer(edit kept: List<Tally>, tallies: [Tally], particle: Particle, examples: Examples) {
   proved require are_two_at_most(kept)
   claim are_two_at_most(kept) and (old kept).is_prefix_of(kept)
   claim every tally in tallies { stand_for(kept, tally.picked + [particle]) }
@@ -142,9 +147,12 @@ fn add_longer(edit kept: List<Tally>, tallies: [Tally], particle: Particle) {
   }
 
   for tally in tallies {
-    if kept.size == 2 { break }
+    if kept.size == 2 and examples == :any_two { break }
     longer = tally.plus(particle)
     if not kept.any(each => each.agrees_with(longer)) { kept.push(longer) }
+    if kept.size > 2 {
+      kept.remove(kept.find_max_by(each => each.sort_key()) else never)
+    }
   }
 }
 

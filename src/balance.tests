@@ -66,6 +66,13 @@ test "it agrees with trying every combination" (parent: Written, products: Few) 
 
   expect Set.of(found).size == min(balanced.size, 2)
   expect found.all(decay => balanced.has((decay.parent, decay.products)))
+
+  choices = products.map(product => product.choices())
+  for particle in parent.choices() {
+    :several(a, b) = fill_signs([particle], choices, :least) else continue
+    expect [(particle, a.products), (particle, b.products)].sorted()
+      == balanced.keys().filter(each => each.0 == particle).sorted()[..2]
+  }
 }
 
 test "a choice that's offered twice is still one answer" {

@@ -306,6 +306,7 @@ pub proof fn rivals_ignore_order(decay: Decay, parent: Named, a: [Named], b: [Na
     parent.widened(),
     a.map(name => name.widened()),
     b.map(name => name.widened()),
+    :any_two,
   )
 }
 

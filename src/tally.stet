@@ -26,6 +26,11 @@ pub fn Tally.agrees_with(self, other: Tally) -> Bool {
   @counts == other.counts
 }
 
+// Tallies of one size compare by this as their sorted particles do.
+pub fn Tally.sort_key(self) -> List<(Particle, Int)> {
+  @counts.map((particle, count) => (particle, -count)).sorted()
+}
+
 pub fn Tally.particles(self) -> List<Particle> {
   claim is_permutation(result, @picked)
 
