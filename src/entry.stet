@@ -1,11 +1,12 @@
 // Settles one entry: finds the decays that it stands for, or the reason that it can't be settled.
-part second_reading, specs/entry, proofs/entry
+part steps, whole_chain, second_reading, specs/entry, proofs/entry
 
 import unicode
 import ./balance
 import ./chain { Chain }
 import ./decay { Decay, Particle }
 import ./notation { BadMarkup, Token, TokenKind }
+import ./outline { Links, Place }
 import ./particles { Choices, Table }
 import ./scripts { Glyph }
 import ./splitting { Named }
@@ -16,6 +17,7 @@ pub type Problem =
   | arrow_in_label
   | bad_markup(BadMarkup)
   | no_arrow
+  | bad_brackets
   | several_arrows
   | not_one_parent
   | too_few_products
@@ -24,6 +26,7 @@ pub type Problem =
   | ambiguous_name(List<Glyph>, first: List<Choices>, second: List<Choices>)
   | list_of_decays
   | unbalanced(parent: Choices, products: List<Choices>)
+  | steps_disagree
   | ambiguous_signs(Chain, Chain)
   | doubtful_mark
 
@@ -75,6 +78,7 @@ pub fn may_be_several_lines(text: Str) -> Bool {
 }
 
 fn settle_tokens(known: Table, tokens: [Token]) -> List<Chain> {
+  if layout_of(tokens).count(kind => kind == :arrow) > 1 { return settle_chain(known, tokens) }
   settle_decay(known, tokens).map(decay => Chain.of_decay(decay))
 }
 
@@ -235,6 +239,10 @@ fn Written.look_up(self, known: Table, half: Half) -> LookedUp {
   }
 
   [parent] = names_in(known, word_in(half, @parent)) else fail Problem.not_one_parent
+  @look_up_products(known, half, parent)
+}
+
+fn Written.look_up_products(self, known: Table, half: Half, take parent: Named) -> LookedUp {
   words = @products.map(word => word_in(half, word))
   products = names_in_all(known, words)
   if products.size < 2 { fail Problem.too_few_products }

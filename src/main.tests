@@ -1,5 +1,6 @@
 // These tests run the real main on a simulated machine.
 import server/scenarios { CommandResult, run_command, start_command, write_file }
+import ./helpers { chain_rows }
 
 fn with_tool(scene: fn()) {
   scenarios.run(
@@ -389,4 +390,32 @@ test "an entry that the first reading can't settle keeps its reason" with scenar
     """
 
   expect_run(hadrons_and_leptons, input, CommandResult { exit_code: 1, stdout })
+}
+
+test "a chain has to balance at every step" with scenarios {
+  input = """
+    B+ -> J/psi(-> mu+ mu+) K-
+    B+ -> J/psi(-> mu+ mu+) K+
+    B+ -> J/psi K*(-> K+ pi-)
+    B+ -> J/psi(-> gamma) K+
+    B+ -> J/psi(-> mu+ X) K-
+
+    """
+
+  stdout = """
+    Unsettled  (5 entries)
+      stdin:1: B+ -> J/psi(-> mu+ mu+) K-
+        the charges don't balance: B⁺ has +1, and J/ψ K⁻ have -1
+      stdin:2: B+ -> J/psi(-> mu+ mu+) K+
+        the charges don't balance: J/ψ has 0, and μ⁺ μ⁺ have +2
+      stdin:3: B+ -> J/psi K*(-> K+ pi-)
+        no choice of signs balances every step
+      stdin:4: B+ -> J/psi(-> gamma) K+
+        a decay has at least two products
+      stdin:5: B+ -> J/psi(-> mu+ X) K-
+        X isn't in the table
+
+    """
+
+  expect_run(chain_rows, input, CommandResult { exit_code: 1, stdout })
 }

@@ -1,9 +1,12 @@
 // Turns typed text into words whose glyphs are at the level that the author meant.
+part punctuation
+
 import unicode
 import ./scripts { Glyph, Level, Run, Scripts }
 import ./symbols
 
-pub type Token = word(Word) | arrow | plus | comma
+// `open` and `close` are a step's brackets.
+pub type Token = word(Word) | arrow | plus | comma | open | close
 
 // One particle's name, or several that were run together.
 pub data Word { glyphs: List<Glyph> = [], marks: List<PlainMark> = [] }
@@ -12,7 +15,7 @@ pub data Word { glyphs: List<Glyph> = [], marks: List<PlainMark> = [] }
 // glyph at `at`, or as the end of it. `rest` is that glyph without the mark, such as the - of "-+".
 pub data PlainMark { char: Char, at: Size, rest: List<Glyph> }
 
-pub type TokenKind = word | arrow | plus | comma
+pub type TokenKind = word | arrow | plus | comma | open | close
 
 pub fn Token.kind(self) -> TokenKind {
   match self {
@@ -20,6 +23,8 @@ pub fn Token.kind(self) -> TokenKind {
     :arrow => :arrow
     :plus => :plus
     :comma => :comma
+    :open => :open
+    :close => :close
   }
 }
 
@@ -34,10 +39,12 @@ pub table BadMarkup | message: Str {
 pub fn tokens(text: Str) -> List<Token> {
   var markup = Markup {}
   for run in Scripts.split(symbols.without_wide_signs(text)) { markup.add_run(run) }
-  (glyphs, marks) = markup.finish()
+  (typed, marks) = markup.finish()
+  var glyphs = with_zeros(typed)
+  punctuation = take_punctuation(edit glyphs)
 
   var found = List<Token>(), word = Word {}
-  for at, glyph in with_zeros(glyphs) {
+  for at, glyph in glyphs {
     if glyph.level != :baseline
         or not (glyph.char.is_space() or glyph.char is symbols.arrow | ',') {
       word.add(glyph, marks.get(at))
@@ -45,6 +52,7 @@ pub fn tokens(text: Str) -> List<Token> {
     }
 
     add_word(edit found, replace(edit word, Word {}))
+    if punctuation.get(at) is some(token) { found.push(token) }
     if glyph.char == symbols.arrow { found.push(:arrow) }
     if glyph.char == ',' { found.push(:comma) }
   }

@@ -4,6 +4,8 @@ fn read(text: Str) -> Text {
     :arrow => "ARROW"
     :plus => "PLUS"
     :comma => "COMMA"
+    :open => "OPEN"
+    :close => "CLOSE"
   })
 
   shown.join(" ")
@@ -164,4 +166,22 @@ test "a full-width sign reads as an ASCII one does" {
       expect read(pattern.replace("+", plus).replace("-", minus)) == read(pattern)
     }
   }
+}
+
+test "a step's brackets can be typed in many ways" {
+  (left, right) =
+    each(("(", ")"), (" [ ", " ] "), (`\left(`, `\right)`), (` \left [\,`, ` \right ]`))
+  for arrow in `→ -> --> => \to \rightarrow`.words() {
+    expect read("B→X(2S){left}{arrow} a b-{right}c") == "B ARROW X(2S) OPEN ARROW a b^- CLOSE c"
+  }
+}
+
+test "a + after a step's brackets is a separator, unless it's raised" {
+  expect read("B→X(→a){each("+", " +", "+ ", " + ")}c") == "B ARROW X OPEN ARROW a CLOSE PLUS c"
+  expect read("B→X(→a(1)+)⁺") == "B ARROW X OPEN ARROW a(1)^+ CLOSE ^+"
+}
+
+test "brackets are part of a name in a script, or if there's one arrow" {
+  expect read(`B→X(→a_{(}b^))`) == "B ARROW X OPEN ARROW a_(b^) CLOSE"
+  expect read(`X\left(→a\right)+c`) == `X\left( ARROW a\right)^+c`
 }

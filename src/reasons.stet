@@ -29,6 +29,7 @@ pub fn explain(known: Table, problem: Problem) -> Text {
     :arrow_in_label => "the label has an arrow, so it may hold a decay"
     :bad_markup(reason) => reason.message
     :no_arrow => "there's no arrow"
+    :bad_brackets => "a step's brackets don't match, or follow no product"
     :several_arrows => "there's more than one arrow"
     :not_one_parent => "a decay has one particle before its arrow"
     :too_few_products => "a decay has at least two products"
@@ -42,6 +43,7 @@ pub fn explain(known: Table, problem: Problem) -> Text {
       "{marked_up(name)} could be {names_text(known, first)} or {names_text(known, second)}"
     :list_of_decays => "the commas may separate decays, so write one decay on each line"
     :unbalanced(parent, products) => explain_imbalance(known, parent, products)
+    :steps_disagree => "no choice of signs balances every step"
     :ambiguous_signs(first, second) =>
       "the missing signs could give {chain_text(known, first)} or {chain_text(known, second)}"
     :doubtful_mark => "a + or - might not be a sign, so put a space beside it"

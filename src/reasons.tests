@@ -1,4 +1,5 @@
-import ./helpers { sample }
+import ./helpers { chain_rows, sample }
+import ./table_file
 
 fn reason(line: Str) -> Text {
   known = sample()
@@ -217,4 +218,47 @@ test "more products are reported just when the second reading leaves a doubt" (
   for pieces in drawn {
     for parent in Parent.all { expect_both_readings_are_tried(known, parent, pieces) }
   }
+}
+
+fn chain_answer(line: Str) -> Text { answer(table_file.read(chain_rows), line) }
+
+test "brackets belong to the last name before them, at any depth" {
+  expect chain_answer("B⁺→K⁺ψ(2S)[→π⁺J/ψ(→μμ)π⁻]") == "B⁺ → ψ(2S)(→ J/ψ(→ μ⁺ μ⁻) π⁺ π⁻) K⁺"
+  expect chain_answer("B+ -> J/psi(-> mu, mu), K") == "B⁺ → J/ψ(→ μ⁺ μ⁻) K⁺"
+}
+
+test "two halves that are one chain give it once" {
+  expect chain_answer("Z -> tau±(-> pi nu) tau(-> pi∓ nu)") == "Z → τ⁺(→ π⁺ ν) τ⁻(→ π⁻ ν)"
+}
+
+test "a step's brackets have to match and follow a product, whatever else is wrong" {
+  line = each(
+    "B+ -> K+ J/psi(-> mu mu]",
+    "B+ -> K+ psi(2S)(-> J/psi[-> mu mu) gamma]",
+    "B+ -> K+ J/psi(-> mu mu)(-> e e)",
+    "B+ -> K+, J/psi, (-> mu mu)",
+    "B+ -> K+ J/psi(-> (-> e nu) mu)",
+    "B+(-> K+ pi0) -> K+ gamma",
+    "X Y -> a -> b(-> c",
+  )
+
+  expect chain_answer(line) == "a step's brackets don't match, or follow no product"
+}
+
+test "a chain's problems go by their kind, and then by their step's arrow" {
+  expect chain_answer("X Y -> J/psi(-> a -> b) K") == "there's more than one arrow"
+  expect chain_answer("B+ -> J/psi(-> X mu) Y") == "Y isn't in the table"
+  expect chain_answer("B+ -> J/psi(-> mu(-> X e) mu) K(-> Y e)") == "X isn't in the table"
+  expect chain_answer("B+ -> J/psi(-> X mu)") == "a decay has at least two products"
+  expect chain_answer("B+ -> J/psi(-> X mu) K+, gamma").starts_with("the commas")
+  expect chain_answer("B+ -> gamma K*(-> X pi0)+").starts_with("a + isn't")
+  expect chain_answer("B+ -> K- J/psi(-> mu mu +)").starts_with("a + isn't")
+}
+
+test "that order holds whichever half of a ± has the problem" {
+  expect reason("D0 -> pi± K0(-> p± pi)") == "p^- isn't in the table"
+  expect chain_answer("B+ -> K± D0(-> K± pi+)")
+    == "the charges don't balance: B⁺ has +1, and K⁻ D⁰ have -1"
+  expect chain_answer("B+ -> D0(-> pi pi) K*(-> K± pi0)")
+    == "no choice of signs balances every step"
 }
