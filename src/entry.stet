@@ -5,6 +5,7 @@ import unicode
 import ./balance
 import ./chain { Chain }
 import ./decay { Decay, Particle }
+import ./later_decays
 import ./notation { BadMarkup, Token, TokenKind }
 import ./outline { Links, Place }
 import ./particles { Choices, Table }
@@ -25,6 +26,7 @@ pub type Problem =
   | unknown_name(List<Glyph>)
   | ambiguous_name(List<Glyph>, first: List<Choices>, second: List<Choices>)
   | list_of_decays
+  | later_decay_misfits
   | unbalanced(parent: Choices, products: List<Choices>)
   | steps_disagree
   | ambiguous_signs(Chain, Chain)

@@ -5,8 +5,9 @@ import unicode
 import ./scripts { Glyph, Level, Run, Scripts }
 import ./symbols
 
-// `open` and `close` are a step's brackets.
-pub type Token = word(Word) | arrow | plus | comma | open | close
+// `open` and `close` are a step's brackets. `later` is the comma or semicolon that begins a later
+// decay.
+pub type Token = word(Word) | arrow | plus | comma | open | close | later
 
 // One particle's name, or several that were run together.
 pub data Word { glyphs: List<Glyph> = [], marks: List<PlainMark> = [] }
@@ -15,7 +16,7 @@ pub data Word { glyphs: List<Glyph> = [], marks: List<PlainMark> = [] }
 // glyph at `at`, or as the end of it. `rest` is that glyph without the mark, such as the - of "-+".
 pub data PlainMark { char: Char, at: Size, rest: List<Glyph> }
 
-pub type TokenKind = word | arrow | plus | comma | open | close
+pub type TokenKind = word | arrow | plus | comma | open | close | later
 
 pub fn Token.kind(self) -> TokenKind {
   match self {
@@ -25,6 +26,7 @@ pub fn Token.kind(self) -> TokenKind {
     :comma => :comma
     :open => :open
     :close => :close
+    :later => :later
   }
 }
 

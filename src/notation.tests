@@ -6,6 +6,7 @@ fn read(text: Str) -> Text {
     :comma => "COMMA"
     :open => "OPEN"
     :close => "CLOSE"
+    :later => "LATER"
   })
 
   shown.join(" ")

@@ -8,6 +8,8 @@ fn take_punctuation(edit glyphs: List<Glyph>) -> Map<Size, Token> {
   var found = Map<Size, Token>(), open = List<Bracket>()
   if glyphs.count(glyph => glyph == on_baseline(symbols.arrow)) < 2 { return found }
 
+  // The last comma or semicolon that's outside any brackets, among a decay's products.
+  var separator: Size? = none, is_among_products = false
   for at in 0..glyphs.size {
     Glyph { char, level: :baseline } = glyphs[at] else continue
     if char is '(' | '[' {
@@ -20,6 +22,11 @@ fn take_punctuation(edit glyphs: List<Glyph>) -> Map<Size, Token> {
       take_command(edit glyphs[..at], `\right`)
       next = skip_spaces(glyphs, at + 1)
       if glyphs.get(next) == on_baseline('+') { found[next] = :plus }
+    } else if char is ',' | ';' and open.is_empty() and is_among_products {
+      separator = at
+    } else if char == symbols.arrow and open.is_empty() {
+      if separator.take() is some(start) { found[start] = :later }
+      is_among_products = true
     }
   }
 

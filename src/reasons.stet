@@ -42,6 +42,8 @@ pub fn explain(known: Table, problem: Problem) -> Text {
     :ambiguous_name(name, first, second) =>
       "{marked_up(name)} could be {names_text(known, first)} or {names_text(known, second)}"
     :list_of_decays => "the commas may separate decays, so write one decay on each line"
+    :later_decay_misfits =>
+      "a later decay doesn't fit just one product, so use brackets or separate lines"
     :unbalanced(parent, products) => explain_imbalance(known, parent, products)
     :steps_disagree => "no choice of signs balances every step"
     :ambiguous_signs(first, second) =>

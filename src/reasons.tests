@@ -262,3 +262,43 @@ test "that order holds whichever half of a ± has the problem" {
   expect chain_answer("B+ -> D0(-> pi pi) K*(-> K± pi0)")
     == "no choice of signs balances every step"
 }
+
+test "a later decay has to fit just one of all the line's products, and an earlier one" {
+  line = each(
+    "B0 -> D+ D-, D -> K- pi+ pi+",
+    "B0 -> K+ pi-, K -> K0 pi+",
+    "B+ -> psi(2S) K+, J/psi -> mu mu, psi(2S) -> J/psi gamma",
+    "B+ -> K+ pi0, pi0 -> gamma gamma, K+ -> pi+ pi0",
+    "B+ -> K+ pi0, phi -> phi gamma",
+    "B+ -> J/psi(-> mu mu) K+, J/psi -> mu mu",
+    "B0 -> D pi, D+ -> K0 mu+, D- -> K0 mu-",
+    "B± -> K± pi0, K+ -> mu- nu",
+  )
+
+  expect chain_answer(line).starts_with("a later decay doesn't fit")
+}
+
+test "a later decay passes over a product in brackets, and finds its own in each half" {
+  expect chain_answer("Bs0 -> phi(-> mu mu) phi, phi -> K+ K-") == "Bₛ⁰ → φ(→ K⁺ K⁻) φ(→ μ⁺ μ⁻)"
+  expect chain_answer("Z -> tau+ tau-, tau± -> pi nu") == "Z → τ⁺(→ π⁺ ν) τ⁻ and Z → τ⁺ τ⁻(→ π⁻ ν)"
+}
+
+test "only the last comma or semicolon outside any brackets begins a later decay" {
+  expect chain_answer("B+, -> J/psi K+,; J/psi -> mu mu,") == "B⁺ → J/ψ(→ μ⁺ μ⁻) K⁺"
+  expect chain_answer("B+ -> J/psi; K+; J/psi -> mu mu") == "J/ψ; isn't in the table"
+  expect chain_answer("B+ -> J/psi K+, {each("", "K+ J/psi", "K+J/psi")} -> mu mu")
+    == "a decay has one particle before its arrow"
+
+  expect chain_answer("B+ -> J/psi K+, J/psi(-> e e) -> mu mu").starts_with("a step's brackets")
+}
+
+test "an arrow in neither form is one too many" {
+  line = each(
+    "B+ -> K+, psi(2S)(-> J/psi gamma, J/psi -> mu mu)",
+    "B+ -> J/psi K+, (J/psi -> mu mu)",
+    "B+ -> J/psi K+, J/psi -> mu mu -> e e",
+    "B+, -> J/psi K+ -> mu mu K+",
+  )
+
+  expect chain_answer(line) == "there's more than one arrow"
+}

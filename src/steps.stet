@@ -31,6 +31,10 @@ fn steps_of(tokens: [Token]) -> List<TypedStep> {
         steps.push(TypedStep { tokens: [tokens[at - 1]], is_in_brackets: true })
       }
       :close => current = outer.pop() else panic("only a step's own bracket closes it")
+      :later => {
+        current = steps.size
+        steps.push(TypedStep {})
+      }
       :word(_) | :arrow | :plus | :comma => steps[current].add(token)
     }
   }

@@ -7,7 +7,7 @@ fn settle_chain(known: Table, tokens: [Token]) -> List<Chain> {
 
 // Each kind of problem is looked for in both halves before the next kind is.
 fn resolve_steps(halves: [NamedSteps]) -> List<Chain> {
-  found = halves.map(named => outline.fill_signs(named.plain(), named.brackets))
+  found = halves.map(named => outline.fill_signs(named.plain(), named.links()))
   if found.any(chains => chains.is_empty()) { fail imbalance_of(halves) }
   for chains in found {
     if chains is [first, second, ..] { fail Problem.ambiguous_signs(first, second) }
@@ -16,6 +16,10 @@ fn resolve_steps(halves: [NamedSteps]) -> List<Chain> {
   var chains = found.map(each => each[0])
   chains.dedup()
   chains
+}
+
+fn NamedSteps.links(self) -> Links {
+  later_decays.link(@plain(), @brackets) else fail Problem.later_decay_misfits
 }
 
 fn NamedSteps.plain(self) -> List<outline.Step> { @steps.map(step => step.plain()) }
