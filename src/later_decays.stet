@@ -14,6 +14,21 @@ pub fn link(steps: [Step], brackets: Links) -> Links? {
   links
 }
 
+// Returns each way to move one later decay to another product that it fits.
+pub fn moves(steps: [Step], brackets: Links, links: Links) -> List<Links> {
+  var found = List<Links>()
+  for at in positions(steps, brackets) {
+    for place in fitting_products(steps, brackets, at) {
+      if not is_free_for(at, place, links) { continue }
+      var moved = links.filter((_, step) => step != at)
+      moved[place] = at
+      found.push(moved)
+    }
+  }
+
+  found
+}
+
 // Each step but the first is either in brackets or a later decay.
 fn positions(steps: [Step], brackets: Links) -> List<Size> {
   in_brackets = Set.of(brackets.values())

@@ -302,3 +302,28 @@ test "an arrow in neither form is one too many" {
 
   expect chain_answer(line) == "there's more than one arrow"
 }
+
+test "an open name counts in any step, but only if a whole chain balances with its negative row" {
+  expect chain_answer("Z -> gamma B0(-> Dbar pi)")
+    == "the missing signs could give Z → B⁰(→ D̄⁰ π⁰) γ or Z → B⁰(→ D⁻ π⁺) γ"
+  expect chain_answer("Z -> B Bbar, Bbar -> D pi-")
+    == "the missing signs could give Z → B⁰ B̄⁰(→ D⁺ π⁻) or Z → B⁺ B⁻(→ D⁰ π⁻)"
+  expect chain_answer(each("Z -> B Bbar, Bbar -> D+ pi-", "Z -> B Bbar, Bbar0 -> D pi-"))
+    == "Z → B⁰ B̄⁰(→ D⁺ π⁻)"
+}
+
+test "an open name's two chains are in the table's order" {
+  expect reason("Z -> B Bbar(-> D pi-)")
+    == "the missing signs could give Z → B⁺ B⁻(→ D⁰ π⁻) or Z → B⁰ B̄⁰(→ D⁺ π⁻)"
+}
+
+test "a negative row never settles a chain" {
+  expect chain_answer("B0 -> Dbar pi+, D- -> K0 e-").starts_with("a later decay doesn't fit")
+  expect chain_answer("B0 -> Dbar(-> K0 e-) pi").starts_with("the charges don't balance: D̄⁰")
+}
+
+test "a later decay's open parent may be another product" {
+  expect chain_answer("B- -> Dbar0 D-, Dbar -> K+ pi-") == "B⁻ → D̄⁰(→ K⁺ π⁻) D⁻"
+  expect chain_answer("B- -> Dbar0 D-, Dbar -> K pi-")
+    == "the missing signs could give B⁻ → D̄⁰ D⁻(→ K⁰ π⁻) or B⁻ → D̄⁰(→ K⁺ π⁻) D⁻"
+}

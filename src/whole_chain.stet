@@ -14,8 +14,31 @@ fn resolve_steps(halves: [NamedSteps]) -> List<Chain> {
   }
 
   var chains = found.map(each => each[0])
+  for at, named in halves {
+    rival = named.rival_of(chains[at]) else continue
+    both = chain.in_order([chains[at], rival])
+    fail Problem.ambiguous_signs(both[0], both[1])
+  }
+
   chains.dedup()
   chains
+}
+
+// Returns another chain that balances if open names are read as their negative rows.
+fn NamedSteps.rival_of(self, settled: Chain) -> Chain? {
+  if @widened() == @plain() { return none }
+  @possible_chains(@links()).first_where(other => other != settled)
+}
+
+// Chains that a paper could mean, and at least two if there are that many. Read as its negative
+// row, a later decay's parent may be another product than the one that it's linked to.
+fn NamedSteps.possible_chains(self, links: Links) -> List<Chain> {
+  with_open_parents =
+    @steps.map(step => outline.Step { ..step.plain(), parent: step.parent.widened() })
+  widened = @widened()
+  ([links] + later_decays.moves(with_open_parents, @brackets, links)).flat_map(
+    each => outline.fill_signs(widened, each)
+  )
 }
 
 fn NamedSteps.links(self) -> Links {
@@ -23,6 +46,13 @@ fn NamedSteps.links(self) -> Links {
 }
 
 fn NamedSteps.plain(self) -> List<outline.Step> { @steps.map(step => step.plain()) }
+
+fn NamedSteps.widened(self) -> List<outline.Step> {
+  @steps.map(step => outline.Step {
+    parent: step.parent.widened(),
+    products: step.products.map(name => name.widened()),
+  })
+}
 
 fn LookedUp.plain(self) -> outline.Step {
   outline.Step { parent: @parent.choices, products: choices_of(@products) }
