@@ -551,3 +551,36 @@ test "a step that belongs to no one product is reported" with scenarios {
 
   expect_run(chain_rows, input, CommandResult { exit_code: 1, stdout })
 }
+
+test "a ±, an open name and a doubtful mark count in every step" with scenarios {
+  input = """
+    B± -> D0(-> K∓ pi±) K±
+    Upsilon(4S) -> B Bbar(-> D+ pi-)
+    Upsilon(4S) -> B Bbar(-> D pi-)
+    B+ -> D0(-> K+pi) pi+
+    B0 -> K*0(-> K+ pi-) gamma
+
+    """
+
+  stdout = """
+    B⁺ → D⁰(→ K⁻ π⁺) K⁺  (1 entry)
+      stdin:1: B± -> D0(-> K∓ pi±) K±
+
+    B⁻ → D⁰(→ K⁺ π⁻) K⁻  (1 entry)
+      stdin:1: B± -> D0(-> K∓ pi±) K±
+
+    Υ(4S) → B⁰ B̄⁰(→ D⁺ π⁻)  (1 entry)
+      stdin:2: Upsilon(4S) -> B Bbar(-> D+ pi-)
+
+    Unsettled  (3 entries)
+      stdin:3: Upsilon(4S) -> B Bbar(-> D pi-)
+        the missing signs could give Υ(4S) → B⁰ B̄⁰(→ D⁺ π⁻) or Υ(4S) → B⁺ B⁻(→ D⁰ π⁻)
+      stdin:4: B+ -> D0(-> K+pi) pi+
+        a + or - might not be a sign, so put a space beside it
+      stdin:5: B0 -> K*0(-> K+ pi-) gamma
+        K^*0 could be K*⁰ or K*₀⁰
+
+    """
+
+  expect_run(chain_rows, input, CommandResult { exit_code: 1, stdout })
+}

@@ -327,3 +327,34 @@ test "a later decay's open parent may be another product" {
   expect chain_answer("B- -> Dbar0 D-, Dbar -> K pi-")
     == "the missing signs could give B⁻ → D̄⁰ D⁻(→ K⁰ π⁻) or B⁻ → D̄⁰(→ K⁺ π⁻) D⁻"
 }
+
+test "a doubtful mark is judged on the whole chain" {
+  expect chain_answer("D0 -> K+pi(-> mu- nu)") == "D⁰ → K⁺ π⁻(→ μ⁻ ν)"
+  expect chain_answer("D0 -> K- pi(-> mu+nu)") == "D⁰ → K⁻ π⁺(→ μ⁺ ν)"
+  expect chain_answer("B0 -> D pi+, D-->K0 pi") == "B⁰ → D⁻(→ K⁰ π⁻) π⁺"
+  expect chain_answer("D0 -> K+(-> mu nu)pi") == "D⁰ → K⁺(→ μ⁺ ν) π⁻"
+}
+
+test "a doubtful mark in any step can unsettle a chain" {
+  line = each(
+    "D0 -> K+pi(-> mu nu)",
+    "D0 -> K pi, pi -> mu+nu",
+    "B0 -> D mu, D-->K0 pi",
+    "B-->J/psi(-> mu mu) K",
+    "B+-->J/psi(-> mu mu) K",
+  )
+
+  expect chain_answer(line) == doubt
+}
+
+test "an ambiguous name in a second reading counts, though an earlier step has an unknown one" {
+  expect reason("Z -> Delta++gamma pi- pi- B0(-> K*+ gamma pi-)") == "settled"
+  expect reason("Z -> Delta++gamma pi- pi- B0(-> K*0+gamma pi-)") == doubt
+}
+
+test "a later decay that fits two products in a second reading doesn't hide another chain" {
+  expect chain_answer("D0 -> pi+K pi0, pi0 -> gamma gamma") == doubt
+  expect chain_answer("Z -> tau+ tau-, tau-->pi nu") == doubt
+  expect chain_answer("Z -> tau+ tau-, tau-->pi- nu") == "Z → τ⁺ τ⁻(→ π⁻ ν)"
+  expect chain_answer("tau+ -> pi0 pi+nu, pi0 -> gamma gamma") == "τ⁺ → π⁺ π⁰(→ γ γ) ν"
+}

@@ -32,6 +32,45 @@ fn Written.casts_doubt(self, known: Table, decays: [Decay]) -> Bool {
   Set.of(others) != Set.of(decays)
 }
 
+// A chain's second reading. The first has settled it, so a parent is one name, with no + to cut at.
+fn without_doubtful_marks(known: Table, tokens: [Token]) -> List<Token> {
+  tokens.flat_map(token => {
+    :word(word) = token else return [token]
+    pieces: List<List<Glyph>> = if word.marks.any(mark => mark.char == '-') {
+      [without_long_dash(word)]
+    } else {
+      cut_at_doubtful_pluses(known, word)
+    }
+
+    if pieces == [word.glyphs] { return [token] }
+    pieces.map(glyphs => Token.word(notation.Word { glyphs }))
+  })
+}
+
+// Whether a chain's second reading leaves the chains of the first in doubt.
+fn casts_doubt_on_chains(
+  known: Table,
+  second: [Token],
+  first: [NamedSteps],
+  chains: [Chain],
+) -> Bool {
+  halves = look_up_steps(known, second) catch _ {
+    return words_of(second)
+      .any(word => Half.all.any(half => is_ambiguous(known, half, word.glyphs)))
+  }
+
+  others = resolve_steps(halves) catch problem {
+    if problem is not :later_decay_misfits { return problem is :ambiguous_signs(_, _) }
+
+    // A name that has lost its sign may fit more than it did. That mustn't hide another chain.
+    possible =
+      first.flat_map(linked => halves.flat_map(named => named.possible_chains(linked.links())))
+    return possible.any(other => not chains.has(other))
+  }
+
+  Set.of(others) != Set.of(chains)
+}
+
 // A plain - touches the arrow, so it's always doubtful.
 fn without_long_dash(parent: notation.Word) -> List<Glyph> {
   dash = parent.marks.first_where(mark => mark.char == '-') else return parent.glyphs

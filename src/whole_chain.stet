@@ -2,7 +2,14 @@
 part of entry
 
 fn settle_chain(known: Table, tokens: [Token]) -> List<Chain> {
-  resolve_steps(look_up_steps(known, tokens))
+  halves = look_up_steps(known, tokens)
+  chains = resolve_steps(halves)
+  second = without_doubtful_marks(known, tokens)
+  if second != tokens and casts_doubt_on_chains(known, second, halves, chains) {
+    fail Problem.doubtful_mark
+  }
+
+  chains
 }
 
 // Each kind of problem is looked for in both halves before the next kind is.
