@@ -36,6 +36,11 @@ pub fn Chain.of_decay(decay: Decay) -> Chain {
   Chain { particle: decay.parent, products: Frozen.of(products) }
 }
 
+pub fn Chain.first_step(self) -> Chain {
+  products = @products.map(product => Chain.with_no_step(product.particle))
+  Chain { particle: @particle, products: Frozen.of(products) }
+}
+
 // Chains go by the table's order, and then by their products, one by one. One that runs out is
 // first.
 pub spec fn precedes(a: Chain, b: Chain) -> Bool {

@@ -7,12 +7,13 @@ import io
 import system
 import ./entry
 import ./particles { Table }
-import ./report { Entry, Report }
+import ./report { Entry, Grouping, Report }
 import ./table_file
 
 // Groups the entries that are the same particle decay, and lists those that it can't settle.
 data Options {
   table_path: cli.File,   // the particle table, a CSV file with name, charge and aliases
+  first_step: Bool,       // group each entry by the first step of its chain alone
   files: List<cli.File>,  // decays, one on each line (standard input if there's no file)
 }
 
@@ -60,7 +61,7 @@ fn read_entries(edit findings: Report, known: Table, file: cli.File?) {
   }
 }
 
-fn reconcile(known: Table, files: [cli.File]) -> Report {
+fn reconcile(known: Table, files: [cli.File], grouping: Grouping) -> Report {
   claim if succeeds {
     has_every_entry(result) and result.is_settled() == (entry.settle never failed)
   }
@@ -73,7 +74,7 @@ fn reconcile(known: Table, files: [cli.File]) -> Report {
   // No file is read more often than it's named, which would count its entries twice.
   claim if succeeds { read_entries.calls.size == max(files.size, 1) }
 
-  var findings = Report.new()
+  var findings = Report.new(grouping)
   if files.is_empty() { read_entries(edit findings, known, none) }
   for file in files { read_entries(edit findings, known, file) }
   findings
@@ -101,7 +102,8 @@ fn main() -> u8 {
 
   options = cli.read<Options>("reconcile") catch e { return cli.report(e) }
   known = read_table(options.table_path) catch e { return refuse(e) }
-  findings = reconcile(known, options.files) catch e { return refuse(e) }
+  grouping: Grouping = if options.first_step { :first_step } else { :whole_chain }
+  findings = reconcile(known, options.files, grouping) catch e { return refuse(e) }
   io.write_stdout(findings.text(known)) catch e {
     return io.report(3, "reconcile: the output is incomplete: {e}")
   }

@@ -64,10 +64,10 @@ test "lost output isn't a success" with scenarios {
 const mesons = "name,charge\nΥ(4S),0\nB⁺,1\nB⁰,0\nB̄⁰,0\nB⁻,-1\nD⁺,1\nD⁰,0\nD̄⁰,0\nD⁻,-1\nη,0\n"
   + "K⁺,1\nK⁰,0\nK̄⁰,0\nK⁻,-1\nπ⁺,1\nπ⁰,0\nπ⁻,-1\nγ,0\n"
 
-fn expect_run(rows: Str, input: Str, expected: CommandResult) {
+fn expect_run(rows: Str, input: Str, expected: CommandResult, options: Str = "") {
   with_tool(() => {
     write_file("table.csv", rows)
-    expect run_command("--table table.csv", input: input) == expected
+    expect run_command("--table table.csv {options}", input: input) == expected
   })
 }
 
@@ -583,4 +583,39 @@ test "a ±, an open name and a doubtful mark count in every step" with scenarios
     """
 
   expect_run(chain_rows, input, CommandResult { exit_code: 1, stdout })
+}
+
+test "--first-step pools the chains that begin alike" with scenarios {
+  input = """
+    B+ -> J/psi(-> mu+ mu-) K+
+    B+ -> K+ J/psi, J/psi -> e+ e-
+    B+ -> J/psi K+
+    B+ -> D0(-> K± pi∓) pi+
+    B -> J/psi K*(-> K+ pi-)
+    B+ -> J/psi(-> mu+ mu+) K+
+    B+ -> D0(-> K+pi) pi+
+
+    """
+
+  stdout = """
+    B⁺ → J/ψ K⁺  (3 entries)
+      stdin:1: B+ -> J/psi(-> mu+ mu-) K+
+      stdin:2: B+ -> K+ J/psi, J/psi -> e+ e-
+      stdin:3: B+ -> J/psi K+
+
+    B⁺ → D⁰ π⁺  (1 entry)
+      stdin:4: B+ -> D0(-> K± pi∓) pi+
+
+    B⁰ → J/ψ K*⁰  (1 entry)
+      stdin:5: B -> J/psi K*(-> K+ pi-)
+
+    Unsettled  (2 entries)
+      stdin:6: B+ -> J/psi(-> mu+ mu+) K+
+        the charges don't balance: J/ψ has 0, and μ⁺ μ⁺ have +2
+      stdin:7: B+ -> D0(-> K+pi) pi+
+        a + or - might not be a sign, so put a space beside it
+
+    """
+
+  expect_run(chain_rows, input, CommandResult { exit_code: 1, stdout }, "--first-step")
 }

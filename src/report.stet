@@ -14,8 +14,18 @@ pub data Entry { place: Text, text: Text }
 
 data Unsettled { entry: Entry, problem: Problem }
 
+pub type Grouping = whole_chain | first_step
+
+// The groups that an entry joins. The two chains of a ± may have the same first step.
+fn Grouping.groups_of(self, take chains: List<Chain>) -> List<Chain> {
+  match self {
+    :whole_chain => chains
+    :first_step => Set.of(chains.map(chain => chain.first_step())).keys()
+  }
+}
+
 // Groups, and the entries in each, are in the order in which they were first met.
-pub type Report { groups: Map<Chain, List<Entry>>, unsettled: List<Unsettled> }
+pub type Report { grouping: Grouping, groups: Map<Chain, List<Entry>>, unsettled: List<Unsettled> }
   claim every pub method {
     every each: Entry {
       if (old self).has(each) { @has(each) }
@@ -29,7 +39,9 @@ pub spec fn Report.has(self, wanted: Entry) -> Bool {
 
 spec fn Report.members(self, chain: Chain) -> [Entry] { @groups.get(chain) else [] }
 
-pub fn Report.new() -> Report { Report { groups: Map(), unsettled: [] } }
+pub fn Report.new(grouping: Grouping) -> Report {
+  Report { grouping, groups: Map(), unsettled: [] }
+}
 
 // Returns none for a line that's blank or a comment.
 pub fn Entry.of(place: Str, line: [u8]) -> Entry? {
@@ -73,7 +85,9 @@ pub fn Report.add_line(edit self, known: Table, place: Str, line: [u8]) {
   // The entry joins the groups of its own chains, or else is listed with its own problem.
   claim if Entry.of(place, line) returns some(added) {
     (last entry.settle returned chains and @unsettled == old @unsettled and every chain: Chain {
-      @members(chain) == (old self).members(chain) + if chains.has(chain) { [added] } else { [] }
+      @members(chain)
+        == (old self).members(chain)
+          + if @grouping.groups_of(chains).has(chain) { [added] } else { [] }
     })
       or any entry.settle(_, _) failed problem {
         identical(@groups, old @groups)
@@ -87,17 +101,18 @@ pub fn Report.add_line(edit self, known: Table, place: Str, line: [u8]) {
     return
   }
 
-  for at, chain in chains {
+  groups = @grouping.groups_of(chains)
+  for at, chain in groups {
     invariant @unsettled == old @unsettled
     invariant every each: Chain {
       @members(each)
-        == (old self).members(each) + if chains[..at].has(each) { [current] } else { [] }
+        == (old self).members(each) + if groups[..at].has(each) { [current] } else { [] }
     }
 
     @add_to_group(chain, current)
   }
 
-  prove @members(chains[0]).has(current)
+  prove @members(groups[0]).has(current)
 }
 
 fn Report.add_to_group(edit self, chain: Chain, member: Entry) {

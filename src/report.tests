@@ -1,8 +1,8 @@
 import ./helpers { sample }
 
-fn report_on(lines: [Text]) -> Report {
+fn report_on(lines: [Text], grouping: Grouping = :whole_chain) -> Report {
   known = sample()
-  var report = Report.new()
+  var report = Report.new(grouping)
   for index, line in lines { report.add_line(known, "{index + 1}", line) }
   report
 }
@@ -122,4 +122,15 @@ test "a character that can't be seen never decides whether a line is an entry" {
   }
 
   expect Entry.of("1", "{unseen}# a\rb") is not none
+}
+
+test "a ± still joins two groups by its first step, if that has the ±" {
+  report = report_on(["B± -> D0(-> K∓ pi±) K±", "B+ -> D0 K+"], :first_step)
+  expect report.groups.values().map(members => members.size) == [2, 1]
+}
+
+test "a chain that's in doubt isn't grouped by a first step that's certain" {
+  lines: List<Text> = ["B+ -> D0(-> pi pi) K+"]
+  expect not report_on(lines).is_settled()
+  expect report_on(lines, :first_step).text(sample()) == report_on(lines).text(sample())
 }
