@@ -290,3 +290,112 @@ test "an alias doesn't make a row a charge state" {
   known = table_file.read("name,charge,aliases\nZ,0,\nπ⁺,1,\nπ⁻,-1,\nneutral,0,pi0\n")
   expect settle(known, "Z -> pi pi") == settle(known, "Z → π⁺ π⁻")
 }
+
+// A name in a drawn chain, and the positions of its products, if it has a step.
+data Node { typed: Typed, products: List<Size> = [] }
+data DrawnStep { source: u8, first: Typed, second: Typed }
+type DrawnSteps = List<DrawnStep> where 2 <= it.size <= 3
+
+fn nodes_of(parent: Typed, steps: [DrawnStep]) -> List<Node> {
+  var nodes: List<Node> = [Node { typed: parent }], free: List<Size> = [0]
+  for step in steps {
+    added: List<Size> = [nodes.size, nodes.size + 1]
+    source = free.remove(Int(step.source) % free.size)
+    nodes[source].products = added
+    nodes.append([Node { typed: step.first }, Node { typed: step.second }])
+    free.append(added)
+  }
+
+  nodes
+}
+
+fn step_text(nodes: [Node], at: Size) -> Text {
+  products = nodes[at].products.map(product => {
+    name = nodes[product].typed.text()
+    if nodes[product].products.is_empty() { name } else { "{name}({step_text(nodes, product)})" }
+  })
+
+  "-> {products.join(" ")}"
+}
+
+fn line_of(nodes: [Node]) -> Text { "{nodes[0].typed.text()} {step_text(nodes, 0)}" }
+
+fn spelled(known: Table, whole: Chain) -> Text {
+  "{known.name(whole.particle)}({whole.products.map(each => spelled(known, each)).sorted().join("")})"
+}
+
+// Tries every combination of rows. Each chain that balances is spelled, and has its charge.
+fn balanced_chains(
+  nodes: [Node],
+  at: Size,
+  sign: Str,
+  is_as_papers_mean: Bool,
+) -> List<(Text, Int)> {
+  var picks: List<List<(Text, Int)>> = [[]]
+  for product in nodes[at].products {
+    options = balanced_chains(nodes, product, sign, is_as_papers_mean)
+    picks = picks.flat_map(before => options.map(option => before + [option]))
+  }
+
+  word = nodes[at].typed.word
+  rows = "{word.rows.replace("±", sign)} {if is_as_papers_mean { word.also } else { "" }}"
+  var found = Set<(Text, Int)>()
+  for row in rows.words() {
+    for pick in picks {
+      if not pick.is_empty() and pick.sum(each => each.1) != charge_of(row) { continue }
+      found.add(("{row}({pick.map(each => each.0).sorted().join("")})", charge_of(row)))
+    }
+  }
+
+  found.keys()
+}
+
+test "a chain is settled just when a paper could mean only one by it, in either order" (
+  drawn: List<(Typed, DrawnSteps)>,
+) {
+  known = sample()
+  for (parent, steps) in drawn {
+    nodes = nodes_of(parent, steps)
+    plain = ["⁺", "⁻"].map(sign => balanced_chains(nodes, 0, sign, false))
+    meant = ["⁺", "⁻"].map(sign => balanced_chains(nodes, 0, sign, true))
+    turned = nodes.map(node => Node { ..node, products: node.products.reversed() })
+    for line in [line_of(nodes), line_of(turned)] {
+      if plain.any(half => half.is_empty()) {
+        expect settle(known, line) fails :unbalanced(_, _) | :steps_disagree
+      } else if meant.any(half => half.size > 1) {
+        expect settle(known, line) fails :ambiguous_signs(_, _)
+      } else {
+        expect settle(known, line).map(each => spelled(known, each))
+          == Set.of(plain.map(half => half[0].0)).keys()
+      }
+    }
+  }
+}
+
+fn share_a_row(a: Word, b: Word, sign: Str) -> Bool {
+  a.rows.replace("±", sign).words().any(row => b.rows.replace("±", sign).words().has(row))
+}
+
+test "a later decay that fits one product means what its brackets would" (
+  drawn: List<(Typed, DrawnSteps)>,
+) {
+  known = sample()
+  for (parent, steps) in drawn {
+    nodes = nodes_of(parent, steps)
+    moved =
+      nodes.find_last_where(node => not node.products.is_empty()) else panic("there are steps")
+    var rest = copy nodes
+    rest[moved].products.clear()
+    line = "{line_of(rest)}; {nodes[moved].typed.text()} {step_text(nodes, moved)}"
+    candidates = rest.filter(node => node.products.is_empty())
+    fits_one = ["⁺", "⁻"].all(sign => {
+      candidates.count(node => share_a_row(node.typed.word, nodes[moved].typed.word, sign)) == 1
+    })
+
+    if fits_one {
+      expect outcome(known, line) == outcome(known, line_of(nodes))
+    } else {
+      expect settle(known, line) fails :later_decay_misfits
+    }
+  }
+}

@@ -134,3 +134,19 @@ test "a chain that's in doubt isn't grouped by a first step that's certain" {
   expect not report_on(lines).is_settled()
   expect report_on(lines, :first_step).text(sample()) == report_on(lines).text(sample())
 }
+
+test "a garbled chain is never lost, and --first-step doesn't change its problem" (
+  drawn: List<List<u8>>,
+) {
+  pieces = `K|pi|pi+|π±|Kbar| |,|;|+|-|->|(|)|]|(->|[→|\left|\right|(-> γ γ)|, K -> pi+ pi`.split(
+    '|'
+  ).list()
+  lines = drawn.map(picks => {
+    "B0 -> pi0(-> γ γ){picks.map(pick => pieces[Int(pick) % pieces.size]).join("")}"
+  })
+
+  whole = report_on(lines)
+  grouped = Set.of(whole.groups.values().flatten())
+  expect grouped.size + whole.unsettled.size == lines.size
+  expect report_on(lines, :first_step).unsettled == whole.unsettled
+}

@@ -61,3 +61,36 @@ code=0
 test "$code" = 1
 grep -q 'might not be a sign' out
 grep -q 'the label has an arrow' out
+
+# Thirty steps with no signs, in each form. Trying every choice would never end.
+awk 'BEGIN {
+  printf "X(0) -> pi Kbar X(1)"; for (i = 2; i <= 30; i++) printf "(-> pi Kbar X(%d)", i
+  for (i = 2; i <= 30; i++) printf ")"; print ""
+  printf "X(0) -> pi pi X(1)"; for (i = 1; i < 30; i++) printf ", X(%d) -> pi pi X(%d)", i, i + 1
+  print ""
+}' > thirty
+code=0
+timeout 30 "$PROGRAM" --table table.csv thirty > out || code=$?
+test "$code" = 1
+test "$(grep -c 'the missing signs could give' out)" = 2
+
+# 4,999 steps in each form, whose signs all follow from the last.
+awk 'BEGIN {
+  printf "X(0) -> pi0 X(1)"; for (i = 2; i < 5000; i++) printf "(-> pi0 X(%d)", i
+  printf "+"; for (i = 2; i < 5000; i++) printf ")"; print ""
+  printf "X(0) -> X(1) pi0"; for (i = 1; i < 4998; i++) printf ", X(%d) -> X(%d) pi0", i, i + 1
+  print ", X(4998) -> X(4999)+ pi0"
+}' > deep
+"$PROGRAM" --table table.csv deep > out
+grep -q '^X(0)⁺ → X(1)⁺(→ X(2)⁺(→ .*(2 entries)$' out
+"$PROGRAM" --table table.csv --first-step deep > out
+grep -q '^X(0)⁺ → X(1)⁺ π⁰  (2 entries)$' out
+
+# 10,000 steps one inside another, and 100,000 side by side.
+awk 'BEGIN {
+  printf "pi0 ->"; for (i = 1; i < 10000; i++) printf " γ pi0(->"
+  printf " γ γ"; for (i = 1; i < 10000; i++) printf ")"; print ""
+  printf "pi0 ->"; for (i = 1; i < 100000; i++) printf " pi0(-> γ γ)"; print ""
+}' > steps
+"$PROGRAM" --table more.csv steps > out
+test "$(grep -c '(1 entry)$' out)" = 2
