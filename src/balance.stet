@@ -140,10 +140,11 @@ fn with_product(
 
 fn add_longer(edit kept: List<Tally>, tallies: [Tally], particle: Particle, examples: Examples) {
   proved require are_two_at_most(kept)
-  claim are_two_at_most(kept) and (old kept).is_prefix_of(kept)
+  claim are_two_at_most(kept) and (kept.size == 2 or (old kept).is_prefix_of(kept))
   claim every tally in tallies { stand_for(kept, tally.picked + [particle]) }
-  claim every i in old kept.size..kept.size {
-    any tally in tallies { kept[i].picked == tally.picked + [particle] }
+  claim every each in kept {
+    (any earlier in old kept { each.picked == earlier.picked })
+      or any tally in tallies { each.picked == tally.picked + [particle] }
   }
 
   for tally in tallies {

@@ -1,5 +1,7 @@
 // A particle and all that it's said to decay into, in a form that's the same however it was
 // written.
+part proofs/chain
+
 import ./decay { Decay, Particle }
 
 // A particle with no step has no products. Each product is itself the parent of its own step, so
@@ -45,10 +47,11 @@ pub fn Chain.first_step(self) -> Chain {
 // first.
 pub spec fn precedes(a: Chain, b: Chain) -> Bool {
   if a.particle != b.particle { return a.particle < b.particle }
-  any at in 0..b.products.size {
-    at <= a.products.size
-      and (every i in 0..at { a.products[i] == b.products[i] })
-      and (at == a.products.size or precedes(a.products[at], b.products[at]))
+  runs_out = a.products.size < b.products.size
+    and every i in 0..a.products.size { a.products[i] == b.products[i] }
+  runs_out or any at in 0..min(a.products.size, b.products.size) {
+    (every i in 0..at { a.products[i] == b.products[i] })
+      and precedes(a.products[at], b.products[at])
   }
 }
 
@@ -62,6 +65,10 @@ pub fn compare(a: Chain, b: Chain) -> Int {
   }
 
   for at in 0..min(a.products.size, b.products.size) {
+    invariant every i in 0..at {
+      a.products[i] == b.products[i] and not precedes(a.products[i], b.products[i])
+    }
+
     order = compare(a.products[at], b.products[at])
     if order != 0 { return order }
   }
@@ -72,6 +79,7 @@ pub fn compare(a: Chain, b: Chain) -> Int {
 pub fn in_order(chains: [Chain]) -> List<Chain> {
   claim is_permutation(result, chains) and result.sorted((a, b) => precedes(a, b))
 
+  proof is_an_order(chains)
   var sorted = copy chains
   sorted.sort_with((a, b) => compare(a, b) < 0)
   sorted
@@ -81,4 +89,9 @@ pub fn in_order(chains: [Chain]) -> List<Chain> {
 pub proof fn same_products_are_one_chain(a: Chain, b: Chain) {
   claim (a == b)
     == (a.particle == b.particle and is_permutation(a.products.value, b.products.value))
+
+  if is_permutation(a.products.value, b.products.value) {
+    is_an_order(b.products.value)
+    permutation_sorted(a.products.value, b.products.value, (x, y) => precedes(x, y))
+  }
 }

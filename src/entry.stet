@@ -117,8 +117,8 @@ fn settle_decay(known: Table, tokens: [Token]) -> List<Decay> {
 pub proof fn order_is_ignored(known: Table, a: [Token], b: [Token]) {
   require is_reordering(a, b)
 
-  claim if settle_tokens(known, a) returns _ { not (settle_tokens(known, b) fails _) }
-  claim if settle_tokens(known, a) returns decays and settle_tokens(known, b) returns reordered {
+  claim if settle_decay(known, a) returns _ { not (settle_decay(known, b) fails _) }
+  claim if settle_decay(known, a) returns decays and settle_decay(known, b) returns reordered {
     reordered == decays
   }
 

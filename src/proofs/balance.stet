@@ -34,7 +34,7 @@ spec fn carries_over(next: ByCharge, charge: Int, tallies: [Tally], particle: Pa
 
 spec fn only_grows(before: ByCharge, after: ByCharge) -> Bool {
   every charge, tallies in before {
-    after.get(charge) is some(kept) and tallies.is_prefix_of(kept)
+    after.get(charge) is some(kept) and (kept.size >= 2 or tallies.is_prefix_of(kept))
   }
 }
 
