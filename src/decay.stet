@@ -53,3 +53,16 @@ pub proof fn different_decays_stay_apart(
     parent_a == parent_b and is_permutation(a, b)
   }
 }
+
+// Whatever balances is a Decay, so a claim about every Decay leaves none of it out.
+pub proof fn what_balances_is_a_decay(parent: Particle, products: [Particle]) {
+  require products.size <= Size.max_items(),
+    parent.charge == products.sum(product => Int(product.charge))
+
+  claim any decay: Decay {
+    decay.parent == parent and is_permutation(products, decay.products)
+  }
+
+  decay = Decay { parent, products: products.sorted() }
+  prove is_permutation(products, decay.products)
+}

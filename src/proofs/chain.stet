@@ -1,7 +1,7 @@
 // Why `precedes` puts any chains in just one order.
 part of chain
 
-proof fn is_an_order(chains: [Chain]) {
+pub proof fn is_an_order(chains: [Chain]) {
   claim is_strict_weak_order(chains, (a, b) => precedes(a, b))
   claim every a in chains {
     every b in chains { a == b or precedes(a, b) or precedes(b, a) }
