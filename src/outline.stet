@@ -42,6 +42,23 @@ pub fn fill_signs(steps: [Step], links: Links) -> List<Chain> {
   chain.in_order(found[0])
 }
 
+// What one order of the products can give, so can every other.
+pub proof fn order_is_ignored(
+  a: [Step],
+  a_links: Links,
+  b: [Step],
+  b_links: Links,
+  positions: [Size],
+) {
+  require is_reordering(a, a_links, b, b_links, positions), positions.first() == 0
+
+  claim every whole: Chain {
+    if can_give(a, a_links, 0, whole) { can_give(b, b_links, 0, whole) }
+  } by {
+    step_ignores_order(a, a_links, b, b_links, positions, 0, whole)
+  }
+}
+
 // A product with a step stands for the rows that it shares with that step's parent.
 fn options_for(choices: Choices, step: Size?, found: [List<Chain>]) -> List<Chain> {
   at = step else return choices.map(particle => Chain.with_no_step(particle))

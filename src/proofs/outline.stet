@@ -378,3 +378,73 @@ spec fn as_written(chains: [Chain], steps: [Step], links: Links, at: Size) -> [C
 
   never
 }
+
+spec fn may_be(option: Chain, product: Product, steps: [Step], links: Links) -> Bool {
+  product.choices.has(option.particle) and match product.step {
+    some(next) => next < steps.size and can_give(steps, links, next, option)
+    none => option.products.is_empty()
+  }
+}
+
+proof fn step_ignores_order(
+  a: [Step],
+  a_links: Links,
+  b: [Step],
+  b_links: Links,
+  positions: [Size],
+  at: Size,
+  whole: Chain,
+) {
+  require is_reordering(a, a_links, b, b_links, positions),
+    at < a.size,
+    can_give(a, a_links, at, whole)
+  decreases a.size - at
+
+  claim can_give(b, b_links, positions[at], whole)
+
+  picked = as_written(whole.products.value, a, a_links, at)
+  products = renumbered(products_of(a[at], a_links, at), positions)
+  prove every product in 0..picked.size {
+    may_be(picked[product], products[product], b, b_links)
+  } by {
+    prove may_be_at(picked[product], a, a_links, Place { step: at, product })
+    if a_links.get(Place { step: at, product }) is some(next) {
+      step_ignores_order(a, a_links, b, b_links, positions, next, picked[product])
+    }
+  }
+
+  permutation_size(products, products_of(b[positions[at]], b_links, positions[at]))
+  moved_products_pair_off(picked, products, b, b_links, positions[at])
+  any_order_pairs_off(
+    as_written(picked, b, b_links, positions[at]),
+    whole.products.value,
+    b,
+    b_links,
+    positions[at],
+  )
+}
+
+proof fn moved_products_pair_off(
+  picked: [Chain],
+  products: [Product],
+  steps: [Step],
+  links: Links,
+  at: Size,
+) {
+  require at < steps.size, products.size == picked.size, picked.size <= steps[at].products.size
+  require is_permutation(products, products_of(steps[at], links, at)[..picked.size])
+  require every place, step in links { place.step < step }
+  require every i in 0..picked.size { may_be(picked[i], products[i], steps, links) }
+  decreases picked.size
+
+  claim pair_off(picked, steps, links, at)
+
+  if picked.is_empty() { return }
+  written = products_of(steps[at], links, at)
+  last = picked.size - 1
+  permutation_has_same_items(products, written[..picked.size])
+  i = products.find(written[..picked.size][last]) else never
+  prove may_be_at(picked[i], steps, links, Place { step: at, product: last })
+  prove is_permutation(products.without(i), written[..last])
+  moved_products_pair_off(picked.without(i), products.without(i), steps, links, at)
+}

@@ -48,3 +48,40 @@ pub spec fn has_two(found: [Chain], parent: Particle) -> Bool {
     any b in found { a != b and a.particle == parent and b.particle == parent }
   }
 }
+
+// A product, and the step in which it decays.
+spec data Product { choices: Choices, step: Size? }
+
+spec fn products_of(step: Step, links: Links, at: Size) -> [Product] {
+  range_list(0, step.products.size).map(product => {
+    Product { choices: step.products[product], step: links.get(Place { step: at, product }) }
+  })
+}
+
+spec fn renumbered(products: [Product], positions: [Size]) -> [Product] {
+  products.map(product => Product {
+    ..product,
+    step: if product.step is some(step) { positions.get(step) } else { none },
+  })
+}
+
+// Whether `b` is `a` with each step's products in any order. Their brackets move with them, so step
+// `at` of `a` is step `positions[at]` of `b`.
+pub spec fn is_reordering(
+  a: [Step],
+  a_links: Links,
+  b: [Step],
+  b_links: Links,
+  positions: [Size],
+) -> Bool {
+  positions.size == a.size
+    and (every place, step in b_links { place.step < step })
+    and every at in 0..a.size {
+      positions[at] < b.size
+        and b[positions[at]].parent == a[at].parent
+        and is_permutation(
+          renumbered(products_of(a[at], a_links, at), positions),
+          products_of(b[positions[at]], b_links, positions[at]),
+        )
+    }
+}
