@@ -33,12 +33,23 @@ pub fn Chain.of(particle: Particle, products: [Chain]) -> Chain? {
   Chain { particle, products: Frozen.of(in_order(products)) }
 }
 
+// Whether a chain has this step and no other.
+pub spec fn Chain.is_just(self, parent: Particle, products: [Particle]) -> Bool {
+  @particle == parent
+    and @products.map(product => product.particle) == products
+    and every product in @products.value { product.products.is_empty() }
+}
+
 pub fn Chain.of_decay(decay: Decay) -> Chain {
+  claim result.is_just(decay.parent, decay.products)
+
   products = decay.products.map(product => Chain.with_no_step(product))
   Chain { particle: decay.parent, products: Frozen.of(products) }
 }
 
 pub fn Chain.first_step(self) -> Chain {
+  claim result.is_just(@particle, @products.map(product => product.particle))
+
   products = @products.map(product => Chain.with_no_step(product.particle))
   Chain { particle: @particle, products: Frozen.of(products) }
 }

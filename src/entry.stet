@@ -80,6 +80,21 @@ pub fn may_be_several_lines(text: Str) -> Bool {
 }
 
 fn settle_tokens(known: Table, tokens: [Token]) -> List<Chain> {
+  claim if succeeds {
+    1 <= result.size <= 2 and (result.size == 1 or result[0] != result[1])
+  }
+
+  // An entry with one arrow has just the decays or the problem that `settle_decay` finds.
+  spec is_chain = layout_of(tokens).count_of(:arrow) > 1
+  claim if not is_chain and settle_decay(known, tokens) fails problem { fails problem }
+  claim if not is_chain and settle_decay(known, tokens) returns decays {
+    succeeds
+      and result.size == decays.size
+      and every at, decay in decays { result[at].is_just(decay.parent, decay.products) }
+  }
+
+  claim if is_chain and succeeds { settle_chain(known, tokens) == result }
+
   if layout_of(tokens).count(kind => kind == :arrow) > 1 { return settle_chain(known, tokens) }
   settle_decay(known, tokens).map(decay => Chain.of_decay(decay))
 }

@@ -2,6 +2,17 @@
 part of entry
 
 fn settle_chain(known: Table, tokens: [Token]) -> List<Chain> {
+  claim if succeeds {
+    1 <= result.size <= 2 and (result.size == 1 or result[0] != result[1])
+  }
+
+  // A second reading never settles a chain, or changes its groups or its problem.
+  claim if look_up_steps(known, tokens) fails problem { fails problem }
+  claim if look_up_steps(known, tokens) returns first {
+    (if resolve_steps(first) fails problem { fails problem })
+      and if succeeds { resolve_steps(first) == result }
+  }
+
   halves = look_up_steps(known, tokens)
   chains = resolve_steps(halves)
   second = without_doubtful_marks(known, tokens)
@@ -14,6 +25,15 @@ fn settle_chain(known: Table, tokens: [Token]) -> List<Chain> {
 
 // Each kind of problem is looked for in both halves before the next kind is.
 fn resolve_steps(halves: [NamedSteps]) -> List<Chain> {
+  claim if succeeds {
+    (every named in halves {
+      any whole in result { named.means(whole) }
+    })
+      and every whole in result {
+        any named in halves { named.means(whole) }
+      }
+  }
+
   found = halves.map(named => outline.fill_signs(named.plain(), named.links()))
   if found.any(chains => chains.is_empty()) { fail imbalance_of(halves) }
   for chains in found {
@@ -27,12 +47,17 @@ fn resolve_steps(halves: [NamedSteps]) -> List<Chain> {
     fail Problem.ambiguous_signs(both[0], both[1])
   }
 
+  prove every at in 0..halves.size { halves[at].means(chains[at]) }
   chains.dedup()
   chains
 }
 
 // Returns another chain that balances if open names are read as their negative rows.
 fn NamedSteps.rival_of(self, settled: Chain) -> Chain? {
+  claim if succeeds and result is none and @widened() != @plain() {
+    @links() returns links and gives_only(@widened(), links, settled)
+  }
+
   if @widened() == @plain() { return none }
   @possible_chains(@links()).first_where(other => other != settled)
 }

@@ -108,3 +108,19 @@ spec fn is_sole_decay(decay: Decay, parent: Named, products: [Named]) -> Bool {
     if is_possible_decay(other, parent, products) { other == decay }
   }
 }
+
+// Whether one half's names give this chain, and no other even if open names are read as negative.
+spec fn NamedSteps.means(self, whole: Chain) -> Bool {
+  @links() returns links
+    and @plain() returns _
+    and @widened() returns _
+    and outline.can_give(@plain(), links, 0, whole)
+    and gives_only(@plain(), links, whole)
+    and gives_only(@widened(), links, whole)
+}
+
+spec fn gives_only(steps: [outline.Step], links: Links, whole: Chain) -> Bool {
+  every other: Chain {
+    other == whole or not outline.can_give(steps, links, 0, other)
+  }
+}
