@@ -47,8 +47,12 @@ pub fn Chain.of_decay(decay: Decay) -> Chain {
   Chain { particle: decay.parent, products: Frozen.of(products) }
 }
 
+pub spec fn Chain.is_first_step_of(self, whole: Chain) -> Bool {
+  @is_just(whole.particle, whole.products.map(product => product.particle))
+}
+
 pub fn Chain.first_step(self) -> Chain {
-  claim result.is_just(@particle, @products.map(product => product.particle))
+  claim result.is_first_step_of(self)
 
   products = @products.map(product => Chain.with_no_step(product.particle))
   Chain { particle: @particle, products: Frozen.of(products) }

@@ -43,7 +43,7 @@ fn read_table(file: cli.File) -> Table {
 
 // Reads standard input if there's no file.
 fn read_entries(edit findings: Report, known: Table, file: cli.File?) {
-  claim has_every_entry(findings)
+  claim has_every_entry(findings) and findings.grouping == old findings.grouping
   claim findings.is_settled() == ((old findings).is_settled() and entry.settle never failed)
   claim every each: Entry {
     if (old findings).has(each) { findings.has(each) }
@@ -66,6 +66,7 @@ fn reconcile(known: Table, files: [cli.File], grouping: Grouping) -> Report {
     has_every_entry(result) and result.is_settled() == (entry.settle never failed)
   }
 
+  claim if succeeds { result.grouping == grouping }
   claim if succeeds and files.is_empty() { read_entries(file: none) returned _ }
   claim if succeeds {
     every each in files { read_entries(file: each) returned _ }
@@ -94,6 +95,11 @@ fn main() -> u8 {
 
   claim before Report.text(shown, names) {
     last reconcile(known: names) returned found and identical(shown, found)
+  }
+
+  // Chains are only cut down to their first steps if the user asks for that.
+  claim before Report.text(shown, _) {
+    last cli.read<Options> returned given and (shown.grouping == :first_step) == given.first_step
   }
 
   claim if result < 2 and cli.report never called { io.write_stdout returned _ }

@@ -18,6 +18,17 @@ pub type Grouping = whole_chain | first_step
 
 // The groups that an entry joins. The two chains of a ± may have the same first step.
 fn Grouping.groups_of(self, take chains: List<Chain>) -> List<Chain> {
+  claim if self == :whole_chain { result == old chains }
+  claim if self == :first_step {
+    result.all_distinct(group => group)
+      and (every each in old chains {
+        any group in result { group.is_first_step_of(each) }
+      })
+      and every group in result {
+        any each in old chains { group.is_first_step_of(each) }
+      }
+  }
+
   match self {
     :whole_chain => chains
     :first_step => Set.of(chains.map(chain => chain.first_step())).keys()
@@ -25,7 +36,12 @@ fn Grouping.groups_of(self, take chains: List<Chain>) -> List<Chain> {
 }
 
 // Groups, and the entries in each, are in the order in which they were first met.
-pub type Report { grouping: Grouping, groups: Map<Chain, List<Entry>>, unsettled: List<Unsettled> }
+pub type Report {
+  pub readonly grouping: Grouping,
+  groups: Map<Chain, List<Entry>>,
+  unsettled: List<Unsettled>,
+}
+  claim every pub method { @grouping == old @grouping }
   claim every pub method {
     every each: Entry {
       if (old self).has(each) { @has(each) }
