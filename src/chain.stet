@@ -105,8 +105,5 @@ pub proof fn same_products_are_one_chain(a: Chain, b: Chain) {
   claim (a == b)
     == (a.particle == b.particle and is_permutation(a.products.value, b.products.value))
 
-  if is_permutation(a.products.value, b.products.value) {
-    is_an_order(b.products.value)
-    permutation_sorted(a.products.value, b.products.value, (x, y) => precedes(x, y))
-  }
+  if is_permutation(a.products.value, b.products.value) { is_an_order(b.products.value) }
 }

@@ -84,10 +84,6 @@ fn fitting_products(steps: [Step], brackets: Links, at: Size) -> List<Place> {
 
   var places = List<Place>()
   for step, each in steps {
-    invariant every done: Place {
-      places.has(done) == (done.step < step and fits(steps, brackets, at, done))
-    }
-
     for product, choices in each.products {
       invariant every done: Place {
         places.has(done)

@@ -31,10 +31,6 @@ pub fn fill_signs(steps: [Step], links: Links) -> List<Chain> {
       options_for(step.products[product], links.get(Place { step: at, product }), found)
     })
 
-    prove every product in 0..options.size {
-      are_options(options[product], steps, links, Place { step: at, product })
-    }
-
     found[at] = join(step.parent, options)
     proof none_is_missed(steps, links, at, options, found[at])
   }

@@ -61,37 +61,8 @@ proof fn stand_ins_agree(
 
   claim is_permutation(a, b) == is_permutation(for_a, for_b)
 
-  prove every i in 0..a.size {
-    a.count_of(a[i]) == for_a.count_of(for_a[i]) and b.count_of(a[i]) == for_b.count_of(for_a[i])
-  } by {
-    counts_agree(rows, a, for_a, a[i], for_a[i])
-    counts_agree(rows, b, for_b, a[i], for_a[i])
-  }
-
   prove every i in 0..b.size {
     a.count_of(b[i]) == for_a.count_of(for_b[i]) and b.count_of(b[i]) == for_b.count_of(for_b[i])
-  } by {
-    counts_agree(rows, a, for_a, b[i], for_b[i])
-    counts_agree(rows, b, for_b, b[i], for_b[i])
-  }
-}
-
-proof fn counts_agree(
-  rows: [Chain],
-  particles: [Particle],
-  options: [Chain],
-  particle: Particle,
-  option: Chain,
-) {
-  require rows.all_distinct(row => row),
-    are_stand_ins(particles, rows, options),
-    is_stand_in(particle, rows, option)
-  decreases options.size
-
-  claim particles.count_of(particle) == options.count_of(option)
-
-  if options.size > 0 {
-    counts_agree(rows, particles[..options.size - 1], options[..options.size - 1], particle, option)
   }
 }
 
@@ -153,7 +124,6 @@ proof fn decays_are_picks(
       prove are_rows(particles, rows)
       meant = particles.map(product => rows[product.index])
       prove is_pick(meant, options)
-      made_of_stand_ins(given, rows, particles, meant)
     }
   }
 }
@@ -164,9 +134,6 @@ proof fn made_of_stand_ins(given: Decay, rows: [Chain], particles: [Particle], p
     is_permutation(particles, given.products)
 
   claim is_made_of(given, rows, picked)
-
-  prove are_rows(particles, rows)
-  prove are_rows(given.products, rows)
 
   stand_ins_agree(
     rows,
@@ -198,8 +165,6 @@ proof fn picks_are_decays(
       charge: option.particle.charge,
     })
 
-    prove every option in picked { rows.has(option) }
-    prove are_stand_ins(particles, rows, picked)
     prove balance.is_pick(particles, products)
     decay.what_balances_is_a_decay(parent, particles)
     prove every given: Decay {
@@ -266,8 +231,9 @@ proof fn covered_is_enough(
     with_b = near.with_item_at(i, b)
     prove is_pick(with_a, options) and chain.charge_of(with_a) == parent.charge
     prove is_pick(with_b, options) and chain.charge_of(with_b) == parent.charge
-    prove has_pick(found, parent, with_a) and has_pick(found, parent, with_b)
     prove with_a.count_of(a) != with_b.count_of(a)
+
+    // So no one chain in `found` can stand for both picks.
     prove not is_permutation(with_a, with_b)
   }
 }
@@ -295,11 +261,6 @@ proof fn none_is_missed(
       }
     }
   } by {
-    prove every product in 0..options.size {
-      may_be_at(picked[product], steps, links, Place { step: at, product })
-    }
-
-    permutation_has_same_items(picked, each.products.value)
     any_order_pairs_off(picked, each.products.value, steps, links, at)
   }
 
@@ -355,7 +316,6 @@ proof fn any_order_pairs_off(
   claim pair_off(chains, steps, links, at)
 
   last = picked.last() else return
-  permutation_has_same_items(picked, chains)
   i = chains.find(last) else never
   any_order_pairs_off(picked[..picked.size - 1], chains.without(i), steps, links, at)
 }
@@ -407,13 +367,11 @@ proof fn step_ignores_order(
   prove every product in 0..picked.size {
     may_be(picked[product], products[product], b, b_links)
   } by {
-    prove may_be_at(picked[product], a, a_links, Place { step: at, product })
     if a_links.get(Place { step: at, product }) is some(next) {
       step_ignores_order(a, a_links, b, b_links, positions, next, picked[product])
     }
   }
 
-  permutation_size(products, products_of(b[positions[at]], b_links, positions[at]))
   moved_products_pair_off(picked, products, b, b_links, positions[at])
   any_order_pairs_off(
     as_written(picked, b, b_links, positions[at]),
@@ -442,9 +400,6 @@ proof fn moved_products_pair_off(
   if picked.is_empty() { return }
   written = products_of(steps[at], links, at)
   last = picked.size - 1
-  permutation_has_same_items(products, written[..picked.size])
   i = products.find(written[..picked.size][last]) else never
-  prove may_be_at(picked[i], steps, links, Place { step: at, product: last })
-  prove is_permutation(products.without(i), written[..last])
   moved_products_pair_off(picked.without(i), products.without(i), steps, links, at)
 }
