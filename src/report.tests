@@ -135,8 +135,11 @@ test "a chain that's in doubt isn't grouped by a first step that's certain" {
   expect report_on(lines, :first_step).text(sample()) == report_on(lines).text(sample())
 }
 
+// Unsigned products take quadratic time, so test/large.sh has the long lines.
+type Picks = List<u8> where it.size <= 100
+
 test "a garbled chain is never lost, and --first-step doesn't change its problem" (
-  drawn: List<List<u8>>,
+  drawn: List<Picks>,
 ) {
   pieces = `K|pi|pi+|π±|Kbar| |,|;|+|-|->|(|)|]|(->|[→|\left|\right|(-> γ γ)|, K -> pi+ pi`.split(
     '|'

@@ -94,3 +94,10 @@ awk 'BEGIN {
 }' > steps
 "$PROGRAM" --table more.csv steps > out
 test "$(grep -c '(1 entry)$' out)" = 2
+
+# 2,000 missing signs in one step of a chain.
+awk 'BEGIN { printf "X(0)0 -> pi0(-> γ γ)"; for (i = 0; i < 2000; i++) printf "pi"; print "" }' > wide
+code=0
+"$PROGRAM" --table more.csv wide > out || code=$?
+test "$code" = 1
+grep -q 'the missing signs could give' out
