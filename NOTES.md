@@ -1,15 +1,13 @@
 # Notes
 
 ## Open questions about the spec
-- **What if a later decay fits one product, but several in a second reading?** The ticket doesn't say.
-  The entry is reported if a different chain then balances, with the later decays where the first
-  reading put them, or with one moved to another product that it fits. So `Z -> tau+ tau-, tau-->pi nu`
-  is reported, and `Z -> tau+ tau-, tau-->pi- nu` is settled. Settling both would break rule 4. The
-  alternative is to report both.
-- **Does an open name's negative row count in fitting a later decay?** Not in choosing its product. But
-  `B- -> Dbar0 D-, Dbar -> K pi-` is reported, since read as D⁻ its parent fits the other product, and
-  that chain balances too. The alternative is to refuse every later decay that fits two products in
-  that way, even `Υ(4S) -> B Bbar, Bbar -> D+ pi-`.
+- **What if a digit could be a count or a flattened script?** With K\* and K\*₂ in the table, `K*2pi`
+  could be K\* π π or K\*₂ π. It's reported as an ambiguous name, by rule 4, though it was settled
+  before there were counts. So is a product `3He`, if the table has both ³He and He. The alternative is
+  to read a count only in a word that has no other reading.
+- **Is a `+` beside a counted name doubtful?** The ticket doesn't say. `K+2pi` and `2pi+K` are reported
+  if `K+pi pi` and `pi+ pi+K` would be. By rule 4, `2pi+K` is also reported if `2pi + K` leaves a doubt,
+  so a few entries, such as `X -> 2Delta++mu`, are unsettled though they'd be settled written out.
 
 ## Rules that must always hold
 1. The order in which products are written never affects grouping, if they have spaces between them.
@@ -22,11 +20,12 @@
 6. No line with an arrow in its label joins a group.
 7. The rules on labels and doubtful marks only move entries to the unsettled list. They never settle
    one, or put one in another group.
-8. A chain is accepted only if charge balances exactly at every step, and each step's parent is the
-   very particle that an earlier step produced.
+8. A chain is accepted only if charge balances exactly at every step, with every copy of a counted name,
+   and each step's parent is the very particle that an earlier step produced.
 9. Without `--first-step`, different chains never share a group.
 10. `--first-step` never changes which entries are unsettled, or why.
 11. No entry is listed twice in a group.
+12. A settled entry with counts joins just the groups that it would join written out.
 
 ## Other rules
 - A `±` entry is unsettled as a whole if only one half balances. A sign in parentheses, as in `B⁰⁽⁺⁾`,
@@ -57,14 +56,24 @@
   name, as in `K-star` and `Sigma-bar`. A true minus (U+2212), or any dash in a superscript, is a sign.
 - Those words also join the name before them across one space, unless they run on into an ASCII
   letter. A `bar` that runs on into any other letter, as in `D0 bar{K}0`, is unsettled too.
-- Each step has one parent and at least two products. Collisions, counts such as `2γ`, and `+ c.c.`
-  are unsettled.
+- Each step has one parent and at least two products. Collisions and `+ c.c.` are unsettled.
+- A count is on the baseline, with no other baseline digit after it. So `2³He` has one, and `23He`
+  doesn't. It may follow a name's own digit, as in `pi02pi0`.
+- A word that's a count and a listed spelling counts that whole spelling. If the table lists `numu`,
+  `2numu` isn't ν ν μ.
+- An unknown or ambiguous word is shown with its counts, and its readings with every copy.
 - Brackets and semicolons only make steps in a line with several arrows, and only on the baseline.
   Any other semicolon, `\left`, `\right` or bracket, even a spare `)`, is part of a name.
 - A step's brackets follow no product if a comma or a lone `+` is just before them. `(-->` opens a step.
 - An arrow inside any brackets, even a name's, never begins a later decay.
 - A later decay's own products count among those that its parent may fit, so `…, K -> K gamma` is
   unsettled. Each half of a `±` finds its own product.
+- If a later decay fits one product, but several in a second reading, the entry is reported when a
+  different chain then balances, with the later decays where they were or with one moved. So
+  `Z -> tau+ tau-, tau-->pi nu` is reported, and `Z -> tau+ tau-, tau-->pi- nu` is settled.
+- An open name's negative row doesn't count in choosing a later decay's product. But
+  `B- -> Dbar0 D-, Dbar -> K pi-` is reported, since read as D⁻ its parent fits the other product, and
+  that chain balances too.
 - A chain's reasons come in README.md's order, whichever half of a `±` has them. Of several chains
   that balance, the first two are shown. An open name's two are in that order too.
 - A line ends at LF or CR LF. One with any other line break in the middle (a lone CR, VT, FF, NEL,
