@@ -10,7 +10,7 @@ import ./notation { BadMarkup, Token, TokenKind }
 import ./outline { Links, Place }
 import ./particles { Choices, Table }
 import ./scripts { Glyph }
-import ./splitting { Named }
+import ./splitting { Named, Role, copies_of, written_out }
 
 pub type Problem =
   | not_utf8
@@ -26,6 +26,7 @@ pub type Problem =
   | unknown_name(List<Glyph>)
   | ambiguous_name(List<Glyph>, first: List<Choices>, second: List<Choices>)
   | list_of_decays
+  | counted_step
   | later_decay_misfits
   | unbalanced(parent: Choices, products: List<Choices>)
   | steps_disagree
@@ -255,7 +256,7 @@ fn Written.look_up(self, known: Table, half: Half) -> LookedUp {
         and is_sole_decay(decay, result.parent, result.products))
   }
 
-  [parent] = names_in(known, word_in(half, @parent)) else fail Problem.not_one_parent
+  [parent] = names_in(known, :parent, word_in(half, @parent)) else fail Problem.not_one_parent
   @look_up_products(known, half, parent)
 }
 
@@ -345,11 +346,11 @@ fn names_in_all(known: Table, words: [List<Glyph>]) -> List<Named> {
   spec var readings: List<List<Named>> = []
   for at, word in words {
     invariant are_sole_readings(known, words[..at], readings)
-      and names == readings.flat_map(reading => reading)
+      and names == readings.flat_map(reading => copies_of(reading))
 
-    reading = names_in(known, word)
+    reading = names_in(known, :product, word)
     spec readings = readings + [reading]
-    names.append(reading)
+    names.append(written_out(reading))
   }
 
   proof names_are_unique(known, words, readings)
@@ -357,15 +358,19 @@ fn names_in_all(known: Table, words: [List<Glyph>]) -> List<Named> {
 }
 
 // Charge never picks between two readings of a word, as that could hide a mistake in the entry.
-fn names_in(known: Table, word: [Glyph]) -> List<Named> {
-  claim if succeeds { is_sole_reading(known, word, result) }
+fn names_in(known: Table, role: Role, word: [Glyph]) -> List<Named> {
+  claim if succeeds { is_sole_reading(known, role, word, result) }
   claim if fails {
-    every names: List<Named> { not is_sole_reading(known, word, names) }
+    every names: List<Named> { not is_sole_reading(known, role, word, names) }
   }
 
-  match splitting.readings(known, word) {
+  match splitting.readings(known, role, word) {
     [] => fail Problem.unknown_name(word)
     [names] => names
-    [first, second, ..] => fail Problem.ambiguous_name(word, choices_of(first), choices_of(second))
+    [first, second, ..] => fail Problem.ambiguous_name(
+      word,
+      choices_of(written_out(first)),
+      choices_of(written_out(second)),
+    )
   }
 }

@@ -59,7 +59,7 @@ test "what isn't one particle turning into several is refused" {
   expect decays(each("→ γ γ", "e+ e- → γ γ", "e+e- → γ γ")) fails :not_one_parent
   expect decays(each("K⁰ →", "K⁰ → K⁰_S")) fails :too_few_products
   expect decays(each("D⁰ → K⁻ π +", "D⁰ → + K⁻ π", "D⁰ → K⁻ + + π")) fails :stray_plus
-  expect decays(each("D₀ → γ γ", "π⁰ → 2γ", "π⁰ → γ γ X")) fails :unknown_name(_)
+  expect decays(each("D₀ → γ γ", "π⁰ → 2X", "π⁰ → γ γ X")) fails :unknown_name(_)
   expect decays("π^ → γ γ^") fails :bad_markup(_)
   expect settle(sample(), [0xff]) fails :not_utf8
 }

@@ -42,6 +42,7 @@ pub fn explain(known: Table, problem: Problem) -> Text {
     :ambiguous_name(name, first, second) =>
       "{marked_up(name)} could be {names_text(known, first)} or {names_text(known, second)}"
     :list_of_decays => "the commas may separate decays, so write one decay on each line"
+    :counted_step => "a counted name can't have a step, so write out each copy"
     :later_decay_misfits =>
       "a later decay doesn't fit just one product, so use brackets or separate lines"
     :unbalanced(parent, products) => explain_imbalance(known, parent, products)

@@ -358,3 +358,25 @@ test "a later decay that fits two products in a second reading doesn't hide anot
   expect chain_answer("Z -> tau+ tau-, tau-->pi- nu") == "Z → τ⁺ τ⁻(→ π⁻ ν)"
   expect chain_answer("tau+ -> pi0 pi+nu, pi0 -> gamma gamma") == "τ⁺ → π⁺ π⁰(→ γ γ) ν"
 }
+
+test "brackets belong to the last name, however many copies come before it" {
+  line = each("Z -> 2pi0 3gamma phi(-> 2mu)", "Z→2π⁰3γφ(→2μ)", "Z -> 2pi0phi(-> 2mu)+3gamma")
+  expect chain_answer(line) == "Z → φ(→ μ⁺ μ⁻) π⁰ π⁰ γ γ γ"
+  expect chain_answer("Z -> 2phiphi(-> 2mu)") == "Z → φ φ φ(→ μ⁺ μ⁻)"
+}
+
+test "a counted name's step is reported after any step's names and commas, and before charges" {
+  line = each("Z -> gamma2phi[-> K+ K+]", "Z -> gamma B0, B0 -> 2pi±(-> mu nu), D -> K pi")
+  expect chain_answer(line) == "a counted name can't have a step, so write out each copy"
+  expect chain_answer("Z -> 2phi(-> K+ K-) pi0(-> X X)") == "X isn't in the table"
+  expect chain_answer("Z -> 2phi(-> K+ K-) pi0, pi0 -> 2e, gamma").starts_with("the commas")
+}
+
+test "a later decay's parent has no count" {
+  expect chain_answer("Z -> 2pi0, 2pi0 -> 4gamma") == "2π0 isn't in the table"
+}
+
+test "a counted name can be ambiguous or open" {
+  expect reason("Z -> 2K*0") == "2K^*0 could be K*⁰ K*⁰ or [K*₀⁺|K*₀⁰|K*₀⁻] [K*₀⁺|K*₀⁰|K*₀⁻]"
+  expect reason("Z -> 2Kbar pi") == "the missing signs could give Z → K̄⁰ K̄⁰ π⁰ or Z → K̄⁰ K⁻ π⁺"
+}

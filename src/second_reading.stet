@@ -100,7 +100,7 @@ fn cut_at_doubtful_pluses(known: Table, word: notation.Word) -> List<List<Glyph>
 // Where each name that's typed with no sign begins.
 fn unsigned_starts(known: Table, word: [Glyph]) -> Set<Size> {
   var starts = Set<Size>()
-  for names in splitting.readings(known, word) {
+  for names in splitting.readings(known, :product, word) {
     var start = 0
     for name in names {
       if known.is_unsigned(word[start..start + name.size]) { starts.add(start) }
@@ -128,5 +128,5 @@ fn sort_key(word: [Glyph]) -> List<(Char, Int)> {
 }
 
 fn is_ambiguous(known: Table, half: Half, word: [Glyph]) -> Bool {
-  splitting.readings(known, word_in(half, word)).size > 1
+  splitting.readings(known, :product, word_in(half, word)).size > 1
 }

@@ -1,36 +1,68 @@
-// Splits a word such as K⁻π⁺π⁺ into the table's names.
+// Splits a word such as K⁻π⁺π⁺ or K⁻2π⁺ into the table's names.
 part proofs/splitting
 
 import ./decay { Particle }
 import ./particles { Choices, Table }
 import ./scripts { Glyph }
 
-// One name in a word, of `size` glyphs. It has `negatives` if it's open, as K̄ is.
+// Only a product's name may have a count.
+pub type Role = parent | product
+
+// A name that's typed with no count has 1.
+pub type Count = Int where 1 <= it <= 9
+
+// One name in a word, of `size` glyphs with any count. It has `negatives` if it's open, as K̄ is.
 pub data Named {
   typed: ProofOnly<List<Glyph>>,
   size: Size,
   choices: Choices,
   negatives: List<Particle> = [],
+  count: Count = 1,
 }
 
 pub fn Named.is_open(self) -> Bool { not @negatives.is_empty() }
 
 pub fn Named.widened(self) -> Choices { @choices + @negatives }
 
-spec fn is_name(known: Table, name: Named) -> Bool {
+// Returns the count that the glyphs may begin with. No digit of a longer number is one.
+fn count_before(glyphs: [Glyph]) -> Count? {
+  [Glyph { char, level: :baseline }, next, ..] = glyphs else return none
+  if char is not '2'..='9' or (next.level == :baseline and next.char.is_digit()) { return none }
+  Int(char) - Int('0')
+}
+
+// Puts that many copies in place of each counted name.
+pub fn written_out(take names: List<Named>) -> List<Named> {
+  claim result == copies_of(names)
+
+  if names.all(name => name.count == 1) { return names }
+  names.flat_map(name => List.filled(name.count, name.one_copy()))
+}
+
+pub spec fn copies_of(names: [Named]) -> [Named] {
+  names.flat_map(name => range_list(0, name.count).map(_ => name.one_copy()))
+}
+
+pub fn Named.one_copy(self) -> Named {
+  if @count == 1 { return self }
+  Named { ..self, typed: proof_only(@typed[1..]), size: @size - 1, count: 1 }
+}
+
+spec fn is_name(known: Table, role: Role, name: Named) -> Bool {
   0 < name.typed.size <= Size.max_items()
     and name.size == name.typed.size
-    and known.means(name.typed, name.choices)
-    and name.negatives == known.negatives(name.typed)
+    and (name.count == 1 or (role == :product and count_before(name.typed) == name.count))
+    and known.means(name.one_copy().typed, name.choices)
+    and name.negatives == known.negatives(name.one_copy().typed)
 }
 
 // Whether the names make up the whole word, with nothing left over.
-spec fn is_split(known: Table, word: [Glyph], names: [Named]) -> Bool {
-  names.flat_map(name => name.typed) == word and every name in names { is_name(known, name) }
+spec fn is_split(known: Table, role: Role, word: [Glyph], names: [Named]) -> Bool {
+  names.flat_map(name => name.typed) == word and every name in names { is_name(known, role, name) }
 }
 
 // A word that the table lists is one name.
-pub spec fn is_reading(known: Table, word: [Glyph], names: [Named]) -> Bool {
+pub spec fn is_reading(known: Table, role: Role, word: [Glyph], names: [Named]) -> Bool {
   opaque
   if known.listed_as(word) is some(particle) {
     return names is [name]
@@ -38,9 +70,10 @@ pub spec fn is_reading(known: Table, word: [Glyph], names: [Named]) -> Bool {
       and name.size == word.size
       and name.choices == [particle]
       and name.negatives.is_empty()
+      and name.count == 1
   }
 
-  names.size > 0 and is_split(known, word, names)
+  names.size > 0 and is_split(known, role, word, names)
 }
 
 // The last name of one way to read the start of a word. The way to read what's before that name is
@@ -48,11 +81,11 @@ pub spec fn is_reading(known: Table, word: [Glyph], names: [Named]) -> Bool {
 data Step { name: Named, start: Size, way: Size, names: ProofOnly<List<Named>> }
 
 // Returns the ways to read a word. It stops at two, which is enough to show that it's ambiguous.
-pub fn readings(known: Table, word: [Glyph]) -> List<List<Named>> {
-  claim every names in result { is_reading(known, word, names) }
+pub fn readings(known: Table, role: Role, word: [Glyph]) -> List<List<Named>> {
+  claim every names in result { is_reading(known, role, word, names) }
   claim result.size < 2 or (result.size == 2 and result[0] != result[1])
   claim every names: List<Named> {
-    if result.size < 2 and is_reading(known, word, names) { result.has(names) }
+    if result.size < 2 and is_reading(known, role, word, names) { result.has(names) }
   }
 
   if known.listed_as(word) is some(particle) {
@@ -65,27 +98,27 @@ pub fn readings(known: Table, word: [Glyph]) -> List<List<Named>> {
   ways.push([])
   for end in 1..word.size + 1 {
     invariant ways.size == end and ways[0].is_empty() and are_linked(ways)
-    invariant every done in 1..end { are_ways(known, word[..done], ways[done]) }
+    invariant every done in 1..end { are_ways(known, role, word[..done], ways[done]) }
 
     prove every done in 1..end { word[..end][..done] == word[..done] }
-    ways.push(last_steps(known, word[..end], ways))
+    ways.push(last_steps(known, role, word[..end], ways))
   }
 
   prove word[..word.size] == word
   ways[word.size].map(last => names_up_to(last, ways))
 }
 
-fn last_steps(known: Table, word: [Glyph], ways: [List<Step>]) -> List<Step> {
+fn last_steps(known: Table, role: Role, word: [Glyph], ways: [List<Step>]) -> List<Step> {
   proved require ways.size == word.size and word.size > 0
-  proved require every end in 1..word.size { are_ways(known, word[..end], ways[end]) }
-  claim are_ways(known, word, result) and every step in result { is_linked(step, ways) }
+  proved require every end in 1..word.size { are_ways(known, role, word[..end], ways[end]) }
+  claim are_ways(known, role, word, result) and every step in result { is_linked(step, ways) }
 
   var steps = List<Step>()
-  for start in max(word.size - known.longest_form, 0)..word.size {
-    // This holds at first since no name is longer than `longest_form`.
-    invariant are_steps_before(known, word, steps, start, ways)
+  for start in max(word.size - known.longest_form - 1, 0)..word.size {
+    // This holds at first since no name is longer than `longest_form` and a count.
+    invariant are_steps_before(known, role, word, steps, start, ways)
 
-    add_steps(edit steps, known, word, start, ways)
+    add_steps(edit steps, known, role, word, start, ways)
   }
 
   steps.truncate(2)
@@ -93,42 +126,45 @@ fn last_steps(known: Table, word: [Glyph], ways: [List<Step>]) -> List<Step> {
 }
 
 // Adds the ways to read a word whose last name begins at `start`.
-fn add_steps(edit steps: List<Step>, known: Table, word: [Glyph], start: Size, ways: [List<Step>]) {
+fn add_steps(
+  edit steps: List<Step>,
+  known: Table,
+  role: Role,
+  word: [Glyph],
+  start: Size,
+  ways: [List<Step>],
+) {
   proved require start < word.size and ways.size == word.size
-  proved require start == 0 or are_ways(known, word[..start], ways[start])
-  proved require are_steps_before(known, word, steps, start, ways)
-  claim are_steps_before(known, word, steps, start + 1, ways) by {
+  proved require start == 0 or are_ways(known, role, word[..start], ways[start])
+  proved require are_steps_before(known, role, word, steps, start, ways)
+  claim are_steps_before(known, role, word, steps, start + 1, ways) by {
     prove every names: List<Named> {
-      if names.size > 0 and is_split(known, word, names) and last_start(word, names) == start {
+      if names.size > 0
+          and is_split(known, role, word, names)
+          and last_start(word, names) == start {
         stand_for(steps, names)
       }
     } by {
-      if names.size > 0 and is_split(known, word, names) { split_without_last(known, word, names) }
+      if names.size > 0 and is_split(known, role, word, names) {
+        split_without_last(known, role, word, names)
+      }
     }
   }
 
   ways_before = if start == 0 { 1 } else { ways[start].size }
   if ways_before == 0 { return }
 
-  typed = word[start..]
-  meanings = known.meanings(typed)
-  for at, choices in meanings {
+  last_names = names_typed_as(known, role, word[start..])
+  for at, name in last_names {
     invariant (old steps).is_prefix_of(steps) and steps.all_distinct(step => step.names)
     invariant every step in steps {
-      is_step(known, word, step, ways)
-        and (step.start < start or (step.start == start and meanings[..at].has(step.name.choices)))
+      is_step(known, role, word, step, ways)
+        and (step.start < start or (step.start == start and last_names[..at].has(step.name)))
     }
 
     invariant steps.size >= at and (at == 0 or steps.size >= ways_before)
     invariant at == 0 or any step in steps {
-      step.start == start and step.way == 0 and step.name.choices == meanings[0]
-    }
-
-    name = Named {
-      typed: proof_only(typed),
-      size: typed.size,
-      choices,
-      negatives: known.negatives(typed),
+      step.start == start and step.way == 0 and step.name == last_names[0]
     }
 
     spec before = steps
@@ -140,9 +176,9 @@ fn add_steps(edit steps: List<Step>, known: Table, word: [Glyph], start: Size, w
           and steps[before.size + done].start == start
       }
 
-      invariant every step in steps { is_step(known, word, step, ways) }
+      invariant every step in steps { is_step(known, role, word, step, ways) }
 
-      proof split_with_last(known, word, start, names_before(ways, start, way), name)
+      proof split_with_last(known, role, word, start, names_before(ways, start, way), name)
       steps.push(Step {
         name,
         start,
@@ -155,6 +191,27 @@ fn add_steps(edit steps: List<Step>, known: Table, word: [Glyph], start: Size, w
       and steps[before.size].way == 0
       and steps[before.size].name == name
   }
+}
+
+// Returns the ways to read all of the glyphs as one name.
+fn names_typed_as(known: Table, role: Role, typed: [Glyph]) -> List<Named> {
+  var names = names_with_count(known, typed, 1)
+  if role == :product and count_before(typed) is some(count) {
+    names.append(names_with_count(known, typed, count))
+  }
+
+  names
+}
+
+fn names_with_count(known: Table, typed: [Glyph], count: Count) -> List<Named> {
+  bare = if count == 1 { typed } else { typed[1..] }
+  var names = List<Named>()
+  for choices in take known.meanings(bare) {
+    negatives = known.negatives(bare)
+    names.push(Named { typed: proof_only(typed), size: typed.size, choices, negatives, count })
+  }
+
+  names
 }
 
 fn names_up_to(last: Step, ways: [List<Step>]) -> List<Named> {

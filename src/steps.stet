@@ -45,7 +45,12 @@ fn steps_of(tokens: [Token]) -> List<TypedStep> {
 }
 
 // One half of a chain, with its names looked up.
-data NamedSteps { half: Half, steps: List<LookedUp> = [], brackets: Links = Map() }
+data NamedSteps {
+  half: Half,
+  steps: List<LookedUp> = [],
+  brackets: Links = Map(),
+  has_counted_step: Bool = false,
+}
 
 // Returns the upper half, and the lower too if there's a ±.
 fn look_up_steps(known: Table, tokens: [Token]) -> List<NamedSteps> {
@@ -59,18 +64,22 @@ fn look_up_steps(known: Table, tokens: [Token]) -> List<NamedSteps> {
     if halves.any(named => named.steps[at].may_be_list) { fail Problem.list_of_decays }
   }
 
+  if halves.any(named => named.has_counted_step) { fail Problem.counted_step }
   halves
 }
 
 fn NamedSteps.add(edit self, known: Table, step: TypedStep) {
   written = Written.of(step.tokens)
-  before = names_in(known, word_in(@half, written.parent))
+  role = if step.is_in_brackets { Role.product } else { Role.parent }
+  before = names_in(known, role, word_in(@half, written.parent))
   if before.size > 1 and not step.is_in_brackets { fail Problem.not_one_parent }
-  looked_up = written.look_up_products(known, @half, before[before.size - 1])
+  parent = before[before.size - 1]
+  if parent.count > 1 { @has_counted_step = true }
+  looked_up = written.look_up_products(known, @half, parent)
 
   var name_count = 0
   for at, word in written.products {
-    name_count += names_in(known, word_in(@half, word)).size
+    name_count += names_in(known, :product, word_in(@half, word)).sum(name => name.count)
     inner = step.inner[at] else continue
     @brackets[Place { step: @steps.size, product: name_count - 1 }] = inner
   }

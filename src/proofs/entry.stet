@@ -11,11 +11,13 @@ proof fn names_are_unique(known: Table, words: [List<Glyph>], readings: [List<Na
   require are_sole_readings(known, words, readings)
 
   claim if words.size <= Size.max_items() {
-    are_names_of(known, words, readings.flat_map(reading => reading))
+    are_names_of(known, words, readings.flat_map(reading => copies_of(reading)))
   }
 
   claim every names: List<Named> {
-    if are_names_of(known, words, names) { names == readings.flat_map(reading => reading) }
+    if are_names_of(known, words, names) {
+      names == readings.flat_map(reading => copies_of(reading))
+    }
   }
 
   prove every others: List<List<Named>> {
@@ -66,7 +68,9 @@ proof fn meaning_follows_names(
   prove every readings: List<List<Named>> {
     if are_sole_readings(known, words, readings) {
       every names: List<Named> {
-        if are_names_of(known, words, names) { names == readings.flat_map(reading => reading) }
+        if are_names_of(known, words, names) {
+          names == readings.flat_map(reading => copies_of(reading))
+        }
       }
     }
   } by {
@@ -88,14 +92,14 @@ proof fn meaning_ignores_order(known: Table, half: Half, a: Written, b: Written)
       every readings: List<List<Named>> {
         if a.has_names(known, half, parent, products)
             and are_sole_readings(known, from, readings)
-            and readings.flat_map(reading => reading) == products {
+            and readings.flat_map(reading => copies_of(reading)) == products {
           every decay: Decay { a.means(known, half, decay) == b.means(known, half, decay) }
         }
       }
     }
   } by {
     lists = reordered(known, readings, from, to)
-    moved = lists.flat_map(reading => reading)
+    moved = lists.flat_map(reading => copies_of(reading))
     names_are_unique(known, to, lists)
     meaning_follows_names(known, half, a, parent, products)
     sole_decay_ignores_order(parent, products, moved)
@@ -132,7 +136,10 @@ spec fn reordered(
   decreases to.size
 
   claim are_sole_readings(known, to, result)
-  claim is_permutation(readings.flat_map(reading => reading), result.flat_map(reading => reading))
+  claim is_permutation(
+    readings.flat_map(reading => copies_of(reading)),
+    result.flat_map(reading => copies_of(reading)),
+  )
 
   proof permutation_size(from, to)
 
@@ -143,8 +150,8 @@ spec fn reordered(
   prove are_sole_readings(known, from.without(at), readings.without(at))
   prove readings == readings[..at] + [readings[at]] + readings[at + 1..]
   prove is_permutation(
-    readings.flat_map(reading => reading),
-    readings.without(at).flat_map(reading => reading) + readings[at],
+    readings.flat_map(reading => copies_of(reading)),
+    readings.without(at).flat_map(reading => copies_of(reading)) + copies_of(readings[at]),
   )
   reordered(known, readings.without(at), from.without(at), to[..to.size - 1]) + [readings[at]]
 }

@@ -21,8 +21,8 @@ spec fn last_start(word: [Glyph], names: [Named]) -> Int {
   word.size - (names.last()?.typed.size else 0)
 }
 
-spec fn is_step(known: Table, word: [Glyph], step: Step, ways: [List<Step>]) -> Bool {
-  is_split(known, word, step.names)
+spec fn is_step(known: Table, role: Role, word: [Glyph], step: Step, ways: [List<Step>]) -> Bool {
+  is_split(known, role, word, step.names)
     and is_linked(step, ways)
     and step.start == last_start(word, step.names)
 }
@@ -30,15 +30,18 @@ spec fn is_step(known: Table, word: [Glyph], step: Step, ways: [List<Step>]) -> 
 // The steps stand for all the readings whose last name begins before `limit`.
 spec fn are_steps_before(
   known: Table,
+  role: Role,
   word: [Glyph],
   steps: [Step],
   limit: Int,
   ways: [List<Step>],
 ) -> Bool {
   steps.all_distinct(step => step.names)
-    and (every step in steps { step.start < limit and is_step(known, word, step, ways) })
+    and (every step in steps {
+      step.start < limit and is_step(known, role, word, step, ways)
+    })
     and every names: List<Named> {
-      if names.size > 0 and is_split(known, word, names) and last_start(word, names) < limit {
+      if names.size > 0 and is_split(known, role, word, names) and last_start(word, names) < limit {
         stand_for(steps, names)
       }
     }
@@ -49,30 +52,37 @@ spec fn stand_for(steps: [Step], names: [Named]) -> Bool {
   steps.size >= 2 or (steps.size == 1 and steps[0].names == names)
 }
 
-spec fn are_ways(known: Table, word: [Glyph], steps: [Step]) -> Bool {
+spec fn are_ways(known: Table, role: Role, word: [Glyph], steps: [Step]) -> Bool {
   (steps.size < 2 or (steps.size == 2 and steps[0].names != steps[1].names))
-    and (every step in steps { is_split(known, word, step.names) })
+    and (every step in steps { is_split(known, role, word, step.names) })
     and every names: List<Named> {
-      if is_split(known, word, names) { stand_for(steps, names) }
+      if is_split(known, role, word, names) { stand_for(steps, names) }
     }
 }
 
-proof fn split_with_last(known: Table, word: [Glyph], start: Size, names: [Named], name: Named) {
+proof fn split_with_last(
+  known: Table,
+  role: Role,
+  word: [Glyph],
+  start: Size,
+  names: [Named],
+  name: Named,
+) {
   require start <= word.size,
-    is_split(known, word[..start], names),
-    is_name(known, name),
+    is_split(known, role, word[..start], names),
+    is_name(known, role, name),
     name.typed == word[start..]
 
-  claim is_split(known, word, names + [name])
+  claim is_split(known, role, word, names + [name])
 }
 
-proof fn split_without_last(known: Table, word: [Glyph], names: [Named]) {
-  require names.size > 0, is_split(known, word, names)
+proof fn split_without_last(known: Table, role: Role, word: [Glyph], names: [Named]) {
+  require names.size > 0, is_split(known, role, word, names)
 
   spec start = last_start(word, names)
   spec last = names[names.size - 1]
-  claim 0 <= start < word.size and last.typed == word[start..] and is_name(known, last)
-  claim is_split(known, word[..start], names[..names.size - 1])
+  claim 0 <= start < word.size and last.typed == word[start..] and is_name(known, role, last)
+  claim is_split(known, role, word[..start], names[..names.size - 1])
     and (start == 0) == (names.size == 1)
   claim names == names[..names.size - 1] + [last]
 }

@@ -52,7 +52,7 @@ spec fn Written.has_names(
   parent: Named,
   products: [Named],
 ) -> Bool {
-  is_sole_reading(known, as_in(half, @parent), [parent])
+  is_sole_reading(known, :parent, as_in(half, @parent), [parent])
     and are_names_of(known, @products.map(word => as_in(half, word)), products)
 }
 
@@ -68,23 +68,24 @@ spec fn as_in(half: Half, word: [Glyph]) -> List<Glyph> {
   })
 }
 
-// Whether the names are those of each word in turn.
+// Whether the names are those of each word in turn, with every copy of a counted one.
 spec fn are_names_of(known: Table, words: [List<Glyph>], names: [Named]) -> Bool {
   any readings: List<List<Named>> {
-    are_sole_readings(known, words, readings) and readings.flat_map(reading => reading) == names
+    are_sole_readings(known, words, readings)
+      and readings.flat_map(reading => copies_of(reading)) == names
   }
 }
 
 spec fn are_sole_readings(known: Table, words: [List<Glyph>], readings: [List<Named>]) -> Bool {
   readings.size == words.size
-    and every i in 0..words.size { is_sole_reading(known, words[i], readings[i]) }
+    and every i in 0..words.size { is_sole_reading(known, :product, words[i], readings[i]) }
 }
 
-spec fn is_sole_reading(known: Table, word: [Glyph], names: [Named]) -> Bool {
+spec fn is_sole_reading(known: Table, role: Role, word: [Glyph], names: [Named]) -> Bool {
   max(word.size, names.size) <= Size.max_items()
-    and splitting.is_reading(known, word, names)
+    and splitting.is_reading(known, role, word, names)
     and every other: List<Named> {
-      if splitting.is_reading(known, word, other) { other == names }
+      if splitting.is_reading(known, role, word, other) { other == names }
     }
 }
 
