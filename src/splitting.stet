@@ -61,7 +61,13 @@ spec fn is_split(known: Table, role: Role, word: [Glyph], names: [Named]) -> Boo
   names.flat_map(name => name.typed) == word and every name in names { is_name(known, role, name) }
 }
 
-// A word that the table lists is one name.
+// Whether a product's word is a count and a spelling that the table lists.
+fn is_counted_spelling(known: Table, word: [Glyph]) -> Bool {
+  count_before(word) is not none and known.listed_as(word[1..]) is not none
+}
+
+// A word that the table lists is one name, and so it is after a count. The digit may still begin a
+// name instead, as it would in a parent.
 pub spec fn is_reading(known: Table, role: Role, word: [Glyph], names: [Named]) -> Bool {
   opaque
   if known.listed_as(word) is some(particle) {
@@ -71,6 +77,11 @@ pub spec fn is_reading(known: Table, role: Role, word: [Glyph], names: [Named]) 
       and name.choices == [particle]
       and name.negatives.is_empty()
       and name.count == 1
+  }
+
+  if role == :product and is_counted_spelling(known, word) {
+    return is_split(known, :parent, word, names)
+      or (names is [name] and name.count > 1 and is_split(known, role, word, names))
   }
 
   names.size > 0 and is_split(known, role, word, names)
@@ -90,6 +101,23 @@ pub fn readings(known: Table, role: Role, word: [Glyph]) -> List<List<Named>> {
 
   if known.listed_as(word) is some(particle) {
     return [[Named { typed: proof_only(word), size: word.size, choices: [particle] }]]
+  }
+
+  if role == :product and is_counted_spelling(known, word) {
+    counted = names_with_count(known, word, count_before(word) else never)
+    return splits(known, :parent, word).first_items(1) + [counted]
+  }
+
+  splits(known, role, word)
+}
+
+fn splits(known: Table, role: Role, word: [Glyph]) -> List<List<Named>> {
+  claim every names in result { names.size > 0 and is_split(known, role, word, names) }
+  claim result.size < 2 or (result.size == 2 and result[0] != result[1])
+  claim every names: List<Named> {
+    if result.size < 2 and names.size > 0 and is_split(known, role, word, names) {
+      result.has(names)
+    }
   }
 
   // ways[end] has the ways to read word[..end].

@@ -58,3 +58,13 @@ test "a digit that could be a count or a flattened script has both readings" {
   expect Set.of(split(rows, "3He")) == Set.of(["³He", "He He He"])
   expect split(rows, "3He", :parent) == ["³He"]
 }
+
+test "a listed spelling isn't split after a count either" {
+  rows = "a,0\nb,0\nab,0\na_c,0\nc,0"
+  expect split(rows, "2ab") == ["ab ab"] and split(rows, "a2b") == ["a b b"]
+  expect split(rows, "2ac") == ["a_c a_c", "a a c"]
+}
+
+test "a listed spelling that looks like a count means its own row" {
+  expect split("a,0\n2a,0", "2a") == ["2a"]
+}
