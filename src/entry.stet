@@ -109,21 +109,24 @@ fn settle_decay(known: Table, tokens: [Token]) -> List<Decay> {
   }
 
   // The harm to rule out: an entry joins its groups though a second reading would join others.
-  claim if succeeds and second_reading(known, tokens) returns some(second) {
-    if second.has_meaning(known) { second.has_just(known, result) }
+  claim if succeeds and second_readings(known, tokens) returns seconds {
+    every second in seconds {
+      if second.has_meaning(known) { second.has_just(known, result) }
+    }
   }
 
   // An entry that has a meaning is only refused for a second reading that doesn't have the same.
   claim if fails and Written.of(tokens) returns written and written.settle(known) returns decays {
-    second_reading(known, tokens) returns some(second)
-      and not (second.has_meaning(known) and second.has_just(known, decays))
+    second_readings(known, tokens) returns seconds and any second in seconds {
+      not (second.has_meaning(known) and second.has_just(known, decays))
+    }
   }
 
   claim if Written.of(tokens) fails _ { fails }
 
   decays = Written.of(tokens).settle(known)
-  if second_reading(known, tokens) is some(second) and second.casts_doubt(known, decays) {
-    fail Problem.doubtful_mark
+  for second in second_readings(known, tokens) {
+    if second.casts_doubt(known, decays) { fail Problem.doubtful_mark }
   }
 
   decays

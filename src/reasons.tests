@@ -380,3 +380,24 @@ test "a counted name can be ambiguous or open" {
   expect reason("Z -> 2K*0") == "2K^*0 could be K*⁰ K*⁰ or [K*₀⁺|K*₀⁰|K*₀⁻] [K*₀⁺|K*₀⁰|K*₀⁻]"
   expect reason("Z -> 2Kbar pi") == "the missing signs could give Z → K̄⁰ K̄⁰ π⁰ or Z → K̄⁰ K⁻ π⁺"
 }
+
+test "a + before a count is doubtful if the counted name has no sign" {
+  expect chain_answer(each("D0 -> K+2pi", "Z -> gamma D0(-> K+2pi)")) == doubt
+  expect chain_answer(each("D0 -> K+ 2pi", "D0 -> K^+2pi")) == "D⁰ → K⁺ π⁰ π⁻"
+  expect chain_answer("D -> K+2pi0") == "D⁺ → K⁺ π⁰ π⁰"
+}
+
+// With a⁺ for one a⁺⁺, b⁺ balances. With a⁺ for both, c⁺⁺ does.
+test "a + that ends a counted name is tried as a separator for the last copy, and for them all" {
+  known = table_file.read("name,charge\nX,4\nγ,0\na⁺⁺,2\na⁺,1\nb⁰,0\nb⁺,1\nc⁰,0\nc⁺⁺,2\n")
+  (before, after) = each(("X -> ", ""), ("X -> 2γ", "γ"), ("X -> γ X(-> γ", ")"))
+  expect answer(known, "{before}2a++{each("b", "c")}{after}") == doubt
+  expect entry.settle(known, "{before}2a++γ{after}")
+    == entry.settle(known, "{before}a++ a++ γ{after}")
+}
+
+test "a parent has no count in a second reading either" {
+  known = table_file.read("name,charge\n³He,2\nHe,2\nc⁺⁺,2\nπ⁰,0\nγ,0\n")
+  expect answer(known, "3He -> c++γ pi0(-> γ γ)") == "³He → c⁺⁺ π⁰(→ γ γ) γ"
+  expect answer(known, "He -> ³He γ, 3He -> c++γ") == "He → ³He(→ c⁺⁺ γ) γ"
+}

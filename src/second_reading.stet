@@ -1,19 +1,26 @@
 // Reads an entry again, without taking its doubtful marks for signs.
 part of entry
 
-// Returns none if the entry has no doubtful mark.
-fn second_reading(known: Table, tokens: [Token]) -> Written? {
+// Which copies of a counted name lose a doubtful +. "2π+K" may be "2π + K", and written out as
+// "π+ π+K" it may be "π+ π + K".
+type Copies = every_copy | last_copy
+
+// Returns nothing if the entry has no doubtful mark, and two readings if one ends a counted name.
+fn second_readings(known: Table, tokens: [Token]) -> List<Written> {
   words = words_of(tokens)
   parent = without_long_dash(words[0])
-  products = cut_all(known, words[1..])
-  if parent == words[0].glyphs and products.size == words.size - 1 { return none }
+  products = cut_all(known, words[1..], :every_copy)
+  if parent == words[0].glyphs and products.size == words.size - 1 { return [] }
 
   part_count = count_parts(layout_of(tokens))
-  Written { parent, products: ambiguous_first(known, products), part_count }
+  second = Written { parent, products: ambiguous_first(known, products), part_count }
+  others = cut_all(known, words[1..], :last_copy)
+  if others.size == products.size { return [second] }
+  [second, Written { ..second, products: ambiguous_first(known, others) }]
 }
 
-fn cut_all(known: Table, words: [notation.Word]) -> List<List<Glyph>> {
-  words.flat_map(word => cut_at_doubtful_pluses(known, word))
+fn cut_all(known: Table, words: [notation.Word], copies: Copies) -> List<List<Glyph>> {
+  words.flat_map(word => cut_at_doubtful_pluses(known, word, copies))
 }
 
 // Whether this second reading leaves the decays of the first in doubt.
@@ -32,19 +39,50 @@ fn Written.casts_doubt(self, known: Table, decays: [Decay]) -> Bool {
   Set.of(others) != Set.of(decays)
 }
 
-// A chain's second reading. The first has settled it, so a parent is one name, with no + to cut at.
-fn without_doubtful_marks(known: Table, tokens: [Token]) -> List<Token> {
-  tokens.flat_map(token => {
-    :word(word) = token else return [token]
-    pieces: List<List<Glyph>> = if word.marks.any(mark => mark.char == '-') {
-      [without_long_dash(word)]
-    } else {
-      cut_at_doubtful_pluses(known, word)
+fn is_chain_in_doubt(known: Table, tokens: [Token], first: [NamedSteps], chains: [Chain]) -> Bool {
+  second = without_doubtful_marks(known, tokens, :every_copy)
+  if second == tokens { return false }
+  if casts_doubt_on_chains(known, second, first, chains) { return true }
+  other = without_doubtful_marks(known, tokens, :last_copy)
+  other != second and casts_doubt_on_chains(known, other, first, chains)
+}
+
+// The role of any word at each position in a chain.
+fn roles_in(tokens: [Token]) -> List<Role> {
+  var roles = List<Role>(), role = Role.parent
+  for token in tokens {
+    if token == :arrow { role = :product }
+    if token == :later { role = :parent }
+    roles.push(role)
+  }
+
+  roles
+}
+
+// A chain's second reading.
+fn without_doubtful_marks(known: Table, tokens: [Token], copies: Copies) -> List<Token> {
+  roles = roles_in(tokens)
+  var second = List<Token>()
+  for at, token in tokens {
+    :word(word) = token else {
+      second.push(token)
+      continue
     }
 
-    if pieces == [word.glyphs] { return [token] }
-    pieces.map(glyphs => Token.word(notation.Word { glyphs }))
-  })
+    pieces: List<List<Glyph>> = if roles[at] == :parent {
+      [without_long_dash(word)]
+    } else {
+      cut_at_doubtful_pluses(known, word, copies)
+    }
+
+    if pieces == [word.glyphs] {
+      second.push(token)
+    } else {
+      second.append(pieces.map(glyphs => Token.word(notation.Word { glyphs })))
+    }
+  }
+
+  second
 }
 
 // Whether a chain's second reading leaves the chains of the first in doubt.
@@ -54,10 +92,7 @@ fn casts_doubt_on_chains(
   first: [NamedSteps],
   chains: [Chain],
 ) -> Bool {
-  halves = look_up_steps(known, second) catch _ {
-    return words_of(second)
-      .any(word => Half.all.any(half => is_ambiguous(known, half, word.glyphs)))
-  }
+  halves = look_up_steps(known, second) catch _ { return has_ambiguous_word(known, second) }
 
   others = resolve_steps(halves) catch problem {
     if problem is not :later_decay_misfits { return problem is :ambiguous_signs(_, _) }
@@ -71,6 +106,15 @@ fn casts_doubt_on_chains(
   Set.of(others) != Set.of(chains)
 }
 
+fn has_ambiguous_word(known: Table, tokens: [Token]) -> Bool {
+  for at, role in roles_in(tokens) {
+    :word(word) = tokens[at] else continue
+    if Half.all.any(half => is_ambiguous(known, role, half, word.glyphs)) { return true }
+  }
+
+  false
+}
+
 // A plain - touches the arrow, so it's always doubtful.
 fn without_long_dash(parent: notation.Word) -> List<Glyph> {
   dash = parent.marks.first_where(mark => mark.char == '-') else return parent.glyphs
@@ -78,18 +122,24 @@ fn without_long_dash(parent: notation.Word) -> List<Glyph> {
 }
 
 // A plain + is doubtful if it ends one name, and the next has no sign.
-fn cut_at_doubtful_pluses(known: Table, word: notation.Word) -> List<List<Glyph>> {
+fn cut_at_doubtful_pluses(known: Table, word: notation.Word, copies: Copies) -> List<List<Glyph>> {
   inner = word.marks.filter(mark => mark.char == '+' and mark.at + 1 < word.glyphs.size)
   if inner.is_empty() { return [word.glyphs] }
 
   var starts = unsigned_starts(known, word_in(:upper, word.glyphs))
   if is_double_signed(word.glyphs) {
-    starts.add_all(unsigned_starts(known, word_in(:lower, word.glyphs)))
+    for at, before in unsigned_starts(known, word_in(:lower, word.glyphs)) { starts[at] = before }
   }
 
   var pieces = List<List<Glyph>>(), start = 0
   for mark in inner {
-    if not starts.has(mark.at + 1) { continue }
+    ended = starts.get(mark.at + 1) else continue
+    if copies == :last_copy and ended.count > 1 {
+      if start < ended.start { pieces.push(word.glyphs[start..ended.start]) }
+      start = ended.start + 1
+      pieces.grow_by(ended.count - 1, copy word.glyphs[start..mark.at + 1])
+    }
+
     pieces.push(word.glyphs[start..mark.at] + mark.rest)
     start = mark.at + 1
   }
@@ -97,14 +147,19 @@ fn cut_at_doubtful_pluses(known: Table, word: notation.Word) -> List<List<Glyph>
   pieces + [word.glyphs[start..]]
 }
 
-// Where each name that's typed with no sign begins.
-fn unsigned_starts(known: Table, word: [Glyph]) -> Set<Size> {
-  var starts = Set<Size>()
+// Where a name begins in its word, with any count.
+data NameStart { start: Size, count: splitting.Count }
+
+// Where each name that's typed with no sign begins, if it follows another, and that other name.
+fn unsigned_starts(known: Table, word: [Glyph]) -> Map<Size, NameStart> {
+  var starts = Map<Size, NameStart>()
   for names in splitting.readings(known, :product, word) {
     var start = 0
-    for name in names {
-      if known.is_unsigned(word[start..start + name.size]) { starts.add(start) }
-      start += name.size
+    for at in 1..names.size {
+      before = NameStart { start, count: names[at - 1].count }
+      start += names[at - 1].size
+      bare = splitting.without_count(word[start..start + names[at].size], names[at].count)
+      if known.is_unsigned(bare) { starts[start] = before }
     }
   }
 
@@ -115,7 +170,10 @@ fn unsigned_starts(known: Table, word: [Glyph]) -> Set<Size> {
 // doesn't. So the order in which the words were typed mustn't decide which is met first.
 fn ambiguous_first(known: Table, words: [List<Glyph>]) -> List<List<Glyph>> {
   alphabetized(words).sorted_by(
-    word => (not is_ambiguous(known, :upper, word), not is_ambiguous(known, :lower, word))
+    word => (
+      not is_ambiguous(known, :product, :upper, word),
+      not is_ambiguous(known, :product, :lower, word),
+    )
   )
 }
 
@@ -127,6 +185,6 @@ fn sort_key(word: [Glyph]) -> List<(Char, Int)> {
   word.map(glyph => (glyph.char, Int(glyph.level)))
 }
 
-fn is_ambiguous(known: Table, half: Half, word: [Glyph]) -> Bool {
-  splitting.readings(known, :product, word_in(half, word)).size > 1
+fn is_ambiguous(known: Table, role: Role, half: Half, word: [Glyph]) -> Bool {
+  splitting.readings(known, role, word_in(half, word)).size > 1
 }

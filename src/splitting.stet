@@ -31,6 +31,10 @@ fn count_before(glyphs: [Glyph]) -> Count? {
   Int(char) - Int('0')
 }
 
+pub fn without_count(typed: [Glyph], count: Count) -> [Glyph] {
+  if count == 1 { typed } else { typed[1..] }
+}
+
 // Puts that many copies in place of each counted name.
 pub fn written_out(take names: List<Named>) -> List<Named> {
   claim result == copies_of(names)
@@ -232,7 +236,7 @@ fn names_typed_as(known: Table, role: Role, typed: [Glyph]) -> List<Named> {
 }
 
 fn names_with_count(known: Table, typed: [Glyph], count: Count) -> List<Named> {
-  bare = if count == 1 { typed } else { typed[1..] }
+  bare = without_count(typed, count)
   var names = List<Named>()
   for choices in take known.meanings(bare) {
     negatives = known.negatives(bare)

@@ -15,11 +15,7 @@ fn settle_chain(known: Table, tokens: [Token]) -> List<Chain> {
 
   halves = look_up_steps(known, tokens)
   chains = resolve_steps(halves)
-  second = without_doubtful_marks(known, tokens)
-  if second != tokens and casts_doubt_on_chains(known, second, halves, chains) {
-    fail Problem.doubtful_mark
-  }
-
+  if is_chain_in_doubt(known, tokens, halves, chains) { fail Problem.doubtful_mark }
   chains
 }
 

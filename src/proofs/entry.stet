@@ -172,26 +172,30 @@ proof fn first_reading_ignores_order(known: Table, a: Written, b: Written) {
 proof fn second_reading_ignores_order(known: Table, a: [Token], b: [Token]) {
   require is_reordering(a, b), words_in(a).size > 0
 
-  claim if second_reading(known, a) returns first {
-    if second_reading(known, b) returns second { identical(first, second) }
+  claim if second_readings(known, a) returns first {
+    if second_readings(known, b) returns second { identical(first, second) }
   }
 
   permutation_size(words_in(a), words_in(b))
-  cutting_ignores_order(known, words_in(a)[1..], words_in(b)[1..])
-  if cut_all(known, words_in(a)[1..]) returns from and cut_all(known, words_in(b)[1..]) returns to {
-    sorting_ignores_order(from, to)
-  }
+  cutting_ignores_order(known, words_in(a)[1..], words_in(b)[1..], :every_copy)
+  cutting_ignores_order(known, words_in(a)[1..], words_in(b)[1..], :last_copy)
 }
 
-proof fn cutting_ignores_order(known: Table, a: [notation.Word], b: [notation.Word]) {
+proof fn cutting_ignores_order(
+  known: Table,
+  a: [notation.Word],
+  b: [notation.Word],
+  copies: Copies,
+) {
   require is_permutation(a, b)
 
-  claim if cut_all(known, a) returns from and cut_all(known, b) returns to {
-    is_permutation(from, to)
+  claim if cut_all(known, a, copies) returns from and cut_all(known, b, copies) returns to {
+    is_permutation(from, to) and identical(alphabetized(from), alphabetized(to))
   }
 
-  if cut_all(known, a) returns _ and cut_all(known, b) returns _ {
-    joining_ignores_order(a, b, word => cut_at_doubtful_pluses(known, word))
+  if cut_all(known, a, copies) returns from and cut_all(known, b, copies) returns to {
+    joining_ignores_order(a, b, word => cut_at_doubtful_pluses(known, word, copies))
+    sorting_ignores_order(from, to)
   }
 }
 
