@@ -1,4 +1,5 @@
 import ./helpers { chain_rows, sample }
+import ./splitting
 import ./table_file
 
 fn reason(line: Str) -> Text {
@@ -400,4 +401,42 @@ test "a parent has no count in a second reading either" {
   known = table_file.read("name,charge\n³He,2\nHe,2\nc⁺⁺,2\nπ⁰,0\nγ,0\n")
   expect answer(known, "3He -> c++γ pi0(-> γ γ)") == "³He → c⁺⁺ π⁰(→ γ γ) γ"
   expect answer(known, "He -> ³He γ, 3He -> c++γ") == "He → ³He(→ c⁺⁺ γ) γ"
+}
+
+type CountedPieces = List<(splitting.Count, Piece)> where 1 <= it.size <= 3
+
+fn expect_as_written_out(
+  known: Table,
+  parent: Parent,
+  pieces: [(splitting.Count, Piece)],
+  gap: Gap,
+) {
+  counted =
+    pieces.map(((count, piece)) => if count == 1 { "{piece.text}" } else { "{count}{piece.text}" })
+  copies = pieces.map(((count, piece)) => "{piece.text} ".repeat(count - 1) + piece.text)
+  for frame in ["%->…", "%->…, K -> pi pi0", "B -> gamma %(->…)"] {
+    line = frame.replace("%", parent.text)
+    expect answer(known, line.replace("…", counted.join(gap.text)))
+      == answer(known, line.replace("…", copies.join(gap.text)))
+  }
+}
+
+test "an entry with counts has the answer that it has written out" (
+  drawn: List<(Parent, CountedPieces, Gap)>,
+) {
+  set_time_limit(120s)
+  known = sample()
+  for (parent, pieces, gap) in drawn { expect_as_written_out(known, parent, pieces, gap) }
+}
+
+// Drawn entries are seldom settled.
+test "that holds for any two names that are run together" {
+  known = sample()
+  parent = each(Parent.all)
+  for a in Piece.all {
+    for b in Piece.all {
+      expect_as_written_out(known, parent, [(2, a), (1, b)], :nothing)
+      expect_as_written_out(known, parent, [(1, a), (2, b)], :nothing)
+    }
+  }
 }

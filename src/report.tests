@@ -141,7 +141,7 @@ type Picks = List<u8> where it.size <= 100
 test "a garbled chain is never lost, and --first-step doesn't change its problem" (
   drawn: List<Picks>,
 ) {
-  pieces = `K|pi|pi+|π±|Kbar| |,|;|+|-|->|(|)|]|(->|[→|\left|\right|(-> γ γ)|, K -> pi+ pi`.split(
+  pieces = `K|2|pi|pi+|π±|Kbar| |,|;|+|-|->|(|)|]|(->|[→|\left|\right|(-> γ γ)|, K -> pi+ pi`.split(
     '|'
   ).list()
   lines = drawn.map(picks => {

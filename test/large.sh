@@ -101,3 +101,18 @@ code=0
 "$PROGRAM" --table more.csv wide > out || code=$?
 test "$code" = 1
 grep -q 'the missing signs could give' out
+
+# One word of 100,000 counts, which stand for 900,000 products, and the same written out.
+awk 'BEGIN {
+  printf "X(0)0 -> "; for (i = 0; i < 50000; i++) printf "9pi+9pi-"; print ""
+  printf "X(0)0 ->"; for (i = 0; i < 450000; i++) printf " pi- pi+"; print ""
+}' > counts
+"$PROGRAM" --table table.csv counts > out
+grep -q '(2 entries)$' out
+
+# 10,000 doubtful marks between counts, in a step of a chain.
+awk 'BEGIN {
+  printf "X(0)0 -> 2γ pi0(-> "; for (i = 0; i < 10000; i++) printf "9p+2γ9K-"; print ")"
+}' > counted_marks
+"$PROGRAM" --table more.csv counted_marks > out
+grep -q '(1 entry)$' out
