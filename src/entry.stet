@@ -125,10 +125,7 @@ fn settle_decay(known: Table, tokens: [Token]) -> List<Decay> {
   claim if Written.of(tokens) fails _ { fails }
 
   decays = Written.of(tokens).settle(known)
-  for second in second_readings(known, tokens) {
-    if second.casts_doubt(known, decays) { fail Problem.doubtful_mark }
-  }
-
+  if any_casts_doubt(known, second_readings(known, tokens), decays) { fail Problem.doubtful_mark }
   decays
 }
 

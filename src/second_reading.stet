@@ -23,6 +23,10 @@ fn cut_all(known: Table, words: [notation.Word], copies: Copies) -> List<List<Gl
   words.flat_map(word => cut_at_doubtful_pluses(known, word, copies))
 }
 
+fn any_casts_doubt(known: Table, seconds: [Written], decays: [Decay]) -> Bool {
+  seconds.any(second => second.casts_doubt(known, decays))
+}
+
 // Whether this second reading leaves the decays of the first in doubt.
 fn Written.casts_doubt(self, known: Table, decays: [Decay]) -> Bool {
   claim if @has_meaning(known) { result == not @has_just(known, decays) }

@@ -49,15 +49,16 @@ pub spec fn copies_of(names: [Named]) -> [Named] {
 
 pub fn Named.one_copy(self) -> Named {
   if @count == 1 { return self }
-  Named { ..self, typed: proof_only(@typed[1..]), size: @size - 1, count: 1 }
+  size: Size = @size - 1
+  Named { ..self, typed: proof_only(@typed.last_items(size)), size, count: 1 }
 }
 
 spec fn is_name(known: Table, role: Role, name: Named) -> Bool {
   0 < name.typed.size <= Size.max_items()
     and name.size == name.typed.size
     and (name.count == 1 or (role == :product and count_before(name.typed) == name.count))
-    and known.means(name.one_copy().typed, name.choices)
-    and name.negatives == known.negatives(name.one_copy().typed)
+    and known.means(without_count(name.typed, name.count), name.choices)
+    and name.negatives == known.negatives(without_count(name.typed, name.count))
 }
 
 // Whether the names make up the whole word, with nothing left over.
@@ -65,30 +66,27 @@ spec fn is_split(known: Table, role: Role, word: [Glyph], names: [Named]) -> Boo
   names.flat_map(name => name.typed) == word and every name in names { is_name(known, role, name) }
 }
 
-// Whether a product's word is a count and a spelling that the table lists.
-fn is_counted_spelling(known: Table, word: [Glyph]) -> Bool {
-  count_before(word) is not none and known.listed_as(word[1..]) is not none
-}
-
-// A word that the table lists is one name, and so it is after a count. The digit may still begin a
+// A word that the table lists is one name, and so it is after a count. That digit may still begin a
 // name instead, as it would in a parent.
 pub spec fn is_reading(known: Table, role: Role, word: [Glyph], names: [Named]) -> Bool {
   opaque
-  if known.listed_as(word) is some(particle) {
-    return names is [name]
-      and name.typed == word
-      and name.size == word.size
-      and name.choices == [particle]
-      and name.negatives.is_empty()
-      and name.count == 1
-  }
-
-  if role == :product and is_counted_spelling(known, word) {
-    return is_split(known, :parent, word, names)
-      or (names is [name] and name.count > 1 and is_split(known, role, word, names))
+  if known.listed_as(word) is some(particle) { return is_just(names, word, particle, 1) }
+  if role == :product
+      and count_before(word) is some(count)
+      and known.listed_as(word[1..]) is some(particle) {
+    return is_just(names, word, particle, count) or is_split(known, :parent, word, names)
   }
 
   names.size > 0 and is_split(known, role, word, names)
+}
+
+spec fn is_just(names: [Named], word: [Glyph], particle: Particle, count: Int) -> Bool {
+  names is [name]
+    and name.typed == word
+    and name.size == word.size
+    and name.choices == [particle]
+    and name.negatives.is_empty()
+    and name.count == count
 }
 
 // The last name of one way to read the start of a word. The way to read what's before that name is
@@ -107,9 +105,13 @@ pub fn readings(known: Table, role: Role, word: [Glyph]) -> List<List<Named>> {
     return [[Named { typed: proof_only(word), size: word.size, choices: [particle] }]]
   }
 
-  if role == :product and is_counted_spelling(known, word) {
-    counted = names_with_count(known, word, count_before(word) else never)
-    return splits(known, :parent, word).first_items(1) + [counted]
+  if role == :product
+      and count_before(word) is some(count)
+      and known.listed_as(word[1..]) is some(particle) {
+    var found = splits(known, :parent, word)
+    found.truncate(1)
+    found.push([Named { typed: proof_only(word), size: word.size, choices: [particle], count }])
+    return found
   }
 
   splits(known, role, word)
@@ -227,6 +229,13 @@ fn add_steps(
 
 // Returns the ways to read all of the glyphs as one name.
 fn names_typed_as(known: Table, role: Role, typed: [Glyph]) -> List<Named> {
+  proved require typed.size > 0
+  claim result.all_distinct(name => name)
+  claim every name in result { name.typed == typed and is_name(known, role, name) }
+  claim every name: Named {
+    if name.typed == typed and is_name(known, role, name) { result.has(name) }
+  }
+
   var names = names_with_count(known, typed, 1)
   if role == :product and count_before(typed) is some(count) {
     names.append(names_with_count(known, typed, count))
@@ -236,9 +245,27 @@ fn names_typed_as(known: Table, role: Role, typed: [Glyph]) -> List<Named> {
 }
 
 fn names_with_count(known: Table, typed: [Glyph], count: Count) -> List<Named> {
+  proved require typed.size > 0, count == 1 or count_before(typed) == count
+  claim result.all_distinct(name => name)
+  claim every name in result {
+    name.typed == typed and name.count == count and is_name(known, :product, name)
+  }
+
+  claim every name: Named {
+    if name.typed == typed and name.count == count and is_name(known, :product, name) {
+      result.has(name)
+    }
+  }
+
   bare = without_count(typed, count)
+  meanings = known.meanings(bare)
   var names = List<Named>()
-  for choices in take known.meanings(bare) {
+  for at, choices in meanings {
+    invariant names.map(name => name.choices) == meanings[..at]
+    invariant every name in names {
+      name.typed == typed and name.count == count and is_name(known, :product, name)
+    }
+
     negatives = known.negatives(bare)
     names.push(Named { typed: proof_only(typed), size: typed.size, choices, negatives, count })
   }
