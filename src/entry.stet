@@ -1,5 +1,5 @@
 // Settles one entry: finds the decays that it stands for, or the reason that it can't be settled.
-part steps, whole_chain, second_reading, specs/entry, proofs/entry
+part steps, whole_chain, second_reading, specs/entry, proofs/entry, proofs/counts
 
 import unicode
 import ./balance
@@ -147,6 +147,23 @@ pub proof fn order_is_ignored(known: Table, a: [Token], b: [Token]) {
     first_reading_ignores_order(known, first, second)
     second_reading_ignores_order(known, a, b)
   }
+}
+
+// The harm to rule out: a count puts an entry in a group that it wouldn't join written out.
+pub proof fn counts_stand_for_copies(known: Table, counted: Written, plain: Written) {
+  require counted.is_written_out_as(known, :upper, plain)
+  require counted.is_written_out_as(known, :lower, plain)
+
+  claim if counted.settle(known) returns _ { not (plain.settle(known) fails _) }
+  claim if plain.settle(known) returns _ { not (counted.settle(known) fails _) }
+  claim if counted.settle(known) returns decays and plain.settle(known) returns others {
+    decays == others
+  }
+
+  meaning_ignores_counts(known, :upper, counted, plain)
+  meaning_ignores_counts(known, :lower, counted, plain)
+  meaning_is_unique(known, :upper, plain)
+  meaning_is_unique(known, :lower, plain)
 }
 
 fn Written.settle(self, known: Table) -> List<Decay> {

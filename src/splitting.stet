@@ -47,17 +47,25 @@ pub spec fn copies_of(names: [Named]) -> [Named] {
   names.flat_map(name => range_list(0, name.count).map(_ => name.one_copy()))
 }
 
+// What a reviewer would type in place of a name: the rest of it, as many times as its digit says.
+pub spec fn words_for(name: Named) -> [List<Glyph>] {
+  if name.count == 1 or name.typed.is_empty() { return [name.typed] }
+  range_list(0, Int(name.typed[0].char) - Int('0')).map(_ => copy name.typed[1..])
+}
+
 pub fn Named.one_copy(self) -> Named {
   if @count == 1 { return self }
   size: Size = @size - 1
   Named { ..self, typed: proof_only(@typed.last_items(size)), size, count: 1 }
 }
 
+// The `returns _` only rules out a name that's too long for memory.
 spec fn is_name(known: Table, role: Role, name: Named) -> Bool {
   0 < name.typed.size <= Size.max_items()
     and name.size == name.typed.size
     and (name.count == 1 or (role == :product and count_before(name.typed) == name.count))
     and known.means(without_count(name.typed, name.count), name.choices)
+    and known.negatives(without_count(name.typed, name.count)) returns _
     and name.negatives == known.negatives(without_count(name.typed, name.count))
 }
 
@@ -115,6 +123,35 @@ pub fn readings(known: Table, role: Role, word: [Glyph]) -> List<List<Named>> {
   }
 
   splits(known, role, word)
+}
+
+// If a word has one reading, so does each of its names when it's typed alone, with no count.
+pub proof fn copy_reads_alone(
+  known: Table,
+  word: [Glyph],
+  names: [Named],
+  at: Size,
+  other: [Named],
+) {
+  require word.size <= Size.max_items(), at < names.size, is_reading(known, :product, word, names)
+  require every each: List<Named> {
+    if is_reading(known, :product, word, each) { each == names }
+  }
+
+  spec one = names[at].one_copy()
+  claim names[at].one_copy() returns _
+  claim is_reading(known, :product, one.typed, other) == (other == [one])
+  claim words_for(names[at]) == range_list(0, names[at].count).map(_ => one.typed)
+
+  if known.listed_as(word) is not none { return }
+  if count_before(word) is some(count) and known.listed_as(word[1..]) is some(particle) {
+    whole = Named { typed: proof_only(word), size: word.size, choices: [particle], count }
+    prove is_reading(known, :product, word, [whole])
+    return
+  }
+
+  copy_is_sole_split(known, word, names, at)
+  sole_split_is_sole_reading(known, one, other)
 }
 
 fn splits(known: Table, role: Role, word: [Glyph]) -> List<List<Named>> {

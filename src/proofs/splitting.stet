@@ -86,3 +86,85 @@ proof fn split_without_last(known: Table, role: Role, word: [Glyph], names: [Nam
     and (start == 0) == (names.size == 1)
   claim names == names[..names.size - 1] + [last]
 }
+
+spec fn is_sole_split(known: Table, word: [Glyph], names: [Named]) -> Bool {
+  word.size <= Size.max_items()
+    and is_split(known, :product, word, names)
+    and every other: List<Named> {
+      if is_split(known, :product, word, other) { other == names }
+    }
+}
+
+proof fn names_have_glyphs(names: [Named]) {
+  require every name in names { name.typed.size > 0 }
+  decreases names.size
+
+  claim names.size <= names.flat_map(name => name.typed).size
+
+  if names.size > 0 { names_have_glyphs(names[..names.size - 1]) }
+}
+
+// Another way to split one name would be another way to split the word.
+proof fn name_splits_alone(known: Table, word: [Glyph], names: [Named], at: Size, other: [Named]) {
+  require at < names.size, is_sole_split(known, word, names)
+  require is_split(known, :product, names[at].typed, other)
+
+  claim other == [names[at]]
+
+  spliced = names[..at] + other + names[at + 1..]
+  prove names == names[..at] + [names[at]] + names[at + 1..]
+  prove spliced.flat_map(name => name.typed) == word
+  prove is_split(known, :product, word, spliced)
+  names_have_glyphs(spliced)
+  prove spliced == names
+  prove other.size == 1 and spliced[at] == other[0]
+}
+
+// So would another way to split a copy, with the count on its first name.
+proof fn copy_splits_alone(known: Table, word: [Glyph], names: [Named], at: Size, other: [Named]) {
+  require at < names.size, is_sole_split(known, word, names)
+  require is_split(known, :product, names[at].one_copy().typed, other)
+
+  claim other == [names[at].one_copy()]
+
+  name = names[at]
+  if name.count == 1 {
+    name_splits_alone(known, word, names, at, other)
+    return
+  }
+
+  prove other.size > 0
+  prove other == [other[0]] + other[1..]
+  prove name.typed[1..] == other[0].typed + other[1..].flat_map(each => each.typed)
+  size = other[0].size + 1
+  first = Named { ..other[0], typed: proof_only(name.typed[..size]), size, count: name.count }
+  prove first.typed[1..] == other[0].typed
+  prove is_name(known, :product, first)
+  prove name.typed == first.typed + other[1..].flat_map(each => each.typed)
+  name_splits_alone(known, word, names, at, [first] + other[1..])
+}
+
+proof fn copy_is_sole_split(known: Table, word: [Glyph], names: [Named], at: Size) {
+  require at < names.size, is_sole_split(known, word, names)
+
+  spec one = names[at].one_copy()
+  claim is_sole_split(known, one.typed, [one])
+
+  prove every each: List<Named> {
+    if is_split(known, :product, one.typed, each) { each == [one] }
+  } by {
+    copy_splits_alone(known, word, names, at, each)
+  }
+}
+
+proof fn sole_split_is_sole_reading(known: Table, name: Named, other: [Named]) {
+  require name.count == 1, is_sole_split(known, name.typed, [name])
+
+  claim is_reading(known, :product, name.typed, other) == (other == [name])
+
+  if count_before(name.typed) is some(count)
+      and known.listed_as(name.typed[1..]) is some(particle) {
+    counted = Named { ..name, choices: [particle], negatives: [], count }
+    prove is_split(known, :product, name.typed, [counted])
+  }
+}

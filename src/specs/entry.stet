@@ -12,6 +12,18 @@ spec fn is_reordering(a: [Token], b: [Token]) -> Bool {
     and is_permutation(words_in(a), words_in(b))
 }
 
+// Whether one half of `plain` is that of this entry, with a word for each copy of each product.
+spec fn Written.is_written_out_as(self, known: Table, half: Half, plain: Written) -> Bool {
+  plain.parent == @parent and plain.part_count == @part_count and any readings: List<List<Named>> {
+    are_sole_readings(known, @products.map(word => as_in(half, word)), readings)
+      and plain.products.map(word => as_in(half, word)) == words_for_all(readings)
+  }
+}
+
+spec fn words_for_all(readings: [List<Named>]) -> [List<Glyph>] {
+  readings.flat_map(names => names.flat_map(name => splitting.words_for(name)))
+}
+
 spec fn Written.has_meaning(self, known: Table) -> Bool {
   (any decay: Decay { @means(known, :upper, decay) })
     and any decay: Decay { @means(known, :lower, decay) }
