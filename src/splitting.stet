@@ -169,13 +169,13 @@ fn splits(known: Table, role: Role, word: [Glyph]) -> List<List<Named>> {
   ways.push([])
   for end in 1..word.size + 1 {
     invariant ways.size == end and ways[0].is_empty() and are_linked(ways)
+
+    // No start of the word loses a reading, except behind two others.
     invariant every done in 1..end { are_ways(known, role, word[..done], ways[done]) }
 
-    prove every done in 1..end { word[..end][..done] == word[..done] }
     ways.push(last_steps(known, role, word[..end], ways))
   }
 
-  prove word[..word.size] == word
   ways[word.size].map(last => names_up_to(last, ways))
 }
 

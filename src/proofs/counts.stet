@@ -86,6 +86,4 @@ proof fn names_read_as_copies(known: Table, word: [Glyph], names: [Named], end: 
   }
 
   prove is_sole_reading(known, :product, one.typed, [one])
-  prove are_one_each(known, splitting.words_for(name), copies_of([name]))
-  prove names[..end] == names[..end - 1] + [name]
 }

@@ -112,12 +112,8 @@ proof fn name_splits_alone(known: Table, word: [Glyph], names: [Named], at: Size
   claim other == [names[at]]
 
   spliced = names[..at] + other + names[at + 1..]
-  prove names == names[..at] + [names[at]] + names[at + 1..]
-  prove spliced.flat_map(name => name.typed) == word
-  prove is_split(known, :product, word, spliced)
   names_have_glyphs(spliced)
-  prove spliced == names
-  prove other.size == 1 and spliced[at] == other[0]
+  prove spliced == names  // It splits the word too, and the word has only one split.
 }
 
 // So would another way to split a copy, with the count on its first name.
@@ -133,14 +129,9 @@ proof fn copy_splits_alone(known: Table, word: [Glyph], names: [Named], at: Size
     return
   }
 
-  prove other.size > 0
   prove other == [other[0]] + other[1..]
-  prove name.typed[1..] == other[0].typed + other[1..].flat_map(each => each.typed)
   size = other[0].size + 1
   first = Named { ..other[0], typed: proof_only(name.typed[..size]), size, count: name.count }
-  prove first.typed[1..] == other[0].typed
-  prove is_name(known, :product, first)
-  prove name.typed == first.typed + other[1..].flat_map(each => each.typed)
   name_splits_alone(known, word, names, at, [first] + other[1..])
 }
 
