@@ -14,9 +14,15 @@ fn second_readings(known: Table, tokens: [Token]) -> List<Written> {
 
   part_count = count_parts(layout_of(tokens))
   second = Written { parent, products: ambiguous_first(known, products), part_count }
+  if not words.any(word => may_have_counted_mark(word)) { return [second] }
   others = cut_all(known, words[1..], :last_copy)
   if others.size == products.size { return [second] }
   [second, Written { ..second, products: ambiguous_first(known, others) }]
+}
+
+// A quick test, which saves other entries from being cut twice.
+fn may_have_counted_mark(word: notation.Word) -> Bool {
+  not word.marks.is_empty() and splitting.may_have_count(word.glyphs)
 }
 
 fn cut_all(known: Table, words: [notation.Word], copies: Copies) -> List<List<Glyph>> {
@@ -47,6 +53,7 @@ fn is_chain_in_doubt(known: Table, tokens: [Token], first: [NamedSteps], chains:
   second = without_doubtful_marks(known, tokens, :every_copy)
   if second == tokens { return false }
   if casts_doubt_on_chains(known, second, first, chains) { return true }
+  if not tokens.any(token => token is :word(word) and may_have_counted_mark(word)) { return false }
   other = without_doubtful_marks(known, tokens, :last_copy)
   other != second and casts_doubt_on_chains(known, other, first, chains)
 }

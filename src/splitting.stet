@@ -31,6 +31,14 @@ fn count_before(glyphs: [Glyph]) -> Count? {
   Int(char) - Int('0')
 }
 
+pub fn may_have_count(word: [Glyph]) -> Bool {
+  for at in 0..word.size {
+    if count_before(word[at..]) is not none { return true }
+  }
+
+  false
+}
+
 pub fn without_count(typed: [Glyph], count: Count) -> [Glyph] {
   if count == 1 { typed } else { typed[1..] }
 }
@@ -296,9 +304,10 @@ fn names_with_count(known: Table, typed: [Glyph], count: Count) -> List<Named> {
 
   bare = without_count(typed, count)
   meanings = known.meanings(bare)
+  spec all = meanings
   var names = List<Named>()
-  for at, choices in meanings {
-    invariant names.map(name => name.choices) == meanings[..at]
+  for at, choices in take meanings {
+    invariant names.map(name => name.choices) == all[..at]
     invariant every name in names {
       name.typed == typed and name.count == count and is_name(known, :product, name)
     }
