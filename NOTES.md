@@ -7,7 +7,8 @@
   to read a count only in a word that has no other reading.
 - **Is a `+` beside a counted name doubtful?** The ticket doesn't say. `K+2pi` and `2pi+K` are reported
   if `K+pi pi` and `pi+ pi+K` would be. By rule 4, `2pi+K` is also reported if `2pi + K` leaves a doubt,
-  so a few entries, such as `X -> 2Delta++mu`, are unsettled though they'd be settled written out.
+  so a few entries are unsettled though they'd be settled written out. One is `X -> 2Delta++mu`, if X
+  has charge +3 and the table has Δ⁺ too.
 
 ## Rules that must always hold
 1. The order in which products are written never affects grouping, if they have spaces between them.
