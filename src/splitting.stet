@@ -303,6 +303,8 @@ fn names_with_count(known: Table, typed: [Glyph], count: Count) -> List<Named> {
   }
 
   bare = without_count(typed, count)
+  if bare.size > known.longest_form { return [] }
+
   meanings = known.meanings(bare)
   spec all = meanings
   var names = List<Named>()
