@@ -48,3 +48,50 @@ These follow the written rules, but each joins a group with exit code 0, where a
 
 Two gaps that the owner has accepted are as README.md says: the D of `B+ -> D K+` is D⁰, and a neutral
 pion named `pi^\circ` isn't a charge state of π, so a neutral parent's `2pi` is then π⁺ π⁻.
+
+## 2027-01-08, second review, at 25fa187
+The code is the same as above, so those bugs stand. Tried on the built program:
+- About 130 entries by hand, on bars, hyphens, text pasted from papers, and several doubtful marks at once.
+- A table of 204 real particles, written in three notations, with each name typed in ten. Then every
+  pair of those names run together, which is 416,160 entries. None joined a wrong group.
+- Each of Unicode's 144,761 characters other than LF, at six places in an entry. No line was lost, and
+  none caused a panic.
+- Links to the program and its files, pipes, a file replaced while it's read, closed streams, UTF-16, a
+  table with a byte-order mark or a repeated column, and stray Python settings and modules. All were
+  read rightly or reported.
+- Deeper chains. 20,000 steps take 1.5 s, and 200,000 were stopped after 200 s, but no paper has those.
+
+### Bugs, worst first
+Each input is one line, read with `--table examples/particles.csv`.
+
+1. **The bar of `bar{K}` can still go on the name before it, with no warning.**
+   - Input: `B^0 \to D^{0}bar{K}^{0}`, which is TeX that has lost a backslash.
+   - Right answer: unsettled, as it is with a space before `bar`. The braces show that the bar is the K's,
+     and NOTES.md says that a `bar` that runs on into a letter in this way is unsettled. Even if that
+     sentence is only about a bar after a space, rule 4 forbids the guess.
+   - What it did: it joined B⁰ → D̄⁰ K⁰, and exited with 0. The paper's decay is B⁰ → D⁰ K̄⁰.
+   - `B0 -> D0 bar{\rm K}0` and `B0 -> D0 bar{ K}0` join that wrong group even with the space.
+     `B0 -> bar{\rm K}0 D0` is unsettled, so the order of spaced products matters too, against rule 1.
+2. **A bar over two names goes on just the first, if the second has a bar of its own.** This is rare.
+   - Input: `\phi \to \overline{K^0\bar{K}^0}`
+   - Right answer: unsettled, with `a bar covers more than one letter`, as `\phi \to \overline{K^0K^0}` is.
+   - What it did: it joined φ → K̄⁰ K̄⁰, and exited with 0. The conjugate of K⁰ K̄⁰ is K̄⁰ K⁰.
+
+The first review's trouble with `{\rm …}` also shows inside a name. `\Upsilon(4{\rm S}) \to B^+ B^-` gets
+`a decay has one particle before its arrow`, though it's settled with `\mathrm{S}`.
+
+### For the owner to decide
+These follow the written rules, but each gives exit code 0, where a reviewer won't check it.
+- **Should each doubtful mark be tried alone?** `B0 -> Delta++ pbar K+pi pi-` is reported for its `K+pi`,
+  but `B0 -> Delta++pbar K+pi pi-` joins B⁰ → Δ⁺⁺ p̄ K⁺ π⁻ π⁻. Its second reading drops both marks, and
+  the sample table has no Δ⁺, so one mark hides the doubt about the other.
+- **Should an alias that falls apart be refused?** Add the row `ψ(2S),0,\psi(2{\rm S})`, and the space in
+  the braces makes two aliases. `B^+ \to \psi(2{\rm S}) K^+` then joins B⁺ → K⁺ ψ(2S) ψ(2S).
+- **Should a `±` beside a neutral particle that has an antiparticle be reported?** `B± -> Dbar0 pi±` joins
+  B⁻ → D̄⁰ π⁻, though the conjugate of its upper half is B⁻ → D⁰ π⁻.
+- **Should `−→` be an arrow?** That's how a long arrow is often pasted from a PDF. `B+−→J/ψK` is read as
+  B±, and also joins B⁻ → J/ψ K⁻. The well-spaced `B+ −→ J/ψ K+` is unsettled.
+- **Should a lone `plus` between names be doubtful?** `D0 -> K plus pi` joins D⁰ → K⁺ π⁻, and
+  `D0 -> pi plus K` joins D⁰ → K⁻ π⁺.
+- **Should a comment need a space after its `#`?** ROOT writes Greek letters with one, so the line
+  `#Lambda -> p #pi^{-}` is skipped without a word.
