@@ -827,3 +827,67 @@ test "what isn't a count is an unknown name" with scenarios {
 
   expect_run(count_rows, input, CommandResult { exit_code: 1, stdout })
 }
+
+const mixed_rows = "name,charge,aliases\nΥ(4S),0,\nψ(2S),0,\nJ/ψ,0,\nB⁺,1,\nB⁰,0,\nB̄⁰,0,\nB⁻,-1,\n"
+  + "D⁺,1,\nD⁰,0,\nD̄⁰,0,\nD⁻,-1,\np,1,\np̄,-1,\nφ,0,\nη′,0,\nK*⁺,1,\nK*⁰,0,\nK*⁻,-1,\n"
+  + "K⁺,1,\nK⁰,0,\nK̄⁰,0,\nK⁻,-1,\nK⁰_S,0,\nπ⁺,1,\nπ⁰,0,\nπ⁻,-1,\nγ,0,\n"
+
+test "the space after \\rm hides no count or doubtful +, and cuts no name in two" with scenarios {
+  input = """
+    B^0 \\to 3\{\\rm K}^0_S
+    B^0 \\to 3\\mathrm \{K}^0_S
+    \\Upsilon(4\{\\rm S}) \\to B^+ B^-
+    B^0 \\to J/\{\\rm  \\psi} \{\\rm K}^0_\{\\rm S}
+    \{\\rm D}^0 \\to \\pi+ \{\\rm K}
+    \{\\rm D}^0 \\to \\pi+\{\\rm K}
+    \{\\rm D}^0 \\to \{\\rm K}+\{\\rm \\pi}
+    D^0 \\to \\pi+\\rm K
+
+    """
+
+  stdout = """
+    B⁰ → K⁰_S K⁰_S K⁰_S  (2 entries)
+      stdin:1: B^0 \\to 3\{\\rm K}^0_S
+      stdin:2: B^0 \\to 3\\mathrm \{K}^0_S
+
+    Υ(4S) → B⁺ B⁻  (1 entry)
+      stdin:3: \\Upsilon(4\{\\rm S}) \\to B^+ B^-
+
+    B⁰ → J/ψ K⁰_S  (1 entry)
+      stdin:4: B^0 \\to J/\{\\rm  \\psi} \{\\rm K}^0_\{\\rm S}
+
+    D⁰ → K⁻ π⁺  (1 entry)
+      stdin:5: \{\\rm D}^0 \\to \\pi+ \{\\rm K}
+
+    Unsettled  (3 entries)
+      stdin:6: \{\\rm D}^0 \\to \\pi+\{\\rm K}
+        a + or - might not be a sign, so put a space beside it
+      stdin:7: \{\\rm D}^0 \\to \{\\rm K}+\{\\rm \\pi}
+        a + or - might not be a sign, so put a space beside it
+      stdin:8: D^0 \\to \\pi+\\rm K
+        a + or - might not be a sign, so put a space beside it
+
+    """
+
+  expect_run(mixed_rows, input, CommandResult { exit_code: 1, stdout })
+}
+
+test "an alias with \\rm in it is one alias" with scenarios {
+  rows = "name,charge,aliases\nB⁺,1,\nψ(2S),0,\\psi(2\{\\rm S}) psi'\nK⁺,1,\n"
+  input = """
+    B^+ \\to \\psi(2\{\\rm S}) K^+
+    B+ -> K+ psi(2S)
+    B+ -> psi' K+
+
+    """
+
+  stdout = """
+    B⁺ → ψ(2S) K⁺  (3 entries)
+      stdin:1: B^+ \\to \\psi(2\{\\rm S}) K^+
+      stdin:2: B+ -> K+ psi(2S)
+      stdin:3: B+ -> psi' K+
+
+    """
+
+  expect_run(rows, input, CommandResult { stdout })
+}
