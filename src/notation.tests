@@ -186,3 +186,29 @@ test "brackets are part of a name in a script, or if there's one arrow" {
   expect read(`B→X(→a_{(}b^))`) == "B ARROW X OPEN ARROW a_(b^) CLOSE"
   expect read(`X\left(→a\right)+c`) == `X\left( ARROW a\right)^+c`
 }
+
+// Something of each kind that a space could cut off from its neighbor.
+const scraps =
+  `K|pi|\psi|3|0|⁰|ₛ|+|-|±|*|^|_|{|}|$|(|)|,| |\,|->|-->|bar|star|anti-|\bar|\rm`.split('|').list()
+
+type Scraps = List<u8> where it.size <= 4
+
+fn text_of(picks: [u8]) -> Text { picks.map(pick => scraps[Int(pick) % scraps.size]).join("") }
+
+fn outcome(text: Str) -> (List<Token>, BadMarkup?) {
+  (tokens(text), none) catch problem { return ([], problem) }
+}
+
+test "a font changes nothing, wherever it is and however it's asked for" (
+  drawn: List<(Scraps, Scraps, Scraps)>,
+) {
+  for (before, inside, after) in drawn {
+    name = text_of(inside).trim_start()
+    expected = outcome("{text_of(before)}\{{name}}{text_of(after)}")
+    for gap in ["", " ", "  ", "\t", "\u{a0}", "\u{200b} "] {
+      for font in ["\{\\rm{gap}", "\{\\mathrm{gap}", "\\rm{gap}\{", "\\mathrm{gap}\{"] {
+        expect outcome("{text_of(before)}{font}{name}}{text_of(after)}") == expected
+      }
+    }
+  }
+}
