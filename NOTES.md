@@ -27,6 +27,7 @@
 10. `--first-step` never changes which entries are unsettled, or why.
 11. No entry is listed twice in a group.
 12. A settled entry with counts joins just the groups that it would join written out.
+13. A name gets the same answer in `{\rm …}` as in `\mathrm{…}`.
 
 ## Other rules
 - A `±` entry is unsettled as a whole if only one half balances. A sign in parentheses, as in `B⁰⁽⁺⁾`,
@@ -52,6 +53,8 @@
 - A name that has no sign in the table may be typed with the right one, as in `p⁺` or `Z⁰`.
 - A bar may end a neutral name, as in `D0bar`, but not a charged one, where its meaning is unclear.
   Likewise its braces may cover a 0, but no other sign: `\overline{\Sigma^+}` is unsettled.
+- Spaces directly after `\rm` or `\mathrm` count for nothing, in entries and in the table. A `\,`
+  there is still a space.
 - Without braces, `^` and `_` cover one symbol, which may be spelled out, as `mu`, `star` and `+-` are.
 - A hyphen or an en dash before `star`, `prime`, `bar`, `plus`, `minus` or `zero` only joins it to its
   name, as in `K-star` and `Sigma-bar`. A true minus (U+2212), or any dash in a superscript, is a sign.

@@ -169,12 +169,20 @@ fn begins_with_letter(text: Str) -> Bool {
   false
 }
 
-fn with_usual_chars(text: Str) -> Text {
-  var usual = ""
+// Drops what counts for nothing: invisible characters and, as in TeX, the spaces after a font.
+fn without_ignored(text: Str) -> Text {
+  var kept = ""
   for char in text.chars {
-    if not is_invisible(char) { usual.push_char(usual_char(char)) }
+    is_space_after_font = char.is_space() and (kept.ends_with(`\rm`) or kept.ends_with(`\mathrm`))
+    if not is_invisible(char) and not is_space_after_font { kept.push_char(char) }
   }
 
+  kept
+}
+
+fn with_usual_chars(text: Str) -> Text {
+  var usual = ""
+  for char in text.chars { usual.push_char(usual_char(char)) }
   usual
 }
 
@@ -183,7 +191,7 @@ const arrow_spellings: List<Text> =
 
 // The text has to be normalized. Unlike in an entry, the "->" of "Avanti->" counts.
 pub fn has_arrow(text: Str) -> Bool {
-  usual = with_usual_chars(text)
+  usual = with_usual_chars(without_ignored(text))
   arrow_spellings.any(typed => usual.contains(typed))
 }
 
@@ -211,8 +219,9 @@ pub data Standard { text: Text = "", marks: Map<Size, Mark> = Map() }
 
 // The text has to be normalized, and all at one level.
 pub fn Standard.of(text: Str) -> Standard {
-  typed = text.chars.filter(char => not is_invisible(char))
-  usual = with_usual_chars(text)
+  kept = without_ignored(text)
+  typed = kept.char_list()
+  usual = with_usual_chars(kept)
   var standard = Standard {}, rest = usual[..], chars_read = 0
   while rest.decode_char(0) is some((char, size)) {
     var spelled = rest[..size]

@@ -39,7 +39,7 @@ test standardized {
   `-+ -/+ \mp`                          => "∓ ∓ ∓"
   "+− +/− −+ −/+ −> +−> −−> anti−"      => "± ± ∓ ∓ → +→→ ‾"
   `\varphi\ell`                         => "φl"
-  `$\mathrm K\!\rm S\,L$`               => " K S L"
+  `$\mathrm K\!\rm S\,L$`               => "KS L"
   "K\u{ad}\u{200b}\u{2060}\u{feff}plus" => "K+"
 }
 
