@@ -891,3 +891,57 @@ test "an alias with \\rm in it is one alias" with scenarios {
 
   expect_run(rows, input, CommandResult { stdout })
 }
+
+test "a later decay isn't tied to one product if an open name could be the one that decays"
+    with scenarios {
+  input = """
+    B- -> D- Dbar, D- -> K+ pi- pi-
+    B- -> D Dbar0, D- -> K+ pi- pi-
+    B- -> D(-> K+ pi- pi-) Dbar
+    B- -> D Dbar, D- -> K+ pi- pi-
+    B- -> Dbar D, D- -> K+ pi- pi-
+    B0 -> D Dbar K+, D- -> K+ pi- pi-
+    B- -> D0 Dbar, D- -> K+ pi- pi-
+
+    """
+
+  stdout = """
+    B⁻ → D̄⁰ D⁻(→ K⁺ π⁻ π⁻)  (3 entries)
+      stdin:1: B- -> D- Dbar, D- -> K+ pi- pi-
+      stdin:2: B- -> D Dbar0, D- -> K+ pi- pi-
+      stdin:3: B- -> D(-> K+ pi- pi-) Dbar
+
+    Unsettled  (4 entries)
+      stdin:4: B- -> D Dbar, D- -> K+ pi- pi-
+        the missing signs could give B⁻ → D⁰ D⁻(→ K⁺ π⁻ π⁻) or B⁻ → D̄⁰ D⁻(→ K⁺ π⁻ π⁻)
+      stdin:5: B- -> Dbar D, D- -> K+ pi- pi-
+        the missing signs could give B⁻ → D⁰ D⁻(→ K⁺ π⁻ π⁻) or B⁻ → D̄⁰ D⁻(→ K⁺ π⁻ π⁻)
+      stdin:6: B0 -> D Dbar K+, D- -> K+ pi- pi-
+        the missing signs could give B⁰ → D⁰ D⁻(→ K⁺ π⁻ π⁻) K⁺ or B⁰ → D̄⁰ D⁻(→ K⁺ π⁻ π⁻) K⁺
+      stdin:7: B- -> D0 Dbar, D- -> K+ pi- pi-
+        a later decay doesn't fit just one product, so use brackets or separate lines
+
+    """
+
+  expect_run(mixed_rows, input, CommandResult { exit_code: 1, stdout })
+}
+
+test "--first-step doesn't pool such a chain either" with scenarios {
+  input = """
+    J/psi -> K Kbar0 pi+, K- -> pi- pi0
+    J/psi -> K Kbar pi+, K- -> pi- pi0
+
+    """
+
+  stdout = """
+    J/ψ → K̄⁰ K⁻ π⁺  (1 entry)
+      stdin:1: J/psi -> K Kbar0 pi+, K- -> pi- pi0
+
+    Unsettled  (1 entry)
+      stdin:2: J/psi -> K Kbar pi+, K- -> pi- pi0
+        the missing signs could give J/ψ → K⁰ K⁻(→ π⁰ π⁻) π⁺ or J/ψ → K̄⁰ K⁻(→ π⁰ π⁻) π⁺
+
+    """
+
+  expect_run(mixed_rows, input, CommandResult { exit_code: 1, stdout }, "--first-step")
+}
