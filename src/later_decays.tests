@@ -1,0 +1,191 @@
+import random
+import ./chain { Chain }
+import ./entry
+import ./particles { Table }
+import ./table_file
+
+const rows = "name,charge\nZ,0\nX,0\nY,0\nD⁺,1\nD⁰,0\nD̄⁰,0\nD⁻,-1\nK⁺,1\nK⁰,0\nK̄⁰,0\nK⁻,-1\n"
+  + "π⁺,1\nπ⁻,-1\nγ,0\n"
+
+// The rows that each name stands for, and the one that a paper may also mean by it.
+table Name   | text: Str | rows: Str  | also: Str {
+  z          | "Z"       | "Z"        | ""
+  x          | "X"       | "X"        | ""
+  y          | "Y"       | "Y"        | ""
+  unsigned_d | "D"       | "D⁺ D⁰ D⁻" | ""
+  negative_d | "D-"      | "D⁻"       | ""
+  open_d     | "Dbar"    | "D̄⁰"       | "D⁻"
+  unsigned_k | "K"       | "K⁺ K⁰ K⁻" | ""
+  negative_k | "K-"      | "K⁻"       | ""
+  open_k     | "Kbar"    | "K̄⁰"       | "K⁻"
+  plus       | "pi+"     | "π⁺"       | ""
+  minus      | "pi-"     | "π⁻"       | ""
+  photon     | "gamma"   | "γ"        | ""
+}
+
+type Reading = plain | as_papers_mean
+
+fn Name.read(self, reading: Reading) -> List<Text> {
+  "{@rows} {if reading == :plain { "" } else { @also }}".words().map(row => "{row}")
+}
+
+fn charge_of(row: Str) -> Int { row.count("⁺") - row.count("⁻") }
+
+// Each but the first of a line's steps is typed as a later decay.
+data Typed { parent: Name, products: List<Name> }
+
+fn line_of(steps: [Typed]) -> Text {
+  steps
+    .map(step => "{step.parent.text} -> {step.products.map(name => "{name.text}").join(" ")}")
+    .join("; ")
+}
+
+fn sharing_a_row(steps: [Typed], parent: Name, reading: Reading) -> List<Place> {
+  var places = List<Place>()
+  for step, typed in steps {
+    for product, name in typed.products {
+      if name.read(reading).any(row => parent.read(reading).has(row)) {
+        places.push(Place { step, product })
+      }
+    }
+  }
+
+  places
+}
+
+// Tries every earlier product for each later decay, and every combination of rows.
+fn every_chain(steps: [Typed], reading: Reading) -> Set<Text> {
+  var ways: List<List<Place>> = [[]]
+  for at in 1..steps.size {
+    places = sharing_a_row(steps[..at], steps[at].parent, reading)
+    ways =
+      ways.flat_map(way => places.filter(place => not way.has(place)).map(place => way + [place]))
+  }
+
+  Set.of(ways.flat_map(way => chains_from(steps, way, 0, "Z", reading)))
+}
+
+// Step n + 1 is the decay of the product at `way[n]`.
+fn chains_from(steps: [Typed], way: [Place], at: Size, row: Str, reading: Reading) -> List<Text> {
+  if not steps[at].parent.read(reading).has(row) { return [] }
+  var picks: List<(Int, List<Text>)> = [(0, [])]
+  for product, name in steps[at].products {
+    later = way.find(Place { step: at, product })
+    var options = List<(Int, Text)>()
+    for each in name.read(reading) {
+      texts: List<Text> = match later {
+        some(n) => chains_from(steps, way, n + 1, each, reading)
+        none => ["{each}()"]
+      }
+
+      options.append(texts.map(text => (charge_of(each), text)))
+    }
+
+    picks = picks.flat_map(pick => options.map(option => (pick.0 + option.0, pick.1 + [option.1])))
+  }
+
+  picks.filter(pick => pick.0 == charge_of(row)).map(pick => "{row}({pick.1.sorted().join("")})")
+}
+
+fn spelled(known: Table, whole: Chain) -> Text {
+  "{known.name(whole.particle)}({whole.products.map(each => spelled(known, each)).sorted().join("")})"
+}
+
+fn expect_as_papers_mean(known: Table, steps: [Typed]) {
+  fitting = steps[1..].map(step => sharing_a_row(steps, step.parent, :plain))
+  plain = every_chain(steps, :plain)
+  line = line_of(steps)
+  if fitting.any(places => places.size != 1)
+      or Set.of(fitting).size < fitting.size
+      or any at in 0..fitting.size { fitting[at][0].step > at } {
+    expect entry.settle(known, line) fails :later_decay_misfits
+    return
+  }
+
+  if plain.is_empty() {
+    expect entry.settle(known, line) fails :unbalanced(_, _) | :steps_disagree
+    return
+  }
+
+  meant = every_chain(steps, :as_papers_mean)
+  found = entry.settle(known, line) catch problem {
+    :ambiguous_signs(first, second) = problem else panic("{line} balances")
+    shown = Set.of([spelled(known, first), spelled(known, second)])
+    expect chain.compare(first, second) < 0 and meant.has_all(shown) and plain.has_any(shown)
+    return
+  }
+
+  expect (line, found.map(each => spelled(known, each))) == (line, meant.keys())
+}
+
+// Two or more products that have this charge between them.
+fn with_charge(charge: Int) -> List<Name> {
+  List.filled(charge.abs(), if charge > 0 { Name.plus } else { Name.minus }) + [:photon, :photon]
+}
+
+// Drawn lines would seldom balance, so this starts from rows that do.
+fn draw_steps(edit rng: random.Rng) -> List<Typed> {
+  var unused: List<Name> = [:x, :y, :unsigned_d, :open_d, :unsigned_k, :open_k]
+  unused.append([Name.negative_d, :open_d, :negative_k, :open_k].filter(_ => rng.below(4) == 0))
+  rng.shuffle(edit unused)
+  var steps = List<Typed>(), decaying: List<(Name, Text)> = [(:z, "Z")]
+  while not decaying.is_empty() {
+    (parent, parent_row) = decaying.remove(rng.below(decaying.size))
+    products = unused.split_off(max(unused.size - rng.below(5), 0))
+    var charge = charge_of(parent_row)
+    for name in products {
+      row = rng.choice(name.read(:plain)) else panic("a name has a row")
+      charge -= charge_of(row)
+      if rng.below(2) == 0 { continue }
+      typed = rng.choice(Name.all.filter(each => each.read(:plain).has(row)))
+        else panic("a row has a name")
+      decaying.push((typed, row))
+    }
+
+    steps.push(Typed { parent, products: products + with_charge(charge) })
+  }
+
+  steps
+}
+
+test "a chain is settled just when a paper could mean only one, whichever products decay" (
+  seed: u64,
+) {
+  known = table_file.read(rows)
+  var rng = random.new(seed)
+  for _ in 0..50 {
+    steps = draw_steps(edit rng)
+    expect_as_papers_mean(known, steps)
+    expect_as_papers_mean(known, steps.map(step => Typed {
+      ..step,
+      products: step.products.reversed(),
+    }))
+  }
+}
+
+// Drawn lines seldom need two later decays to move at once.
+test "that holds for any two later decays, whose products are in either of two steps" {
+  known = table_file.read(rows)
+  d = each(Name.unsigned_d, :negative_d, :open_d)
+  other = each(Name.unsigned_k, :negative_k, :open_k, :open_d)
+  var splits: List<(List<Name>, List<Name>)> = [([], [])]
+  for name in [Name.unsigned_d, :open_d, :unsigned_k, :open_k] {
+    splits = splits.flat_map(((x, y)) => [(x + [name], y), (x, y + [name])])
+  }
+
+  for (in_x, in_y) in splits {
+    for (x_pions, y_pions) in [(0, 0), (0, 1), (1, 0), (1, 1), (2, 0), (0, 2)] {
+      for other_charge in [-1, 0] {
+        steps = [
+          Typed { parent: :z, products: [:x, :y] },
+          Typed { parent: :x, products: in_x + with_charge(x_pions) },
+          Typed { parent: :y, products: in_y + with_charge(y_pions) },
+          Typed { parent: d, products: with_charge(-1) },
+          Typed { parent: other, products: with_charge(other_charge) },
+        ]
+
+        expect_as_papers_mean(known, steps)
+      }
+    }
+  }
+}
