@@ -73,13 +73,15 @@
 - A later decay's own products count among those that its parent may fit, so `…, K -> K gamma` is
   unsettled. Each half of a `±` finds its own product.
 - If a later decay fits one product, but several in a second reading, the entry is reported when a
-  different chain then balances, with the later decays where they were or with one moved. So
+  different chain then balances, with each later decay on any earlier product that it fits. So
   `Z -> tau+ tau-, tau-->pi nu` is reported, and `Z -> tau+ tau-, tau-->pi- nu` is settled.
-- An open name's negative row doesn't count in choosing a later decay's product. But
-  `B- -> Dbar0 D-, Dbar -> K pi-` is reported, since read as D⁻ its parent fits the other product, and
-  that chain balances too.
+- An open name's negative row doesn't count in choosing a later decay's product. But in looking for
+  another chain, each later decay may be about any earlier product that it then fits and that has no
+  other step. Any number of them may move at once.
 - A chain's reasons come in README.md's order, whichever half of a `±` has them. Of several chains
-  that balance, the first two are shown. An open name's two are in that order too.
+  that balance, the first two are shown. An open name's two are in that order too. One is the chain
+  that would be settled. The other moves no later decay if it can, or else just one whose parent is
+  open. Failing that, the later decays are placed in turn, each where it gives the first chain.
 - A line ends at LF or CR LF. One with any other line break in the middle (a lone CR, VT, FF, NEL,
   U+2028 or U+2029) is unsettled, even if it begins with `#`, since it may hold several entries.
 - A soft hyphen, a zero-width space, a word joiner or a byte-order mark is ignored wherever it is,

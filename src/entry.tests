@@ -70,6 +70,7 @@ table Word | spellings: Str               | rows: Str  | also: Str {
   open_k   | `K̄ Kbar anti-K \bar{K}`      | "K̄⁰"       | "K⁻"
   signed_k | `K̄⁰ Kbar0 K0bar \bar{K}^0`   | "K̄⁰"       | ""
   kaon     | "K kaon"                     | "K⁺ K⁰ K⁻" | ""
+  minus_k  | "K⁻ K-"                      | "K⁻"       | ""
   pion     | "π pi"                       | "π⁺ π⁰ π⁻" | ""
   plus     | "π⁺ pi+"                     | "π⁺"       | ""
   zero     | "π⁰ pi0"                     | "π⁰"       | ""
@@ -376,7 +377,24 @@ fn share_a_row(a: Word, b: Word, sign: Str) -> Bool {
   a.rows.replace("±", sign).words().any(row => b.rows.replace("±", sign).words().has(row))
 }
 
-test "a later decay that fits one product means what its brackets would" (
+fn may_be_minus_k(node: Node) -> Bool { node.typed.word is :open_k | :kaon | :minus_k }
+
+// Whether a chain balances if the step of `moved` belongs to another product, which is then a K⁻.
+fn balances_elsewhere(nodes: [Node], moved: Size) -> Bool {
+  if not may_be_minus_k(nodes[moved]) { return false }
+  for at, node in nodes {
+    if not may_be_minus_k(node) or not node.products.is_empty() { continue }
+    if nodes[moved].products.has(at) { continue }
+    var other = copy nodes
+    other[at] = Node { typed: Typed { word: :minus_k, style: 0 }, products: nodes[moved].products }
+    other[moved].products.clear()
+    if ["⁺", "⁻"].any(sign => not balanced_chains(other, 0, sign, true).is_empty()) { return true }
+  }
+
+  false
+}
+
+test "a later decay means what its brackets would, unless another product could have them" (
   drawn: List<(Typed, DrawnSteps)>,
 ) {
   known = sample()
@@ -392,10 +410,13 @@ test "a later decay that fits one product means what its brackets would" (
       candidates.count(node => share_a_row(node.typed.word, nodes[moved].typed.word, sign)) == 1
     })
 
-    if fits_one {
-      expect outcome(known, line) == outcome(known, line_of(nodes))
-    } else {
+    bracketed = outcome(known, line_of(nodes))
+    if not fits_one {
       expect settle(known, line) fails :later_decay_misfits
+    } else if bracketed is not none and balances_elsewhere(nodes, moved) {
+      expect settle(known, line) fails :ambiguous_signs(_, _)
+    } else {
+      expect outcome(known, line) == bracketed
     }
   }
 }

@@ -111,7 +111,8 @@ fn expect_as_papers_mean(known: Table, steps: [Typed]) {
   found = entry.settle(known, line) catch problem {
     :ambiguous_signs(first, second) = problem else panic("{line} balances")
     shown = Set.of([spelled(known, first), spelled(known, second)])
-    expect chain.compare(first, second) < 0 and meant.has_all(shown) and plain.has_any(shown)
+    expect shown.size == 2 and meant.has_all(shown) and plain.has_any(shown)
+    if steps.size > 1 { expect chain.compare(first, second) < 0 }
     return
   }
 

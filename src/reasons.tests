@@ -329,6 +329,37 @@ test "a later decay's open parent may be another product" {
     == "the missing signs could give B⁻ → D̄⁰ D⁻(→ K⁰ π⁻) or B⁻ → D̄⁰(→ K⁺ π⁻) D⁻"
 }
 
+test "an open product may be the one that decays, unless it has brackets or comes too late" {
+  expect reason("B- -> D Dbar, D -> K- pi0")
+    == "the missing signs could give B⁻ → D⁰ D⁻(→ K⁻ π⁰) or B⁻ → D̄⁰ D⁻(→ K⁻ π⁰)"
+  expect reason("B- -> D Dbar(-> K+ pi-), D- -> K- pi0") == "settled"
+  expect reason("Z -> D K, D- -> mu- pi0, K -> Dbar pi+") == "settled"
+  expect reason("Z -> D K, K -> Dbar pi+, D- -> mu- pi0")
+    == "the missing signs could give Z → D⁰ K⁰(→ D⁻(→ π⁰ μ⁻) π⁺) or Z → D⁻(→ π⁰ μ⁻) K⁺(→ D̄⁰ π⁺)"
+}
+
+test "another chain may only balance if two later decays move" {
+  expect reason("Z -> phi(-> D Kbar e+) eta(-> K Dbar e+), D- -> e- gamma, K- -> mu- gamma")
+    == "the missing signs could give Z → φ(→ D⁰ K⁻(→ μ⁻ γ) e⁺) η(→ D⁻(→ e⁻ γ) K⁰ e⁺)"
+      + " or Z → φ(→ D⁻(→ e⁻ γ) K̄⁰ e⁺) η(→ D̄⁰ K⁻(→ μ⁻ γ) e⁺)"
+  expect reason("Z -> phi(-> pi+gamma K e-) eta(-> K+gamma pi e-), pi0 -> 2gamma, K0 -> 2gamma")
+    == doubt
+}
+
+test "the other chain that's shown is the first, whatever the order of the products" {
+  first_step = each("Z -> D Dbar K Kbar 2e+", "Z -> 2e+ Kbar K Dbar D")
+  expect reason("{first_step}, D- -> e- gamma, K- -> mu- gamma")
+    == "the missing signs could give Z → D⁺ D⁻(→ e⁻ γ) K⁻ K⁻(→ μ⁻ γ) e⁺ e⁺"
+      + " or Z → D̄⁰ D⁻(→ e⁻ γ) K̄⁰ K⁻(→ μ⁻ γ) e⁺ e⁺"
+}
+
+test "a chain that moves no later decay is shown if there is one, in either half of a ±" {
+  expect reason("B- -> D Dbar pi, D- -> e- gamma")
+    == "the missing signs could give B⁻ → D̄⁰ D⁻(→ e⁻ γ) π⁰ or B⁻ → D⁻ D⁻(→ e⁻ γ) π⁺"
+  expect reason("B± -> D Dbar e+ pi, D- -> e- gamma")
+    == "the missing signs could give B⁻ → D̄⁰ D⁻(→ e⁻ γ) π⁻ e⁺ or B⁻ → D⁻ D⁻(→ e⁻ γ) π⁰ e⁺"
+}
+
 test "a doubtful mark is judged on the whole chain" {
   expect chain_answer("D0 -> K+pi(-> mu- nu)") == "D⁰ → K⁺ π⁻(→ μ⁻ ν)"
   expect chain_answer("D0 -> K- pi(-> mu+nu)") == "D⁰ → K⁻ π⁺(→ μ⁺ ν)"

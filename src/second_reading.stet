@@ -49,13 +49,13 @@ fn Written.casts_doubt(self, known: Table, decays: [Decay]) -> Bool {
   Set.of(others) != Set.of(decays)
 }
 
-fn is_chain_in_doubt(known: Table, tokens: [Token], first: [NamedSteps], chains: [Chain]) -> Bool {
+fn is_chain_in_doubt(known: Table, tokens: [Token], chains: [Chain]) -> Bool {
   second = without_doubtful_marks(known, tokens, :every_copy)
   if second == tokens { return false }
-  if casts_doubt_on_chains(known, second, first, chains) { return true }
+  if casts_doubt_on_chains(known, second, chains) { return true }
   if not tokens.any(token => token is :word(word) and may_have_counted_mark(word)) { return false }
   other = without_doubtful_marks(known, tokens, :last_copy)
-  other != second and casts_doubt_on_chains(known, other, first, chains)
+  other != second and casts_doubt_on_chains(known, other, chains)
 }
 
 // The role of any word at each position in a chain.
@@ -97,21 +97,16 @@ fn without_doubtful_marks(known: Table, tokens: [Token], copies: Copies) -> List
 }
 
 // Whether a chain's second reading leaves the chains of the first in doubt.
-fn casts_doubt_on_chains(
-  known: Table,
-  second: [Token],
-  first: [NamedSteps],
-  chains: [Chain],
-) -> Bool {
+fn casts_doubt_on_chains(known: Table, second: [Token], chains: [Chain]) -> Bool {
   halves = look_up_steps(known, second) catch _ { return has_ambiguous_word(known, second) }
 
   others = resolve_steps(halves) catch problem {
     if problem is not :later_decay_misfits { return problem is :ambiguous_signs(_, _) }
 
     // A name that has lost its sign may fit more than it did. That mustn't hide another chain.
-    possible =
-      first.flat_map(linked => halves.flat_map(named => named.possible_chains(linked.links())))
-    return possible.any(other => not chains.has(other))
+    return halves.any(
+      named => later_decays.other_chain(named.widened(), named.brackets, chains) is not none
+    )
   }
 
   Set.of(others) != Set.of(chains)

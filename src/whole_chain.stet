@@ -13,9 +13,8 @@ fn settle_chain(known: Table, tokens: [Token]) -> List<Chain> {
       and if succeeds { resolve_steps(first) == result }
   }
 
-  halves = look_up_steps(known, tokens)
-  chains = resolve_steps(halves)
-  if is_chain_in_doubt(known, tokens, halves, chains) { fail Problem.doubtful_mark }
+  chains = resolve_steps(look_up_steps(known, tokens))
+  if is_chain_in_doubt(known, tokens, chains) { fail Problem.doubtful_mark }
   chains
 }
 
@@ -38,9 +37,11 @@ fn resolve_steps(halves: [NamedSteps]) -> List<Chain> {
 
   var chains = found.map(each => each[0])
   for at, named in halves {
-    rival = named.rival_of(chains[at]) else continue
-    both = chain.in_order([chains[at], rival])
-    fail Problem.ambiguous_signs(both[0], both[1])
+    if named.near_rival_of(chains[at]) is some(rival) { fail could_give_either(chains[at], rival) }
+  }
+
+  for at, named in halves {
+    if named.any_rival_of(chains[at]) is some(rival) { fail could_give_either(chains[at], rival) }
   }
 
   prove every at in 0..halves.size { halves[at].means(chains[at]) }
@@ -48,25 +49,36 @@ fn resolve_steps(halves: [NamedSteps]) -> List<Chain> {
   chains
 }
 
-// Returns another chain that balances if open names are read as their negative rows.
-fn NamedSteps.rival_of(self, settled: Chain) -> Chain? {
+fn could_give_either(settled: Chain, rival: Chain) -> Problem {
+  both = chain.in_order([settled, rival])
+  :ambiguous_signs(both[0], both[1])
+}
+
+// A rival is another chain that balances if open names are read as their negative rows. A near one
+// is the kind to show, if there is one: it moves no later decay, or just one whose parent is open.
+fn NamedSteps.near_rival_of(self, settled: Chain) -> Chain? {
   claim if succeeds and result is none and @widened() != @plain() {
     @links() returns links and gives_only(@widened(), links, settled)
   }
 
-  if @widened() == @plain() { return none }
-  @possible_chains(@links()).first_where(other => other != settled)
-}
-
-// Chains that a paper could mean, and at least two if there are that many. Read as its negative
-// row, a later decay's parent may be another product than the one that it's linked to.
-fn NamedSteps.possible_chains(self, links: Links) -> List<Chain> {
+  widened = @widened()
+  if widened == @plain() { return none }
+  links = @links()
   with_open_parents =
     @steps.map(step => outline.Step { ..step.plain(), parent: step.parent.widened() })
-  widened = @widened()
-  ([links] + later_decays.moves(with_open_parents, @brackets, links)).flat_map(
-    each => outline.fill_signs(widened, each)
-  )
+  ([links] + later_decays.moves(with_open_parents, @brackets, links))
+    .flat_map(each => outline.fill_signs(widened, each))
+    .first_where(other => other != settled)
+}
+
+// Read as its negative row, an open product may also be the one that a later decay is about.
+fn NamedSteps.any_rival_of(self, settled: Chain) -> Chain? {
+  names = @steps.flat_map(step => [step.parent] + step.products)
+  negatives = Set.of(names.flat_map(name => name.negatives))
+
+  // A step can only move if its parent may be such a row.
+  if not @steps.any(step => step.parent.widened().any(row => negatives.has(row))) { return none }
+  later_decays.other_chain(@widened(), @brackets, [settled])
 }
 
 fn NamedSteps.links(self) -> Links {

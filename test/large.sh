@@ -116,3 +116,39 @@ awk 'BEGIN {
 }' > counted_marks
 "$PROGRAM" --table more.csv counted_marks > out
 grep -q '(1 entry)$' out
+
+# Thirty later decays, each of which could be an open name's. No such chain balances in the first
+# entry, and very many do in the second.
+awk 'BEGIN {
+  for (i = 0; i < 30; i++) printf "A(%d)⁺,1\nA(%d)⁰,0\nĀ(%d)⁰,0\nA(%d)⁻,-1\n", i, i, i, i
+}' | cat more.csv - > open.csv
+awk 'BEGIN {
+  for (line = 0; line < 2; line++) {
+    printf "X(0)0 ->"; for (i = 0; i < 30; i++) printf " A(%d)%s Abar(%d) pi+", i, line ? "" : "-", i
+    for (i = 0; i < 30; i++) printf ", A(%d)- -> pi- γ", i
+    print ""
+  }
+}' > later
+code=0
+timeout 30 "$PROGRAM" --table open.csv later > out || code=$?
+test "$code" = 1
+grep -q '^X(0)⁰ → .*(1 entry)$' out
+test "$(grep -c 'the missing signs could give' out)" = 1
+
+# Twenty later decays that seem free to move, until the last ten are found not to be.
+awk 'BEGIN {
+  printf "X(0)0 -> X(1)0(->"; for (i = 0; i < 20; i++) printf " A(%d) pi+", i
+  printf ") X(2)0(->"; for (i = 0; i < 30; i++) printf (i < 20 ? " Abar(%d)" : " A(%d) pi+"), i
+  printf ") X(3)0(->"; for (i = 20; i < 30; i++) printf " Abar(%d)", i
+  printf ")"; for (i = 0; i < 30; i++) printf ", A(%d)- -> pi- γ", i
+  print ""
+}' > held
+timeout 30 "$PROGRAM" --table open.csv held > out
+grep -q '(1 entry)$' out
+
+# One later decay, and 500 open names that it could be about.
+awk 'BEGIN {
+  printf "X(0)0 -> K- pi+"; for (i = 0; i < 500; i++) printf " Kbar"; print ", K- -> pi- γ"
+}' > alike
+timeout 30 "$PROGRAM" --table more.csv alike > out
+grep -q '(1 entry)$' out
