@@ -945,3 +945,45 @@ test "--first-step doesn't pool such a chain either" with scenarios {
 
   expect_run(mixed_rows, input, CommandResult { exit_code: 1, stdout }, "--first-step")
 }
+
+test "the hyphen of K-star isn't a minus, though a name follows" with scenarios {
+  input = """
+    B0 -> K-stargamma
+    B+ -> K-starplus gamma
+    B+ -> eta–primeK+
+    J/psi -> p-barp
+    D0 -> K-minuspi-plus
+    B0 -> K−starpi
+    B0 -> K^-starpi
+    B0 -> K-starpi
+
+    """
+
+  stdout = """
+    B⁰ → K*⁰ γ  (1 entry)
+      stdin:1: B0 -> K-stargamma
+
+    B⁺ → K*⁺ γ  (1 entry)
+      stdin:2: B+ -> K-starplus gamma
+
+    B⁺ → η′ K⁺  (1 entry)
+      stdin:3: B+ -> eta–primeK+
+
+    J/ψ → p p̄  (1 entry)
+      stdin:4: J/psi -> p-barp
+
+    D⁰ → K⁻ π⁺  (1 entry)
+      stdin:5: D0 -> K-minuspi-plus
+
+    B⁰ → K*⁻ π⁺  (2 entries)
+      stdin:6: B0 -> K−starpi
+      stdin:7: B0 -> K^-starpi
+
+    Unsettled  (1 entry)
+      stdin:8: B0 -> K-starpi
+        the missing signs could give B⁰ → K*⁺ π⁻ or B⁰ → K*⁰ π⁰
+
+    """
+
+  expect_run(mixed_rows, input, CommandResult { exit_code: 1, stdout })
+}
