@@ -212,3 +212,13 @@ test "a font changes nothing, wherever it is and however it's asked for" (
     }
   }
 }
+
+test "what follows a suffix never decides if the dash before it is a sign" (drawn: List<Scraps>) {
+  for after in drawn {
+    for (spelled, _) in suffixes {
+      rest = spelled + text_of(after)
+      for hyphen in "- –".words() { expect outcome("X{hyphen}{rest}") == outcome("X{rest}") }
+      for sign in "− ⁻ ^- ^–".words() { expect outcome("X{sign}{rest}") == outcome("X⁻{rest}") }
+    }
+  }
+}
