@@ -57,7 +57,8 @@
   there is still a space.
 - Without braces, `^` and `_` cover one symbol, which may be spelled out, as `mu`, `star` and `+-` are.
 - A hyphen or an en dash before `star`, `prime`, `bar`, `plus`, `minus` or `zero` only joins it to its
-  name, as in `K-star` and `Sigma-bar`. A true minus (U+2212), or any dash in a superscript, is a sign.
+  name, whatever follows, as in `K-starpi` and `p-barp`. A true minus (U+2212), any dash in a
+  superscript, and the dash of `+-` are signs.
 - Those words also join the name before them across one space, unless they run on into an ASCII
   letter. A `bar` that runs on into any other letter, as in `D0 bar{K}0`, is unsettled too.
 - Each step has one parent and at least two products. Collisions and `+ c.c.` are unsettled.

@@ -92,7 +92,7 @@ fn all_spellings() -> List<Spelling> {
   for (word, symbol) in suffixes {
     spellings.push(Spelling { typed: word, symbol })
     spellings.push(Spelling { typed: " {word}", symbol, must_end_word: true })
-    spellings.push(Spelling { typed: "-{word}", symbol: "{hyphen}{symbol}", must_end_word: true })
+    spellings.push(Spelling { typed: "-{word}", symbol: "{hyphen}{symbol}" })
   }
 
   greek = greek_spellings()
