@@ -987,3 +987,46 @@ test "the hyphen of K-star isn't a minus, though a name follows" with scenarios 
 
   expect_run(mixed_rows, input, CommandResult { exit_code: 1, stdout })
 }
+
+test "a bar that has lost its backslash isn't put on the name before it" with scenarios {
+  input = """
+    B^0 \\to D^\{0}\\bar\{K}^\{0}
+    B0 -> D0 Kbar\{}^0
+    B0 -> D0bar K0
+    B0 -> D0barK0
+    B^0 \\to D^\{0}bar\{K}^\{0}
+    B0 -> D0 bar\{ K}0
+    B0 -> D0 bar\{\\rm K}0
+    B0 -> bar\{\\rm K}0 D0
+    B0 -> D0-bar\{K}0
+    B0 -> D0bar\\mathrm\{K}0
+
+    """
+
+  stdout = """
+    B⁰ → D⁰ K̄⁰  (2 entries)
+      stdin:1: B^0 \\to D^\{0}\\bar\{K}^\{0}
+      stdin:2: B0 -> D0 Kbar\{}^0
+
+    B⁰ → D̄⁰ K⁰  (2 entries)
+      stdin:3: B0 -> D0bar K0
+      stdin:4: B0 -> D0barK0
+
+    Unsettled  (6 entries)
+      stdin:5: B^0 \\to D^\{0}bar\{K}^\{0}
+        a bar before braces may have lost its backslash
+      stdin:6: B0 -> D0 bar\{ K}0
+        a bar before braces may have lost its backslash
+      stdin:7: B0 -> D0 bar\{\\rm K}0
+        a bar before braces may have lost its backslash
+      stdin:8: B0 -> bar\{\\rm K}0 D0
+        a bar before braces may have lost its backslash
+      stdin:9: B0 -> D0-bar\{K}0
+        a bar before braces may have lost its backslash
+      stdin:10: B0 -> D0bar\\mathrm\{K}0
+        a bar before braces may have lost its backslash
+
+    """
+
+  expect_run(mixed_rows, input, CommandResult { exit_code: 1, stdout })
+}
