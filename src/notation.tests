@@ -222,3 +222,26 @@ test "what follows a suffix never decides if the dash before it is a sign" (draw
     }
   }
 }
+
+const lost = "a bar before braces may have lost its backslash"
+
+test "a bar that loses its backslash before braces is refused, wherever it is" (
+  drawn: List<(Scraps, Scraps)>,
+) {
+  opening = each(`{`, `{ `, `{\,`, `{{} `, `{$`, `{\rm `, `\mathrm{`, `\mathrm { `, `\!{`)
+  for (before, after) in drawn {
+    for letter in `K π pi \Sigma \ell 𝐾 {K} \bar{K}`.words() {
+      rest = "bar{opening}{letter}}{text_of(after)}"
+      problem = outcome(text_of(before) + rest).1
+      expect problem is not none
+      if outcome(text_of(before)).1 is none { expect problem.map(each => "{each.message}") == lost }
+    }
+  }
+}
+
+test "a bar is still a suffix if a space comes first, or if its braces begin with no letter" {
+  name = each("Xbar", "X bar", "X-bar")
+  for rest in ` {K}|\,{K}| \mathrm{K}|{}K|{ }K|{}{K}|{0}|{^0}|{_e}|{ₑ}|{star}|{\prime}`.split('|') {
+    expect read(name + rest) == read("X̄{rest}")
+  }
+}
