@@ -60,7 +60,10 @@
   name, whatever follows, as in `K-starpi` and `p-barp`. A true minus (U+2212), any dash in a
   superscript, and the dash of `+-` are signs.
 - Those words also join the name before them across one space, unless they run on into an ASCII
-  letter. A `bar` that runs on into any other letter, as in `D0 bar{K}0`, is unsettled too.
+  letter. A `bar` that runs on into any other letter, as in `D0 bar\Sigma`, is unsettled too.
+- A `bar` with no backslash is a problem with the markup, even in the table, if braces that begin with
+  a letter come directly after it. Fonts, `$` and `\!` count for nothing there, and inside the braces nor
+  do spaces, braces or a bar. It's still a suffix in `D0bar {K}0`, `Kbar{}^0` and `nubar{_e}`.
 - Each step has one parent and at least two products. Collisions and `+ c.c.` are unsettled.
 - A count is on the baseline, with no other baseline digit after it. So `2³He` has one, and `23He`
   doesn't. It may follow a name's own digit, as in `pi02pi0`.

@@ -226,7 +226,8 @@ test "a minus sign before a spelled-out star isn't dropped" {
 }
 
 test "a bar that touches the next name isn't put on the one before" {
-  expect decays(`B0 -> D0 bar{K}0`) fails :unknown_name(_)
+  expect decays(`B0 -> D0 bar{K}0`) fails :bad_markup(:lost_backslash)
+  expect decays(`B0 -> D0 bar\rm K0`) fails :unknown_name(_)
 }
 
 test "names that are run together may still spell a Greek letter, and are then reported" {

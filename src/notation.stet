@@ -36,6 +36,7 @@ pub table BadMarkup | message: Str {
   nested_script     | "a superscript or a subscript is inside another"
   wide_bar          | "a bar covers more than one letter"
   barred_sign       | "a bar covers a sign, which may or may not reverse the charge"
+  lost_backslash    | "a bar before braces may have lost its backslash"
 }
 
 pub fn tokens(text: Str) -> List<Token> {
@@ -165,6 +166,7 @@ fn Markup.add(edit self, glyph: Glyph) {
       if @is_next_barred { fail BadMarkup.dangling_mark }
       @is_next_barred = true
     }
+    symbols.stray_bar => fail BadMarkup.lost_backslash
     '{' => {
       @open_groups.push(Group { level: @level(), is_barred: @is_next_barred or @is_under_bar() })
       @next_level = none

@@ -108,9 +108,11 @@ test "a hyphen that's outside a superscript only joins a suffix to its name" {
 }
 
 test "a detached bar joins the name before it, unless it touches another name" {
-  for name in `K Sigma Σ 𝛴 \Sigma \ell {K} $K$ \mathrm{K}`.words() {
+  for name in `K|Sigma|Σ|𝛴|\Sigma|\ell|$K$|\rm K`.split('|') {
     expect read("X bar{name}").starts_with("X ")
   }
+
+  expect read(each(`X bar{K}`, `X bar\mathrm{K}`)) fails :lost_backslash
 
   for rest in `| K|,K|\,K|0|⁰|₀|ₛ|^0|{}^0|_s|+|*|(12)|$|->K|\to K`.split('|') {
     expect read("X bar{rest}") == read("X̄{rest}")
@@ -223,8 +225,6 @@ test "what follows a suffix never decides if the dash before it is a sign" (draw
   }
 }
 
-const lost = "a bar before braces may have lost its backslash"
-
 test "a bar that loses its backslash before braces is refused, wherever it is" (
   drawn: List<(Scraps, Scraps)>,
 ) {
@@ -234,7 +234,7 @@ test "a bar that loses its backslash before braces is refused, wherever it is" (
       rest = "bar{opening}{letter}}{text_of(after)}"
       problem = outcome(text_of(before) + rest).1
       expect problem is not none
-      if outcome(text_of(before)).1 is none { expect problem.map(each => "{each.message}") == lost }
+      if outcome(text_of(before)).1 is none { expect problem == BadMarkup.lost_backslash }
     }
   }
 }

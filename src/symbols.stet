@@ -9,6 +9,9 @@ pub const bar = '\u{304}'
 // Asks for a bar on what follows. Normalized text never has this character of its own.
 pub const bar_next = '‾'
 
+// Stands for the "bar" of "bar{K}", which may be either name's. Normalized text lacks this too.
+pub const stray_bar = '¯'
+
 // Stands for a "-" before a suffix. It joins the two in K-star, but it's a sign in K^-star.
 pub const hyphen = '\u{2010}'
 
@@ -153,20 +156,46 @@ fn spelling_at_start(text: Str) -> read Spelling? {
   spellings.first_where(spelling => spelling.begins(text))
 }
 
-// Looks past opening braces, and markup that stands for nothing.
-fn begins_with_letter(text: Str) -> Bool {
+// Looks past markup that stands for nothing. Also returns the text after that symbol.
+fn first_symbol(text: Str) -> (Char, Str)? {
   var rest = text
   while rest.decode_char(0) is some((char, size)) {
-    if spelling_at_start(rest) is some(spelling) {
-      if spelling.symbol.decode_char(0) is some((first, _)) { return unicode.is_letter(first) }
-      rest = rest[spelling.typed.size..]
-    } else {
-      if char != '{' { return unicode.is_letter(char) }
-      rest = rest[size..]
+    spelling = spelling_at_start(rest) else return (char, rest[size..])
+    rest = rest[spelling.typed.size..]
+    if spelling.symbol.decode_char(0) is some((first, _)) { return (first, rest) }
+  }
+
+  none
+}
+
+fn begins_with_letter(text: Str) -> Bool {
+  first_symbol(text) is some((char, _)) and unicode.is_letter(char)
+}
+
+// Inside the braces, spaces, more braces and a bar may come before the letter.
+fn begins_with_braced_letter(text: Str) -> Bool {
+  some(('{', inside)) = first_symbol(text) else return false
+  var rest = inside, depth = 1
+  while depth > 0 and first_symbol(rest) is some((char, after)) {
+    match char {
+      '{' => depth += 1
+      '}' => depth -= 1
+      else => if not char.is_space() and char != bar_next { return unicode.is_letter(char) }
     }
+
+    rest = after
   }
 
   false
+}
+
+// What a spelling stands for, given the text that follows it.
+fn Spelling.symbol_before(self, after: Str) -> Text {
+  if @typed is "bar" | " bar" | "-bar" and begins_with_braced_letter(after) { return "{stray_bar}" }
+
+  // The bar of "D bar\Sigma" isn't the D's, so the two stay apart.
+  if @typed == " bar" and begins_with_letter(after) { return " {bar}" }
+  @symbol
 }
 
 // Drops what counts for nothing: invisible characters and, as in TeX, the spaces after a font.
@@ -227,10 +256,7 @@ pub fn Standard.of(text: Str) -> Standard {
     var spelled = rest[..size]
     if spelling_at_start(rest) is some(spelling) {
       spelled = spelling.typed
-
-      // The bar of "D bar{K}" isn't the D's, so the two stay apart.
-      if spelled == " bar" and begins_with_letter(rest[spelled.size..]) { standard.text.add(" ") }
-      standard.text.add(spelling.symbol)
+      standard.text.add(spelling.symbol_before(rest[spelled.size..]))
     } else {
       standard.text.push_char(char)
     }
