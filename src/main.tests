@@ -1030,3 +1030,33 @@ test "a bar that has lost its backslash isn't put on the name before it" with sc
 
   expect_run(mixed_rows, input, CommandResult { exit_code: 1, stdout })
 }
+
+test "a bar over two names is refused, though the second has its own" with scenarios {
+  input = """
+    \\phi \\to K^0\\overline\{K^0}
+    \\phi \\to \\overline\{K^0}\\bar\{K}^0
+    \\phi \\to \\overline\{K^0\\bar\{K}^0}
+    \\phi \\to \\overline\{K^0 anti-K^0}
+    \\phi \\to \\overline\{K^0 Kbar^0}
+
+    """
+
+  stdout = """
+    φ → K⁰ K̄⁰  (1 entry)
+      stdin:1: \\phi \\to K^0\\overline\{K^0}
+
+    φ → K̄⁰ K̄⁰  (1 entry)
+      stdin:2: \\phi \\to \\overline\{K^0}\\bar\{K}^0
+
+    Unsettled  (3 entries)
+      stdin:3: \\phi \\to \\overline\{K^0\\bar\{K}^0}
+        a bar covers more than one letter
+      stdin:4: \\phi \\to \\overline\{K^0 anti-K^0}
+        a bar covers more than one letter
+      stdin:5: \\phi \\to \\overline\{K^0 Kbar^0}
+        a bar covers more than one letter
+
+    """
+
+  expect_run(mixed_rows, input, CommandResult { exit_code: 1, stdout })
+}
