@@ -245,3 +245,18 @@ test "a bar is still a suffix if a space comes first, or if its braces begin wit
     expect read(name + rest) == read("X̄{rest}")
   }
 }
+
+// In each, # is a letter.
+const second_names = "#|#\u{304}|" + `#bar|#-bar|\bar{#}|\bar #|\overline{#^0}|anti-#|{\bar{\rm #}}`
+
+test "a bar never covers a second name, however either is typed" {
+  (command, letter) = (each(`\bar`, `\overline`, "anti-"), each("K", `\pi`))
+  for first in `K K^0 {K}_S K_{\bar{c}} K*(892)`.words() {
+    expect read("{command}\{{first}}") succeeds
+    for gap in ["", " ", ",", " 2", "->"] {
+      for second in second_names.split('|') {
+        expect read("{command}\{{first}{gap}{second.replace("#", letter)}}") fails :wide_bar
+      }
+    }
+  }
+}
