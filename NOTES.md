@@ -53,6 +53,7 @@
 - A name that has no sign in the table may be typed with the right one, as in `p⁺` or `Z⁰`.
 - A bar may end a neutral name, as in `D0bar`, but not a charged one, where its meaning is unclear.
   Likewise its braces may cover a 0, but no other sign: `\overline{\Sigma^+}` is unsettled.
+- A bar's braces may not cover a second letter on the baseline, even one with a bar of its own.
 - Spaces directly after `\rm` or `\mathrm` count for nothing, in entries and in the table. A `\,`
   there is still a space.
 - Without braces, `^` and `_` cover one symbol, which may be spelled out, as `mu`, `star` and `+-` are.

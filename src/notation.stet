@@ -117,7 +117,8 @@ fn with_usual_level(glyph: Glyph) -> Glyph {
   if is_mark and glyph.level == :baseline { Glyph { ..glyph, level: :raised } } else { glyph }
 }
 
-data Group { level: Level, is_barred: Bool }
+// If a bar covers the group, `bar_at` is the position of the glyph that takes it.
+data Group { level: Level, bar_at: Size? }
 
 // Carries out TeX's marks. A ^ or a _ applies to the next glyph, or to a group in braces, and a bar
 // goes on the next glyph.
@@ -133,7 +134,10 @@ fn Markup.level(self) -> Level { @next_level else @open_groups.last()?.level els
 
 fn Markup.is_mark_waiting(self) -> Bool { @next_level is not none or @is_next_barred }
 
-fn Markup.is_under_bar(self) -> Bool { @open_groups.last() is some(group) and group.is_barred }
+// Of several bars, this is about the outermost.
+fn Markup.bar_at(self) -> Size? {
+  @open_groups.last()?.bar_at else if @is_next_barred { @glyphs.size } else { none }
+}
 
 fn Markup.add_run(edit self, run: Run) {
   standard = symbols.Standard.of(run.text)
@@ -168,7 +172,7 @@ fn Markup.add(edit self, glyph: Glyph) {
     }
     symbols.stray_bar => fail BadMarkup.lost_backslash
     '{' => {
-      @open_groups.push(Group { level: @level(), is_barred: @is_next_barred or @is_under_bar() })
+      @open_groups.push(Group { level: @level(), bar_at: @bar_at() })
       @next_level = none
     }
     '}' => {
@@ -188,7 +192,7 @@ fn Markup.place(edit self, glyph: Glyph) {
   if marked != :baseline and marked != level { fail BadMarkup.nested_script }
 
   placed = Glyph { ..glyph, level }
-  if @is_under_bar() and not @is_next_barred {
+  if @bar_at() is some(at) and at < @glyphs.size {
     if level == :baseline and unicode.is_letter(glyph.char) { fail BadMarkup.wide_bar }
 
     // The antiparticle of Σ⁺ is Σ̄⁻, but people also type Σ̄⁺ this way.
