@@ -1,14 +1,11 @@
 # Notes
 
 ## Open questions about the spec
-- **What if a digit could be a count or a flattened script?** With K\* and K\*₂ in the table, `K*2pi`
-  could be K\* π π or K\*₂ π. It's reported as an ambiguous name, by rule 4, though it was settled
-  before there were counts. So is a product `3He`, if the table has both ³He and He. The alternative is
-  to read a count only in a word that has no other reading.
-- **Is a `+` beside a counted name doubtful?** The ticket doesn't say. `K+2pi` and `2pi+K` are reported
-  if `K+pi pi` and `pi+ pi+K` would be. By rule 4, `2pi+K` is also reported if `2pi + K` leaves a doubt,
-  so a few entries are unsettled though they'd be settled written out. One is `X -> 2Delta++mu`, if X
-  has charge +3 and the table has Δ⁺ too.
+- **May several later decays move in a doubtful mark's second reading?** They do, as they do for open
+  names, by rule 4. The ticket only asks it of open names, so a rare entry with none is now reported too:
+  `Z -> phi(-> pi+gamma K e-) eta(-> K+gamma pi e-), pi0 -> 2gamma, K0 -> 2gamma`.
+- **Should `bar{K}` in the table refuse it?** The ticket only speaks of entries. It does, as any other
+  problem with the markup does.
 
 ## Rules that must always hold
 1. The order in which products are written never affects grouping, if they have spaces between them.
@@ -68,6 +65,10 @@
 - Each step has one parent and at least two products. Collisions and `+ c.c.` are unsettled.
 - A count is on the baseline, with no other baseline digit after it. So `2³He` has one, and `23He`
   doesn't. It may follow a name's own digit, as in `pi02pi0`.
+- A product whose digit could be a count or a flattened script is an ambiguous name. So is `3He`, if
+  the table has both ³He and He.
+- `2pi+K` is reported if either `pi+ pi+K` or `2pi + K` leaves a doubt, so a few entries are unsettled
+  though they'd be settled written out.
 - A word that's a count and a listed spelling counts that whole spelling. If the table lists `numu`,
   `2numu` isn't ν ν μ.
 - An unknown or ambiguous word is shown with its counts, and its readings with every copy.
