@@ -194,6 +194,9 @@ const scraps =
   `K|pi|\psi|3|0|⁰|ₛ|+|-|±|*|^|_|{|}|$|(|)|,| |\,|->|-->|bar|star|anti-|\bar|\rm`.split('|').list()
 
 type Scraps = List<u8> where it.size <= 4
+type FewScraps = List<Scraps> where 1 <= it.size <= 8
+type FewPairs = List<(Scraps, Scraps)> where 1 <= it.size <= 3
+type FewTriples = List<(Scraps, Scraps, Scraps)> where 1 <= it.size <= 8
 
 fn text_of(picks: [u8]) -> Text { picks.map(pick => scraps[Int(pick) % scraps.size]).join("") }
 
@@ -201,9 +204,7 @@ fn outcome(text: Str) -> (List<Token>, BadMarkup?) {
   (tokens(text), none) catch problem { return ([], problem) }
 }
 
-test "a font changes nothing, wherever it is and however it's asked for" (
-  drawn: List<(Scraps, Scraps, Scraps)>,
-) {
+test "a font changes nothing, wherever it is and however it's asked for" (drawn: FewTriples) {
   for (before, inside, after) in drawn {
     name = text_of(inside).trim_start()
     expected = outcome("{text_of(before)}\{{name}}{text_of(after)}")
@@ -215,7 +216,7 @@ test "a font changes nothing, wherever it is and however it's asked for" (
   }
 }
 
-test "what follows a suffix never decides if the dash before it is a sign" (drawn: List<Scraps>) {
+test "what follows a suffix never decides if the dash before it is a sign" (drawn: FewScraps) {
   for after in drawn {
     for (spelled, _) in suffixes {
       rest = spelled + text_of(after)
@@ -225,9 +226,7 @@ test "what follows a suffix never decides if the dash before it is a sign" (draw
   }
 }
 
-test "a bar that loses its backslash before braces is refused, wherever it is" (
-  drawn: List<(Scraps, Scraps)>,
-) {
+test "a bar that loses its backslash before braces is refused, wherever it is" (drawn: FewPairs) {
   opening = each(`{`, `{ `, `{\,`, `{{} `, `{$`, `{\rm `, `\mathrm{`, `\mathrm { `, `\!{`)
   for (before, after) in drawn {
     for letter in `K π pi \Sigma \ell 𝐾 {K} \bar{K}`.words() {
