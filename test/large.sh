@@ -2,6 +2,32 @@
 # Runs the built program, $PROGRAM, on far more than a review would collect.
 set -eu
 
+fail() {
+  echo "$last_run: $1" >&2
+  exit 1
+}
+
+# expect_exit CODE COMMAND... keeps the command's output for the checks that follow.
+expect_exit() {
+  expected=$1
+  shift
+  last_run=$*
+  code=0
+  "$@" > out || code=$?
+  test "$code" = "$expected" || fail "exited with $code, and not $expected"
+}
+
+# expect_line PATTERN
+expect_line() {
+  grep -q "$1" out || fail "no line matches $1"
+}
+
+# expect_lines COUNT PATTERN
+expect_lines() {
+  count=$(grep -c "$2" out) || true
+  test "$count" = "$1" || fail "$count lines match $2, and not $1"
+}
+
 awk 'BEGIN {
   print "name,charge"
   for (i = 0; i < 5000; i++) printf "X(%d)⁺,1\nX(%d)⁰,0\nX(%d)⁻,-1\n", i, i, i
@@ -12,55 +38,47 @@ awk 'BEGIN {
 awk 'BEGIN {
   for (i = 0; i < 50000; i++) printf "X(%d)⁺ → π⁺π⁰\nX(%d) -> pi0 pi+\n", i % 5000, i % 5000
 }' > many
-"$PROGRAM" --table table.csv many > out
-test "$(grep -c '(20 entries)$' out)" = 5000
+expect_exit 0 "$PROGRAM" --table table.csv many
+expect_lines 5000 '(20 entries)$'
 
 # One word of 100,000 names.
 awk 'BEGIN { printf "X(0)0 -> "; for (i = 0; i < 50000; i++) printf "pi+pi-"; print "" }' > long
-"$PROGRAM" --table table.csv long > out
-grep -q '(1 entry)$' out
+expect_exit 0 "$PROGRAM" --table table.csv long
+expect_line '(1 entry)$'
 
 # 100,000 parts between commas, of which the last has two particles.
 awk 'BEGIN { printf "X(0)0 -> "; for (i = 1; i < 100000; i++) printf "pi0, "; print "pi+pi-" }' > list
-code=0
-"$PROGRAM" --table table.csv list > out || code=$?
-test "$code" = 1
-grep -q 'the commas may separate decays' out
+expect_exit 1 "$PROGRAM" --table table.csv list
+expect_line 'the commas may separate decays'
 
 # A thousand missing signs.
 awk 'BEGIN { printf "X(0)0 ->"; for (i = 0; i < 1000; i++) printf " pi"; print "" }' > unsigned
-code=0
-"$PROGRAM" --table table.csv unsigned > out || code=$?
-test "$code" = 1
-grep -q 'the missing signs could give' out
+expect_exit 1 "$PROGRAM" --table table.csv unsigned
+expect_line 'the missing signs could give'
 
 # A thousand open names. Any one of them could be negative in the first entry, but not the second.
 awk 'BEGIN {
   printf "X(0)0 ->"; for (i = 0; i < 1000; i++) printf " Kbar"; print " pi"
   printf "X(0)+ ->"; for (i = 0; i < 1000; i++) printf " Kbar"; print " pi"
 }' > open
-code=0
-"$PROGRAM" --table table.csv open > out || code=$?
-test "$code" = 1
-grep -q '^X(0)⁺ → π⁺ K̄⁰ .*(1 entry)$' out
-grep -q 'the missing signs could give X(0)⁰ → π⁰ .* or X(0)⁰ → π⁺ .* K⁻$' out
+expect_exit 1 "$PROGRAM" --table table.csv open
+expect_line '^X(0)⁺ → π⁺ K̄⁰ .*(1 entry)$'
+expect_line 'the missing signs could give X(0)⁰ → π⁰ .* or X(0)⁰ → π⁺ .* K⁻$'
 
 # 100,000 doubtful marks in one word, which a second reading settles the same way.
 awk 'BEGIN { printf "X(0)0 -> "; for (i = 0; i < 100000; i++) printf "p+γK-"; print "" }' > marks
 printf 'p,1\nγ,0\n' | cat table.csv - > more.csv
-"$PROGRAM" --table more.csv marks > out
-grep -q '(1 entry)$' out
+expect_exit 0 "$PROGRAM" --table more.csv marks
+expect_line '(1 entry)$'
 
 # A thousand that leave a doubt, and an arrow at the end of a label of a million characters.
 awk 'BEGIN {
   printf "X(0)0 -> "; for (i = 0; i < 1000; i++) printf "pi+γK-"; print "pi+pi"
   for (i = 0; i < 250000; i++) printf "é -="; print "->: X(0)0 -> pi+ pi-"
 }' > doubts
-code=0
-"$PROGRAM" --table more.csv doubts > out || code=$?
-test "$code" = 1
-grep -q 'might not be a sign' out
-grep -q 'the label has an arrow' out
+expect_exit 1 "$PROGRAM" --table more.csv doubts
+expect_line 'might not be a sign'
+expect_line 'the label has an arrow'
 
 # Thirty steps with no signs, in each form. Trying every choice would never end.
 awk 'BEGIN {
@@ -69,10 +87,8 @@ awk 'BEGIN {
   printf "X(0) -> pi pi X(1)"; for (i = 1; i < 30; i++) printf ", X(%d) -> pi pi X(%d)", i, i + 1
   print ""
 }' > thirty
-code=0
-timeout 30 "$PROGRAM" --table table.csv thirty > out || code=$?
-test "$code" = 1
-test "$(grep -c 'the missing signs could give' out)" = 2
+expect_exit 1 timeout 30 "$PROGRAM" --table table.csv thirty
+expect_lines 2 'the missing signs could give'
 
 # 4,999 steps in each form, whose signs all follow from the last.
 awk 'BEGIN {
@@ -81,10 +97,10 @@ awk 'BEGIN {
   printf "X(0) -> X(1) pi0"; for (i = 1; i < 4998; i++) printf ", X(%d) -> X(%d) pi0", i, i + 1
   print ", X(4998) -> X(4999)+ pi0"
 }' > deep
-"$PROGRAM" --table table.csv deep > out
-grep -q '^X(0)⁺ → X(1)⁺(→ X(2)⁺(→ .*(2 entries)$' out
-"$PROGRAM" --table table.csv --first-step deep > out
-grep -q '^X(0)⁺ → X(1)⁺ π⁰  (2 entries)$' out
+expect_exit 0 "$PROGRAM" --table table.csv deep
+expect_line '^X(0)⁺ → X(1)⁺(→ X(2)⁺(→ .*(2 entries)$'
+expect_exit 0 "$PROGRAM" --table table.csv --first-step deep
+expect_line '^X(0)⁺ → X(1)⁺ π⁰  (2 entries)$'
 
 # 10,000 steps one inside another, and 100,000 side by side.
 awk 'BEGIN {
@@ -92,30 +108,28 @@ awk 'BEGIN {
   printf " γ γ"; for (i = 1; i < 10000; i++) printf ")"; print ""
   printf "pi0 ->"; for (i = 1; i < 100000; i++) printf " pi0(-> γ γ)"; print ""
 }' > steps
-"$PROGRAM" --table more.csv steps > out
-test "$(grep -c '(1 entry)$' out)" = 2
+expect_exit 0 "$PROGRAM" --table more.csv steps
+expect_lines 2 '(1 entry)$'
 
 # 2,000 missing signs in one step of a chain.
 awk 'BEGIN { printf "X(0)0 -> pi0(-> γ γ)"; for (i = 0; i < 2000; i++) printf "pi"; print "" }' > wide
-code=0
-"$PROGRAM" --table more.csv wide > out || code=$?
-test "$code" = 1
-grep -q 'the missing signs could give' out
+expect_exit 1 "$PROGRAM" --table more.csv wide
+expect_line 'the missing signs could give'
 
 # One word of 100,000 counts, which stand for 900,000 products, and the same written out.
 awk 'BEGIN {
   printf "X(0)0 -> "; for (i = 0; i < 50000; i++) printf "9pi+9pi-"; print ""
   printf "X(0)0 ->"; for (i = 0; i < 450000; i++) printf " pi- pi+"; print ""
 }' > counts
-"$PROGRAM" --table table.csv counts > out
-grep -q '(2 entries)$' out
+expect_exit 0 "$PROGRAM" --table table.csv counts
+expect_line '(2 entries)$'
 
 # 10,000 doubtful marks between counts, in a step of a chain.
 awk 'BEGIN {
   printf "X(0)0 -> 2γ pi0(-> "; for (i = 0; i < 10000; i++) printf "9p+2γ9K-"; print ")"
 }' > counted_marks
-"$PROGRAM" --table more.csv counted_marks > out
-grep -q '(1 entry)$' out
+expect_exit 0 "$PROGRAM" --table more.csv counted_marks
+expect_line '(1 entry)$'
 
 # Thirty later decays, each of which could be an open name's. No such chain balances in the first
 # entry, and very many do in the second.
@@ -129,11 +143,9 @@ awk 'BEGIN {
     print ""
   }
 }' > later
-code=0
-timeout 30 "$PROGRAM" --table open.csv later > out || code=$?
-test "$code" = 1
-grep -q '^X(0)⁰ → .*(1 entry)$' out
-test "$(grep -c 'the missing signs could give' out)" = 1
+expect_exit 1 timeout 30 "$PROGRAM" --table open.csv later
+expect_line '^X(0)⁰ → .*(1 entry)$'
+expect_lines 1 'the missing signs could give'
 
 # Twenty later decays that seem free to move, until the last ten are found not to be.
 awk 'BEGIN {
@@ -143,12 +155,12 @@ awk 'BEGIN {
   printf ")"; for (i = 0; i < 30; i++) printf ", A(%d)- -> pi- γ", i
   print ""
 }' > held
-timeout 30 "$PROGRAM" --table open.csv held > out
-grep -q '(1 entry)$' out
+expect_exit 0 timeout 30 "$PROGRAM" --table open.csv held
+expect_line '(1 entry)$'
 
 # One later decay, and 500 open names that it could be about.
 awk 'BEGIN {
   printf "X(0)0 -> K- pi+"; for (i = 0; i < 500; i++) printf " Kbar"; print ", K- -> pi- γ"
 }' > alike
-timeout 30 "$PROGRAM" --table more.csv alike > out
-grep -q '(1 entry)$' out
+expect_exit 0 timeout 30 "$PROGRAM" --table more.csv alike
+expect_line '(1 entry)$'
