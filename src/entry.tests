@@ -1,4 +1,4 @@
-import ./helpers { sample }
+import ./helpers { picked, remove_picked, sample }
 import ./reasons
 import ./table_file
 
@@ -82,10 +82,7 @@ data Typed { word: Word, style: u8 }
 type Products = List<Typed> where 2 <= it.size <= 3
 data Line { parent: Typed, products: Products, is_run_together: Bool }
 
-fn Typed.text(self) -> Text {
-  spellings = @word.spellings.words().list()
-  spellings[Int(@style) % spellings.size]
-}
+fn Typed.text(self) -> Text { picked(@word.spellings.words().list(), @style) }
 
 fn Line.text(self) -> Text {
   products = @products.map(each => each.text()).join(if @is_run_together { "" } else { " " })
@@ -196,7 +193,7 @@ test "products that are typed in another order give the same decays" (entries: L
   separator = each(" ", ",", " + ")
   all = typed_names.words().list()
   for picks in entries {
-    words = picks.map(pick => all[Int(pick) % all.size])
+    words = picks.map(pick => picked(all, pick))
     for parent in ["Z", "D±", "Bbar"] {
       expected = outcome(known, "{parent} -> {words.join(separator)}")
       for reordered in [words.reversed(), words[1..] + words[..1]] {
@@ -302,7 +299,7 @@ fn nodes_of(parent: Typed, steps: [DrawnStep]) -> List<Node> {
   var nodes: List<Node> = [Node { typed: parent }], free: List<Size> = [0]
   for step in steps {
     added: List<Size> = [nodes.size, nodes.size + 1]
-    source = free.remove(Int(step.source) % free.size)
+    source = remove_picked(edit free, step.source)
     nodes[source].products = added
     nodes.append([Node { typed: step.first }, Node { typed: step.second }])
     free.append(added)

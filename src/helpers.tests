@@ -17,3 +17,16 @@ pub fn sample() -> Table {
 pub const chain_rows = "name,charge\nZ,0\nΥ(4S),0\nB⁰,0\nB̄⁰,0\nB⁺,1\nB⁻,-1\nBₛ⁰,0\nψ(2S),0\nJ/ψ,0\n"
   + "D⁺,1\nD⁰,0\nD̄⁰,0\nD⁻,-1\nφ,0\nK*⁺,1\nK*⁰,0\nK*⁻,-1\nK*₀⁰,0\nK⁺,1\nK⁰,0\nK⁻,-1\n"
   + "π⁺,1\nπ⁰,0\nπ⁻,-1\nτ⁺,1\nτ⁻,-1\nμ⁺,1\nμ⁻,-1\ne⁺,1\ne⁻,-1\nν,0\nγ,0\n"
+
+// Turns a generated number into one of the items.
+pub fn picked<T: Copy>(items: [T], pick: u8) -> T { items[position(pick, items.size)] }
+
+pub fn remove_picked<T>(edit items: List<T>, pick: u8) -> T {
+  items.remove(position(pick, items.size))
+}
+
+fn position(pick: u8, size: Size) -> Size { Int(pick) % size }
+
+pub fn joined_picks(scraps: [Str], picks: [u8]) -> Text {
+  picks.map(pick => picked(scraps, pick)).join("")
+}

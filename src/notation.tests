@@ -1,3 +1,5 @@
+import ./helpers { joined_picks }
+
 fn read(text: Str) -> Text {
   shown = tokens(text).map(token => match token {
     :word(word) => scripts.marked_up(word.glyphs)
@@ -198,7 +200,7 @@ type FewScraps = List<Scraps> where 1 <= it.size <= 8
 type FewPairs = List<(Scraps, Scraps)> where 1 <= it.size <= 3
 type FewTriples = List<(Scraps, Scraps, Scraps)> where 1 <= it.size <= 8
 
-fn text_of(picks: [u8]) -> Text { picks.map(pick => scraps[Int(pick) % scraps.size]).join("") }
+fn text_of(picks: [u8]) -> Text { joined_picks(scraps, picks) }
 
 fn outcome(text: Str) -> (List<Token>, BadMarkup?) {
   (tokens(text), none) catch problem { return ([], problem) }

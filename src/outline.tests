@@ -1,3 +1,5 @@
+import ./helpers { remove_picked }
+
 const rows: List<Particle> =
   List.filled_by(5, index => Particle { index, charge: [i32(1), 0, -1, -1, 1][index] })
 
@@ -62,7 +64,7 @@ type Few = List<Drawn> where 1 <= it.size <= 4
 test "it agrees with trying every combination" (drawn: Few) {
   var steps = List<Step>(), links = Links(), free = List<Place>()
   for at, each in drawn {
-    if at > 0 { links[free.remove(Int(each.source) % free.size)] = at }
+    if at > 0 { links[remove_picked(edit free, each.source)] = at }
     var products: List<Choices> = [each.first.choices(), each.second.choices()]
     if each.third is some(third) { products.push(third.choices()) }
     for product in 0..products.size { free.push(Place { step: at, product }) }

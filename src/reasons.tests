@@ -1,4 +1,4 @@
-import ./helpers { chain_rows, sample }
+import ./helpers { chain_rows, joined_picks, sample }
 import ./splitting
 import ./table_file
 
@@ -111,10 +111,7 @@ const arrows = `→ ⟶ ⇒ ➔ -> --> => –> −> \to \rightarrow －＞ ＝> 
 // No run of these makes an arrow, though many aren't notation that an entry could have.
 const label_scraps = `Abe|K|pi|anti|+|-|+/|=|<|2 > 1|⁻|₀|^|_|{|}|$|\bar|\tau|,|;|:| |é`
 
-fn label_of(picks: [u8]) -> Text {
-  scraps = label_scraps.split('|').list()
-  picks.map(pick => scraps[Int(pick) % scraps.size]).join("")
-}
+fn label_of(picks: [u8]) -> Text { joined_picks(label_scraps.split('|').list(), picks) }
 
 test "a label changes an entry's answer just when it has an arrow" (
   before: List<u8>,

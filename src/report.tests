@@ -1,4 +1,4 @@
-import ./helpers { sample }
+import ./helpers { joined_picks, sample }
 
 fn report_on(lines: [Text], grouping: Grouping = :whole_chain) -> Report {
   known = sample()
@@ -73,7 +73,7 @@ test "entries share a group just when they have the same particles" (drawn: List
   expect report.unsettled.map(each => each.entry.place) == unsettled
 }
 
-const scraps: List<Text> = [
+const scraps = [
   "K",
   "pi",
   "p",
@@ -100,7 +100,7 @@ const scraps: List<Text> = [
 
 test "a garbled entry is never lost" (parent: Typed, picks: List<u8>, noise: Text) {
   set_time_limit(120s)
-  garbled = picks.map(pick => scraps[Int(pick) % scraps.size]).join("")
+  garbled = joined_picks(scraps, picks)
   report = report_on(["{parent.text()} -> {garbled}", "x{noise}"])
   for place in ["1", "2"] {
     is_grouped = report.groups.any((_, members) => members.any(each => each.place == place))
@@ -144,9 +144,7 @@ test "a garbled chain is never lost, and --first-step doesn't change its problem
   pieces = `K|2|pi|pi+|π±|Kbar| |,|;|+|-|->|(|)|]|(->|[→|\left|\right|(-> γ γ)|, K -> pi+ pi`.split(
     '|'
   ).list()
-  lines = drawn.map(picks => {
-    "B0 -> pi0(-> γ γ){picks.map(pick => pieces[Int(pick) % pieces.size]).join("")}"
-  })
+  lines = drawn.map(picks => "B0 -> pi0(-> γ γ){joined_picks(pieces, picks)}")
 
   whole = report_on(lines)
   grouped = Set.of(whole.groups.values().flatten())

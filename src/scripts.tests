@@ -1,4 +1,5 @@
 // These tests call the real Python.
+import ./helpers { picked }
 
 fn glyphs_of(runs: [Run]) -> List<Glyph> {
   var glyphs = List<Glyph>()
@@ -38,7 +39,7 @@ test "every kind of raised or lowered character keeps its level" {
 
 test "a line is read as its pieces are, whatever their order" (picks: List<u8>) {
   pieces = ["K", "⁰", "₀", "0", "⁺", "ₛ", "ᵦ", "㎡", "µ", "ē", " "]
-  picked = picks.map(pick => pieces[Int(pick) % pieces.size])
-  expect glyphs_of(Scripts.split(picked.join("")))
-    == picked.flat_map(piece => glyphs_of(Scripts.split(piece)))
+  line = picks.map(pick => picked(pieces, pick))
+  expect glyphs_of(Scripts.split(line.join("")))
+    == line.flat_map(piece => glyphs_of(Scripts.split(piece)))
 }
