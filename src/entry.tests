@@ -1,11 +1,5 @@
-import ./helpers { picked, remove_picked, sample }
-import ./reasons
+import ./helpers { answer, groups_if_settled, picked, remove_picked, sample }
 import ./table_file
-
-fn decays(line: Str) -> List<Text> {
-  known = sample()
-  settle(known, line).map(chain => reasons.chain_text(known, chain))
-}
 
 test "one decay, as different papers type it" {
   typed = each(
@@ -15,37 +9,40 @@ test "one decay, as different papers type it" {
     "arXiv:1234, table 2: B_s ⟶ kaon minus + kaon plus + J/Psi",
   )
 
-  expect decays(typed) == ["Bₛ⁰ → J/ψ K⁺ K⁻"]
+  expect answer(sample(), typed) == "Bₛ⁰ → J/ψ K⁺ K⁻"
 }
 
 test "± and ∓ expand together" {
-  expect decays(each("D± → K∓ π± π±", "D+- -> K-+pi+-pi+-")) == ["D⁺ → K⁻ π⁺ π⁺", "D⁻ → K⁺ π⁻ π⁻"]
-  expect decays("B⁰ → D∓ π±") == ["B⁰ → D⁻ π⁺", "B⁰ → D⁺ π⁻"]
-  expect decays("Z → μ± μ∓") == ["Z → μ⁺ μ⁻"]
+  expect answer(sample(), each("D± → K∓ π± π±", "D+- -> K-+pi+-pi+-"))
+    == "D⁺ → K⁻ π⁺ π⁺ and D⁻ → K⁺ π⁻ π⁻"
+  expect answer(sample(), "B⁰ → D∓ π±") == "B⁰ → D⁻ π⁺ and B⁰ → D⁺ π⁻"
+  expect answer(sample(), "Z → μ± μ∓") == "Z → μ⁺ μ⁻"
 }
 
 test "both halves of a ± have to balance" {
-  expect decays(each("B⁺ → K± π⁰", "B⁺ → K∓ π⁰", "K⁰ → π± π±")) fails :unbalanced(_, _)
+  expect settle(sample(), each("B⁺ → K± π⁰", "B⁺ → K∓ π⁰", "K⁰ → π± π±")) fails :unbalanced(_, _)
 }
 
 test "a missing sign is filled in only if there's one way to do it" {
-  expect decays("J/psi -> mu mu") == ["J/ψ → μ⁺ μ⁻"]
-  expect decays("W± → e ν_e") == ["W⁺ → e⁺ ν_e", "W⁻ → e⁻ ν_e"]
-  expect decays("K-short → π π") fails :ambiguous_signs(_, _)
+  expect answer(sample(), "J/psi -> mu mu") == "J/ψ → μ⁺ μ⁻"
+  expect answer(sample(), "W± → e ν_e") == "W⁺ → e⁺ ν_e and W⁻ → e⁻ ν_e"
+  expect settle(sample(), "K-short → π π") fails :ambiguous_signs(_, _)
 }
 
 test "a sign that was typed is never changed to make a balance" {
-  expect decays(each("Λ → p π⁺", "Δ⁺⁺ → p π⁰", "n → p positron ν_e")) fails :unbalanced(_, _)
+  expect settle(sample(), each("Λ → p π⁺", "Δ⁺⁺ → p π⁰", "n → p positron ν_e")) fails :unbalanced(
+    _, _,
+  )
 }
 
 test "a flattened name isn't settled, even where only one reading would balance" {
-  expect decays("B⁰ → K*⁰ γ") == ["B⁰ → K*⁰ γ"]
-  expect decays("B⁰ → K*₀ γ") == ["B⁰ → K*₀⁰ γ"]
-  expect decays(each("B⁰ → K*0 γ", "B⁺ → K*0 γ")) fails :ambiguous_name(_, _, _)
+  expect answer(sample(), "B⁰ → K*⁰ γ") == "B⁰ → K*⁰ γ"
+  expect answer(sample(), "B⁰ → K*₀ γ") == "B⁰ → K*₀⁰ γ"
+  expect settle(sample(), each("B⁰ → K*0 γ", "B⁺ → K*0 γ")) fails :ambiguous_name(_, _, _)
 }
 
 test "a part with no name in it is empty" {
-  expect decays(each("D⁰ → , K⁻π⁺, ,", "D⁰ → K⁻, +, π⁺", "D⁰, → K⁻,, π⁺")) == ["D⁰ → K⁻ π⁺"]
+  expect answer(sample(), each("D⁰ → , K⁻π⁺, ,", "D⁰ → K⁻, +, π⁺", "D⁰, → K⁻,, π⁺")) == "D⁰ → K⁻ π⁺"
 }
 
 test "a word that's two names in just one half of a ± makes a list" {
@@ -54,13 +51,13 @@ test "a word that's two names in just one half of a ± makes a list" {
 }
 
 test "what isn't one particle turning into several is refused" {
-  expect decays(each("p e-", "label:")) fails :no_arrow
-  expect decays("B⁰ → J/ψ K⁰ → μ μ K⁰") fails :several_arrows
-  expect decays(each("→ γ γ", "e+ e- → γ γ", "e+e- → γ γ")) fails :not_one_parent
-  expect decays(each("K⁰ →", "K⁰ → K⁰_S")) fails :too_few_products
-  expect decays(each("D⁰ → K⁻ π +", "D⁰ → + K⁻ π", "D⁰ → K⁻ + + π")) fails :stray_plus
-  expect decays(each("D₀ → γ γ", "π⁰ → 2X", "π⁰ → γ γ X")) fails :unknown_name(_)
-  expect decays("π^ → γ γ^") fails :bad_markup(_)
+  expect settle(sample(), each("p e-", "label:")) fails :no_arrow
+  expect settle(sample(), "B⁰ → J/ψ K⁰ → μ μ K⁰") fails :several_arrows
+  expect settle(sample(), each("→ γ γ", "e+ e- → γ γ", "e+e- → γ γ")) fails :not_one_parent
+  expect settle(sample(), each("K⁰ →", "K⁰ → K⁰_S")) fails :too_few_products
+  expect settle(sample(), each("D⁰ → K⁻ π +", "D⁰ → + K⁻ π", "D⁰ → K⁻ + + π")) fails :stray_plus
+  expect settle(sample(), each("D₀ → γ γ", "π⁰ → 2X", "π⁰ → γ γ X")) fails :unknown_name(_)
+  expect settle(sample(), "π^ → γ γ^") fails :bad_markup(_)
   expect settle(sample(), [0xff]) fails :not_utf8
 }
 
@@ -184,10 +181,6 @@ const typed_names =
 
 type Picks = List<u8> where 2 <= it.size <= 4
 
-fn outcome(known: Table, line: Str) -> List<Chain>? {
-  settle(known, line) catch _ { return none }
-}
-
 test "products that are typed in another order give the same decays" (entries: List<Picks>) {
   known = sample()
   separator = each(" ", ",", " + ")
@@ -195,9 +188,9 @@ test "products that are typed in another order give the same decays" (entries: L
   for picks in entries {
     words = picks.map(pick => picked(all, pick))
     for parent in ["Z", "D±", "Bbar"] {
-      expected = outcome(known, "{parent} -> {words.join(separator)}")
+      expected = groups_if_settled(known, "{parent} -> {words.join(separator)}")
       for reordered in [words.reversed(), words[1..] + words[..1]] {
-        expect outcome(known, "{parent} -> {reordered.join(separator)}") == expected
+        expect groups_if_settled(known, "{parent} -> {reordered.join(separator)}") == expected
       }
     }
   }
@@ -218,13 +211,13 @@ test "a bar over Σ⁺ and its sign isn't read as Σ̄⁺" {
 
 test "a minus sign before a spelled-out star isn't dropped" {
   name = each("K^-star", "K−star")
-  expect decays("B+ -> {name} gamma") fails :unbalanced(_, _)
-  expect decays("B -> {name} gamma") == ["B⁻ → K*⁻ γ"]
+  expect settle(sample(), "B+ -> {name} gamma") fails :unbalanced(_, _)
+  expect answer(sample(), "B -> {name} gamma") == "B⁻ → K*⁻ γ"
 }
 
 test "a bar that touches the next name isn't put on the one before" {
-  expect decays(`B0 -> D0 bar{K}0`) fails :bad_markup(:lost_backslash)
-  expect decays(`B0 -> D0 bar\rm K0`) fails :unknown_name(_)
+  expect settle(sample(), `B0 -> D0 bar{K}0`) fails :bad_markup(:lost_backslash)
+  expect settle(sample(), `B0 -> D0 bar\rm K0`) fails :unknown_name(_)
 }
 
 test "names that are run together may still spell a Greek letter, and are then reported" {
@@ -239,13 +232,13 @@ test "a raised o is a zero whichever product comes next" {
 }
 
 test "a second reading casts doubt if it has an ambiguous name, but not an unknown one" {
-  expect decays("B+ -> K*0+gamma") fails :doubtful_mark
-  expect decays("B+ -> Delta++K") == ["B⁺ → Δ⁺⁺ K⁻"]
+  expect settle(sample(), "B+ -> K*0+gamma") fails :doubtful_mark
+  expect answer(sample(), "B+ -> Delta++K") == "B⁺ → Δ⁺⁺ K⁻"
 }
 
 test "a second reading with an unknown name and an ambiguous one casts doubt in either order" {
   products = each("Delta++gamma K*0+gamma", "K*0+gamma Delta++gamma")
-  expect decays("B+ -> {products} pi- pi-") fails :doubtful_mark
+  expect settle(sample(), "B+ -> {products} pi- pi-") fails :doubtful_mark
 
   known = table_file.read("name,charge\nX,3\nγ,0\nc⁺⁺,2\nyz⁺,1\ny,0\nz,0\n")
   expect settle(known, each("X -> c++γ yz+γ", "X -> yz+γ c++γ")) fails :doubtful_mark
@@ -262,7 +255,10 @@ test "that holds in either half of a ±, whichever name sorts first" {
 }
 
 test "a + can be doubtful anywhere in a longer word or entry" {
-  expect decays(each("D0 -> K+pipi0", "D0 -> pi0K+pi", "D0 -> gamma K+pi,")) fails :doubtful_mark
+  expect settle(
+    sample(),
+    each("D0 -> K+pipi0", "D0 -> pi0K+pi", "D0 -> gamma K+pi,"),
+  ) fails :doubtful_mark
 }
 
 test "a + that doesn't end a name isn't doubtful" {
@@ -408,13 +404,13 @@ test "a later decay means what its brackets would, unless another product could 
       candidates.count(node => share_a_row(node.typed.word, nodes[moved].typed.word, sign)) == 1
     })
 
-    bracketed = outcome(known, line_of(nodes))
+    bracketed = groups_if_settled(known, line_of(nodes))
     if not fits_one {
       expect settle(known, line) fails :later_decay_misfits
     } else if bracketed is not none and balances_elsewhere(nodes, moved) {
       expect settle(known, line) fails :ambiguous_signs(_, _)
     } else {
-      expect outcome(known, line) == bracketed
+      expect groups_if_settled(known, line) == bracketed
     }
   }
 }

@@ -1,47 +1,45 @@
-import ./helpers { chain_rows, joined_picks, sample }
+import ./helpers { answer, chain_table, joined_picks, sample }
 import ./splitting
 import ./table_file
 
-fn reason(line: Str) -> Text {
-  known = sample()
-  _ = entry.settle(known, line) catch problem { return explain(known, problem) }
-  "settled"
-}
-
 test "an imbalance shows both charges, or the choices that were tried" {
-  expect reason("Lambda -> p pi+") == "the charges don't balance: Λ has 0, and p π⁺ have +2"
-  expect reason("B+ -> K± pi0") == "the charges don't balance: B⁺ has +1, and K⁻ π⁰ have -1"
-  expect reason("K+ -> mu mu") == "no choice of signs balances the charges of K⁺ → [μ⁺|μ⁻] [μ⁺|μ⁻]"
+  expect answer(sample(), "Lambda -> p pi+")
+    == "the charges don't balance: Λ has 0, and p π⁺ have +2"
+  expect answer(sample(), "B+ -> K± pi0")
+    == "the charges don't balance: B⁺ has +1, and K⁻ π⁰ have -1"
+  expect answer(sample(), "K+ -> mu mu")
+    == "no choice of signs balances the charges of K⁺ → [μ⁺|μ⁻] [μ⁺|μ⁻]"
 }
 
 test "an ambiguity shows two of its readings" {
-  expect reason("B0 -> K*0 gamma") == "K^*0 could be K*⁰ or [K*₀⁺|K*₀⁰|K*₀⁻]"
-  expect reason("K0S -> pi pi") == "the missing signs could give K⁰_S → π⁺ π⁻ or K⁰_S → π⁰ π⁰"
+  expect answer(sample(), "B0 -> K*0 gamma") == "K^*0 could be K*⁰ or [K*₀⁺|K*₀⁰|K*₀⁻]"
+  expect answer(sample(), "K0S -> pi pi")
+    == "the missing signs could give K⁰_S → π⁺ π⁻ or K⁰_S → π⁰ π⁰"
 }
 
 test "an open name's reason has the neutral reading first" {
-  expect reason(each("phi -> K Kbar", "φ → K̄K"))
+  expect answer(sample(), each("phi -> K Kbar", "φ → K̄K"))
     == "the missing signs could give φ → K⁰ K̄⁰ or φ → K⁺ K⁻"
 }
 
 test "any other problem, in either half of a ±, comes before an open name's" {
-  expect reason("D+ -> Kbar pi+ pi")
+  expect answer(sample(), "D+ -> Kbar pi+ pi")
     == "the missing signs could give D⁺ → K̄⁰ π⁺ π⁰ or D⁺ → K⁻ π⁺ π⁺"
-  expect reason("D± -> Kbar pi+ pi")
+  expect answer(sample(), "D± -> Kbar pi+ pi")
     == "no choice of signs balances the charges of D⁻ → K̄⁰ π⁺ [π⁺|π⁰|π⁻]"
 }
 
 test "the commas come after the notation and the names, and before the charges" {
-  expect reason("D0 -> K- pi+, pi0 +,") == "a + isn't on a name or between two names"
-  expect reason("D0 -> K- pi+, K*0").starts_with("K^*0 could be")
-  expect reason("D± -> pi± pi0, p±") == "p^- isn't in the table"
-  expect reason(each("D0 -> pi+ pi+, K+", "D0 -> pi pi, K K")).starts_with("the commas")
-  expect reason("D0 -> pi±, p±").starts_with("the charges don't balance")
+  expect answer(sample(), "D0 -> K- pi+, pi0 +,") == "a + isn't on a name or between two names"
+  expect answer(sample(), "D0 -> K- pi+, K*0").starts_with("K^*0 could be")
+  expect answer(sample(), "D± -> pi± pi0, p±") == "p^- isn't in the table"
+  expect answer(sample(), each("D0 -> pi+ pi+, K+", "D0 -> pi pi, K K")).starts_with("the commas")
+  expect answer(sample(), "D0 -> pi±, p±").starts_with("the charges don't balance")
 }
 
 test "an unknown name is shown as it was read, with any lookalike" {
-  expect reason("X(3872) -> gamma gamma") == "X(3872) isn't in the table"
-  expect reason("D₀ -> K- pi+")
+  expect answer(sample(), "X(3872) -> gamma gamma") == "X(3872) isn't in the table"
+  expect answer(sample(), "D₀ -> K- pi+")
     == "D_0 isn't in the table (D⁰ has different superscripts or subscripts)"
 }
 
@@ -70,12 +68,6 @@ table Gap         | text: Str | divides: Bool {
 
 type MoreProducts = List<(Gap, Product)> where 1 <= it.size <= 3
 
-// The decays that an entry is grouped under, or the reason that it isn't.
-fn answer(known: Table, line: Str) -> Text {
-  decays = entry.settle(known, line) catch problem { return explain(known, problem) }
-  decays.map(decay => chain_text(known, decay)).join(" and ")
-}
-
 test "commas separate every product or none, or else the entry isn't settled" (
   first: Product,
   rest: MoreProducts,
@@ -98,11 +90,11 @@ test "commas separate every product or none, or else the entry isn't settled" (
   }
 }
 
-test reason {
-  "K0 -> γ γ}"      => "the braces don't match"
-  "K0 -> π0 -> γ γ" => "there's more than one arrow"
-  "e+ e- -> γ γ"    => "a decay has one particle before its arrow"
-  "K0 -> γ"         => "a decay has at least two products"
+test "a problem with the markup or the layout is put into words" {
+  expect answer(sample(), "K0 -> γ γ}") == "the braces don't match"
+  expect answer(sample(), "K0 -> π0 -> γ γ") == "there's more than one arrow"
+  expect answer(sample(), "e+ e- -> γ γ") == "a decay has one particle before its arrow"
+  expect answer(sample(), "K0 -> γ") == "a decay has at least two products"
 }
 
 // Each way to type an arrow, even with a character that's ignored or that's full width.
@@ -137,7 +129,7 @@ test "an arrow in a label is found whatever is just before it" {
 }
 
 test "bad UTF-8 and a stray line break come before an arrow in a label" {
-  expect reason("a -> b\rLee: D0 -> K- pi+").starts_with("this may be several lines")
+  expect answer(sample(), "a -> b\rLee: D0 -> K- pi+").starts_with("this may be several lines")
   expect entry.settle(sample(), concat(["a -> b: ", [0xff]])) fails :not_utf8
 }
 
@@ -218,15 +210,13 @@ test "more products are reported just when the second reading leaves a doubt" (
   }
 }
 
-fn chain_answer(line: Str) -> Text { answer(table_file.read(chain_rows), line) }
-
 test "brackets belong to the last name before them, at any depth" {
-  expect chain_answer("B⁺→K⁺ψ(2S)[→π⁺J/ψ(→μμ)π⁻]") == "B⁺ → ψ(2S)(→ J/ψ(→ μ⁺ μ⁻) π⁺ π⁻) K⁺"
-  expect chain_answer("B+ -> J/psi(-> mu, mu), K") == "B⁺ → J/ψ(→ μ⁺ μ⁻) K⁺"
+  expect answer(chain_table(), "B⁺→K⁺ψ(2S)[→π⁺J/ψ(→μμ)π⁻]") == "B⁺ → ψ(2S)(→ J/ψ(→ μ⁺ μ⁻) π⁺ π⁻) K⁺"
+  expect answer(chain_table(), "B+ -> J/psi(-> mu, mu), K") == "B⁺ → J/ψ(→ μ⁺ μ⁻) K⁺"
 }
 
 test "two halves that are one chain give it once" {
-  expect chain_answer("Z -> tau±(-> pi nu) tau(-> pi∓ nu)") == "Z → τ⁺(→ π⁺ ν) τ⁻(→ π⁻ ν)"
+  expect answer(chain_table(), "Z -> tau±(-> pi nu) tau(-> pi∓ nu)") == "Z → τ⁺(→ π⁺ ν) τ⁻(→ π⁻ ν)"
 }
 
 test "a step's brackets have to match and follow a product, whatever else is wrong" {
@@ -240,24 +230,24 @@ test "a step's brackets have to match and follow a product, whatever else is wro
     "X Y -> a -> b(-> c",
   )
 
-  expect chain_answer(line) == "a step's brackets don't match, or follow no product"
+  expect answer(chain_table(), line) == "a step's brackets don't match, or follow no product"
 }
 
 test "a chain's problems go by their kind, and then by their step's arrow" {
-  expect chain_answer("X Y -> J/psi(-> a -> b) K") == "there's more than one arrow"
-  expect chain_answer("B+ -> J/psi(-> X mu) Y") == "Y isn't in the table"
-  expect chain_answer("B+ -> J/psi(-> mu(-> X e) mu) K(-> Y e)") == "X isn't in the table"
-  expect chain_answer("B+ -> J/psi(-> X mu)") == "a decay has at least two products"
-  expect chain_answer("B+ -> J/psi(-> X mu) K+, gamma").starts_with("the commas")
-  expect chain_answer("B+ -> gamma K*(-> X pi0)+").starts_with("a + isn't")
-  expect chain_answer("B+ -> K- J/psi(-> mu mu +)").starts_with("a + isn't")
+  expect answer(chain_table(), "X Y -> J/psi(-> a -> b) K") == "there's more than one arrow"
+  expect answer(chain_table(), "B+ -> J/psi(-> X mu) Y") == "Y isn't in the table"
+  expect answer(chain_table(), "B+ -> J/psi(-> mu(-> X e) mu) K(-> Y e)") == "X isn't in the table"
+  expect answer(chain_table(), "B+ -> J/psi(-> X mu)") == "a decay has at least two products"
+  expect answer(chain_table(), "B+ -> J/psi(-> X mu) K+, gamma").starts_with("the commas")
+  expect answer(chain_table(), "B+ -> gamma K*(-> X pi0)+").starts_with("a + isn't")
+  expect answer(chain_table(), "B+ -> K- J/psi(-> mu mu +)").starts_with("a + isn't")
 }
 
 test "that order holds whichever half of a ± has the problem" {
-  expect reason("D0 -> pi± K0(-> p± pi)") == "p^- isn't in the table"
-  expect chain_answer("B+ -> K± D0(-> K± pi+)")
+  expect answer(sample(), "D0 -> pi± K0(-> p± pi)") == "p^- isn't in the table"
+  expect answer(chain_table(), "B+ -> K± D0(-> K± pi+)")
     == "the charges don't balance: B⁺ has +1, and K⁻ D⁰ have -1"
-  expect chain_answer("B+ -> D0(-> pi pi) K*(-> K± pi0)")
+  expect answer(chain_table(), "B+ -> D0(-> pi pi) K*(-> K± pi0)")
     == "no choice of signs balances every step"
 }
 
@@ -273,21 +263,24 @@ test "a later decay has to fit just one of all the line's products, and an earli
     "B± -> K± pi0, K+ -> mu- nu",
   )
 
-  expect chain_answer(line).starts_with("a later decay doesn't fit")
+  expect answer(chain_table(), line).starts_with("a later decay doesn't fit")
 }
 
 test "a later decay passes over a product in brackets, and finds its own in each half" {
-  expect chain_answer("Bs0 -> phi(-> mu mu) phi, phi -> K+ K-") == "Bₛ⁰ → φ(→ K⁺ K⁻) φ(→ μ⁺ μ⁻)"
-  expect chain_answer("Z -> tau+ tau-, tau± -> pi nu") == "Z → τ⁺(→ π⁺ ν) τ⁻ and Z → τ⁺ τ⁻(→ π⁻ ν)"
+  expect answer(chain_table(), "Bs0 -> phi(-> mu mu) phi, phi -> K+ K-")
+    == "Bₛ⁰ → φ(→ K⁺ K⁻) φ(→ μ⁺ μ⁻)"
+  expect answer(chain_table(), "Z -> tau+ tau-, tau± -> pi nu")
+    == "Z → τ⁺(→ π⁺ ν) τ⁻ and Z → τ⁺ τ⁻(→ π⁻ ν)"
 }
 
 test "only the last comma or semicolon outside any brackets begins a later decay" {
-  expect chain_answer("B+, -> J/psi K+,; J/psi -> mu mu,") == "B⁺ → J/ψ(→ μ⁺ μ⁻) K⁺"
-  expect chain_answer("B+ -> J/psi; K+; J/psi -> mu mu") == "J/ψ; isn't in the table"
-  expect chain_answer("B+ -> J/psi K+, {each("", "K+ J/psi", "K+J/psi")} -> mu mu")
+  expect answer(chain_table(), "B+, -> J/psi K+,; J/psi -> mu mu,") == "B⁺ → J/ψ(→ μ⁺ μ⁻) K⁺"
+  expect answer(chain_table(), "B+ -> J/psi; K+; J/psi -> mu mu") == "J/ψ; isn't in the table"
+  expect answer(chain_table(), "B+ -> J/psi K+, {each("", "K+ J/psi", "K+J/psi")} -> mu mu")
     == "a decay has one particle before its arrow"
 
-  expect chain_answer("B+ -> J/psi K+, J/psi(-> e e) -> mu mu").starts_with("a step's brackets")
+  expect answer(chain_table(), "B+ -> J/psi K+, J/psi(-> e e) -> mu mu")
+    .starts_with("a step's brackets")
 }
 
 test "an arrow in neither form is one too many" {
@@ -298,70 +291,77 @@ test "an arrow in neither form is one too many" {
     "B+, -> J/psi K+ -> mu mu K+",
   )
 
-  expect chain_answer(line) == "there's more than one arrow"
+  expect answer(chain_table(), line) == "there's more than one arrow"
 }
 
 test "an open name counts in any step, but only if a whole chain balances with its negative row" {
-  expect chain_answer("Z -> gamma B0(-> Dbar pi)")
+  expect answer(chain_table(), "Z -> gamma B0(-> Dbar pi)")
     == "the missing signs could give Z → B⁰(→ D̄⁰ π⁰) γ or Z → B⁰(→ D⁻ π⁺) γ"
-  expect chain_answer("Z -> B Bbar, Bbar -> D pi-")
+  expect answer(chain_table(), "Z -> B Bbar, Bbar -> D pi-")
     == "the missing signs could give Z → B⁰ B̄⁰(→ D⁺ π⁻) or Z → B⁺ B⁻(→ D⁰ π⁻)"
-  expect chain_answer(each("Z -> B Bbar, Bbar -> D+ pi-", "Z -> B Bbar, Bbar0 -> D pi-"))
+  expect answer(chain_table(), each("Z -> B Bbar, Bbar -> D+ pi-", "Z -> B Bbar, Bbar0 -> D pi-"))
     == "Z → B⁰ B̄⁰(→ D⁺ π⁻)"
 }
 
 test "an open name's two chains are in the table's order" {
-  expect reason("Z -> B Bbar(-> D pi-)")
+  expect answer(sample(), "Z -> B Bbar(-> D pi-)")
     == "the missing signs could give Z → B⁺ B⁻(→ D⁰ π⁻) or Z → B⁰ B̄⁰(→ D⁺ π⁻)"
 }
 
 test "a negative row never settles a chain" {
-  expect chain_answer("B0 -> Dbar pi+, D- -> K0 e-").starts_with("a later decay doesn't fit")
-  expect chain_answer("B0 -> Dbar(-> K0 e-) pi").starts_with("the charges don't balance: D̄⁰")
+  expect answer(chain_table(), "B0 -> Dbar pi+, D- -> K0 e-")
+    .starts_with("a later decay doesn't fit")
+  expect answer(chain_table(), "B0 -> Dbar(-> K0 e-) pi")
+    .starts_with("the charges don't balance: D̄⁰")
 }
 
 test "a later decay's open parent may be another product" {
-  expect chain_answer("B- -> Dbar0 D-, Dbar -> K+ pi-") == "B⁻ → D̄⁰(→ K⁺ π⁻) D⁻"
-  expect chain_answer("B- -> Dbar0 D-, Dbar -> K pi-")
+  expect answer(chain_table(), "B- -> Dbar0 D-, Dbar -> K+ pi-") == "B⁻ → D̄⁰(→ K⁺ π⁻) D⁻"
+  expect answer(chain_table(), "B- -> Dbar0 D-, Dbar -> K pi-")
     == "the missing signs could give B⁻ → D̄⁰ D⁻(→ K⁰ π⁻) or B⁻ → D̄⁰(→ K⁺ π⁻) D⁻"
 }
 
 test "an open product may be the one that decays, unless it has brackets or comes too late" {
-  expect reason("B- -> D Dbar, D -> K- pi0")
+  expect answer(sample(), "B- -> D Dbar, D -> K- pi0")
     == "the missing signs could give B⁻ → D⁰ D⁻(→ K⁻ π⁰) or B⁻ → D̄⁰ D⁻(→ K⁻ π⁰)"
-  expect reason("B- -> D Dbar(-> K+ pi-), D- -> K- pi0") == "settled"
-  expect reason("Z -> D K, D- -> mu- pi0, K -> Dbar pi+") == "settled"
-  expect reason("Z -> D K, K -> Dbar pi+, D- -> mu- pi0")
+  expect answer(sample(), "B- -> D Dbar(-> K+ pi-), D- -> K- pi0") == "B⁻ → D̄⁰(→ K⁺ π⁻) D⁻(→ K⁻ π⁰)"
+  expect answer(sample(), "Z -> D K, D- -> mu- pi0, K -> Dbar pi+") == "Z → D⁻(→ π⁰ μ⁻) K⁺(→ D̄⁰ π⁺)"
+  expect answer(sample(), "Z -> D K, K -> Dbar pi+, D- -> mu- pi0")
     == "the missing signs could give Z → D⁰ K⁰(→ D⁻(→ π⁰ μ⁻) π⁺) or Z → D⁻(→ π⁰ μ⁻) K⁺(→ D̄⁰ π⁺)"
 }
 
 test "another chain may only balance if two later decays move" {
-  expect reason("Z -> phi(-> D Kbar e+) eta(-> K Dbar e+), D- -> e- gamma, K- -> mu- gamma")
+  expect answer(
+    sample(),
+    "Z -> phi(-> D Kbar e+) eta(-> K Dbar e+), D- -> e- gamma, K- -> mu- gamma",
+  )
     == "the missing signs could give Z → φ(→ D⁰ K⁻(→ μ⁻ γ) e⁺) η(→ D⁻(→ e⁻ γ) K⁰ e⁺)"
       + " or Z → φ(→ D⁻(→ e⁻ γ) K̄⁰ e⁺) η(→ D̄⁰ K⁻(→ μ⁻ γ) e⁺)"
-  expect reason("Z -> phi(-> pi+gamma K e-) eta(-> K+gamma pi e-), pi0 -> 2gamma, K0 -> 2gamma")
-    == doubt
+  expect answer(
+    sample(),
+    "Z -> phi(-> pi+gamma K e-) eta(-> K+gamma pi e-), pi0 -> 2gamma, K0 -> 2gamma",
+  ) == doubt
 }
 
 test "the other chain that's shown is the first, whatever the order of the products" {
   first_step = each("Z -> D Dbar K Kbar 2e+", "Z -> 2e+ Kbar K Dbar D")
-  expect reason("{first_step}, D- -> e- gamma, K- -> mu- gamma")
+  expect answer(sample(), "{first_step}, D- -> e- gamma, K- -> mu- gamma")
     == "the missing signs could give Z → D⁺ D⁻(→ e⁻ γ) K⁻ K⁻(→ μ⁻ γ) e⁺ e⁺"
       + " or Z → D̄⁰ D⁻(→ e⁻ γ) K̄⁰ K⁻(→ μ⁻ γ) e⁺ e⁺"
 }
 
 test "a chain that moves no later decay is shown if there is one, in either half of a ±" {
-  expect reason("B- -> D Dbar pi, D- -> e- gamma")
+  expect answer(sample(), "B- -> D Dbar pi, D- -> e- gamma")
     == "the missing signs could give B⁻ → D̄⁰ D⁻(→ e⁻ γ) π⁰ or B⁻ → D⁻ D⁻(→ e⁻ γ) π⁺"
-  expect reason("B± -> D Dbar e+ pi, D- -> e- gamma")
+  expect answer(sample(), "B± -> D Dbar e+ pi, D- -> e- gamma")
     == "the missing signs could give B⁻ → D̄⁰ D⁻(→ e⁻ γ) π⁻ e⁺ or B⁻ → D⁻ D⁻(→ e⁻ γ) π⁰ e⁺"
 }
 
 test "a doubtful mark is judged on the whole chain" {
-  expect chain_answer("D0 -> K+pi(-> mu- nu)") == "D⁰ → K⁺ π⁻(→ μ⁻ ν)"
-  expect chain_answer("D0 -> K- pi(-> mu+nu)") == "D⁰ → K⁻ π⁺(→ μ⁺ ν)"
-  expect chain_answer("B0 -> D pi+, D-->K0 pi") == "B⁰ → D⁻(→ K⁰ π⁻) π⁺"
-  expect chain_answer("D0 -> K+(-> mu nu)pi") == "D⁰ → K⁺(→ μ⁺ ν) π⁻"
+  expect answer(chain_table(), "D0 -> K+pi(-> mu- nu)") == "D⁰ → K⁺ π⁻(→ μ⁻ ν)"
+  expect answer(chain_table(), "D0 -> K- pi(-> mu+nu)") == "D⁰ → K⁻ π⁺(→ μ⁺ ν)"
+  expect answer(chain_table(), "B0 -> D pi+, D-->K0 pi") == "B⁰ → D⁻(→ K⁰ π⁻) π⁺"
+  expect answer(chain_table(), "D0 -> K+(-> mu nu)pi") == "D⁰ → K⁺(→ μ⁺ ν) π⁻"
 }
 
 test "a doubtful mark in any step can unsettle a chain" {
@@ -373,47 +373,51 @@ test "a doubtful mark in any step can unsettle a chain" {
     "B+-->J/psi(-> mu mu) K",
   )
 
-  expect chain_answer(line) == doubt
+  expect answer(chain_table(), line) == doubt
 }
 
 test "an ambiguous name in a second reading counts, though an earlier step has an unknown one" {
-  expect reason("Z -> Delta++gamma pi- pi- B0(-> K*+ gamma pi-)") == "settled"
-  expect reason("Z -> Delta++gamma pi- pi- B0(-> K*0+gamma pi-)") == doubt
+  expect answer(sample(), "Z -> Delta++gamma pi- pi- B0(-> K*+ gamma pi-)")
+    == "Z → B⁰(→ K*⁺ π⁻ γ) Δ⁺⁺ π⁻ π⁻ γ"
+  expect answer(sample(), "Z -> Delta++gamma pi- pi- B0(-> K*0+gamma pi-)") == doubt
 }
 
 test "a later decay that fits two products in a second reading doesn't hide another chain" {
-  expect chain_answer("D0 -> pi+K pi0, pi0 -> gamma gamma") == doubt
-  expect chain_answer("Z -> tau+ tau-, tau-->pi nu") == doubt
-  expect chain_answer("Z -> tau+ tau-, tau-->pi- nu") == "Z → τ⁺ τ⁻(→ π⁻ ν)"
-  expect chain_answer("tau+ -> pi0 pi+nu, pi0 -> gamma gamma") == "τ⁺ → π⁺ π⁰(→ γ γ) ν"
+  expect answer(chain_table(), "D0 -> pi+K pi0, pi0 -> gamma gamma") == doubt
+  expect answer(chain_table(), "Z -> tau+ tau-, tau-->pi nu") == doubt
+  expect answer(chain_table(), "Z -> tau+ tau-, tau-->pi- nu") == "Z → τ⁺ τ⁻(→ π⁻ ν)"
+  expect answer(chain_table(), "tau+ -> pi0 pi+nu, pi0 -> gamma gamma") == "τ⁺ → π⁺ π⁰(→ γ γ) ν"
 }
 
 test "brackets belong to the last name, however many copies come before it" {
   line = each("Z -> 2pi0 3gamma phi(-> 2mu)", "Z→2π⁰3γφ(→2μ)", "Z -> 2pi0phi(-> 2mu)+3gamma")
-  expect chain_answer(line) == "Z → φ(→ μ⁺ μ⁻) π⁰ π⁰ γ γ γ"
-  expect chain_answer("Z -> 2phiphi(-> 2mu)") == "Z → φ φ φ(→ μ⁺ μ⁻)"
+  expect answer(chain_table(), line) == "Z → φ(→ μ⁺ μ⁻) π⁰ π⁰ γ γ γ"
+  expect answer(chain_table(), "Z -> 2phiphi(-> 2mu)") == "Z → φ φ φ(→ μ⁺ μ⁻)"
 }
 
 test "a counted name's step is reported after any step's names and commas, and before charges" {
   line = each("Z -> gamma2phi[-> K+ K+]", "Z -> gamma B0, B0 -> 2pi±(-> mu nu), D -> K pi")
-  expect chain_answer(line) == "a counted name can't have a step, so write out each copy"
-  expect chain_answer("Z -> 2phi(-> K+ K-) pi0(-> X X)") == "X isn't in the table"
-  expect chain_answer("Z -> 2phi(-> K+ K-) pi0, pi0 -> 2e, gamma").starts_with("the commas")
+  expect answer(chain_table(), line) == "a counted name can't have a step, so write out each copy"
+  expect answer(chain_table(), "Z -> 2phi(-> K+ K-) pi0(-> X X)") == "X isn't in the table"
+  expect answer(chain_table(), "Z -> 2phi(-> K+ K-) pi0, pi0 -> 2e, gamma")
+    .starts_with("the commas")
 }
 
 test "a later decay's parent has no count" {
-  expect chain_answer("Z -> 2pi0, 2pi0 -> 4gamma") == "2π0 isn't in the table"
+  expect answer(chain_table(), "Z -> 2pi0, 2pi0 -> 4gamma") == "2π0 isn't in the table"
 }
 
 test "a counted name can be ambiguous or open" {
-  expect reason("Z -> 2K*0") == "2K^*0 could be K*⁰ K*⁰ or [K*₀⁺|K*₀⁰|K*₀⁻] [K*₀⁺|K*₀⁰|K*₀⁻]"
-  expect reason("Z -> 2Kbar pi") == "the missing signs could give Z → K̄⁰ K̄⁰ π⁰ or Z → K̄⁰ K⁻ π⁺"
+  expect answer(sample(), "Z -> 2K*0")
+    == "2K^*0 could be K*⁰ K*⁰ or [K*₀⁺|K*₀⁰|K*₀⁻] [K*₀⁺|K*₀⁰|K*₀⁻]"
+  expect answer(sample(), "Z -> 2Kbar pi")
+    == "the missing signs could give Z → K̄⁰ K̄⁰ π⁰ or Z → K̄⁰ K⁻ π⁺"
 }
 
 test "a + before a count is doubtful if the counted name has no sign" {
-  expect chain_answer(each("D0 -> K+2pi", "Z -> gamma D0(-> K+2pi)")) == doubt
-  expect chain_answer(each("D0 -> K+ 2pi", "D0 -> K^+2pi")) == "D⁰ → K⁺ π⁰ π⁻"
-  expect chain_answer("D -> K+2pi0") == "D⁺ → K⁺ π⁰ π⁰"
+  expect answer(chain_table(), each("D0 -> K+2pi", "Z -> gamma D0(-> K+2pi)")) == doubt
+  expect answer(chain_table(), each("D0 -> K+ 2pi", "D0 -> K^+2pi")) == "D⁰ → K⁺ π⁰ π⁻"
+  expect answer(chain_table(), "D -> K+2pi0") == "D⁺ → K⁺ π⁰ π⁰"
 }
 
 // With a⁺ for one a⁺⁺, b⁺ balances. With a⁺ for both, c⁺⁺ does.
