@@ -1,4 +1,7 @@
 import ./helpers { answer, groups_if_settled, picked, remove_picked, sample }
+import ./modeling {
+  Name, Reading, Typed, ascii_style, charge_of, drawn_names, spelled, unicode_style,
+}
 import ./table_file
 
 test "one decay, as different papers type it" {
@@ -61,40 +64,20 @@ test "what isn't one particle turning into several is refused" {
   expect settle(sample(), [0xff]) fails :not_utf8
 }
 
-// The rows of the sample that each name stands for, and the one that a paper may also mean by it.
-table Word | spellings: Str               | rows: Str  | also: Str {
-  open_b   | `B̄ Bbar anti-B \overline{B}` | "B̄⁰"       | "B⁻"
-  open_k   | `K̄ Kbar anti-K \bar{K}`      | "K̄⁰"       | "K⁻"
-  signed_k | `K̄⁰ Kbar0 K0bar \bar{K}^0`   | "K̄⁰"       | ""
-  kaon     | "K kaon"                     | "K⁺ K⁰ K⁻" | ""
-  minus_k  | "K⁻ K-"                      | "K⁻"       | ""
-  pion     | "π pi"                       | "π⁺ π⁰ π⁻" | ""
-  plus     | "π⁺ pi+"                     | "π⁺"       | ""
-  zero     | "π⁰ pi0"                     | "π⁰"       | ""
-  minus    | "π⁻ pi-"                     | "π⁻"       | ""
-  both     | `π± \pi^\pm`                 | "π±"       | ""
-}
-
-data Typed { word: Word, style: u8 }
 type Products = List<Typed> where 2 <= it.size <= 3
 data Line { parent: Typed, products: Products, is_run_together: Bool }
-
-fn Typed.text(self) -> Text { picked(@word.spellings.words().list(), @style) }
 
 fn Line.text(self) -> Text {
   products = @products.map(each => each.text()).join(if @is_run_together { "" } else { " " })
   "{@parent.text()} -> {products}"
 }
 
-fn charge_of(name: Str) -> Int { name.count("⁺") - name.count("⁻") }
-
 // Tries every combination of rows, with `sign` for each ±. Each decay has its parent first.
-fn Line.balanced(self, sign: Str, is_as_papers_mean: Bool) -> Set<List<Text>> {
+fn Line.balanced(self, sign: Str, reading: Reading) -> Set<List<Text>> {
   var combinations: List<List<Text>> = [[]]
   for typed in [@parent] + @products {
-    rows =
-      "{typed.word.rows.replace("±", sign)} {if is_as_papers_mean { typed.word.also } else { "" }}"
-    combinations = combinations.flat_map(before => rows.words().map(row => before + ["{row}"]))
+    rows = typed.word.read(reading, sign)
+    combinations = combinations.flat_map(before => rows.map(row => before + [row]))
   }
 
   Set.of(
@@ -108,17 +91,17 @@ fn Line.balanced(self, sign: Str, is_as_papers_mean: Bool) -> Set<List<Text>> {
 fn Line.is_in_doubt(self) -> Bool {
   var second = copy self
   for at in 1..@products.size {
-    is_unsigned = @products[at].word is :open_b | :open_k | :kaon | :pion
+    is_unsigned = @products[at].word is :open_b | :open_k | :unsigned_k | :pion
     if @is_run_together and is_unsigned and @products[at - 1].text() == "pi+" {
       second.products[at - 1].word = :pion
     }
   }
 
-  plain = ["⁺", "⁻"].map(sign => second.balanced(sign, false))
+  plain = ["⁺", "⁻"].map(sign => second.balanced(sign, :plain))
   if plain.first_where(each => each.size != 1) is some(half) { return half.size > 1 }
-  second.balanced("⁺", true).union(second.balanced("⁻", true))
-      != @balanced("⁺", false).union(@balanced("⁻", false))
-    or ["⁺", "⁻"].any(sign => second.balanced(sign, true).size > 1)
+  second.balanced("⁺", :as_papers_mean).union(second.balanced("⁻", :as_papers_mean))
+      != @balanced("⁺", :plain).union(@balanced("⁻", :plain))
+    or ["⁺", "⁻"].any(sign => second.balanced(sign, :as_papers_mean).size > 1)
 }
 
 fn names_of(known: Table, decay: Chain) -> List<Text> {
@@ -129,8 +112,8 @@ fn names_of(known: Table, decay: Chain) -> List<Text> {
 fn expect_as_papers_mean(lines: [Line]) {
   known = sample()
   for line in lines {
-    plain = ["⁺", "⁻"].map(sign => line.balanced(sign, false))
-    meant = ["⁺", "⁻"].map(sign => line.balanced(sign, true))
+    plain = ["⁺", "⁻"].map(sign => line.balanced(sign, :plain))
+    meant = ["⁺", "⁻"].map(sign => line.balanced(sign, :as_papers_mean))
 
     // A problem that either half has without the negative rows comes first.
     unsettled_half =
@@ -166,8 +149,8 @@ test "an entry is settled just when a paper could mean only one decay by it" (li
 
 // Drawn lines seldom have a doubtful +.
 test "that holds for pi+ run together with each other name" {
-  names = Word.all.map(word => Typed { word, style: 0 })
-  plus = Typed { word: :plus, style: 1 }
+  names = drawn_names.map(word => Typed { word, style: unicode_style })
+  plus = Typed { word: :plus, style: ascii_style }
   expect_as_papers_mean(names.flat_map(parent => names.map(next => {
     Line { parent, products: [plus, next], is_run_together: true }
   })))
@@ -315,27 +298,16 @@ fn step_text(nodes: [Node], at: Size) -> Text {
 
 fn line_of(nodes: [Node]) -> Text { "{nodes[0].typed.text()} {step_text(nodes, 0)}" }
 
-fn spelled(known: Table, whole: Chain) -> Text {
-  "{known.name(whole.particle)}({whole.products.map(each => spelled(known, each)).sorted().join("")})"
-}
-
 // Tries every combination of rows. Each chain that balances is spelled, and has its charge.
-fn balanced_chains(
-  nodes: [Node],
-  at: Size,
-  sign: Str,
-  is_as_papers_mean: Bool,
-) -> List<(Text, Int)> {
+fn balanced_chains(nodes: [Node], at: Size, sign: Str, reading: Reading) -> List<(Text, Int)> {
   var picks: List<List<(Text, Int)>> = [[]]
   for product in nodes[at].products {
-    options = balanced_chains(nodes, product, sign, is_as_papers_mean)
+    options = balanced_chains(nodes, product, sign, reading)
     picks = picks.flat_map(before => options.map(option => before + [option]))
   }
 
-  word = nodes[at].typed.word
-  rows = "{word.rows.replace("±", sign)} {if is_as_papers_mean { word.also } else { "" }}"
   var found = Set<(Text, Int)>()
-  for row in rows.words() {
+  for row in nodes[at].typed.word.read(reading, sign) {
     for pick in picks {
       if not pick.is_empty() and pick.sum(each => each.1) != charge_of(row) { continue }
       found.add(("{row}({pick.map(each => each.0).sorted().join("")})", charge_of(row)))
@@ -351,8 +323,8 @@ test "a chain is settled just when a paper could mean only one by it, in either 
   known = sample()
   for (parent, steps) in drawn {
     nodes = nodes_of(parent, steps)
-    plain = ["⁺", "⁻"].map(sign => balanced_chains(nodes, 0, sign, false))
-    meant = ["⁺", "⁻"].map(sign => balanced_chains(nodes, 0, sign, true))
+    plain = ["⁺", "⁻"].map(sign => balanced_chains(nodes, 0, sign, :plain))
+    meant = ["⁺", "⁻"].map(sign => balanced_chains(nodes, 0, sign, :as_papers_mean))
     turned = nodes.map(node => Node { ..node, products: node.products.reversed() })
     for line in [line_of(nodes), line_of(turned)] {
       if plain.any(half => half.is_empty()) {
@@ -367,22 +339,28 @@ test "a chain is settled just when a paper could mean only one by it, in either 
   }
 }
 
-fn share_a_row(a: Word, b: Word, sign: Str) -> Bool {
-  a.rows.replace("±", sign).words().any(row => b.rows.replace("±", sign).words().has(row))
+fn share_a_row(a: Name, b: Name, sign: Str) -> Bool {
+  a.read(:plain, sign).any(row => b.read(:plain, sign).has(row))
 }
 
-fn may_be_minus_k(node: Node) -> Bool { node.typed.word is :open_k | :kaon | :minus_k }
+fn may_be_negative_k(node: Node) -> Bool { node.typed.word is :open_k | :unsigned_k | :negative_k }
 
 // Whether a chain balances if the step of `moved` belongs to another product, which is then a K⁻.
 fn balances_elsewhere(nodes: [Node], moved: Size) -> Bool {
-  if not may_be_minus_k(nodes[moved]) { return false }
+  if not may_be_negative_k(nodes[moved]) { return false }
   for at, node in nodes {
-    if not may_be_minus_k(node) or not node.products.is_empty() { continue }
+    if not may_be_negative_k(node) or not node.products.is_empty() { continue }
     if nodes[moved].products.has(at) { continue }
     var other = copy nodes
-    other[at] = Node { typed: Typed { word: :minus_k, style: 0 }, products: nodes[moved].products }
+    other[at] = Node {
+      typed: Typed { word: :negative_k, style: unicode_style },
+      products: nodes[moved].products,
+    }
+
     other[moved].products.clear()
-    if ["⁺", "⁻"].any(sign => not balanced_chains(other, 0, sign, true).is_empty()) { return true }
+    if ["⁺", "⁻"].any(sign => not balanced_chains(other, 0, sign, :as_papers_mean).is_empty()) {
+      return true
+    }
   }
 
   false

@@ -1,46 +1,20 @@
 import random
-import ./chain { Chain }
 import ./entry
+import ./modeling { Name, Reading, ascii_style, charge_of, spelled }
 import ./particles { Table }
 import ./table_file
 
 const rows = "name,charge\nZ,0\nX,0\nY,0\nD⁺,1\nD⁰,0\nD̄⁰,0\nD⁻,-1\nK⁺,1\nK⁰,0\nK̄⁰,0\nK⁻,-1\n"
   + "π⁺,1\nπ⁻,-1\nγ,0\n"
 
-// The rows that each name stands for, and the one that a paper may also mean by it.
-table Name   | text: Str | rows: Str  | also: Str {
-  z          | "Z"       | "Z"        | ""
-  x          | "X"       | "X"        | ""
-  y          | "Y"       | "Y"        | ""
-  unsigned_d | "D"       | "D⁺ D⁰ D⁻" | ""
-  negative_d | "D-"      | "D⁻"       | ""
-  open_d     | "Dbar"    | "D̄⁰"       | "D⁻"
-  unsigned_k | "K"       | "K⁺ K⁰ K⁻" | ""
-  negative_k | "K-"      | "K⁻"       | ""
-  open_k     | "Kbar"    | "K̄⁰"       | "K⁻"
-  plus       | "pi+"     | "π⁺"       | ""
-  minus      | "pi-"     | "π⁻"       | ""
-  photon     | "gamma"   | "γ"        | ""
-}
-
-type Reading = plain | as_papers_mean
-
-fn Name.read(self, reading: Reading) -> List<Text> {
-  "{@rows} {if reading == :plain { "" } else { @also }}".words().map(row => "{row}")
-}
-
-fn charge_of(row: Str) -> Int { row.count("⁺") - row.count("⁻") }
-
 // Each but the first of a line's steps is typed as a later decay.
-data Typed { parent: Name, products: List<Name> }
+data TypedStep { parent: Name, products: List<Name> }
 
-fn line_of(steps: [Typed]) -> Text {
-  steps
-    .map(step => "{step.parent.text} -> {step.products.map(name => "{name.text}").join(" ")}")
-    .join("; ")
+fn TypedStep.text(self) -> Text {
+  "{@parent.typed(ascii_style)} -> {@products.map(name => name.typed(ascii_style)).join(" ")}"
 }
 
-fn sharing_a_row(steps: [Typed], parent: Name, reading: Reading) -> List<Place> {
+fn sharing_a_row(steps: [TypedStep], parent: Name, reading: Reading) -> List<Place> {
   var places = List<Place>()
   for step, typed in steps {
     for product, name in typed.products {
@@ -54,7 +28,7 @@ fn sharing_a_row(steps: [Typed], parent: Name, reading: Reading) -> List<Place> 
 }
 
 // Tries every earlier product for each later decay, and every combination of rows.
-fn every_chain(steps: [Typed], reading: Reading) -> Set<Text> {
+fn every_chain(steps: [TypedStep], reading: Reading) -> Set<Text> {
   var ways: List<List<Place>> = [[]]
   for at in 1..steps.size {
     places = sharing_a_row(steps[..at], steps[at].parent, reading)
@@ -66,7 +40,13 @@ fn every_chain(steps: [Typed], reading: Reading) -> Set<Text> {
 }
 
 // Step n + 1 is the decay of the product at `way[n]`.
-fn chains_from(steps: [Typed], way: [Place], at: Size, row: Str, reading: Reading) -> List<Text> {
+fn chains_from(
+  steps: [TypedStep],
+  way: [Place],
+  at: Size,
+  row: Str,
+  reading: Reading,
+) -> List<Text> {
   if not steps[at].parent.read(reading).has(row) { return [] }
   var picks: List<(Int, List<Text>)> = [(0, [])]
   for product, name in steps[at].products {
@@ -87,14 +67,10 @@ fn chains_from(steps: [Typed], way: [Place], at: Size, row: Str, reading: Readin
   picks.filter(pick => pick.0 == charge_of(row)).map(pick => "{row}({pick.1.sorted().join("")})")
 }
 
-fn spelled(known: Table, whole: Chain) -> Text {
-  "{known.name(whole.particle)}({whole.products.map(each => spelled(known, each)).sorted().join("")})"
-}
-
-fn expect_as_papers_mean(known: Table, steps: [Typed]) {
+fn expect_as_papers_mean(known: Table, steps: [TypedStep]) {
   fitting = steps[1..].map(step => sharing_a_row(steps, step.parent, :plain))
   plain = every_chain(steps, :plain)
-  line = line_of(steps)
+  line = steps.map(step => step.text()).join("; ")
   if fitting.any(places => places.size != 1)
       or Set.of(fitting).size < fitting.size
       or any at in 0..fitting.size { fitting[at][0].step > at } {
@@ -124,12 +100,23 @@ fn with_charge(charge: Int) -> List<Name> {
   List.filled(charge.abs(), if charge > 0 { Name.plus } else { Name.minus }) + [:photon, :photon]
 }
 
+const later_parents: List<Name> = [
+  :x,
+  :y,
+  :unsigned_d,
+  :negative_d,
+  :open_d,
+  :unsigned_k,
+  :negative_k,
+  :open_k,
+]
+
 // Drawn lines would seldom balance, so this starts from rows that do.
-fn draw_steps(edit rng: random.Rng) -> List<Typed> {
+fn draw_steps(edit rng: random.Rng) -> List<TypedStep> {
   var unused: List<Name> = [:x, :y, :unsigned_d, :open_d, :unsigned_k, :open_k]
   unused.append([Name.negative_d, :open_d, :negative_k, :open_k].filter(_ => rng.below(4) == 0))
   rng.shuffle(edit unused)
-  var steps = List<Typed>(), decaying: List<(Name, Text)> = [(:z, "Z")]
+  var steps = List<TypedStep>(), decaying: List<(Name, Text)> = [(:z, "Z")]
   while not decaying.is_empty() {
     (parent, parent_row) = decaying.remove(rng.below(decaying.size))
     products = unused.split_off(max(unused.size - rng.below(5), 0))
@@ -138,12 +125,12 @@ fn draw_steps(edit rng: random.Rng) -> List<Typed> {
       row = rng.choice(name.read(:plain)) else panic("a name has a row")
       charge -= charge_of(row)
       if rng.below(2) == 0 { continue }
-      typed = rng.choice(Name.all.filter(each => each.read(:plain).has(row)))
+      typed = rng.choice(later_parents.filter(each => each.read(:plain).has(row)))
         else panic("a row has a name")
       decaying.push((typed, row))
     }
 
-    steps.push(Typed { parent, products: products + with_charge(charge) })
+    steps.push(TypedStep { parent, products: products + with_charge(charge) })
   }
 
   steps
@@ -157,7 +144,7 @@ test "a chain is settled just when a paper could mean only one, whichever produc
   for _ in 0..50 {
     steps = draw_steps(edit rng)
     expect_as_papers_mean(known, steps)
-    expect_as_papers_mean(known, steps.map(step => Typed {
+    expect_as_papers_mean(known, steps.map(step => TypedStep {
       ..step,
       products: step.products.reversed(),
     }))
@@ -178,11 +165,11 @@ test "that holds for any two later decays, whose products are in either of two s
     for (x_pions, y_pions) in [(0, 0), (0, 1), (1, 0), (1, 1), (2, 0), (0, 2)] {
       for other_charge in [-1, 0] {
         steps = [
-          Typed { parent: :z, products: [:x, :y] },
-          Typed { parent: :x, products: in_x + with_charge(x_pions) },
-          Typed { parent: :y, products: in_y + with_charge(y_pions) },
-          Typed { parent: d, products: with_charge(-1) },
-          Typed { parent: other, products: with_charge(other_charge) },
+          TypedStep { parent: :z, products: [:x, :y] },
+          TypedStep { parent: :x, products: in_x + with_charge(x_pions) },
+          TypedStep { parent: :y, products: in_y + with_charge(y_pions) },
+          TypedStep { parent: d, products: with_charge(-1) },
+          TypedStep { parent: other, products: with_charge(other_charge) },
         ]
 
         expect_as_papers_mean(known, steps)
