@@ -44,15 +44,6 @@ test "a flattened name isn't settled, even where only one reading would balance"
   expect settle(sample(), each("B⁰ → K*0 γ", "B⁺ → K*0 γ")) fails :ambiguous_name(_, _, _)
 }
 
-test "a part with no name in it is empty" {
-  expect answer(sample(), each("D⁰ → , K⁻π⁺, ,", "D⁰ → K⁻, +, π⁺", "D⁰, → K⁻,, π⁺")) == "D⁰ → K⁻ π⁺"
-}
-
-test "a word that's two names in just one half of a ± makes a list" {
-  known = table_file.read("name,charge\nX,0\na,0\nb⁺,1\nb⁻,-1\nab⁺,1\n")
-  expect settle(known, each("X → ab±, a", "X → ab∓, a")) fails :list_of_decays
-}
-
 test "what isn't one particle turning into several is refused" {
   expect settle(sample(), each("p e-", "label:")) fails :no_arrow
   expect settle(sample(), "B⁰ → J/ψ K⁰ → μ μ K⁰") fails :several_arrows

@@ -1,8 +1,8 @@
 // These tests run the real main on a simulated machine.
 import server/scenarios { CommandResult, run_command, start_command, write_file }
-import ./helpers { chain_rows }
+import ./helpers { chain_rows, hadrons_and_leptons, mesons, mixed_rows }
 
-fn with_tool(scene: fn()) {
+pub fn with_tool(scene: fn()) {
   scenarios.run(
     main,
     autostart: false,
@@ -13,6 +13,14 @@ fn with_tool(scene: fn()) {
     ],
     scene,
   )
+}
+
+// Runs the command on `input`, with `rows` as its table.
+pub fn expect_run(rows: Str, input: Str, expected: CommandResult, options: Str = "") {
+  with_tool(() => {
+    write_file("table.csv", rows)
+    expect run_command("--table table.csv {options}", input: input) == expected
+  })
 }
 
 test "entries from several files share a group" with scenarios {
@@ -58,16 +66,6 @@ test "lost output isn't a success" with scenarios {
     process = start_command("-t table a")
     process.close_output()
     expect process.wait_for_exit(1m) == 3
-  })
-}
-
-const mesons = "name,charge\nΥ(4S),0\nB⁺,1\nB⁰,0\nB̄⁰,0\nB⁻,-1\nD⁺,1\nD⁰,0\nD̄⁰,0\nD⁻,-1\nη,0\n"
-  + "K⁺,1\nK⁰,0\nK̄⁰,0\nK⁻,-1\nπ⁺,1\nπ⁰,0\nπ⁻,-1\nγ,0\n"
-
-fn expect_run(rows: Str, input: Str, expected: CommandResult, options: Str = "") {
-  with_tool(() => {
-    write_file("table.csv", rows)
-    expect run_command("--table table.csv {options}", input: input) == expected
   })
 }
 
@@ -156,40 +154,6 @@ test "a name with several barred rows, or one that's listed, isn't open" with sc
   expect_run(baryons, input, CommandResult { stdout })
 }
 
-test "a list of decays isn't read as one decay" with scenarios {
-  input = "η → γγ, π⁺π⁻π⁰\nB+ -> K+ pi0, K0 pi+\nD0 -> K-, pi+ + pi0\nη → γγ, π⁰ X\n"
-  stdout = """
-    Unsettled  (4 entries)
-      stdin:1: η → γγ, π⁺π⁻π⁰
-        the commas may separate decays, so write one decay on each line
-      stdin:2: B+ -> K+ pi0, K0 pi+
-        the commas may separate decays, so write one decay on each line
-      stdin:3: D0 -> K-, pi+ + pi0
-        the commas may separate decays, so write one decay on each line
-      stdin:4: η → γγ, π⁰ X
-        X isn't in the table
-
-    """
-
-  expect_run(mesons, input, CommandResult { exit_code: 1, stdout })
-}
-
-test "commas may still separate single products" with scenarios {
-  input = "D0 -> K-, pi+\nD0 -> K- pi+,\nAbe, table 2: D0 -> pi+K-\nD0 -> K-,pi+,pi0\n"
-  stdout = """
-    D⁰ → K⁻ π⁺  (3 entries)
-      stdin:1: D0 -> K-, pi+
-      stdin:2: D0 -> K- pi+,
-      stdin:3: Abe, table 2: D0 -> pi+K-
-
-    D⁰ → K⁻ π⁺ π⁰  (1 entry)
-      stdin:4: D0 -> K-,pi+,pi0
-
-    """
-
-  expect_run(mesons, input, CommandResult { stdout })
-}
-
 test "a label or a comment doesn't swallow the entry beside a stray line break" with scenarios {
   line_break = each("\r", "\u{b}", "\u{c}", "\u{85}", "\u{2028}", "\u{2029}")
   first = each("Abe: D0 -> K- pi+", "# My list")
@@ -211,37 +175,6 @@ test "a line may begin or end with a stray line break" with scenarios {
 test "a comment is still one after a byte-order mark, where two files were joined" with scenarios {
   stdout = "η → γ γ  (1 entry)\n  stdin:1: η → γγ\n"
   expect_run(mesons, "\u{feff}η → γγ\n\u{feff}# Withdrawn: η → γγ\n", CommandResult { stdout })
-}
-
-const hadrons_and_leptons = "name,charge\nZ,0\nJ/ψ,0\nB⁺,1\nB⁰,0\nB⁻,-1\nD⁺,1\nD⁰,0\nD⁻,-1\nΛ,0\n"
-  + "Δ⁺⁺,2\nΔ⁺,1\np,1\nK⁺,1\nK⁰,0\nK⁻,-1\nπ⁺,1\nπ⁰,0\nπ⁻,-1\n"
-  + "τ⁺,1\nτ⁻,-1\nμ⁺,1\nμ⁻,-1\ne⁺,1\ne⁻,-1\nν,0\nγ,0\n"
-
-test "a decay isn't lost in a label" with scenarios {
-  input = """
-    Abe: D0 -> K- pi+; Lee: D0 -> K+ pi-
-    Study of D \\to K\\pi: D0 -> K- pi+
-    D⁰ → K⁻ π⁺: 3.9%
-    # Abe: D0 -> K- pi+; Lee: D0 -> K+ pi-
-    arXiv:0704.1234, p_T > 2 \{GeV: D0 -> K- pi+
-
-    """
-
-  stdout = """
-    D⁰ → K⁻ π⁺  (1 entry)
-      stdin:5: arXiv:0704.1234, p_T > 2 \{GeV: D0 -> K- pi+
-
-    Unsettled  (3 entries)
-      stdin:1: Abe: D0 -> K- pi+; Lee: D0 -> K+ pi-
-        the label has an arrow, so it may hold a decay
-      stdin:2: Study of D \\to K\\pi: D0 -> K- pi+
-        the label has an arrow, so it may hold a decay
-      stdin:3: D⁰ → K⁻ π⁺: 3.9%
-        the label has an arrow, so it may hold a decay
-
-    """
-
-  expect_run(hadrons_and_leptons, input, CommandResult { exit_code: 1, stdout })
 }
 
 test "a + that may be a separator isn't taken for a charge" with scenarios {
@@ -827,10 +760,6 @@ test "what isn't a count is an unknown name" with scenarios {
 
   expect_run(count_rows, input, CommandResult { exit_code: 1, stdout })
 }
-
-const mixed_rows = "name,charge,aliases\nΥ(4S),0,\nψ(2S),0,\nJ/ψ,0,\nB⁺,1,\nB⁰,0,\nB̄⁰,0,\nB⁻,-1,\n"
-  + "D⁺,1,\nD⁰,0,\nD̄⁰,0,\nD⁻,-1,\np,1,\np̄,-1,\nφ,0,\nη′,0,\nK*⁺,1,\nK*⁰,0,\nK*⁻,-1,\n"
-  + "K⁺,1,\nK⁰,0,\nK̄⁰,0,\nK⁻,-1,\nK⁰_S,0,\nπ⁺,1,\nπ⁰,0,\nπ⁻,-1,\nγ,0,\n"
 
 test "the space after \\rm hides no count or doubtful +, and cuts no name in two" with scenarios {
   input = """

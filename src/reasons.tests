@@ -1,3 +1,4 @@
+import ./commas { Gap }
 import ./helpers { answer, chain_table, joined_picks, sample }
 import ./splitting
 import ./table_file
@@ -29,65 +30,10 @@ test "any other problem, in either half of a ±, comes before an open name's" {
     == "no choice of signs balances the charges of D⁻ → K̄⁰ π⁺ [π⁺|π⁰|π⁻]"
 }
 
-test "the commas come after the notation and the names, and before the charges" {
-  expect answer(sample(), "D0 -> K- pi+, pi0 +,") == "a + isn't on a name or between two names"
-  expect answer(sample(), "D0 -> K- pi+, K*0").starts_with("K^*0 could be")
-  expect answer(sample(), "D± -> pi± pi0, p±") == "p^- isn't in the table"
-  expect answer(sample(), each("D0 -> pi+ pi+, K+", "D0 -> pi pi, K K")).starts_with("the commas")
-  expect answer(sample(), "D0 -> pi±, p±").starts_with("the charges don't balance")
-}
-
 test "an unknown name is shown as it was read, with any lookalike" {
   expect answer(sample(), "X(3872) -> gamma gamma") == "X(3872) isn't in the table"
   expect answer(sample(), "D₀ -> K- pi+")
     == "D_0 isn't in the table (D⁰ has different superscripts or subscripts)"
-}
-
-// The sample has p⁺ but no p⁻, so p± is an unknown name in just its lower half.
-table Product | text: Str | is_known: Bool {
-  photon      | "γ"       | true
-  plus        | "π⁺"      | true
-  minus       | "pi^-"    | true
-  unsigned    | "π"       | true
-  both        | "K±"      | true
-  open        | "Kbar"    | true
-  half_known  | "p±"      | false
-}
-
-// What's typed between two products.
-table Gap         | text: Str | divides: Bool {
-  nothing         | ""        | false
-  space           | " "       | false
-  thin_space      | `\,`      | false
-  plus            | " + "     | false
-  comma           | ","       | true
-  comma_and_space | ", "      | true
-  empty_part      | " , , "   | true
-  comma_and_plus  | ", + "    | true
-}
-
-type MoreProducts = List<(Gap, Product)> where 1 <= it.size <= 3
-
-test "commas separate every product or none, or else the entry isn't settled" (
-  first: Product,
-  rest: MoreProducts,
-  has_outer_commas: Bool,
-) {
-  known = sample()
-  parent = each("D⁰", "D±")
-  outer = if has_outer_commas { "," } else { "" }
-  typed = first.text + rest.map(((gap, product)) => gap.text + product.text).join("")
-  found = answer(known, "Abe, 2019: {parent}{outer} → {outer}{typed}{outer}")
-
-  comma_count = rest.count(((gap, _)) => gap.divides)
-  if comma_count == 0 or comma_count == rest.size {
-    spaced = rest.map(((gap, product)) => (if gap == :nothing { "" } else { " " }) + product.text)
-    expect found == answer(known, "{parent} → {first.text}{spaced.join("")}")
-  } else if first.is_known and rest.all(((_, product)) => product.is_known) {
-    expect found == "the commas may separate decays, so write one decay on each line"
-  } else {
-    expect found.contains("isn't in the table")
-  }
 }
 
 test "a problem with the markup or the layout is put into words" {
@@ -95,42 +41,6 @@ test "a problem with the markup or the layout is put into words" {
   expect answer(sample(), "K0 -> π0 -> γ γ") == "there's more than one arrow"
   expect answer(sample(), "e+ e- -> γ γ") == "a decay has one particle before its arrow"
   expect answer(sample(), "K0 -> γ") == "a decay has at least two products"
-}
-
-// Each way to type an arrow, even with a character that's ignored or that's full width.
-const arrows = `→ ⟶ ⇒ ➔ -> --> => –> −> \to \rightarrow －＞ ＝> ` + "-\u{200b}> \\t\u{ad}o"
-
-// No run of these makes an arrow, though many aren't notation that an entry could have.
-const label_scraps = `Abe|K|pi|anti|+|-|+/|=|<|2 > 1|⁻|₀|^|_|{|}|$|\bar|\tau|,|;|:| |é`
-
-fn label_of(picks: [u8]) -> Text { joined_picks(label_scraps.split('|').list(), picks) }
-
-test "a label changes an entry's answer just when it has an arrow" (
-  before: List<u8>,
-  after: List<u8>,
-) {
-  known = sample()
-  for rest in ["D0 -> K- pi+", "D0 -> K+ pi+", "D0 -> K^", "3.9%"] {
-    expect answer(known, "{label_of(before + after)}: {rest}") == answer(known, rest)
-    for arrow in arrows.words() {
-      expect answer(known, "{label_of(before)}{arrow}{label_of(after)}: {rest}")
-        == "the label has an arrow, so it may hold a decay"
-    }
-  }
-}
-
-test "an arrow in a label is found whatever is just before it" {
-  known = sample()
-  for scrap in label_scraps.split('|') {
-    for arrow in arrows.words() {
-      expect answer(known, "{scrap}{arrow}: D0 -> K- pi+").starts_with("the label has an arrow")
-    }
-  }
-}
-
-test "bad UTF-8 and a stray line break come before an arrow in a label" {
-  expect answer(sample(), "a -> b\rLee: D0 -> K- pi+").starts_with("this may be several lines")
-  expect entry.settle(sample(), concat(["a -> b: ", [0xff]])) fails :not_utf8
 }
 
 const doubt = "a + or - might not be a sign, so put a space beside it"
