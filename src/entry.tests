@@ -205,48 +205,6 @@ test "a raised o is a zero whichever product comes next" {
   expect settle(known, "X → πº³He") == settle(known, "X → ³Heπº")
 }
 
-test "a second reading casts doubt if it has an ambiguous name, but not an unknown one" {
-  expect settle(sample(), "B+ -> K*0+gamma") fails :doubtful_mark
-  expect answer(sample(), "B+ -> Delta++K") == "B⁺ → Δ⁺⁺ K⁻"
-}
-
-test "a second reading with an unknown name and an ambiguous one casts doubt in either order" {
-  products = each("Delta++gamma K*0+gamma", "K*0+gamma Delta++gamma")
-  expect settle(sample(), "B+ -> {products} pi- pi-") fails :doubtful_mark
-
-  known = table_file.read("name,charge\nX,3\nγ,0\nc⁺⁺,2\nyz⁺,1\ny,0\nz,0\n")
-  expect settle(known, each("X -> c++γ yz+γ", "X -> yz+γ c++γ")) fails :doubtful_mark
-}
-
-// Without their last +, the c's name is unknown and the y's is ambiguous, but only in the lower
-// half.
-test "that holds in either half of a ±, whichever name sorts first" {
-  rows =
-    "X⁴⁺,4\nX²⁺,2\nX⁰,0\nγ,0\nc⁺⁺,2\nc^-^+,0\nc⁺,1\nyz⁺⁺,2\nyz^-^+,0\nyz⁺,1\ny_z⁻,-1\ny,0\nz⁻,-1\n"
-  known = table_file.read("name,charge\n{rows}")
-  expect settle(known, each("X -> c±+γ yz±+γ", "X -> yz±+γ c±+γ")) fails :doubtful_mark
-  expect settle(known, "X -> c±+γ c±+γ").size == 2
-}
-
-test "a + can be doubtful anywhere in a longer word or entry" {
-  expect settle(
-    sample(),
-    each("D0 -> K+pipi0", "D0 -> pi0K+pi", "D0 -> gamma K+pi,"),
-  ) fails :doubtful_mark
-}
-
-test "a + that doesn't end a name isn't doubtful" {
-  known = table_file.read("name,charge\nX,0\na⁺,1\na⁰,0\nb⁰,0\nb⁻,-1\nc⁺d,0\n")
-  expect settle(known, "X -> a+b") fails :doubtful_mark
-  expect settle(known, "X -> c+db") == settle(known, "X -> c⁺d b⁰")
-}
-
-test "a flattened 0 is the next name's sign, unless it's read as a subscript" {
-  known = table_file.read("name,charge\nX,0\nπ⁺,1\nπ⁰,0\nK*₀⁰,0\nK*₀⁻,-1\nD⁰,0\nD⁻,-1\n")
-  expect settle(known, "X -> pi+K*0") fails :doubtful_mark
-  expect settle(known, "X -> pi+D0 D") == settle(known, "X -> pi+ D0 D-")
-}
-
 test "what README.md says gets one reading, with no warning" {
   rows = "Z,0\nB⁺,1\nΣ⁻,-1\nΣ̄⁺,1\nΣ̄⁻,-1\nD̄⁰,0\nD⁰,0\nK̄⁰,0\nK⁰,0\nK*₀⁺,1\nK*₀⁰,0\nγ,0\n"
   known = table_file.read("name,charge\n{rows}")

@@ -1,6 +1,6 @@
 // These tests run the real main on a simulated machine.
 import server/scenarios { CommandResult, run_command, start_command, write_file }
-import ./helpers { chain_rows, hadrons_and_leptons, mesons, mixed_rows }
+import ./helpers { chain_rows, mesons, mixed_rows }
 
 pub fn with_tool(scene: fn()) {
   scenarios.run(
@@ -175,154 +175,6 @@ test "a line may begin or end with a stray line break" with scenarios {
 test "a comment is still one after a byte-order mark, where two files were joined" with scenarios {
   stdout = "η → γ γ  (1 entry)\n  stdin:1: η → γγ\n"
   expect_run(mesons, "\u{feff}η → γγ\n\u{feff}# Withdrawn: η → γγ\n", CommandResult { stdout })
-}
-
-test "a + that may be a separator isn't taken for a charge" with scenarios {
-  input = """
-    D0 -> K+pi
-    D0 -> pi+K
-    K0 → π+π
-    pi -> mu+nu
-    D0 -> K+ pi
-    D0 -> K^+pi
-    D0 -> K⁺π
-
-    """
-
-  stdout = """
-    D⁰ → K⁺ π⁻  (3 entries)
-      stdin:5: D0 -> K+ pi
-      stdin:6: D0 -> K^+pi
-      stdin:7: D0 -> K⁺π
-
-    Unsettled  (4 entries)
-      stdin:1: D0 -> K+pi
-        a + or - might not be a sign, so put a space beside it
-      stdin:2: D0 -> pi+K
-        a + or - might not be a sign, so put a space beside it
-      stdin:3: K0 → π+π
-        a + or - might not be a sign, so put a space beside it
-      stdin:4: pi -> mu+nu
-        a + or - might not be a sign, so put a space beside it
-
-    """
-
-  expect_run(hadrons_and_leptons, input, CommandResult { exit_code: 1, stdout })
-}
-
-test "a + is still a sign if a separator would give no other decay" with scenarios {
-  input = """
-    Lambda -> p+pi
-    pi+ -> mu+nu
-    J/psi -> mu+mu
-    B -> K+pi-
-    B -> K+pi0
-    tau -> pi-pi-pi+nu
-
-    """
-
-  stdout = """
-    Λ → p π⁻  (1 entry)
-      stdin:1: Lambda -> p+pi
-
-    π⁺ → μ⁺ ν  (1 entry)
-      stdin:2: pi+ -> mu+nu
-
-    J/ψ → μ⁺ μ⁻  (1 entry)
-      stdin:3: J/psi -> mu+mu
-
-    B⁰ → K⁺ π⁻  (1 entry)
-      stdin:4: B -> K+pi-
-
-    B⁺ → K⁺ π⁰  (1 entry)
-      stdin:5: B -> K+pi0
-
-    τ⁻ → π⁺ π⁻ π⁻ ν  (1 entry)
-      stdin:6: tau -> pi-pi-pi+nu
-
-    """
-
-  expect_run(hadrons_and_leptons, input, CommandResult { stdout })
-}
-
-test "a + may be a separator after another sign" with scenarios {
-  input = """
-    pi -> e^-+nu
-    Z -> tau+e
-    Z -> etau+
-    B+ -> Δ⁺+K
-
-    """
-
-  stdout = """
-    Z → τ⁺ e⁻  (1 entry)
-      stdin:3: Z -> etau+
-
-    Unsettled  (3 entries)
-      stdin:1: pi -> e^-+nu
-        a + or - might not be a sign, so put a space beside it
-      stdin:2: Z -> tau+e
-        a + or - might not be a sign, so put a space beside it
-      stdin:4: B+ -> Δ⁺+K
-        a + or - might not be a sign, so put a space beside it
-
-    """
-
-  expect_run(hadrons_and_leptons, input, CommandResult { exit_code: 1, stdout })
-}
-
-test "a long arrow isn't taken for the parent's charge" with scenarios {
-  input = """
-    B-->J/psi K
-    B+-->J/psi K
-    B- ->J/psi K
-    B^-->J/psi K
-    B-->J/psi K-
-    B+-->J/psi K+-
-
-    """
-
-  stdout = """
-    B⁻ → J/ψ K⁻  (4 entries)
-      stdin:3: B- ->J/psi K
-      stdin:4: B^-->J/psi K
-      stdin:5: B-->J/psi K-
-      stdin:6: B+-->J/psi K+-
-
-    B⁺ → J/ψ K⁺  (1 entry)
-      stdin:6: B+-->J/psi K+-
-
-    Unsettled  (2 entries)
-      stdin:1: B-->J/psi K
-        a + or - might not be a sign, so put a space beside it
-      stdin:2: B+-->J/psi K
-        a + or - might not be a sign, so put a space beside it
-
-    """
-
-  expect_run(hadrons_and_leptons, input, CommandResult { exit_code: 1, stdout })
-}
-
-test "an entry that the first reading can't settle keeps its reason" with scenarios {
-  input = """
-    pi- -> mu+nu
-    B-->J/psi K+
-    D0 -> K + pi
-
-    """
-
-  stdout = """
-    Unsettled  (3 entries)
-      stdin:1: pi- -> mu+nu
-        the charges don't balance: π⁻ has -1, and μ⁺ ν have +1
-      stdin:2: B-->J/psi K+
-        the charges don't balance: B⁻ has -1, and J/ψ K⁺ have +1
-      stdin:3: D0 -> K + pi
-        the missing signs could give D⁰ → K⁺ π⁻ or D⁰ → K⁰ π⁰
-
-    """
-
-  expect_run(hadrons_and_leptons, input, CommandResult { exit_code: 1, stdout })
 }
 
 test "a chain has to balance at every step" with scenarios {

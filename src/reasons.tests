@@ -1,5 +1,6 @@
 import ./commas { Gap }
-import ./helpers { answer, chain_table, joined_picks, sample }
+import ./doubtful_marks { Parent, Piece, doubt }
+import ./helpers { answer, chain_table, sample }
 import ./splitting
 import ./table_file
 
@@ -41,83 +42,6 @@ test "a problem with the markup or the layout is put into words" {
   expect answer(sample(), "K0 -> π0 -> γ γ") == "there's more than one arrow"
   expect answer(sample(), "e+ e- -> γ γ") == "a decay has one particle before its arrow"
   expect answer(sample(), "K0 -> γ") == "a decay has at least two products"
-}
-
-const doubt = "a + or - might not be a sign, so put a space beside it"
-
-// `bare` is a name without the plain + that ends it, if one does.
-table Piece   | text: Str | is_unsigned: Bool | bare: Str {
-  pion        | "pi"      | true              | ""
-  kaon        | "K"       | true              | ""
-  muon        | `\mu`     | true              | ""
-  photon      | "gamma"   | true              | ""
-  open        | `\bar{K}` | true              | ""
-  zero        | "pi0"     | false             | ""
-  minus       | "pi-"     | false             | ""
-  raised      | "K⁺"      | false             | ""
-  after_caret | "pi^+"    | false             | ""
-  both        | "pi+-"    | false             | ""
-  pion_plus   | "pi+"     | false             | "pi"
-  kaon_plus   | "K+"      | false             | "K"
-  muon_plus   | "mu+"     | false             | "mu"
-  proton      | "p+"      | false             | "p"
-  opposite    | "K^-+"    | false             | "K^-"
-  doubled     | "Delta++" | false             | "Delta+"
-}
-
-// `bare` is a parent without the plain - that ends it, if one does.
-table Parent | text: Str | bare: Str {
-  neutral    | "D0"      | "D0"
-  charged    | "D+"      | "D+"
-  unsigned   | "B"       | "B"
-  raised     | "B^-"     | "B^-"
-  minus      | "B-"      | "B"
-  both       | "B+-"     | "B+"
-  caret_both | "D^+-"    | "D^+"
-  opposite   | "B-+"     | "B-+"
-}
-
-type Pieces = List<Piece> where 2 <= it.size <= 4
-
-// The rule in the ticket's words. `first` and `second` are typed with spaces, so neither is in
-// doubt.
-fn after_second_reading(known: Table, first: Str, second: Str) -> Text {
-  decays = entry.settle(known, first) catch problem { return explain(known, problem) }
-  is_in_doubt = (Set.of(entry.settle(known, second)) != Set.of(decays)) catch problem {
-    problem is :ambiguous_name(_, _, _) | :ambiguous_signs(_, _)
-  }
-
-  if is_in_doubt { doubt } else { answer(known, first) }
-}
-
-fn expect_both_readings_are_tried(known: Table, parent: Parent, pieces: [Piece]) {
-  var first = "{parent.text} ->", second = "{parent.bare} -->"
-  for at, piece in pieces {
-    is_doubtful = not piece.bare.is_empty() and pieces.get(at + 1)?.is_unsigned == true
-    first.add(" {piece.text}")
-    second.add(if is_doubtful { " {piece.bare} +" } else { " {piece.text}" })
-  }
-
-  products = pieces.map(piece => piece.text).join("")
-  expect answer(known, "{parent.text}->{products}") == after_second_reading(known, first, second)
-}
-
-test "any two products are reported just when the second reading leaves a doubt" {
-  known = sample()
-  for parent in Parent.all {
-    for a in Piece.all {
-      for b in Piece.all { expect_both_readings_are_tried(known, parent, [a, b]) }
-    }
-  }
-}
-
-test "more products are reported just when the second reading leaves a doubt" (
-  drawn: List<Pieces>,
-) {
-  known = sample()
-  for pieces in drawn {
-    for parent in Parent.all { expect_both_readings_are_tried(known, parent, pieces) }
-  }
 }
 
 test "brackets belong to the last name before them, at any depth" {
@@ -265,38 +189,6 @@ test "a chain that moves no later decay is shown if there is one, in either half
     == "the missing signs could give B⁻ → D̄⁰ D⁻(→ e⁻ γ) π⁰ or B⁻ → D⁻ D⁻(→ e⁻ γ) π⁺"
   expect answer(sample(), "B± -> D Dbar e+ pi, D- -> e- gamma")
     == "the missing signs could give B⁻ → D̄⁰ D⁻(→ e⁻ γ) π⁻ e⁺ or B⁻ → D⁻ D⁻(→ e⁻ γ) π⁰ e⁺"
-}
-
-test "a doubtful mark is judged on the whole chain" {
-  expect answer(chain_table(), "D0 -> K+pi(-> mu- nu)") == "D⁰ → K⁺ π⁻(→ μ⁻ ν)"
-  expect answer(chain_table(), "D0 -> K- pi(-> mu+nu)") == "D⁰ → K⁻ π⁺(→ μ⁺ ν)"
-  expect answer(chain_table(), "B0 -> D pi+, D-->K0 pi") == "B⁰ → D⁻(→ K⁰ π⁻) π⁺"
-  expect answer(chain_table(), "D0 -> K+(-> mu nu)pi") == "D⁰ → K⁺(→ μ⁺ ν) π⁻"
-}
-
-test "a doubtful mark in any step can unsettle a chain" {
-  line = each(
-    "D0 -> K+pi(-> mu nu)",
-    "D0 -> K pi, pi -> mu+nu",
-    "B0 -> D mu, D-->K0 pi",
-    "B-->J/psi(-> mu mu) K",
-    "B+-->J/psi(-> mu mu) K",
-  )
-
-  expect answer(chain_table(), line) == doubt
-}
-
-test "an ambiguous name in a second reading counts, though an earlier step has an unknown one" {
-  expect answer(sample(), "Z -> Delta++gamma pi- pi- B0(-> K*+ gamma pi-)")
-    == "Z → B⁰(→ K*⁺ π⁻ γ) Δ⁺⁺ π⁻ π⁻ γ"
-  expect answer(sample(), "Z -> Delta++gamma pi- pi- B0(-> K*0+gamma pi-)") == doubt
-}
-
-test "a later decay that fits two products in a second reading doesn't hide another chain" {
-  expect answer(chain_table(), "D0 -> pi+K pi0, pi0 -> gamma gamma") == doubt
-  expect answer(chain_table(), "Z -> tau+ tau-, tau-->pi nu") == doubt
-  expect answer(chain_table(), "Z -> tau+ tau-, tau-->pi- nu") == "Z → τ⁺ τ⁻(→ π⁻ ν)"
-  expect answer(chain_table(), "tau+ -> pi0 pi+nu, pi0 -> gamma gamma") == "τ⁺ → π⁺ π⁰(→ γ γ) ν"
 }
 
 test "brackets belong to the last name, however many copies come before it" {
