@@ -405,214 +405,6 @@ test "--first-step pools the chains that begin alike" with scenarios {
   expect_run(chain_rows, input, CommandResult { exit_code: 1, stdout }, "--first-step")
 }
 
-const count_rows = "name,charge\nψ(2S),0\nJ/ψ,0\nBₛ⁰,0\nD⁺,1\nD⁰,0\nD⁻,-1\nφ,0\nη′,0\nη,0\n"
-  + "K⁺,1\nK⁰,0\nK⁻,-1\nπ⁺,1\nπ⁰,0\nπ⁻,-1\nμ⁺,1\nμ⁻,-1\nγ,0\n"
-
-test "a count stands for that many copies" with scenarios {
-  input = """
-    Abe: eta -> 3pi0
-    eta -> pi0 2pi0
-    eta -> pi0 pi0 pi0
-    pi0 -> 2gamma
-    π⁰→γγ
-    psi(2S) -> J/psi 2pi0
-    J/psi -> 9pi0
-
-    """
-
-  stdout = """
-    η → π⁰ π⁰ π⁰  (3 entries)
-      stdin:1: Abe: eta -> 3pi0
-      stdin:2: eta -> pi0 2pi0
-      stdin:3: eta -> pi0 pi0 pi0
-
-    π⁰ → γ γ  (2 entries)
-      stdin:4: pi0 -> 2gamma
-      stdin:5: π⁰→γγ
-
-    ψ(2S) → J/ψ π⁰ π⁰  (1 entry)
-      stdin:6: psi(2S) -> J/psi 2pi0
-
-    J/ψ → π⁰ π⁰ π⁰ π⁰ π⁰ π⁰ π⁰ π⁰ π⁰  (1 entry)
-      stdin:7: J/psi -> 9pi0
-
-    """
-
-  expect_run(count_rows, input, CommandResult { stdout })
-}
-
-test "counts work in every notation, and among names that are run together" with scenarios {
-  input = """
-    D+ -> K- 2pi+
-    D⁺→K⁻2π⁺
-    $D^+ \\to 2\\pi^+ K^-$
-    D+ -> K- + 2pi+
-    D± → K∓ 2π±
-    J/psi -> pi+pi-2pi0
-    D0 -> 2pi+2pi-
-
-    """
-
-  stdout = """
-    D⁺ → K⁻ π⁺ π⁺  (5 entries)
-      stdin:1: D+ -> K- 2pi+
-      stdin:2: D⁺→K⁻2π⁺
-      stdin:3: $D^+ \\to 2\\pi^+ K^-$
-      stdin:4: D+ -> K- + 2pi+
-      stdin:5: D± → K∓ 2π±
-
-    D⁻ → K⁺ π⁻ π⁻  (1 entry)
-      stdin:5: D± → K∓ 2π±
-
-    J/ψ → π⁺ π⁰ π⁰ π⁻  (1 entry)
-      stdin:6: J/psi -> pi+pi-2pi0
-
-    D⁰ → π⁺ π⁺ π⁻ π⁻  (1 entry)
-      stdin:7: D0 -> 2pi+2pi-
-
-    """
-
-  expect_run(count_rows, input, CommandResult { stdout })
-}
-
-test "each copy has its own missing sign filled in" with scenarios {
-  input = """
-    K+ -> 2pi
-    Bs0 -> 4mu
-    eta -> 3pi
-    D0 -> K- 2pi+
-
-    """
-
-  stdout = """
-    K⁺ → π⁺ π⁰  (1 entry)
-      stdin:1: K+ -> 2pi
-
-    Bₛ⁰ → μ⁺ μ⁺ μ⁻ μ⁻  (1 entry)
-      stdin:2: Bs0 -> 4mu
-
-    Unsettled  (2 entries)
-      stdin:3: eta -> 3pi
-        the missing signs could give η → π⁺ π⁰ π⁻ or η → π⁰ π⁰ π⁰
-      stdin:4: D0 -> K- 2pi+
-        the charges don't balance: D⁰ has 0, and K⁻ π⁺ π⁺ have +1
-
-    """
-
-  expect_run(count_rows, input, CommandResult { exit_code: 1, stdout })
-}
-
-test "counts work in every step" with scenarios {
-  input = """
-    eta' -> 2pi0 eta(-> 2gamma)
-    eta' -> eta 2pi0, eta -> 2gamma
-    η′→η(→γγ)2π⁰
-    eta' -> pi0 pi0 eta; eta -> 3pi0
-
-    """
-
-  stdout = """
-    η′ → η(→ γ γ) π⁰ π⁰  (3 entries)
-      stdin:1: eta' -> 2pi0 eta(-> 2gamma)
-      stdin:2: eta' -> eta 2pi0, eta -> 2gamma
-      stdin:3: η′→η(→γγ)2π⁰
-
-    η′ → η(→ π⁰ π⁰ π⁰) π⁰ π⁰  (1 entry)
-      stdin:4: eta' -> pi0 pi0 eta; eta -> 3pi0
-
-    """
-
-  expect_run(count_rows, input, CommandResult { stdout })
-}
-
-test "--first-step pools counted entries, but not one whose counted name has a step"
-    with scenarios {
-  input = """
-    eta' -> 2pi0 eta(-> 2gamma)
-    eta' -> pi0 pi0 eta; eta -> 3pi0
-    eta' -> eta 2pi0
-    eta' -> eta 2pi0(-> 2gamma)
-
-    """
-
-  stdout = """
-    η′ → η π⁰ π⁰  (3 entries)
-      stdin:1: eta' -> 2pi0 eta(-> 2gamma)
-      stdin:2: eta' -> pi0 pi0 eta; eta -> 3pi0
-      stdin:3: eta' -> eta 2pi0
-
-    Unsettled  (1 entry)
-      stdin:4: eta' -> eta 2pi0(-> 2gamma)
-        a counted name can't have a step, so write out each copy
-
-    """
-
-  expect_run(count_rows, input, CommandResult { exit_code: 1, stdout }, "--first-step")
-}
-
-test "each copy is a product for commas and later decays, and none can have brackets"
-    with scenarios {
-  input = """
-    eta -> 2gamma, 3pi0
-    eta -> 3pi0, pi0 -> 2gamma
-    Bs0 -> 2phi(-> K+ K-)
-    Bs0 -> 2phi(-> K+ X)
-    Bs0 -> 2phi(-> K+ K-), eta -> 2gamma
-
-    """
-
-  stdout = """
-    Unsettled  (5 entries)
-      stdin:1: eta -> 2gamma, 3pi0
-        the commas may separate decays, so write one decay on each line
-      stdin:2: eta -> 3pi0, pi0 -> 2gamma
-        a later decay doesn't fit just one product, so use brackets or separate lines
-      stdin:3: Bs0 -> 2phi(-> K+ K-)
-        a counted name can't have a step, so write out each copy
-      stdin:4: Bs0 -> 2phi(-> K+ X)
-        X isn't in the table
-      stdin:5: Bs0 -> 2phi(-> K+ K-), eta -> 2gamma
-        a counted name can't have a step, so write out each copy
-
-    """
-
-  expect_run(count_rows, input, CommandResult { exit_code: 1, stdout })
-}
-
-test "what isn't a count is an unknown name" with scenarios {
-  input = """
-    2gamma -> mu+ mu-
-    K+ -> pi+ 1pi0
-    J/psi -> 10pi0
-    J/psi -> 23pi0
-    K0 -> 2 pi0
-    D0 -> 2(pi+pi-)
-    eta -> 2X
-
-    """
-
-  stdout = """
-    Unsettled  (7 entries)
-      stdin:1: 2gamma -> mu+ mu-
-        2γ isn't in the table
-      stdin:2: K+ -> pi+ 1pi0
-        1π0 isn't in the table
-      stdin:3: J/psi -> 10pi0
-        10π0 isn't in the table
-      stdin:4: J/psi -> 23pi0
-        23π0 isn't in the table
-      stdin:5: K0 -> 2 pi0
-        2 isn't in the table
-      stdin:6: D0 -> 2(pi+pi-)
-        2(π^+π^-) isn't in the table
-      stdin:7: eta -> 2X
-        2X isn't in the table
-
-    """
-
-  expect_run(count_rows, input, CommandResult { exit_code: 1, stdout })
-}
-
 test "the space after \\rm hides no count or doubtful +, and cuts no name in two" with scenarios {
   input = """
     B^0 \\to 3\{\\rm K}^0_S

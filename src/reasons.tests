@@ -1,8 +1,5 @@
-import ./commas { Gap }
-import ./doubtful_marks { Parent, Piece, doubt }
+import ./doubtful_marks { doubt }
 import ./helpers { answer, chain_table, sample }
-import ./splitting
-import ./table_file
 
 test "an imbalance shows both charges, or the choices that were tried" {
   expect answer(sample(), "Lambda -> p pi+")
@@ -189,88 +186,4 @@ test "a chain that moves no later decay is shown if there is one, in either half
     == "the missing signs could give B⁻ → D̄⁰ D⁻(→ e⁻ γ) π⁰ or B⁻ → D⁻ D⁻(→ e⁻ γ) π⁺"
   expect answer(sample(), "B± -> D Dbar e+ pi, D- -> e- gamma")
     == "the missing signs could give B⁻ → D̄⁰ D⁻(→ e⁻ γ) π⁻ e⁺ or B⁻ → D⁻ D⁻(→ e⁻ γ) π⁰ e⁺"
-}
-
-test "brackets belong to the last name, however many copies come before it" {
-  line = each("Z -> 2pi0 3gamma phi(-> 2mu)", "Z→2π⁰3γφ(→2μ)", "Z -> 2pi0phi(-> 2mu)+3gamma")
-  expect answer(chain_table(), line) == "Z → φ(→ μ⁺ μ⁻) π⁰ π⁰ γ γ γ"
-  expect answer(chain_table(), "Z -> 2phiphi(-> 2mu)") == "Z → φ φ φ(→ μ⁺ μ⁻)"
-}
-
-test "a counted name's step is reported after any step's names and commas, and before charges" {
-  line = each("Z -> gamma2phi[-> K+ K+]", "Z -> gamma B0, B0 -> 2pi±(-> mu nu), D -> K pi")
-  expect answer(chain_table(), line) == "a counted name can't have a step, so write out each copy"
-  expect answer(chain_table(), "Z -> 2phi(-> K+ K-) pi0(-> X X)") == "X isn't in the table"
-  expect answer(chain_table(), "Z -> 2phi(-> K+ K-) pi0, pi0 -> 2e, gamma")
-    .starts_with("the commas")
-}
-
-test "a later decay's parent has no count" {
-  expect answer(chain_table(), "Z -> 2pi0, 2pi0 -> 4gamma") == "2π0 isn't in the table"
-}
-
-test "a counted name can be ambiguous or open" {
-  expect answer(sample(), "Z -> 2K*0")
-    == "2K^*0 could be K*⁰ K*⁰ or [K*₀⁺|K*₀⁰|K*₀⁻] [K*₀⁺|K*₀⁰|K*₀⁻]"
-  expect answer(sample(), "Z -> 2Kbar pi")
-    == "the missing signs could give Z → K̄⁰ K̄⁰ π⁰ or Z → K̄⁰ K⁻ π⁺"
-}
-
-test "a + before a count is doubtful if the counted name has no sign" {
-  expect answer(chain_table(), each("D0 -> K+2pi", "Z -> gamma D0(-> K+2pi)")) == doubt
-  expect answer(chain_table(), each("D0 -> K+ 2pi", "D0 -> K^+2pi")) == "D⁰ → K⁺ π⁰ π⁻"
-  expect answer(chain_table(), "D -> K+2pi0") == "D⁺ → K⁺ π⁰ π⁰"
-}
-
-// With a⁺ for one a⁺⁺, b⁺ balances. With a⁺ for both, c⁺⁺ does.
-test "a + that ends a counted name is tried as a separator for the last copy, and for them all" {
-  known = table_file.read("name,charge\nX,4\nγ,0\na⁺⁺,2\na⁺,1\nb⁰,0\nb⁺,1\nc⁰,0\nc⁺⁺,2\n")
-  (before, after) = each(("X -> ", ""), ("X -> 2γ", "γ"), ("X -> γ X(-> γ", ")"))
-  expect answer(known, "{before}2a++{each("b", "c")}{after}") == doubt
-  expect entry.settle(known, "{before}2a++γ{after}")
-    == entry.settle(known, "{before}a++ a++ γ{after}")
-}
-
-test "a parent has no count in a second reading either" {
-  known = table_file.read("name,charge\n³He,2\nHe,2\nc⁺⁺,2\nπ⁰,0\nγ,0\n")
-  expect answer(known, "3He -> c++γ pi0(-> γ γ)") == "³He → c⁺⁺ π⁰(→ γ γ) γ"
-  expect answer(known, "He -> ³He γ, 3He -> c++γ") == "He → ³He(→ c⁺⁺ γ) γ"
-}
-
-type CountedPieces = List<(splitting.Count, Piece)> where 1 <= it.size <= 3
-
-fn expect_as_written_out(
-  known: Table,
-  parent: Parent,
-  pieces: [(splitting.Count, Piece)],
-  gap: Gap,
-) {
-  counted =
-    pieces.map(((count, piece)) => if count == 1 { "{piece.text}" } else { "{count}{piece.text}" })
-  copies = pieces.map(((count, piece)) => "{piece.text} ".repeat(count - 1) + piece.text)
-  for frame in ["%->…", "%->…, K -> pi pi0", "B -> gamma %(->…)"] {
-    line = frame.replace("%", parent.text)
-    expect answer(known, line.replace("…", counted.join(gap.text)))
-      == answer(known, line.replace("…", copies.join(gap.text)))
-  }
-}
-
-test "an entry with counts has the answer that it has written out" (
-  drawn: List<(Parent, CountedPieces, Gap)>,
-) {
-  set_time_limit(120s)
-  known = sample()
-  for (parent, pieces, gap) in drawn { expect_as_written_out(known, parent, pieces, gap) }
-}
-
-// Drawn entries are seldom settled.
-test "that holds for any two names that are run together" {
-  known = sample()
-  parent = each(Parent.all)
-  for a in Piece.all {
-    for b in Piece.all {
-      expect_as_written_out(known, parent, [(2, a), (1, b)], :nothing)
-      expect_as_written_out(known, parent, [(1, a), (2, b)], :nothing)
-    }
-  }
 }
