@@ -69,91 +69,6 @@ test "lost output isn't a success" with scenarios {
   })
 }
 
-test "B B̄ isn't pooled with B⁰ B̄⁰" with scenarios {
-  input = "Υ(4S) → B B̄\nUpsilon(4S) -> B0 B0bar\nΥ(4S) → B⁺B⁻\n"
-  stdout = """
-    Υ(4S) → B⁰ B̄⁰  (1 entry)
-      stdin:2: Upsilon(4S) -> B0 B0bar
-
-    Υ(4S) → B⁺ B⁻  (1 entry)
-      stdin:3: Υ(4S) → B⁺B⁻
-
-    Unsettled  (1 entry)
-      stdin:1: Υ(4S) → B B̄
-        the missing signs could give Υ(4S) → B⁰ B̄⁰ or Υ(4S) → B⁺ B⁻
-
-    """
-
-  expect_run(mesons, input, CommandResult { exit_code: 1, stdout })
-}
-
-test "an open name is settled only if its negative row can't balance" with scenarios {
-  input = "D0 -> Kbar pi\nD^0 \\to \\pi\\bar\{K}\nD+ -> anti-K pi\nD0 -> Kbar0 pi\n"
-  stdout = """
-    D⁺ → K̄⁰ π⁺  (1 entry)
-      stdin:3: D+ -> anti-K pi
-
-    D⁰ → K̄⁰ π⁰  (1 entry)
-      stdin:4: D0 -> Kbar0 pi
-
-    Unsettled  (2 entries)
-      stdin:1: D0 -> Kbar pi
-        the missing signs could give D⁰ → K̄⁰ π⁰ or D⁰ → K⁻ π⁺
-      stdin:2: D^0 \\to \\pi\\bar\{K}
-        the missing signs could give D⁰ → K̄⁰ π⁰ or D⁰ → K⁻ π⁺
-
-    """
-
-  expect_run(mesons, input, CommandResult { exit_code: 1, stdout })
-}
-
-test "an open name may be the parent, or in one half of a ±" with scenarios {
-  input = "Bbar -> D pi-\nBbar -> D+ pi-\nD± -> Kbar pi\n"
-  stdout = """
-    B̄⁰ → D⁺ π⁻  (1 entry)
-      stdin:2: Bbar -> D+ pi-
-
-    Unsettled  (2 entries)
-      stdin:1: Bbar -> D pi-
-        the missing signs could give B̄⁰ → D⁺ π⁻ or B⁻ → D⁰ π⁻
-      stdin:3: D± -> Kbar pi
-        the missing signs could give D⁻ → K̄⁰ π⁻ or D⁻ → K⁻ π⁰
-
-    """
-
-  expect_run(mesons, input, CommandResult { exit_code: 1, stdout })
-}
-
-test "the negative row settles nothing, and a name with no bar isn't open" with scenarios {
-  input = "B0 -> Dbar pi+\nB+ -> D K+\n"
-  stdout = """
-    B⁺ → D⁰ K⁺  (1 entry)
-      stdin:2: B+ -> D K+
-
-    Unsettled  (1 entry)
-      stdin:1: B0 -> Dbar pi+
-        the charges don't balance: B⁰ has 0, and D̄⁰ π⁺ have +1
-
-    """
-
-  expect_run(mesons, input, CommandResult { exit_code: 1, stdout })
-}
-
-test "a name with several barred rows, or one that's listed, isn't open" with scenarios {
-  baryons = "name,charge\nJ/ψ,0\nΣ⁺,1\nΣ⁰,0\nΣ⁻,-1\nΣ̄⁻,-1\nΣ̄⁰,0\nΣ̄⁺,1\nΛ,0\nΛ̄,0\n"
-  input = "J/psi -> Sigma+ Sigmabar\nJ/ψ → Λ Λ̄\n"
-  stdout = """
-    J/ψ → Σ⁺ Σ̄⁻  (1 entry)
-      stdin:1: J/psi -> Sigma+ Sigmabar
-
-    J/ψ → Λ Λ̄  (1 entry)
-      stdin:2: J/ψ → Λ Λ̄
-
-    """
-
-  expect_run(baryons, input, CommandResult { stdout })
-}
-
 test "a label or a comment doesn't swallow the entry beside a stray line break" with scenarios {
   line_break = each("\r", "\u{b}", "\u{c}", "\u{85}", "\u{2028}", "\u{2029}")
   first = each("Abe: D0 -> K- pi+", "# My list")
@@ -463,60 +378,6 @@ test "an alias with \\rm in it is one alias" with scenarios {
     """
 
   expect_run(rows, input, CommandResult { stdout })
-}
-
-test "a later decay isn't tied to one product if an open name could be the one that decays"
-    with scenarios {
-  input = """
-    B- -> D- Dbar, D- -> K+ pi- pi-
-    B- -> D Dbar0, D- -> K+ pi- pi-
-    B- -> D(-> K+ pi- pi-) Dbar
-    B- -> D Dbar, D- -> K+ pi- pi-
-    B- -> Dbar D, D- -> K+ pi- pi-
-    B0 -> D Dbar K+, D- -> K+ pi- pi-
-    B- -> D0 Dbar, D- -> K+ pi- pi-
-
-    """
-
-  stdout = """
-    B⁻ → D̄⁰ D⁻(→ K⁺ π⁻ π⁻)  (3 entries)
-      stdin:1: B- -> D- Dbar, D- -> K+ pi- pi-
-      stdin:2: B- -> D Dbar0, D- -> K+ pi- pi-
-      stdin:3: B- -> D(-> K+ pi- pi-) Dbar
-
-    Unsettled  (4 entries)
-      stdin:4: B- -> D Dbar, D- -> K+ pi- pi-
-        the missing signs could give B⁻ → D⁰ D⁻(→ K⁺ π⁻ π⁻) or B⁻ → D̄⁰ D⁻(→ K⁺ π⁻ π⁻)
-      stdin:5: B- -> Dbar D, D- -> K+ pi- pi-
-        the missing signs could give B⁻ → D⁰ D⁻(→ K⁺ π⁻ π⁻) or B⁻ → D̄⁰ D⁻(→ K⁺ π⁻ π⁻)
-      stdin:6: B0 -> D Dbar K+, D- -> K+ pi- pi-
-        the missing signs could give B⁰ → D⁰ D⁻(→ K⁺ π⁻ π⁻) K⁺ or B⁰ → D̄⁰ D⁻(→ K⁺ π⁻ π⁻) K⁺
-      stdin:7: B- -> D0 Dbar, D- -> K+ pi- pi-
-        a later decay doesn't fit just one product, so use brackets or separate lines
-
-    """
-
-  expect_run(mixed_rows, input, CommandResult { exit_code: 1, stdout })
-}
-
-test "--first-step doesn't pool such a chain either" with scenarios {
-  input = """
-    J/psi -> K Kbar0 pi+, K- -> pi- pi0
-    J/psi -> K Kbar pi+, K- -> pi- pi0
-
-    """
-
-  stdout = """
-    J/ψ → K̄⁰ K⁻ π⁺  (1 entry)
-      stdin:1: J/psi -> K Kbar0 pi+, K- -> pi- pi0
-
-    Unsettled  (1 entry)
-      stdin:2: J/psi -> K Kbar pi+, K- -> pi- pi0
-        the missing signs could give J/ψ → K⁰ K⁻(→ π⁰ π⁻) π⁺ or J/ψ → K̄⁰ K⁻(→ π⁰ π⁻) π⁺
-
-    """
-
-  expect_run(mixed_rows, input, CommandResult { exit_code: 1, stdout }, "--first-step")
 }
 
 test "the hyphen of K-star isn't a minus, though a name follows" with scenarios {

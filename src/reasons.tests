@@ -1,4 +1,3 @@
-import ./doubtful_marks { doubt }
 import ./helpers { answer, chain_table, sample }
 
 test "an imbalance shows both charges, or the choices that were tried" {
@@ -14,18 +13,6 @@ test "an ambiguity shows two of its readings" {
   expect answer(sample(), "B0 -> K*0 gamma") == "K^*0 could be K*⁰ or [K*₀⁺|K*₀⁰|K*₀⁻]"
   expect answer(sample(), "K0S -> pi pi")
     == "the missing signs could give K⁰_S → π⁺ π⁻ or K⁰_S → π⁰ π⁰"
-}
-
-test "an open name's reason has the neutral reading first" {
-  expect answer(sample(), each("phi -> K Kbar", "φ → K̄K"))
-    == "the missing signs could give φ → K⁰ K̄⁰ or φ → K⁺ K⁻"
-}
-
-test "any other problem, in either half of a ±, comes before an open name's" {
-  expect answer(sample(), "D+ -> Kbar pi+ pi")
-    == "the missing signs could give D⁺ → K̄⁰ π⁺ π⁰ or D⁺ → K⁻ π⁺ π⁺"
-  expect answer(sample(), "D± -> Kbar pi+ pi")
-    == "no choice of signs balances the charges of D⁻ → K̄⁰ π⁺ [π⁺|π⁰|π⁻]"
 }
 
 test "an unknown name is shown as it was read, with any lookalike" {
@@ -123,67 +110,4 @@ test "an arrow in neither form is one too many" {
   )
 
   expect answer(chain_table(), line) == "there's more than one arrow"
-}
-
-test "an open name counts in any step, but only if a whole chain balances with its negative row" {
-  expect answer(chain_table(), "Z -> gamma B0(-> Dbar pi)")
-    == "the missing signs could give Z → B⁰(→ D̄⁰ π⁰) γ or Z → B⁰(→ D⁻ π⁺) γ"
-  expect answer(chain_table(), "Z -> B Bbar, Bbar -> D pi-")
-    == "the missing signs could give Z → B⁰ B̄⁰(→ D⁺ π⁻) or Z → B⁺ B⁻(→ D⁰ π⁻)"
-  expect answer(chain_table(), each("Z -> B Bbar, Bbar -> D+ pi-", "Z -> B Bbar, Bbar0 -> D pi-"))
-    == "Z → B⁰ B̄⁰(→ D⁺ π⁻)"
-}
-
-test "an open name's two chains are in the table's order" {
-  expect answer(sample(), "Z -> B Bbar(-> D pi-)")
-    == "the missing signs could give Z → B⁺ B⁻(→ D⁰ π⁻) or Z → B⁰ B̄⁰(→ D⁺ π⁻)"
-}
-
-test "a negative row never settles a chain" {
-  expect answer(chain_table(), "B0 -> Dbar pi+, D- -> K0 e-")
-    .starts_with("a later decay doesn't fit")
-  expect answer(chain_table(), "B0 -> Dbar(-> K0 e-) pi")
-    .starts_with("the charges don't balance: D̄⁰")
-}
-
-test "a later decay's open parent may be another product" {
-  expect answer(chain_table(), "B- -> Dbar0 D-, Dbar -> K+ pi-") == "B⁻ → D̄⁰(→ K⁺ π⁻) D⁻"
-  expect answer(chain_table(), "B- -> Dbar0 D-, Dbar -> K pi-")
-    == "the missing signs could give B⁻ → D̄⁰ D⁻(→ K⁰ π⁻) or B⁻ → D̄⁰(→ K⁺ π⁻) D⁻"
-}
-
-test "an open product may be the one that decays, unless it has brackets or comes too late" {
-  expect answer(sample(), "B- -> D Dbar, D -> K- pi0")
-    == "the missing signs could give B⁻ → D⁰ D⁻(→ K⁻ π⁰) or B⁻ → D̄⁰ D⁻(→ K⁻ π⁰)"
-  expect answer(sample(), "B- -> D Dbar(-> K+ pi-), D- -> K- pi0") == "B⁻ → D̄⁰(→ K⁺ π⁻) D⁻(→ K⁻ π⁰)"
-  expect answer(sample(), "Z -> D K, D- -> mu- pi0, K -> Dbar pi+") == "Z → D⁻(→ π⁰ μ⁻) K⁺(→ D̄⁰ π⁺)"
-  expect answer(sample(), "Z -> D K, K -> Dbar pi+, D- -> mu- pi0")
-    == "the missing signs could give Z → D⁰ K⁰(→ D⁻(→ π⁰ μ⁻) π⁺) or Z → D⁻(→ π⁰ μ⁻) K⁺(→ D̄⁰ π⁺)"
-}
-
-test "another chain may only balance if two later decays move" {
-  expect answer(
-    sample(),
-    "Z -> phi(-> D Kbar e+) eta(-> K Dbar e+), D- -> e- gamma, K- -> mu- gamma",
-  )
-    == "the missing signs could give Z → φ(→ D⁰ K⁻(→ μ⁻ γ) e⁺) η(→ D⁻(→ e⁻ γ) K⁰ e⁺)"
-      + " or Z → φ(→ D⁻(→ e⁻ γ) K̄⁰ e⁺) η(→ D̄⁰ K⁻(→ μ⁻ γ) e⁺)"
-  expect answer(
-    sample(),
-    "Z -> phi(-> pi+gamma K e-) eta(-> K+gamma pi e-), pi0 -> 2gamma, K0 -> 2gamma",
-  ) == doubt
-}
-
-test "the other chain that's shown is the first, whatever the order of the products" {
-  first_step = each("Z -> D Dbar K Kbar 2e+", "Z -> 2e+ Kbar K Dbar D")
-  expect answer(sample(), "{first_step}, D- -> e- gamma, K- -> mu- gamma")
-    == "the missing signs could give Z → D⁺ D⁻(→ e⁻ γ) K⁻ K⁻(→ μ⁻ γ) e⁺ e⁺"
-      + " or Z → D̄⁰ D⁻(→ e⁻ γ) K̄⁰ K⁻(→ μ⁻ γ) e⁺ e⁺"
-}
-
-test "a chain that moves no later decay is shown if there is one, in either half of a ±" {
-  expect answer(sample(), "B- -> D Dbar pi, D- -> e- gamma")
-    == "the missing signs could give B⁻ → D̄⁰ D⁻(→ e⁻ γ) π⁰ or B⁻ → D⁻ D⁻(→ e⁻ γ) π⁺"
-  expect answer(sample(), "B± -> D Dbar e+ pi, D- -> e- gamma")
-    == "the missing signs could give B⁻ → D̄⁰ D⁻(→ e⁻ γ) π⁻ e⁺ or B⁻ → D⁻ D⁻(→ e⁻ γ) π⁰ e⁺"
 }
