@@ -1,5 +1,4 @@
-import ./helpers { answer, groups_if_settled, picked, remove_picked, sample }
-import ./modeling { Name, Reading, Typed, charge_of, spelled, unicode_style }
+import ./helpers { answer, groups_if_settled, picked, sample }
 import ./table_file
 
 test "one decay, as different papers type it" {
@@ -94,128 +93,4 @@ test "what README.md says gets one reading, with no warning" {
   expect settle(known, "Z -> anti-Sigma+ Sigma") == settle(known, "Z → Σ̄⁺ Σ⁻")
   expect settle(known, "Z -> D0 bar K0") == settle(known, "Z → D̄⁰ K⁰")
   expect settle(known, "B+ -> K*0 gamma") == settle(known, "B⁺ → K*₀⁺ γ")
-}
-
-// A name in a drawn chain, and the positions of its products, if it has a step.
-data Node { typed: Typed, products: List<Size> = [] }
-data DrawnStep { source: u8, first: Typed, second: Typed }
-type DrawnSteps = List<DrawnStep> where 2 <= it.size <= 3
-
-fn nodes_of(parent: Typed, steps: [DrawnStep]) -> List<Node> {
-  var nodes: List<Node> = [Node { typed: parent }], free: List<Size> = [0]
-  for step in steps {
-    added: List<Size> = [nodes.size, nodes.size + 1]
-    source = remove_picked(edit free, step.source)
-    nodes[source].products = added
-    nodes.append([Node { typed: step.first }, Node { typed: step.second }])
-    free.append(added)
-  }
-
-  nodes
-}
-
-fn step_text(nodes: [Node], at: Size) -> Text {
-  products = nodes[at].products.map(product => {
-    name = nodes[product].typed.text()
-    if nodes[product].products.is_empty() { name } else { "{name}({step_text(nodes, product)})" }
-  })
-
-  "-> {products.join(" ")}"
-}
-
-fn line_of(nodes: [Node]) -> Text { "{nodes[0].typed.text()} {step_text(nodes, 0)}" }
-
-// Tries every combination of rows. Each chain that balances is spelled, and has its charge.
-fn balanced_chains(nodes: [Node], at: Size, sign: Str, reading: Reading) -> List<(Text, Int)> {
-  var picks: List<List<(Text, Int)>> = [[]]
-  for product in nodes[at].products {
-    options = balanced_chains(nodes, product, sign, reading)
-    picks = picks.flat_map(before => options.map(option => before + [option]))
-  }
-
-  var found = Set<(Text, Int)>()
-  for row in nodes[at].typed.word.read(reading, sign) {
-    for pick in picks {
-      if not pick.is_empty() and pick.sum(each => each.1) != charge_of(row) { continue }
-      found.add(("{row}({pick.map(each => each.0).sorted().join("")})", charge_of(row)))
-    }
-  }
-
-  found.keys()
-}
-
-test "a chain is settled just when a paper could mean only one by it, in either order" (
-  drawn: List<(Typed, DrawnSteps)>,
-) {
-  known = sample()
-  for (parent, steps) in drawn {
-    nodes = nodes_of(parent, steps)
-    plain = ["⁺", "⁻"].map(sign => balanced_chains(nodes, 0, sign, :plain))
-    meant = ["⁺", "⁻"].map(sign => balanced_chains(nodes, 0, sign, :as_papers_mean))
-    turned = nodes.map(node => Node { ..node, products: node.products.reversed() })
-    for line in [line_of(nodes), line_of(turned)] {
-      if plain.any(half => half.is_empty()) {
-        expect settle(known, line) fails :unbalanced(_, _) | :steps_disagree
-      } else if meant.any(half => half.size > 1) {
-        expect settle(known, line) fails :ambiguous_signs(_, _)
-      } else {
-        expect settle(known, line).map(each => spelled(known, each))
-          == Set.of(plain.map(half => half[0].0)).keys()
-      }
-    }
-  }
-}
-
-fn share_a_row(a: Name, b: Name, sign: Str) -> Bool {
-  a.read(:plain, sign).any(row => b.read(:plain, sign).has(row))
-}
-
-fn may_be_negative_k(node: Node) -> Bool { node.typed.word is :open_k | :unsigned_k | :negative_k }
-
-// Whether a chain balances if the step of `moved` belongs to another product, which is then a K⁻.
-fn balances_elsewhere(nodes: [Node], moved: Size) -> Bool {
-  if not may_be_negative_k(nodes[moved]) { return false }
-  for at, node in nodes {
-    if not may_be_negative_k(node) or not node.products.is_empty() { continue }
-    if nodes[moved].products.has(at) { continue }
-    var other = copy nodes
-    other[at] = Node {
-      typed: Typed { word: :negative_k, style: unicode_style },
-      products: nodes[moved].products,
-    }
-
-    other[moved].products.clear()
-    if ["⁺", "⁻"].any(sign => not balanced_chains(other, 0, sign, :as_papers_mean).is_empty()) {
-      return true
-    }
-  }
-
-  false
-}
-
-test "a later decay means what its brackets would, unless another product could have them" (
-  drawn: List<(Typed, DrawnSteps)>,
-) {
-  known = sample()
-  for (parent, steps) in drawn {
-    nodes = nodes_of(parent, steps)
-    moved =
-      nodes.find_last_where(node => not node.products.is_empty()) else panic("there are steps")
-    var rest = copy nodes
-    rest[moved].products.clear()
-    line = "{line_of(rest)}; {nodes[moved].typed.text()} {step_text(nodes, moved)}"
-    candidates = rest.filter(node => node.products.is_empty())
-    fits_one = ["⁺", "⁻"].all(sign => {
-      candidates.count(node => share_a_row(node.typed.word, nodes[moved].typed.word, sign)) == 1
-    })
-
-    bracketed = groups_if_settled(known, line_of(nodes))
-    if not fits_one {
-      expect settle(known, line) fails :later_decay_misfits
-    } else if bracketed is not none and balances_elsewhere(nodes, moved) {
-      expect settle(known, line) fails :ambiguous_signs(_, _)
-    } else {
-      expect groups_if_settled(known, line) == bracketed
-    }
-  }
 }

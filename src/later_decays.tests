@@ -1,8 +1,41 @@
 import random
 import ./entry
+import ./helpers { answer, chain_table }
 import ./modeling { Name, Reading, ascii_style, charge_of, spelled }
 import ./particles { Table }
 import ./table_file
+
+test "a later decay has to fit just one of all the line's products, and an earlier one" {
+  line = each(
+    "B0 -> D+ D-, D -> K- pi+ pi+",
+    "B0 -> K+ pi-, K -> K0 pi+",
+    "B+ -> psi(2S) K+, J/psi -> mu mu, psi(2S) -> J/psi gamma",
+    "B+ -> K+ pi0, pi0 -> gamma gamma, K+ -> pi+ pi0",
+    "B+ -> K+ pi0, phi -> phi gamma",
+    "B+ -> J/psi(-> mu mu) K+, J/psi -> mu mu",
+    "B0 -> D pi, D+ -> K0 mu+, D- -> K0 mu-",
+    "B± -> K± pi0, K+ -> mu- nu",
+  )
+
+  expect answer(chain_table(), line).starts_with("a later decay doesn't fit")
+}
+
+test "a later decay passes over a product in brackets, and finds its own in each half" {
+  expect answer(chain_table(), "Bs0 -> phi(-> mu mu) phi, phi -> K+ K-")
+    == "Bₛ⁰ → φ(→ K⁺ K⁻) φ(→ μ⁺ μ⁻)"
+  expect answer(chain_table(), "Z -> tau+ tau-, tau± -> pi nu")
+    == "Z → τ⁺(→ π⁺ ν) τ⁻ and Z → τ⁺ τ⁻(→ π⁻ ν)"
+}
+
+test "only the last comma or semicolon outside any brackets begins a later decay" {
+  expect answer(chain_table(), "B+, -> J/psi K+,; J/psi -> mu mu,") == "B⁺ → J/ψ(→ μ⁺ μ⁻) K⁺"
+  expect answer(chain_table(), "B+ -> J/psi; K+; J/psi -> mu mu") == "J/ψ; isn't in the table"
+  expect answer(chain_table(), "B+ -> J/psi K+, {each("", "K+ J/psi", "K+J/psi")} -> mu mu")
+    == "a decay has one particle before its arrow"
+
+  expect answer(chain_table(), "B+ -> J/psi K+, J/psi(-> e e) -> mu mu")
+    .starts_with("a step's brackets")
+}
 
 const rows = "name,charge\nZ,0\nX,0\nY,0\nD⁺,1\nD⁰,0\nD̄⁰,0\nD⁻,-1\nK⁺,1\nK⁰,0\nK̄⁰,0\nK⁻,-1\n"
   + "π⁺,1\nπ⁻,-1\nγ,0\n"

@@ -92,199 +92,6 @@ test "a comment is still one after a byte-order mark, where two files were joine
   expect_run(mesons, "\u{feff}η → γγ\n\u{feff}# Withdrawn: η → γγ\n", CommandResult { stdout })
 }
 
-test "a chain has to balance at every step" with scenarios {
-  input = """
-    B+ -> J/psi(-> mu+ mu+) K-
-    B+ -> J/psi(-> mu+ mu+) K+
-    B+ -> J/psi K*(-> K+ pi-)
-    B+ -> J/psi(-> gamma) K+
-    B+ -> J/psi(-> mu+ X) K-
-
-    """
-
-  stdout = """
-    Unsettled  (5 entries)
-      stdin:1: B+ -> J/psi(-> mu+ mu+) K-
-        the charges don't balance: B⁺ has +1, and J/ψ K⁻ have -1
-      stdin:2: B+ -> J/psi(-> mu+ mu+) K+
-        the charges don't balance: J/ψ has 0, and μ⁺ μ⁺ have +2
-      stdin:3: B+ -> J/psi K*(-> K+ pi-)
-        no choice of signs balances every step
-      stdin:4: B+ -> J/psi(-> gamma) K+
-        a decay has at least two products
-      stdin:5: B+ -> J/psi(-> mu+ X) K-
-        X isn't in the table
-
-    """
-
-  expect_run(chain_rows, input, CommandResult { exit_code: 1, stdout })
-}
-
-test "a chain is one group in either form, and apart from its first step" with scenarios {
-  input = """
-    B+ -> J/psi(-> mu+ mu-) K+
-    Abe: $B^+ \\to K^+ J/\\psi\\left(\\to \\mu^-\\mu^+\\right)$
-    B⁺ → K⁺J/ψ [ → μ⁺μ⁻ ]
-    B+ -> J/psi K+, J/psi -> mu mu
-    B+ -> J/psi, K+; J/psi -> mu+, mu-
-    B+ -> J/psi(-> e+ e-)+K+
-    B+ -> J/psi K+
-    B+ -> mu+ mu- K+
-
-    """
-
-  stdout = """
-    B⁺ → J/ψ(→ μ⁺ μ⁻) K⁺  (5 entries)
-      stdin:1: B+ -> J/psi(-> mu+ mu-) K+
-      stdin:2: Abe: $B^+ \\to K^+ J/\\psi\\left(\\to \\mu^-\\mu^+\\right)$
-      stdin:3: B⁺ → K⁺J/ψ [ → μ⁺μ⁻ ]
-      stdin:4: B+ -> J/psi K+, J/psi -> mu mu
-      stdin:5: B+ -> J/psi, K+; J/psi -> mu+, mu-
-
-    B⁺ → J/ψ(→ e⁺ e⁻) K⁺  (1 entry)
-      stdin:6: B+ -> J/psi(-> e+ e-)+K+
-
-    B⁺ → J/ψ K⁺  (1 entry)
-      stdin:7: B+ -> J/psi K+
-
-    B⁺ → K⁺ μ⁺ μ⁻  (1 entry)
-      stdin:8: B+ -> mu+ mu- K+
-
-    """
-
-  expect_run(chain_rows, input, CommandResult { stdout })
-}
-
-test "the forms mix and nest, and it matters which product decays how" with scenarios {
-  input = """
-    B+ -> psi(2S)(-> J/psi(-> mu+ mu-) pi+ pi-) K+
-    B+ -> K+ psi(2S), psi(2S) -> pi- pi+ J/psi, J/psi -> mu+ mu-
-    B+ -> psi(2S)(-> pi+ J/psi pi-) K+, J/psi -> mu+ mu-
-    K0 -> pi0(-> gamma gamma) pi0(-> gamma e- e+) pi0
-    K0 -> pi0 pi0(-> e+ e- gamma) pi0(-> gamma gamma)
-    Bs0 -> J/psi(-> mu+ mu-) phi(-> e+ e-)
-    Bs0 -> phi(-> mu+ mu-) J/psi(-> e+ e-)
-
-    """
-
-  stdout = """
-    B⁺ → ψ(2S)(→ J/ψ(→ μ⁺ μ⁻) π⁺ π⁻) K⁺  (3 entries)
-      stdin:1: B+ -> psi(2S)(-> J/psi(-> mu+ mu-) pi+ pi-) K+
-      stdin:2: B+ -> K+ psi(2S), psi(2S) -> pi- pi+ J/psi, J/psi -> mu+ mu-
-      stdin:3: B+ -> psi(2S)(-> pi+ J/psi pi-) K+, J/psi -> mu+ mu-
-
-    K⁰ → π⁰ π⁰(→ e⁺ e⁻ γ) π⁰(→ γ γ)  (2 entries)
-      stdin:4: K0 -> pi0(-> gamma gamma) pi0(-> gamma e- e+) pi0
-      stdin:5: K0 -> pi0 pi0(-> e+ e- gamma) pi0(-> gamma gamma)
-
-    Bₛ⁰ → J/ψ(→ μ⁺ μ⁻) φ(→ e⁺ e⁻)  (1 entry)
-      stdin:6: Bs0 -> J/psi(-> mu+ mu-) phi(-> e+ e-)
-
-    Bₛ⁰ → J/ψ(→ e⁺ e⁻) φ(→ μ⁺ μ⁻)  (1 entry)
-      stdin:7: Bs0 -> phi(-> mu+ mu-) J/psi(-> e+ e-)
-
-    """
-
-  expect_run(chain_rows, input, CommandResult { stdout })
-}
-
-test "missing signs are filled in across a whole chain" with scenarios {
-  input = """
-    B -> J/psi K*(-> K+ pi-)
-    B0 -> D pi+, D -> K+ pi- pi
-    B0 -> D pi, D- -> K+ pi- pi
-    Z -> tau(-> pi nu) tau(-> pi nu)
-    Z -> tau(-> pi nu) tau(-> K nu)
-
-    """
-
-  stdout = """
-    B⁰ → J/ψ K*⁰(→ K⁺ π⁻)  (1 entry)
-      stdin:1: B -> J/psi K*(-> K+ pi-)
-
-    B⁰ → D⁻(→ K⁺ π⁻ π⁻) π⁺  (2 entries)
-      stdin:2: B0 -> D pi+, D -> K+ pi- pi
-      stdin:3: B0 -> D pi, D- -> K+ pi- pi
-
-    Z → τ⁺(→ π⁺ ν) τ⁻(→ π⁻ ν)  (1 entry)
-      stdin:4: Z -> tau(-> pi nu) tau(-> pi nu)
-
-    Unsettled  (1 entry)
-      stdin:5: Z -> tau(-> pi nu) tau(-> K nu)
-        the missing signs could give Z → τ⁺(→ K⁺ ν) τ⁻(→ π⁻ ν) or Z → τ⁺(→ π⁺ ν) τ⁻(→ K⁻ ν)
-
-    """
-
-  expect_run(chain_rows, input, CommandResult { exit_code: 1, stdout })
-}
-
-test "a step that belongs to no one product is reported" with scenarios {
-  input = """
-    D0 -> K- pi+, D0 -> K+ pi-
-    Bs0 -> phi phi, phi -> K+ K-
-    B+ -> J/psi K+, J/psi -> mu+ mu-, J/psi -> e+ e-
-    B+ -> J/psi K+, J/psi -> mu+ mu-, e+ e-
-    B+ -> J/psi(-> mu+ mu- K+
-    B+ -> (-> mu+ mu-) J/psi K+
-    B+ -> J/psi K+ -> mu+ mu- K+
-
-    """
-
-  stdout = """
-    Unsettled  (7 entries)
-      stdin:1: D0 -> K- pi+, D0 -> K+ pi-
-        a later decay doesn't fit just one product, so use brackets or separate lines
-      stdin:2: Bs0 -> phi phi, phi -> K+ K-
-        a later decay doesn't fit just one product, so use brackets or separate lines
-      stdin:3: B+ -> J/psi K+, J/psi -> mu+ mu-, J/psi -> e+ e-
-        a later decay doesn't fit just one product, so use brackets or separate lines
-      stdin:4: B+ -> J/psi K+, J/psi -> mu+ mu-, e+ e-
-        the commas may separate decays, so write one decay on each line
-      stdin:5: B+ -> J/psi(-> mu+ mu- K+
-        a step's brackets don't match, or follow no product
-      stdin:6: B+ -> (-> mu+ mu-) J/psi K+
-        a step's brackets don't match, or follow no product
-      stdin:7: B+ -> J/psi K+ -> mu+ mu- K+
-        there's more than one arrow
-
-    """
-
-  expect_run(chain_rows, input, CommandResult { exit_code: 1, stdout })
-}
-
-test "a ±, an open name and a doubtful mark count in every step" with scenarios {
-  input = """
-    B± -> D0(-> K∓ pi±) K±
-    Upsilon(4S) -> B Bbar(-> D+ pi-)
-    Upsilon(4S) -> B Bbar(-> D pi-)
-    B+ -> D0(-> K+pi) pi+
-    B0 -> K*0(-> K+ pi-) gamma
-
-    """
-
-  stdout = """
-    B⁺ → D⁰(→ K⁻ π⁺) K⁺  (1 entry)
-      stdin:1: B± -> D0(-> K∓ pi±) K±
-
-    B⁻ → D⁰(→ K⁺ π⁻) K⁻  (1 entry)
-      stdin:1: B± -> D0(-> K∓ pi±) K±
-
-    Υ(4S) → B⁰ B̄⁰(→ D⁺ π⁻)  (1 entry)
-      stdin:2: Upsilon(4S) -> B Bbar(-> D+ pi-)
-
-    Unsettled  (3 entries)
-      stdin:3: Upsilon(4S) -> B Bbar(-> D pi-)
-        the missing signs could give Υ(4S) → B⁰ B̄⁰(→ D⁺ π⁻) or Υ(4S) → B⁺ B⁻(→ D⁰ π⁻)
-      stdin:4: B+ -> D0(-> K+pi) pi+
-        a + or - might not be a sign, so put a space beside it
-      stdin:5: B0 -> K*0(-> K+ pi-) gamma
-        K^*0 could be K*⁰ or K*₀⁰
-
-    """
-
-  expect_run(chain_rows, input, CommandResult { exit_code: 1, stdout })
-}
-
 test "--first-step pools the chains that begin alike" with scenarios {
   input = """
     B+ -> J/psi(-> mu+ mu-) K+

@@ -38,7 +38,7 @@ test "thirty steps with no signs don't take exponential time" {
   expect fill_signs(List.filled(30, step_of(:pion, [:pion, :pion, :pion])), in_a_row(30)).size == 6
 }
 
-// Writes each particle before its products, and -1 after them. These sort as the ticket says.
+// Writes each particle before its products, and -1 after them. These sort as chains should.
 fn spelled(whole: Chain) -> List<Int> {
   [Int(whole.particle.index)] + whole.products.flat_map(product => spelled(product)) + [-1]
 }
