@@ -305,3 +305,89 @@ test "a later decay that fits two products in a second reading doesn't hide anot
   expect answer(chain_table(), "Z -> tau+ tau-, tau-->pi- nu") == "Z → τ⁺ τ⁻(→ π⁻ ν)"
   expect answer(chain_table(), "tau+ -> pi0 pi+nu, pi0 -> gamma gamma") == "τ⁺ → π⁺ π⁰(→ γ γ) ν"
 }
+
+test "a second reading may move later decays, or cut a counted name" with scenarios {
+  rows = "name,charge\nZ,0\nφ,0\nη,0\nτ⁺,1\nτ⁻,-1\nK⁺,1\nK⁰,0\nK⁻,-1\nπ⁺,1\nπ⁰,0\nπ⁻,-1\n"
+    + "e⁻,-1\nν,0\nγ,0\n"
+  input = """
+    Z -> tau+ tau-, tau-->pi- nu
+    Z -> tau+ tau-, tau-->pi nu
+    Z -> phi(-> pi+ gamma K e-) eta(-> K+ gamma pi e-), pi0 -> 2gamma, K0 -> 2gamma
+    Z -> phi(-> pi+gamma K e-) eta(-> K+gamma pi e-), pi0 -> 2gamma, K0 -> 2gamma
+    Z -> 2pi+ K 2e-
+    Z -> 2pi+K 2e-
+    Z -> gamma eta(-> 2pi+K 2e-)
+
+    """
+
+  stdout = """
+    Z → τ⁺ τ⁻(→ π⁻ ν)  (1 entry)
+      stdin:1: Z -> tau+ tau-, tau-->pi- nu
+
+    Z → φ(→ K⁰(→ γ γ) π⁺ e⁻ γ) η(→ K⁺ π⁰(→ γ γ) e⁻ γ)  (1 entry)
+      stdin:3: Z -> phi(-> pi+ gamma K e-) eta(-> K+ gamma pi e-), pi0 -> 2gamma, K0 -> 2gamma
+
+    Z → K⁰ π⁺ π⁺ e⁻ e⁻  (1 entry)
+      stdin:5: Z -> 2pi+ K 2e-
+
+    Unsettled  (4 entries)
+      stdin:2: Z -> tau+ tau-, tau-->pi nu
+        a + or - might not be a sign, so put a space beside it
+      stdin:4: Z -> phi(-> pi+gamma K e-) eta(-> K+gamma pi e-), pi0 -> 2gamma, K0 -> 2gamma
+        a + or - might not be a sign, so put a space beside it
+      stdin:6: Z -> 2pi+K 2e-
+        a + or - might not be a sign, so put a space beside it
+      stdin:7: Z -> gamma eta(-> 2pi+K 2e-)
+        a + or - might not be a sign, so put a space beside it
+
+    """
+
+  expect_run(rows, input, CommandResult { exit_code: 1, stdout })
+}
+
+test "an unknown name hides no ambiguous one, with one arrow or several" with scenarios {
+  rows = "name,charge\nZ,0\nB⁺,1\nB⁰,0\nΔ⁺⁺,2\nK*⁺,1\nK*⁰,0\nK*₀⁺,1\nK*₀⁰,0\nπ⁻,-1\nγ,0\n"
+  input = """
+    B+ -> Delta++gamma pi-
+    B+ -> Delta++gamma K*0+gamma pi- pi-
+    B+ -> K*0+gamma Delta++gamma pi- pi-
+    Z -> Delta++gamma pi- pi- B0(-> K*0+ gamma pi-)
+    Z -> Delta++gamma pi- pi- B0(-> K*0+gamma pi-)
+
+    """
+
+  stdout = """
+    B⁺ → Δ⁺⁺ π⁻ γ  (1 entry)
+      stdin:1: B+ -> Delta++gamma pi-
+
+    Z → B⁰(→ K*₀⁺ π⁻ γ) Δ⁺⁺ π⁻ π⁻ γ  (1 entry)
+      stdin:4: Z -> Delta++gamma pi- pi- B0(-> K*0+ gamma pi-)
+
+    Unsettled  (3 entries)
+      stdin:2: B+ -> Delta++gamma K*0+gamma pi- pi-
+        a + or - might not be a sign, so put a space beside it
+      stdin:3: B+ -> K*0+gamma Delta++gamma pi- pi-
+        a + or - might not be a sign, so put a space beside it
+      stdin:5: Z -> Delta++gamma pi- pi- B0(-> K*0+gamma pi-)
+        a + or - might not be a sign, so put a space beside it
+
+    """
+
+  expect_run(rows, input, CommandResult { exit_code: 1, stdout })
+}
+
+// The second reading's X⁻ is unknown, and its yz is ambiguous. NOTES.md has a question on this.
+test "an unknown parent hides an ambiguous product, but only with one arrow" {
+  known = table_file.read("name,charge\nX⁻⁻,-2\nγ,0\nπ⁰,0\ne⁻,-1\nyz⁺,1\ny,0\nz,0\n")
+  expect answer(known, "X--->yz+γ 3e-") == "X⁻⁻ → γ e⁻ e⁻ e⁻ yz⁺"
+  expect answer(known, each("X-- ->yz+γ 3e-", "X--->yz+γ 3e- pi0(-> 2γ)")) == doubt
+}
+
+// The second reading's upper half has an unknown name or doesn't balance, and its yz⁻ is ambiguous.
+test "so does a problem in the upper half of a ±, if the product is in the lower" {
+  rows = "X⁴⁺,4\nX²⁺,2\nX⁰,0\nγ,0\nc⁺⁺,2\nc^-^+,0\nyz⁺⁺,2\nyz^-^+,0\nyz⁺,1\ny_z⁻,-1\ny,0\nz⁻,-1\n"
+  known = table_file.read("name,charge\n{rows}")
+  line = each("X -> c±+γ yz±+γ", "X -> yz±+γ")
+  expect settle(known, line).size == 2
+  expect settle(known, "{line}(-> γ γ)") fails :doubtful_mark
+}

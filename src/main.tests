@@ -30,6 +30,44 @@ test "entries from several files share a group" with scenarios {
   })
 }
 
+test "each file's entries keep their own line numbers, settled or not" with scenarios {
+  a = "\u{feff}# From journals\r\nAbe: B⁰ → K*⁰γ\r\n\r\nBauer: B⁰ → K*₀⁰ π⁰\r\n"
+    + "Chen: B0 -> K*0 gamma\r\n"
+  b = "Diaz: $B^0 \\to \\gamma K^\{*0}$\nEze: B0 -> pi0 K_0^\{*0}\nFox: D₀ -> 2photon\n"
+    + "Gupta: B0 -> K*2pi0\nHaas: B0 -> K* 2pi0"
+  stdout = """
+    B⁰ → K*⁰ γ  (2 entries)
+      a.txt:2: Abe: B⁰ → K*⁰γ
+      b.txt:1: Diaz: $B^0 \\to \\gamma K^\{*0}$
+
+    B⁰ → K*₀⁰ π⁰  (2 entries)
+      a.txt:4: Bauer: B⁰ → K*₀⁰ π⁰
+      b.txt:2: Eze: B0 -> pi0 K_0^\{*0}
+
+    B⁰ → K*⁰ π⁰ π⁰  (1 entry)
+      b.txt:5: Haas: B0 -> K* 2pi0
+
+    Unsettled  (3 entries)
+      a.txt:5: Chen: B0 -> K*0 gamma
+        K^*0 could be K*⁰ or K*₀⁰
+      b.txt:3: Fox: D₀ -> 2photon
+        D_0 isn't in the table (D⁰ has different superscripts or subscripts)
+      b.txt:4: Gupta: B0 -> K*2pi0
+        K^*2π0 could be K*⁰ π⁰ π⁰ or K*₂⁰ π⁰
+
+    """
+
+  with_tool(() => {
+    write_file(
+      "table.csv",
+      "name,charge,aliases\nB⁰,0,\nK*⁰,0,\nK*₀⁰,0,\nK*₂⁰,0,\nD⁰,0,\nπ⁰,0,\nγ,0,photon\n",
+    )
+    write_file("a.txt", a)
+    write_file("b.txt", b)
+    expect run_command("-t table.csv a.txt b.txt") == CommandResult { exit_code: 1, stdout }
+  })
+}
+
 test "with no file, it reads standard input" with scenarios {
   with_tool(() => {
     expect run_command("-t table", input: "") == CommandResult {}
@@ -59,6 +97,18 @@ test "a bad table or a missing file gives no report" with scenarios {
       == CommandResult { exit_code: 2, stderr: "reconcile: x: no such file or folder\n" }
     expect run_command("a").exit_code == 2
   })
+}
+
+test "bad markup in an alias refuses the table" with scenarios {
+  rows = "name,charge,aliases\nφ,0,\nK⁰,0,\nK̄⁰,0,bar\{K}^0\n"
+  stderr = "reconcile: table.csv:4: a bar before braces may have lost its backslash\n"
+  expect_run(rows, "phi -> K0 Kbar0\n", CommandResult { exit_code: 2, stderr })
+}
+
+test "two rows that read the same refuse the table" with scenarios {
+  rows = "name,charge\nφ,0\nK⁺,1\nK⁻,-1\nϕ,0\n"
+  stderr = "reconcile: table.csv:5: φ already names the particle on line 2\n"
+  expect_run(rows, "phi -> K+ K-\n", CommandResult { exit_code: 2, stderr })
 }
 
 test "lost output isn't a success" with scenarios {

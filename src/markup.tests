@@ -196,3 +196,52 @@ test "a bar that touches the next name isn't put on the one before" {
   expect settle(sample(), `B0 -> D0 bar{K}0`) fails :bad_markup(:lost_backslash)
   expect settle(sample(), `B0 -> D0 bar\rm K0`) fails :unknown_name(_)
 }
+
+test "rarer notation is read, and broken markup is reported" with scenarios {
+  rows = "name,charge\nW⁻,-1\nB⁺,1\nB⁰,0\nB⁻,-1\nD⁰,0\nD̄⁰,0\nK*⁺,1\nK*⁻,-1\nK⁺,1\nK⁰,0\n"
+    + "K⁻,-1\nπ⁺,1\nπ⁰,0\nπ⁻,-1\ne⁻,-1\nν̄_e,0\nγ,0\n"
+  input = """
+    B0 -> D0bar \{K}0
+    B0 -> D0 bar K0
+    W- -> e nubar\{_e}
+    B+- -> K+-star gamma
+    D0 -> K＋pi
+    D0 → πºπº
+    B^- \\to \\overline\{K^\{*+}} \\gamma
+    D0 -> K^\{- pi+
+    D0 -> K_\{S^0} pi0
+
+    """
+
+  stdout = """
+    B⁰ → D̄⁰ K⁰  (2 entries)
+      stdin:1: B0 -> D0bar \{K}0
+      stdin:2: B0 -> D0 bar K0
+
+    W⁻ → e⁻ ν̄_e  (1 entry)
+      stdin:3: W- -> e nubar\{_e}
+
+    B⁺ → K*⁺ γ  (1 entry)
+      stdin:4: B+- -> K+-star gamma
+
+    B⁻ → K*⁻ γ  (1 entry)
+      stdin:4: B+- -> K+-star gamma
+
+    D⁰ → K⁺ π⁻  (1 entry)
+      stdin:5: D0 -> K＋pi
+
+    D⁰ → π⁰ π⁰  (1 entry)
+      stdin:6: D0 → πºπº
+
+    Unsettled  (3 entries)
+      stdin:7: B^- \\to \\overline\{K^\{*+}} \\gamma
+        a bar covers a sign, which may or may not reverse the charge
+      stdin:8: D0 -> K^\{- pi+
+        the braces don't match
+      stdin:9: D0 -> K_\{S^0} pi0
+        a superscript or a subscript is inside another
+
+    """
+
+  expect_run(rows, input, CommandResult { exit_code: 1, stdout })
+}

@@ -218,3 +218,31 @@ test "--first-step doesn't pool such a chain either" with scenarios {
 
   expect_run(mixed_rows, input, CommandResult { exit_code: 1, stdout }, "--first-step")
 }
+
+test "the rival that's shown may move no later decay, one or several" with scenarios {
+  rows = "name,charge\nZ,0\nB⁻,-1\nφ,0\nη,0\nD⁺,1\nD⁰,0\nD̄⁰,0\nD⁻,-1\nK⁺,1\nK⁰,0\nK̄⁰,0\n"
+    + "K⁻,-1\nπ⁺,1\nπ⁰,0\nπ⁻,-1\nμ⁻,-1\ne⁺,1\ne⁻,-1\nγ,0\n"
+  input = """
+    B- -> Dbar0 D-, Dbar -> K+ pi-
+    B- -> D Dbar pi, D- -> e- gamma
+    B- -> Dbar0 D-, Dbar -> K pi-
+    Z -> phi(-> D Kbar e+) eta(-> K Dbar e+), D- -> e- gamma, K- -> mu- gamma
+
+    """
+
+  stdout = """
+    B⁻ → D̄⁰(→ K⁺ π⁻) D⁻  (1 entry)
+      stdin:1: B- -> Dbar0 D-, Dbar -> K+ pi-
+
+    Unsettled  (3 entries)
+      stdin:2: B- -> D Dbar pi, D- -> e- gamma
+        the missing signs could give B⁻ → D̄⁰ D⁻(→ e⁻ γ) π⁰ or B⁻ → D⁻ D⁻(→ e⁻ γ) π⁺
+      stdin:3: B- -> Dbar0 D-, Dbar -> K pi-
+        the missing signs could give B⁻ → D̄⁰ D⁻(→ K⁰ π⁻) or B⁻ → D̄⁰(→ K⁺ π⁻) D⁻
+      stdin:4: Z -> phi(-> D Kbar e+) eta(-> K Dbar e+), D- -> e- gamma, K- -> mu- gamma
+        the missing signs could give Z → φ(→ D⁰ K⁻(→ μ⁻ γ) e⁺) η(→ D⁻(→ e⁻ γ) K⁰ e⁺) or Z → φ(→ D⁻(→ e⁻ γ) K̄⁰ e⁺) η(→ D̄⁰ K⁻(→ μ⁻ γ) e⁺)
+
+    """
+
+  expect_run(rows, input, CommandResult { exit_code: 1, stdout })
+}

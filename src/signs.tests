@@ -1,7 +1,9 @@
 // With one arrow, a ± is expanded and missing signs are filled in, if just one decay balances.
+import server/scenarios { CommandResult }
 import ./chain { Chain }
 import ./entry { settle }
 import ./helpers { answer, sample }
+import ./main { expect_run }
 import ./modeling { Reading, Typed, ascii_style, charge_of, drawn_names, unicode_style }
 import ./particles { Table }
 import ./table_file
@@ -15,6 +17,39 @@ test "± and ∓ expand together" {
 
 test "both halves of a ± have to balance" {
   expect settle(sample(), each("B⁺ → K± π⁰", "B⁺ → K∓ π⁰", "K⁰ → π± π±")) fails :unbalanced(_, _)
+}
+
+test "a ± gets the first problem of its two halves" with scenarios {
+  rows = "name,charge\nD⁺,1\nD⁰,0\nD⁻,-1\np,1\nK̄⁰,0\nK⁻,-1\nπ⁺,1\nπ⁰,0\nπ⁻,-1\n"
+  input = """
+    D0 -> pi± pi∓
+    D+ -> pi± pi0
+    D± -> p± pi0
+    D0 -> pi±, p±
+    D± -> pi± pi0, p±
+    D± -> Kbar pi+ pi
+
+    """
+
+  stdout = """
+    D⁰ → π⁺ π⁻  (1 entry)
+      stdin:1: D0 -> pi± pi∓
+
+    Unsettled  (5 entries)
+      stdin:2: D+ -> pi± pi0
+        the charges don't balance: D⁺ has +1, and π⁻ π⁰ have -1
+      stdin:3: D± -> p± pi0
+        p^- isn't in the table
+      stdin:4: D0 -> pi±, p±
+        the charges don't balance: D⁰ has 0, and π⁺ p have +2
+      stdin:5: D± -> pi± pi0, p±
+        p^- isn't in the table
+      stdin:6: D± -> Kbar pi+ pi
+        no choice of signs balances the charges of D⁻ → K̄⁰ π⁺ [π⁺|π⁰|π⁻]
+
+    """
+
+  expect_run(rows, input, CommandResult { exit_code: 1, stdout })
 }
 
 test "a missing sign is filled in only if there's one way to do it" {
