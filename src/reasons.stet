@@ -1,8 +1,8 @@
 // Puts chains, and the reasons for unsettled entries, into words.
 import ./chain { Chain }
 import ./decay
-import ./entry { Problem }
 import ./particles { Choices, Table }
+import ./problems { Problem }
 import ./scripts { marked_up }
 
 pub fn chain_text(known: Table, chain: Chain) -> Text {

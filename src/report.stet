@@ -4,8 +4,9 @@ part proofs/report
 import printf
 import unicode
 import ./chain { Chain }
-import ./entry { Problem }
+import ./entry
 import ./particles { Table }
+import ./problems { Problem }
 import ./reasons
 import ./symbols
 

@@ -1,6 +1,23 @@
 // Why an entry with counts means what it does written out.
 part of entry
 
+// The harm to rule out: a count puts an entry in a group that it wouldn't join written out.
+pub proof fn counts_stand_for_copies(known: Table, counted: Written, plain: Written) {
+  require counted.is_written_out_as(known, :upper, plain)
+  require counted.is_written_out_as(known, :lower, plain)
+
+  claim if counted.settle(known) returns _ { not (plain.settle(known) fails _) }
+  claim if plain.settle(known) returns _ { not (counted.settle(known) fails _) }
+  claim if counted.settle(known) returns decays and plain.settle(known) returns others {
+    decays == others
+  }
+
+  meaning_ignores_counts(known, :upper, counted, plain)
+  meaning_ignores_counts(known, :lower, counted, plain)
+  meaning_is_unique(known, :upper, plain)
+  meaning_is_unique(known, :lower, plain)
+}
+
 proof fn meaning_ignores_counts(known: Table, half: Half, counted: Written, plain: Written) {
   require counted.is_written_out_as(known, half, plain)
 
