@@ -30,6 +30,8 @@ fn settle_decay(known: Table, tokens: [Token]) -> List<Decay> {
   decays
 }
 
+// Problems go by kind, with the upper half's first in each: names, commas, charges and then rivals.
+// The exception is that the upper half's charges come before the lower half's names.
 fn Written.settle(self, known: Table) -> List<Decay> {
   claim if succeeds { @is_settled_as(known, result) }
   claim if fails { not @has_meaning(known) }
@@ -37,14 +39,8 @@ fn Written.settle(self, known: Table) -> List<Decay> {
   upper = @look_up(known, :upper)
   if not @has_double_sign() { return [upper.resolve().unrivaled()] }
 
-  // The upper half's problem is reported first, except that in either half the commas come after
-  // the names and before the charges, and a rival comes last.
-  lower = @look_up(known, :lower) catch problem {
-    if not upper.may_be_list { _ = upper.resolve() }
-    fail problem
-  }
-
-  if lower.may_be_list { fail Problem.list_of_decays }
+  lower = @look_up(known, :lower) catch problem { fail upper.charge_problem() else problem }
+  if upper.may_be_list or lower.may_be_list { fail Problem.list_of_decays }
   halves = (upper.resolve(), lower.resolve())
   first = halves.0.unrivaled()
   second = halves.1.unrivaled()
@@ -71,10 +67,24 @@ fn LookedUp.resolve(self) -> Resolved {
   proof widening_loses_nothing(@parent, @products)
   if @may_be_list { fail Problem.list_of_decays }
 
+  match @fill_signs() {
+    :balanced(decay) => Resolved { decay, rival: rival_of(decay, @parent, @products) }
+    :refused(problem) => fail problem
+  }
+}
+
+// What may be a list of decays isn't expected to balance.
+fn LookedUp.charge_problem(self) -> Problem? {
+  if not @may_be_list and @fill_signs() is :refused(problem) { problem } else { none }
+}
+
+type Charges = balanced(Decay) | refused(Problem)
+
+fn LookedUp.fill_signs(self) -> Charges {
   match balance.fill_signs(@parent.choices, choices_of(@products)) {
-    :only(decay) => Resolved { decay, rival: rival_of(decay, @parent, @products) }
-    :unbalanced => fail Problem.unbalanced(@parent.choices, choices_of(@products))
-    :several(first, second) => fail could_give(first, second)
+    :only(decay) => :balanced(decay)
+    :unbalanced => :refused(:unbalanced(@parent.choices, choices_of(@products)))
+    :several(first, second) => :refused(could_give(first, second))
   }
 }
 
