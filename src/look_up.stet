@@ -13,25 +13,31 @@ fn Written.look_up(self, known: Table, half: Half) -> LookedUp {
   }
 
   [parent] = names_in(known, :parent, word_in(half, @parent)) else fail Problem.not_one_parent
-  @look_up_products(known, half, parent)
+  LookedUp.of(parent, @look_up_products(known, half).names, @part_count)
 }
 
-fn Written.look_up_products(self, known: Table, half: Half, take parent: Named) -> LookedUp {
-  words = @products.map(word => word_in(half, word))
-  products = names_in_all(known, words)
+fn LookedUp.of(take parent: Named, take products: List<Named>, part_count: Int) -> LookedUp {
   if products.size < 2 { fail Problem.too_few_products }
 
   // With more particles than parts, some part has several, as in "γγ, π⁺π⁻π⁰".
-  LookedUp { parent, products, may_be_list: 2 <= @part_count < products.size }
+  may_be_list = 2 <= part_count < products.size
+  LookedUp { parent, products, may_be_list }
 }
 
-fn names_in_all(known: Table, words: [List<Glyph>]) -> List<Named> {
-  claim if succeeds { are_names_of(known, words, result) }
+// `names` has every copy of a counted name, and `word_ends` has where in it each word's names end.
+data Products { names: List<Named>, word_ends: List<Size> }
+
+fn Written.look_up_products(self, known: Table, half: Half) -> Products {
+  names_in_all(known, @products.map(word => word_in(half, word)))
+}
+
+fn names_in_all(known: Table, words: [List<Glyph>]) -> Products {
+  claim if succeeds { are_names_of(known, words, result.names) }
   claim every names: List<Named> {
-    if are_names_of(known, words, names) { succeeds and result == names }
+    if are_names_of(known, words, names) { succeeds and result.names == names }
   }
 
-  var names = List<Named>()
+  var names = List<Named>(), word_ends = List<Size>()
   spec var readings: List<List<Named>> = []
   for at, word in words {
     invariant are_sole_readings(known, words[..at], readings)
@@ -40,10 +46,11 @@ fn names_in_all(known: Table, words: [List<Glyph>]) -> List<Named> {
     reading = names_in(known, :product, word)
     spec readings = readings + [reading]
     names.append(written_out(reading))
+    word_ends.push(names.size)
   }
 
   proof names_are_unique(known, words, readings)
-  names
+  Products { names, word_ends }
 }
 
 // Charge never picks between two readings of a word, as that could hide a mistake in the entry.

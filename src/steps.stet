@@ -75,14 +75,12 @@ fn NamedSteps.add(edit self, known: Table, step: TypedStep) {
   if before.size > 1 and not step.is_in_brackets { fail Problem.not_one_parent }
   parent = before[before.size - 1]
   if parent.count > 1 { @has_counted_step = true }
-  looked_up = written.look_up_products(known, @half, parent)
 
-  var name_count = 0
-  for at, word in written.products {
-    name_count += names_in(known, :product, word_in(@half, word)).sum(name => name.count)
+  products = written.look_up_products(known, @half)
+  for at, end in products.word_ends {
     inner = step.inner[at] else continue
-    @brackets[Place { step: @steps.size, product: name_count - 1 }] = inner
+    @brackets[Place { step: @steps.size, product: end - 1 }] = inner
   }
 
-  @steps.push(looked_up)
+  @steps.push(LookedUp.of(parent, products.names, written.part_count))
 }
