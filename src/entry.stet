@@ -12,6 +12,7 @@ import ./later_decays
 import ./notation { Token, TokenKind }
 import ./outline { Links, Place }
 import ./particles { Choices, Table }
+import ./placings
 import ./problems { Problem }
 import ./scripts { Glyph }
 import ./splitting { Named, Role, copies_of, written_out }

@@ -4,6 +4,7 @@ import ./helpers { answer, chain_table }
 import ./modeling { Name, Reading, ascii_style, charge_of, spelled }
 import ./particles { Table }
 import ./table_file
+import ./chain
 
 test "a later decay has to fit just one of all the line's products, and an earlier one" {
   line = each(

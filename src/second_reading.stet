@@ -105,7 +105,7 @@ fn casts_doubt_on_chains(known: Table, second: [Token], chains: [Chain]) -> Bool
 
     // A name that has lost its sign may fit more than it did. That mustn't hide another chain.
     return halves.any(
-      named => later_decays.other_chain(named.widened(), named.brackets, chains) is not none
+      named => placings.other_chain(named.widened(), named.brackets, chains) is not none
     )
   }
 

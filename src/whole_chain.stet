@@ -66,7 +66,7 @@ fn NamedSteps.near_rival_of(self, settled: Chain) -> Chain? {
   links = @links()
   with_open_parents =
     @steps.map(step => outline.Step { ..step.plain(), parent: step.parent.widened() })
-  ([links] + later_decays.moves(with_open_parents, @brackets, links))
+  ([links] + placings.with_one_moved(with_open_parents, @brackets, links))
     .flat_map(each => outline.fill_signs(widened, each))
     .first_where(other => other != settled)
 }
@@ -78,7 +78,7 @@ fn NamedSteps.any_rival_of(self, settled: Chain) -> Chain? {
 
   // A step can only move if its parent may be such a row.
   if not @steps.any(step => step.parent.widened().any(row => negatives.has(row))) { return none }
-  later_decays.other_chain(@widened(), @brackets, [settled])
+  placings.other_chain(@widened(), @brackets, [settled])
 }
 
 fn NamedSteps.links(self) -> Links {
