@@ -51,7 +51,7 @@ fn Written.settle(self, known: Table) -> List<Decay> {
 data Resolved { decay: Decay, rival: Decay? }
 
 fn Resolved.unrivaled(self) -> Decay {
-  if @rival is some(rival) { fail could_give(@decay, rival) }
+  if @rival is some(rival) { fail ambiguous_decays(@decay, rival) }
   @decay
 }
 
@@ -84,10 +84,10 @@ fn LookedUp.fill_signs(self) -> Charges {
   match balance.fill_signs(@parent.choices, choices_of(@products)) {
     :only(decay) => :balanced(decay)
     :unbalanced => :refused(:unbalanced(@parent.choices, choices_of(@products)))
-    :several(first, second) => :refused(could_give(first, second))
+    :several(first, second) => :refused(ambiguous_decays(first, second))
   }
 }
 
-fn could_give(first: Decay, second: Decay) -> Problem {
+fn ambiguous_decays(first: Decay, second: Decay) -> Problem {
   :ambiguous_signs(Chain.of_decay(first), Chain.of_decay(second))
 }

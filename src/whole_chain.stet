@@ -36,49 +36,13 @@ fn resolve_steps(halves: [NamedSteps]) -> List<Chain> {
   }
 
   var chains = found.map(each => each[0])
-  for at, named in halves {
-    if named.near_rival_of(chains[at]) is some(rival) { fail could_give_either(chains[at], rival) }
-  }
-
-  for at, named in halves {
-    if named.any_rival_of(chains[at]) is some(rival) { fail could_give_either(chains[at], rival) }
+  if chain_and_rival(halves, chains) is some(both) {
+    fail Problem.ambiguous_signs(both[0], both[1])
   }
 
   prove every at in 0..halves.size { halves[at].means(chains[at]) }
   chains.dedup()
   chains
-}
-
-fn could_give_either(settled: Chain, rival: Chain) -> Problem {
-  both = chain.in_order([settled, rival])
-  :ambiguous_signs(both[0], both[1])
-}
-
-// A rival is another chain that balances if open names are read as their negative rows. A near one
-// is the kind to show, if there is one: it moves no later decay, or just one whose parent is open.
-fn NamedSteps.near_rival_of(self, settled: Chain) -> Chain? {
-  claim if succeeds and result is none and @widened() != @plain() {
-    @links() returns links and gives_only(@widened(), links, settled)
-  }
-
-  widened = @widened()
-  if widened == @plain() { return none }
-  links = @links()
-  with_open_parents =
-    @steps.map(step => outline.Step { ..step.plain(), parent: step.parent.widened() })
-  ([links] + placings.with_one_moved(with_open_parents, @brackets, links))
-    .flat_map(each => outline.fill_signs(widened, each))
-    .first_where(other => other != settled)
-}
-
-// Read as its negative row, an open product may also be the one that a later decay is about.
-fn NamedSteps.any_rival_of(self, settled: Chain) -> Chain? {
-  names = @steps.flat_map(step => [step.parent] + step.products)
-  negatives = Set.of(names.flat_map(name => name.negatives))
-
-  // A step can only move if its parent may be such a row.
-  if not @steps.any(step => step.parent.widened().any(row => negatives.has(row))) { return none }
-  placings.other_chain(@widened(), @brackets, [settled])
 }
 
 fn NamedSteps.links(self) -> Links {
