@@ -1,7 +1,7 @@
 // Settles one entry: finds the chains that a line stands for, or the reason that it can't be
 // settled. This file takes off the label, and passes the rest to one_decay.stet or
 // whole_chain.stet.
-part one_decay, whole_chain, steps, layout, halves, look_up, rivals, second_reading
+part one_decay, whole_chain, steps, layout, halves, look_up, rivals, second_reading, marked_words
 part specs/entry, proofs/entry, proofs/order, proofs/counts
 
 import unicode
@@ -9,7 +9,7 @@ import ./balance
 import ./chain { Chain }
 import ./decay { Decay, Particle }
 import ./later_decays
-import ./notation { Token, TokenKind }
+import ./notation { PlainMark, Token, TokenKind }
 import ./outline { Links, Place }
 import ./particles { Choices, Table }
 import ./placings

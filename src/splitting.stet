@@ -31,14 +31,6 @@ fn count_before(glyphs: [Glyph]) -> Count? {
   Int(char) - Int('0')
 }
 
-pub fn may_have_count(word: [Glyph]) -> Bool {
-  for at in 0..word.size {
-    if count_before(word[at..]) is not none { return true }
-  }
-
-  false
-}
-
 pub fn without_count(typed: [Glyph], count: Count) -> [Glyph] {
   if count == 1 { typed } else { typed[1..] }
 }

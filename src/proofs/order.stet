@@ -135,24 +135,27 @@ proof fn second_reading_ignores_order(known: Table, a: [Token], b: [Token]) {
   }
 
   permutation_size(words_in(a), words_in(b))
-  cutting_ignores_order(known, words_in(a)[1..], words_in(b)[1..], :every_copy)
-  cutting_ignores_order(known, words_in(a)[1..], words_in(b)[1..], :last_copy)
+  if marked_products(known, words_in(a)[1..]) returns from
+      and marked_products(known, words_in(b)[1..]) returns to {
+    permutation_map(
+      words_in(a)[1..],
+      words_in(b)[1..],
+      word => MarkedWord.of(known, :product, word),
+    )
+    cutting_ignores_order(from, to, :every_copy)
+    cutting_ignores_order(from, to, :last_copy)
+  }
 }
 
-proof fn cutting_ignores_order(
-  known: Table,
-  a: [notation.Word],
-  b: [notation.Word],
-  copies: Copies,
-) {
+proof fn cutting_ignores_order(a: [MarkedWord], b: [MarkedWord], copies: Copies) {
   require is_permutation(a, b)
 
-  claim if cut_all(known, a, copies) returns from and cut_all(known, b, copies) returns to {
+  claim if cut_all(a, copies) returns from and cut_all(b, copies) returns to {
     is_permutation(from, to) and identical(alphabetized(from), alphabetized(to))
   }
 
-  if cut_all(known, a, copies) returns from and cut_all(known, b, copies) returns to {
-    joining_ignores_order(a, b, word => cut_at_doubtful_pluses(known, word, copies))
+  if cut_all(a, copies) returns from and cut_all(b, copies) returns to {
+    joining_ignores_order(a, b, word => word.cut_at_pluses(copies))
     sorting_ignores_order(from, to)
   }
 }
