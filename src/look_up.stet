@@ -37,6 +37,8 @@ fn names_in_all(known: Table, words: [List<Glyph>]) -> Products {
     if are_names_of(known, words, names) { succeeds and result.names == names }
   }
 
+  claim if fails { fails :unknown_name(_) | :ambiguous_name(_, _, _) }
+
   var names = List<Named>(), word_ends = List<Size>()
   spec var readings: List<List<Named>> = []
   for at, word in words {

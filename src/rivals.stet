@@ -30,15 +30,24 @@ type Moves = at_most_one | any_number
 
 // Returns one half's chain and its rival, in the table's order, or none if neither half has one.
 fn chain_and_rival(halves: [NamedSteps], chains: [Chain]) -> List<Chain>? {
-  for moves in Moves.all {
-    for at, named in halves {
-      found = match moves {
-        :at_most_one => named.rival_moving_at_most_one(chains[at])
-        :any_number => named.rival_moving_any_number(chains[at])
-      }
+  search_halves(halves, chains, :at_most_one) else search_halves(halves, chains, :any_number)
+}
 
-      if found is some(rival) { return chain.in_order([chains[at], rival]) }
+fn search_halves(halves: [NamedSteps], chains: [Chain], moves: Moves) -> List<Chain>? {
+  claim if succeeds and result is none and moves == :at_most_one {
+    every at in 0..halves.size { halves[at].has_no_rival_in_place(chains[at]) }
+  }
+
+  for at, named in halves {
+    invariant moves != :at_most_one
+      or every done in 0..at { halves[done].has_no_rival_in_place(chains[done]) }
+
+    found = match moves {
+      :at_most_one => named.rival_moving_at_most_one(chains[at])
+      :any_number => named.rival_moving_any_number(chains[at])
     }
+
+    if found is some(rival) { return chain.in_order([chains[at], rival]) }
   }
 
   none

@@ -1,13 +1,35 @@
-// Reads an entry again, without taking its doubtful marks for signs.
+// Reads a settled entry again, without taking its doubtful marks for signs. A second reading casts
+// doubt if it gives other groups, or is ambiguous.
+//
+// One decay and a chain are each settled again by their own code, but share `copies_to_try` and
+// `problem_casts_doubt`. They differ only in which words are searched for an ambiguous name, and in
+// that a chain's later decays may move.
 part of entry
 
+// Whether a second reading that has this problem leaves the first in doubt.
+fn problem_casts_doubt(problem: Problem, has_ambiguous_name: fn() -> Bool) -> Bool {
+  match problem {
+    :ambiguous_signs(_, _) => true
+    :unbalanced(_, _) | :steps_disagree => false
+
+    // An ambiguous name casts doubt, and an unknown one doesn't. A reading stops at the first that
+    // it meets, so it takes a search to keep the order of the words from deciding.
+    else => has_ambiguous_name()
+  }
+}
+
+fn is_ambiguous(known: Table, role: Role, half: Half, word: [Glyph]) -> Bool {
+  splitting.readings(known, role, word_in(half, word)).size > 1
+}
+
+// The second readings of an entry with one arrow.
 fn second_readings(known: Table, tokens: [Token]) -> List<Written> {
   words = words_of(tokens)
   parent = MarkedWord.of(known, :parent, words[0])
   products = marked_products(known, words[1..])
   copies_to_try([parent] + products).map(copies => Written {
     parent: parent.without_dash(),
-    products: ambiguous_first(known, cut_all(products, copies)),
+    products: cut_all(products, copies),
     part_count: count_parts(layout_of(tokens)),
   })
 }
@@ -34,10 +56,25 @@ fn Written.casts_doubt(self, known: Table, decays: [Decay]) -> Bool {
   }
 
   others = @settle(known) catch problem {
-    return problem is :ambiguous_name(_, _, _) | :ambiguous_signs(_, _)
+    return problem_casts_doubt(problem, () => @has_ambiguous_name(known))
   }
 
   Set.of(others) != Set.of(decays)
+}
+
+// Searches just the first half that can't be looked up, and its products only if its parent is one
+// name. NOTES.md asks whether this should search as much as a chain's does.
+fn Written.has_ambiguous_name(self, known: Table) -> Bool {
+  half: Half = if @can_look_up(known, :upper) { :lower } else { :upper }
+  match splitting.readings(known, :parent, word_in(half, @parent)) {
+    [[_]] => @products.any(word => is_ambiguous(known, :product, half, word))
+    else => is_ambiguous(known, :parent, half, @parent)
+  }
+}
+
+fn Written.can_look_up(self, known: Table, half: Half) -> Bool {
+  _ = @look_up(known, half) catch _ { return false }
+  true
 }
 
 fn is_chain_in_doubt(known: Table, tokens: [Token], chains: [Chain]) -> Bool {
@@ -83,11 +120,14 @@ fn words_with_roles(tokens: [Token]) -> List<(Role, read notation.Word)> {
 
 // Whether a chain's second reading leaves the chains of the first in doubt.
 fn casts_doubt_on_chains(known: Table, second: [Token], chains: [Chain]) -> Bool {
-  halves = look_up_steps(known, second) catch _ { return has_ambiguous_word(known, second) }
+  gives_other_chains(known, second, chains) catch problem {
+    problem_casts_doubt(problem, () => chain_has_ambiguous_name(known, second))
+  }
+}
 
-  others = resolve_steps(halves) catch problem {
-    if problem is not :later_decay_misfits { return problem is :ambiguous_signs(_, _) }
-
+fn gives_other_chains(known: Table, second: [Token], chains: [Chain]) -> Bool {
+  halves = look_up_steps(known, second)
+  others = resolve_steps(halves) catch :later_decay_misfits {
     // A name that has lost its sign may fit more than it did. That mustn't hide another chain.
     return halves.any(
       named => placings.other_chain(named.widened(), named.brackets, chains) is not none
@@ -97,30 +137,8 @@ fn casts_doubt_on_chains(known: Table, second: [Token], chains: [Chain]) -> Bool
   Set.of(others) != Set.of(chains)
 }
 
-fn has_ambiguous_word(known: Table, tokens: [Token]) -> Bool {
+// Searches every word, in both halves.
+fn chain_has_ambiguous_name(known: Table, tokens: [Token]) -> Bool {
   words_with_roles(tokens)
     .any(((role, word)) => Half.all.any(half => is_ambiguous(known, role, half, word.glyphs)))
-}
-
-// A reading stops at its first problem, and an ambiguous name casts doubt where an unknown one
-// doesn't. So the order in which the words were typed mustn't decide which is met first.
-fn ambiguous_first(known: Table, words: [List<Glyph>]) -> List<List<Glyph>> {
-  alphabetized(words).sorted_by(
-    word => (
-      not is_ambiguous(known, :product, :upper, word),
-      not is_ambiguous(known, :product, :lower, word),
-    )
-  )
-}
-
-fn alphabetized(words: [List<Glyph>]) -> List<List<Glyph>> {
-  words.sorted_by(word => sort_key(word))
-}
-
-fn sort_key(word: [Glyph]) -> List<(Char, Int)> {
-  word.map(glyph => (glyph.char, Int(glyph.level)))
-}
-
-fn is_ambiguous(known: Table, role: Role, half: Half, word: [Glyph]) -> Bool {
-  splitting.readings(known, role, word_in(half, word)).size > 1
 }

@@ -18,6 +18,18 @@ pub proof fn order_is_ignored(known: Table, a: [Token], b: [Token]) {
 
     first_reading_ignores_order(known, first, second)
     second_reading_ignores_order(known, a, b)
+    if first.settle(known) returns decays
+        and second_readings(known, a) returns from
+        and second_readings(known, b) returns to {
+      prove every at in 0..from.size {
+        if from[at].casts_doubt(known, decays) returns x
+            and to[at].casts_doubt(known, decays) returns y {
+          x == y
+        }
+      } by {
+        doubt_ignores_order(known, from[at], to[at], decays)
+      }
+    }
   }
 }
 
@@ -36,8 +48,14 @@ pub proof fn rivals_ignore_order(decay: Decay, parent: Named, a: [Named], b: [Na
   )
 }
 
+spec fn Written.is_reordered_as(self, other: Written) -> Bool {
+  @parent == other.parent
+    and @part_count == other.part_count
+    and is_permutation(@products, other.products)
+}
+
 proof fn meaning_ignores_order(known: Table, half: Half, a: Written, b: Written) {
-  require a.parent == b.parent, a.part_count == b.part_count, is_permutation(a.products, b.products)
+  require a.is_reordered_as(b)
 
   claim every decay: Decay {
     if a.means(known, half, decay) { b.means(known, half, decay) }
@@ -115,7 +133,7 @@ spec fn reordered(
 }
 
 proof fn first_reading_ignores_order(known: Table, a: Written, b: Written) {
-  require a.parent == b.parent, a.part_count == b.part_count, is_permutation(a.products, b.products)
+  require a.is_reordered_as(b)
 
   claim if a.settle(known) returns decays {
     not (b.settle(known) fails _) and if b.settle(known) returns reordered { reordered == decays }
@@ -131,7 +149,10 @@ proof fn second_reading_ignores_order(known: Table, a: [Token], b: [Token]) {
   require is_reordering(a, b), words_in(a).size > 0
 
   claim if second_readings(known, a) returns first {
-    if second_readings(known, b) returns second { identical(first, second) }
+    if second_readings(known, b) returns second {
+      first.size == second.size
+        and every at in 0..first.size { first[at].is_reordered_as(second[at]) }
+    }
   }
 
   permutation_size(words_in(a), words_in(b))
@@ -151,12 +172,11 @@ proof fn cutting_ignores_order(a: [MarkedWord], b: [MarkedWord], copies: Copies)
   require is_permutation(a, b)
 
   claim if cut_all(a, copies) returns from and cut_all(b, copies) returns to {
-    is_permutation(from, to) and identical(alphabetized(from), alphabetized(to))
+    is_permutation(from, to)
   }
 
-  if cut_all(a, copies) returns from and cut_all(b, copies) returns to {
+  if cut_all(a, copies) returns _ and cut_all(b, copies) returns _ {
     joining_ignores_order(a, b, word => word.cut_at_pluses(copies))
-    sorting_ignores_order(from, to)
   }
 }
 
@@ -172,22 +192,126 @@ proof fn joining_ignores_order<T: Exact, U: Exact>(a: [T], b: [T], parts: fn(T) 
   prove is_permutation(a.flat_map(parts), a.without(at).flat_map(parts) + parts(last))
 }
 
-proof fn sorting_ignores_order(a: [List<Glyph>], b: [List<Glyph>]) {
-  require is_permutation(a, b)
+proof fn doubt_ignores_order(known: Table, a: Written, b: Written, decays: [Decay]) {
+  require a.is_reordered_as(b)
 
-  claim identical(alphabetized(a), alphabetized(b))
-
-  prove every x in a {
-    every y in a {
-      if sort_key(x) == sort_key(y) { x == y }
-    }
-  } by {
-    keys_differ(x, y)
+  claim if a.casts_doubt(known, decays) returns x and b.casts_doubt(known, decays) returns y {
+    x == y
   }
 
-  permutation_sorted(alphabetized(a), alphabetized(b), (x, y) => sort_key(x) < sort_key(y))
+  first_reading_ignores_order(known, a, b)
+  first_reading_ignores_order(known, b, a)
+  problem_ignores_order(known, a, b)
+  search_ignores_order(known, a, b)
 }
 
-proof fn keys_differ(a: [Glyph], b: [Glyph]) {
-  claim if sort_key(a) == sort_key(b) { a == b }
+// The order only decides which bad name is met first, and how an imbalance lists the products.
+spec fn are_alike(a: Problem, b: Problem) -> Bool {
+  match a {
+    :unknown_name(_) | :ambiguous_name(_, _, _) => b is :unknown_name(_) | :ambiguous_name(_, _, _)
+    :unbalanced(_, _) => b is :unbalanced(_, _)
+    else => a == b
+  }
+}
+
+proof fn problem_ignores_order(known: Table, a: Written, b: Written) {
+  require a.is_reordered_as(b)
+
+  claim if a.settle(known) fails first and b.settle(known) fails second { are_alike(first, second) }
+
+  half_ignores_order(known, :upper, a, b)
+  half_ignores_order(known, :lower, a, b)
+}
+
+proof fn search_ignores_order(known: Table, a: Written, b: Written) {
+  require a.is_reordered_as(b)
+
+  claim if a.has_ambiguous_name(known) returns x and b.has_ambiguous_name(known) returns y {
+    x == y
+  }
+
+  half_ignores_order(known, :upper, a, b)
+  permutation_has_same_items(a.products, b.products)
+}
+
+proof fn half_ignores_order(known: Table, half: Half, a: Written, b: Written) {
+  require a.is_reordered_as(b)
+
+  claim if a.look_up_products(known, half) returns _ {
+    not (b.look_up_products(known, half) fails _)
+  }
+
+  claim if b.look_up_products(known, half) returns _ {
+    not (a.look_up_products(known, half) fails _)
+  }
+
+  claim if a.look_up(known, half) returns _ { not (b.look_up(known, half) fails _) }
+  claim if b.look_up(known, half) returns _ { not (a.look_up(known, half) fails _) }
+  claim if a.look_up(known, half) returns x and b.look_up(known, half) returns y {
+    x.may_be_list == y.may_be_list and resolve_alike(x, y)
+  }
+
+  products_ignore_order(known, half, a, b)
+  products_ignore_order(known, half, b, a)
+  if a.look_up(known, half) returns x and b.look_up(known, half) returns y {
+    resolving_ignores_order(x, y)
+  }
+}
+
+spec fn resolve_alike(a: LookedUp, b: LookedUp) -> Bool {
+  (if a.fill_signs() returns x and b.fill_signs() returns y {
+    x == y or (x is :refused(:unbalanced(_, _)) and y is :refused(:unbalanced(_, _)))
+  }) and if a.resolve() returns x and b.resolve() returns y { x == y }
+}
+
+proof fn resolving_ignores_order(a: LookedUp, b: LookedUp) {
+  require identical(a.parent, b.parent), is_permutation(a.products, b.products)
+
+  claim resolve_alike(a, b)
+
+  balance.order_is_ignored(
+    a.parent.choices,
+    choices_of(a.products),
+    choices_of(b.products),
+    :any_two,
+  )
+  if a.fill_signs() returns charges and charges is :balanced(decay) {
+    rivals_ignore_order(decay, a.parent, a.products, b.products)
+  }
+}
+
+proof fn products_ignore_order(known: Table, half: Half, a: Written, b: Written) {
+  require a.is_reordered_as(b)
+
+  claim if a.look_up_products(known, half) returns x {
+    not (b.look_up_products(known, half) fails _)
+      and if b.look_up_products(known, half) returns y { is_permutation(x.names, y.names) }
+  }
+
+  names_ignore_order(
+    known,
+    a.products.map(word => word_in(half, word)),
+    b.products.map(word => word_in(half, word)),
+  )
+}
+
+proof fn names_ignore_order(known: Table, from: [List<Glyph>], to: [List<Glyph>]) {
+  require is_permutation(from, to)
+
+  claim if names_in_all(known, from) returns x {
+    not (names_in_all(known, to) fails _)
+      and if names_in_all(known, to) returns y { is_permutation(x.names, y.names) }
+  }
+
+  if names_in_all(known, from) returns x {
+    prove every readings: List<List<Named>> {
+      if are_sole_readings(known, from, readings)
+          and readings.flat_map(reading => copies_of(reading)) == x.names {
+        not (names_in_all(known, to) fails _)
+          and if names_in_all(known, to) returns y { is_permutation(x.names, y.names) }
+      }
+    } by {
+      names_are_unique(known, to, reordered(known, readings, from, to))
+    }
+  }
 }

@@ -132,6 +132,14 @@ spec fn NamedSteps.means(self, whole: Chain) -> Bool {
     and gives_only(@widened(), links, whole)
 }
 
+// Whether open names give no other chain, with the later decays where they are.
+spec fn NamedSteps.has_no_rival_in_place(self, whole: Chain) -> Bool {
+  @plain() returns _
+    and @widened() returns _
+    and (@widened() == @plain()
+      or (@links() returns links and gives_only(@widened(), links, whole)))
+}
+
 spec fn gives_only(steps: [outline.Step], links: Links, whole: Chain) -> Bool {
   every other: Chain {
     other == whole or not outline.can_give(steps, links, 0, other)
