@@ -8,6 +8,7 @@ import unicode
 import ./balance
 import ./chain { Chain }
 import ./decay { Decay, Particle }
+import ./labels
 import ./later_decays
 import ./notation { PlainMark, Token, TokenKind }
 import ./outline { Links, Place }
@@ -24,14 +25,14 @@ pub fn settle(known: Table, line: [u8]) -> List<Chain> {
   claim if succeeds and result.size == 2 { result[0] != result[1] }
 
   // All of the line before its last colon is searched for an arrow, and a settled one has none.
-  claim if succeeds and line.has(':') { notation.has_arrow returned false }
-  claim before notation.has_arrow(label) {
+  claim if succeeds and line.has(':') { labels.has_arrow returned false }
+  claim before labels.has_arrow(label) {
     line.starts_with(label) and line.get(label.size) == ':' and not line[label.size + 1..].has(':')
   }
 
   // Unless there is one, all of the line after that colon is read.
   claim if line.utf8() is some(whole) and not may_be_several_lines(whole) {
-    notation.has_arrow returned true or notation.tokens called
+    labels.has_arrow returned true or notation.tokens called
   }
 
   claim before notation.tokens(typed) {
@@ -52,7 +53,7 @@ pub fn settle(known: Table, line: [u8]) -> List<Chain> {
   text = line.utf8() else fail Problem.not_utf8
   if may_be_several_lines(text) { fail Problem.several_lines }
   (before, after) = text.cut_last(':')
-  if after is not none and notation.has_arrow(before) { fail Problem.arrow_in_label }
+  if after is not none and labels.has_arrow(before) { fail Problem.arrow_in_label }
   tokens = notation.tokens(after else before) catch e { fail Problem.bad_markup(e) }
   settle_tokens(known, tokens)
 }

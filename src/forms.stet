@@ -1,6 +1,6 @@
 // The forms that a name from the table can take in a paper, and which typed names fit them.
+import ./characters
 import ./scripts { Glyph }
-import ./symbols
 
 // A typed glyph on the baseline may be a script that was flattened. One that was typed raised or
 // lowered has to be so in the form too.
@@ -104,11 +104,11 @@ pub fn Name.family(self) -> List<Glyph> {
   with_first(@stem, :lowered)
 }
 
-pub fn has_bar(glyphs: [Glyph]) -> Bool { glyphs.any(glyph => glyph.char == symbols.bar) }
+pub fn has_bar(glyphs: [Glyph]) -> Bool { glyphs.any(glyph => glyph.char == characters.bar) }
 
 // The same for K̄⁰ as for K⁺, K⁰ and K⁻.
 pub fn Name.unbarred_family(self) -> List<Glyph> {
-  with_first(@stem.filter(glyph => glyph.char != symbols.bar), :lowered)
+  with_first(@stem.filter(glyph => glyph.char != characters.bar), :lowered)
 }
 
 // An alias may have a sign that Name.of leaves in its stem, as Kbar0 and K⁰bar do. A subscript
@@ -172,6 +172,6 @@ pub fn with_bar_last(form: [Glyph]) -> List<Glyph>? {
   claim if result is some(moved) { is_permutation(moved, form) }
 
   bar = try form.get(1)
-  if bar.char != symbols.bar { return none }
+  if bar.char != characters.bar { return none }
   form[..1] + form[2..] + [bar]
 }

@@ -2,6 +2,7 @@
 part punctuation
 
 import unicode
+import ./characters
 import ./scripts { Glyph, Level, Run, Scripts }
 import ./symbols
 
@@ -49,26 +50,19 @@ pub fn tokens(text: Str) -> List<Token> {
   var found = List<Token>(), word = Word {}
   for at, glyph in glyphs {
     if glyph.level != :baseline
-        or not (glyph.char.is_space() or glyph.char is symbols.arrow | ',') {
+        or not (glyph.char.is_space() or glyph.char is characters.arrow | ',') {
       word.add(glyph, marks.get(at))
       continue
     }
 
     add_word(edit found, replace(edit word, Word {}))
     if punctuation.get(at) is some(token) { found.push(token) }
-    if glyph.char == symbols.arrow { found.push(:arrow) }
+    if glyph.char == characters.arrow { found.push(:arrow) }
     if glyph.char == ',' { found.push(:comma) }
   }
 
   add_word(edit found, word)
   found
-}
-
-// The text may be anything, such as a title whose braces don't match.
-pub fn has_arrow(text: Str) -> Bool {
-  // ASCII is already normalized, which saves a call to Python.
-  if text.is_ascii() { return symbols.has_arrow(text) }
-  Scripts.split(text).any(run => symbols.has_arrow(run.text))
 }
 
 fn Word.add(edit self, glyph: Glyph, mark: symbols.Mark?) {
@@ -200,7 +194,7 @@ fn Markup.place(edit self, glyph: Glyph) {
   }
 
   @glyphs.push(placed)
-  if @is_next_barred { @glyphs.push(Glyph { char: symbols.bar, level }) }
+  if @is_next_barred { @glyphs.push(Glyph { char: characters.bar, level }) }
   @next_level = none
   @is_next_barred = false
 }

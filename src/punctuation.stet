@@ -6,7 +6,7 @@ data Bracket { closer: Char, is_step: Bool }
 // Returns a token for each such mark, by position, and leaves spaces where the marks were.
 fn take_punctuation(edit glyphs: List<Glyph>) -> Map<Size, Token> {
   var found = Map<Size, Token>(), open = List<Bracket>()
-  if glyphs.count(glyph => glyph == on_baseline(symbols.arrow)) < 2 { return found }
+  if glyphs.count(glyph => glyph == on_baseline(characters.arrow)) < 2 { return found }
 
   // The last comma or semicolon that's outside any brackets, among a decay's products.
   var separator: Size? = none, is_among_products = false
@@ -24,7 +24,7 @@ fn take_punctuation(edit glyphs: List<Glyph>) -> Map<Size, Token> {
       if glyphs.get(next) == on_baseline('+') { found[next] = :plus }
     } else if char is ',' | ';' and open.is_empty() and is_among_products {
       separator = at
-    } else if char == symbols.arrow and open.is_empty() {
+    } else if char == characters.arrow and open.is_empty() {
       if separator.take() is some(start) { found[start] = :later }
       is_among_products = true
     }
@@ -39,7 +39,7 @@ fn take_punctuation(edit glyphs: List<Glyph>) -> Map<Size, Token> {
 fn take_step_start(edit glyphs: [Glyph], at: Size) -> Bool {
   next = skip_spaces(glyphs, at + 1)
   arrow_at = if glyphs.get(next) == on_baseline('-') { next + 1 } else { next }
-  if glyphs.get(arrow_at) != on_baseline(symbols.arrow) { return false }
+  if glyphs.get(arrow_at) != on_baseline(characters.arrow) { return false }
   glyphs[next..arrow_at].fill(on_baseline(' '))
   take_command(edit glyphs[..at], `\left`)
   true

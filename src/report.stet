@@ -4,11 +4,11 @@ part proofs/report
 import printf
 import unicode
 import ./chain { Chain }
+import ./characters
 import ./entry
 import ./particles { Table }
 import ./problems { Problem }
 import ./reasons
-import ./symbols
 
 // A line of the input. `place` is its file and line number.
 pub data Entry { place: Text, text: Text }
@@ -91,7 +91,7 @@ fn first_visible(text: Str) -> Char? {
     }
   }
 
-  text.char_list().first_where(char => not char.is_space() and not symbols.is_invisible(char))
+  text.char_list().first_where(char => not char.is_space() and not characters.is_invisible(char))
 }
 
 pub fn Report.add_line(edit self, known: Table, place: Str, line: [u8]) {

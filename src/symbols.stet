@@ -1,10 +1,6 @@
 // Replaces the many ways to type a symbol with one character, so that "pi", "\pi" and "π" agree.
 import unicode
-
-pub const arrow = '→'
-
-// A combining macron, which marks the letter before it as an antiparticle's.
-pub const bar = '\u{304}'
+import ./characters { arrow, bar, minus, with_usual_chars, without_ignored }
 
 // Asks for a bar on what follows. Normalized text never has this character of its own.
 pub const bar_next = '‾'
@@ -14,26 +10,6 @@ pub const stray_bar = '¯'
 
 // Stands for a "-" before a suffix. It joins the two in K-star, but it's a sign in K^-star.
 pub const hyphen = '\u{2010}'
-
-// Unlike "-", this is never a hyphen.
-const minus = '\u{2212}'
-
-// Characters that people use for one another, and that Unicode's normalization keeps apart.
-table usual_char(char: Char) -> Char {
-  '‐' or '‒' or '–'        => '-'
-  '˗'                      => minus
-  '˖'                      => '+'
-  '∗' or '⋆'               => '*'
-  '′' or '’' or 'ʹ' or 'ʼ' => '\''
-  '∆'                      => 'Δ'
-  '\u{2044}' or '\u{2215}' => '/'
-  '⟶' or '⇒' or '➔'        => arrow
-  '\u{305}'                => bar
-  else                     => char
-}
-
-// The soft hyphen, the zero-width space, the word joiner and the byte-order mark.
-pub fn is_invisible(char: Char) -> Bool { char is '\u{ad}' | '\u{200b}' | '\u{2060}' | '\u{feff}' }
 
 const greek_names = "alpha beta gamma delta epsilon zeta eta theta iota kappa lambda mu nu xi "
   + "omicron pi rho sigma tau upsilon phi chi psi omega"
@@ -198,31 +174,8 @@ fn Spelling.symbol_before(self, after: Str) -> Text {
   @symbol
 }
 
-// Drops what counts for nothing: invisible characters and, as in TeX, the spaces after a font.
-fn without_ignored(text: Str) -> Text {
-  var kept = ""
-  for char in text.chars {
-    is_space_after_font = char.is_space() and (kept.ends_with(`\rm`) or kept.ends_with(`\mathrm`))
-    if not is_invisible(char) and not is_space_after_font { kept.push_char(char) }
-  }
-
-  kept
-}
-
-fn with_usual_chars(text: Str) -> Text {
-  var usual = ""
-  for char in text.chars { usual.push_char(usual_char(char)) }
-  usual
-}
-
-const arrow_spellings: List<Text> =
+pub const arrow_spellings: List<Text> =
   ["{arrow}"] + all_spellings().filter(each => each.symbol == "{arrow}").map(each => each.typed)
-
-// The text has to be normalized. Unlike in an entry, the "->" of "Avanti->" counts.
-pub fn has_arrow(text: Str) -> Bool {
-  usual = with_usual_chars(without_ignored(text))
-  arrow_spellings.any(typed => usual.contains(typed))
-}
 
 // Normalization would turn a full-width sign into an ASCII one. These stand-ins read the same, but
 // don't pass for a Mark.
