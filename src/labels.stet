@@ -1,7 +1,7 @@
 // Searches an entry's label for an arrow, since that may show a decay that would be lost.
 import ./characters
 import ./scripts { Scripts }
-import ./symbols
+import ./spellings
 
 // The text may be anything, such as a title whose braces don't match.
 pub fn has_arrow(text: Str) -> Bool {
@@ -13,5 +13,5 @@ pub fn has_arrow(text: Str) -> Bool {
 // Unlike in an entry, the "->" of "Avanti->" counts.
 fn has_arrow_spelling(normalized: Str) -> Bool {
   usual = characters.with_usual_chars(characters.without_ignored(normalized))
-  symbols.arrow_spellings.any(typed => usual.contains(typed))
+  spellings.arrows.any(typed => usual.contains(typed))
 }

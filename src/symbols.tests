@@ -1,3 +1,5 @@
+import ./spellings { greek_names }
+
 fn standardized(text: Str) -> Text { Standard.of(text).text }
 
 test "Greek letters can be spelled out, and their case matters" {
