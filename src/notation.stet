@@ -1,5 +1,5 @@
 // Turns typed text into words whose glyphs are at the level that the author meant.
-part punctuation
+part plain_marks, punctuation
 
 import unicode
 import ./characters
@@ -12,10 +12,6 @@ pub type Token = word(Word) | arrow | plus | comma | open | close | later
 
 // One particle's name, or several that were run together.
 pub data Word { glyphs: List<Glyph> = [], marks: List<PlainMark> = [] }
-
-// An ASCII +, or the first - of "-->", that no ^, _ or braces put in a script. It's read as the
-// glyph at `at`, or as the end of it. `rest` is that glyph without the mark, such as the - of "-+".
-pub data PlainMark { char: Char, at: Size, rest: List<Glyph> }
 
 pub type TokenKind = word | arrow | plus | comma | open | close | later
 
@@ -42,7 +38,7 @@ pub table BadMarkup | message: Str {
 
 pub fn tokens(text: Str) -> List<Token> {
   var markup = Markup {}
-  for run in Scripts.split(symbols.without_wide_signs(text)) { markup.add_run(run) }
+  for run in Scripts.split(without_wide_signs(text)) { markup.add_run(run) }
   (typed, marks) = markup.finish()
   var glyphs = with_zeros(typed)
   punctuation = take_punctuation(edit glyphs)
@@ -65,10 +61,10 @@ pub fn tokens(text: Str) -> List<Token> {
   found
 }
 
-fn Word.add(edit self, glyph: Glyph, mark: symbols.Mark?) {
+fn Word.add(edit self, glyph: Glyph, mark: Mark?) {
   if mark is some(typed) {
     level = with_usual_level(glyph).level
-    rest = typed.rest.chars.map(char => Glyph { char, level })
+    rest = typed.rest.map(char => Glyph { char, level })
     @marks.push(PlainMark { char: typed.char, at: @glyphs.size, rest })
   }
 
@@ -118,7 +114,7 @@ data Group { level: Level, bar_at: Size? }
 // goes on the next glyph.
 type Markup {
   glyphs: List<Glyph> = [],
-  plain_marks: Map<Size, symbols.Mark> = Map(),  // by the position of each one's glyph
+  plain_marks: Map<Size, Mark> = Map(),  // by the position of each one's glyph
   open_groups: List<Group> = [],
   next_level: Level? = none,
   is_next_barred: Bool = false,
@@ -134,24 +130,23 @@ fn Markup.bar_at(self) -> Size? {
 }
 
 fn Markup.add_run(edit self, run: Run) {
-  standard = symbols.Standard.of(run.text)
-  var end = 0
-  for char in standard.text.chars {
-    end += char.utf8_size()
-    glyph = Glyph { char, level: run.level }
-    if is_sign(glyph) and standard.marks.get(end) is some(mark) and @is_plain(mark, run.level) {
-      @plain_marks[@glyphs.size] = mark
-    }
-
-    @add(glyph)
+  text = characters.without_ignored(run.text).char_list()
+  for found in symbols.find_all(text) {
+    @note_plain_mark(text, found, run.level)
+    @add_symbol(found.symbol, run.level)
   }
 }
 
-// A ^ covers all of the "-+" in "e^-+", but only the - is directly after it.
-fn Markup.is_plain(self, mark: symbols.Mark, typed_at: Level) -> Bool {
-  typed_at == :baseline
-    and (@open_groups.last()?.level else :baseline) == :baseline
-    and (@next_level is none or not mark.rest.is_empty())
+fn Markup.add_symbol(edit self, symbol: symbols.Symbol, level: Level) {
+  match symbol {
+    :char(char) => @add(Glyph { char, level })
+    :bar_on_next => {
+      if @is_next_barred { fail BadMarkup.dangling_mark }
+      @is_next_barred = true
+    }
+    :bar_before_braces => fail BadMarkup.lost_backslash
+    :dash_before_suffix => if @level() == :raised { @place(Glyph { char: '-', level }) }
+  }
 }
 
 fn Markup.add(edit self, glyph: Glyph) {
@@ -160,11 +155,6 @@ fn Markup.add(edit self, glyph: Glyph) {
       if @level() != :baseline { fail BadMarkup.nested_script }
       @next_level = if glyph.char == '^' { Level.raised } else { Level.lowered }
     }
-    symbols.bar_next => {
-      if @is_next_barred { fail BadMarkup.dangling_mark }
-      @is_next_barred = true
-    }
-    symbols.stray_bar => fail BadMarkup.lost_backslash
     '{' => {
       @open_groups.push(Group { level: @level(), bar_at: @bar_at() })
       @next_level = none
@@ -173,7 +163,6 @@ fn Markup.add(edit self, glyph: Glyph) {
       if @is_mark_waiting() { fail BadMarkup.dangling_mark }
       if @open_groups.pop() is none { fail BadMarkup.unmatched_brace }
     }
-    symbols.hyphen => if @level() == :raised { @place(Glyph { ..glyph, char: '-' }) }
     else => @place(glyph)
   }
 }
@@ -199,7 +188,7 @@ fn Markup.place(edit self, glyph: Glyph) {
   @is_next_barred = false
 }
 
-fn Markup.finish(take self) -> (List<Glyph>, Map<Size, symbols.Mark>) {
+fn Markup.finish(take self) -> (List<Glyph>, Map<Size, Mark>) {
   if @is_mark_waiting() { fail BadMarkup.dangling_mark }
   if not @open_groups.is_empty() { fail BadMarkup.unmatched_brace }
   (take @glyphs, take @plain_marks)

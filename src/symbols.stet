@@ -1,42 +1,61 @@
-// Replaces the many ways to type a symbol with one character, so that "pi", "\pi" and "π" agree.
+// Reads text as symbols, so that "pi", "\pi" and "π" agree. spellings.stet lists the ways to type
+// each. Only a bar with no backslash depends on the symbols after it.
 import unicode
-import ./characters { bar, minus, with_usual_chars, without_ignored }
+import ./characters { bar, usual_char }
 import ./spellings { Spelling }
 
-// Asks for a bar on what follows. Normalized text never has this character of its own.
-pub const bar_next = '‾'
+pub type Symbol =
+  | char(Char)
+  | bar_on_next         // as in \bar K or anti-K
+  | bar_before_braces   // the "bar" of D0bar{K}, which may be either name's
+  | dash_before_suffix  // a hyphen in K-star, but a sign in K^-star
 
-// Stands for the "bar" of "bar{K}", which may be either name's. Normalized text lacks this too.
-pub const stray_bar = '¯'
+// A symbol, and where its spelling is in the text.
+pub data Found { symbol: Symbol, start: Size, end: Size }
 
-// Stands for a "-" before a suffix. It joins the two in K-star, but it's a sign in K^-star.
-pub const hyphen = '\u{2010}'
+// The text has to be normalized and all at one level, with no ignored characters.
+pub fn find_all(text: [Char]) -> List<Found> {
+  var found = List<Found>(), start: Size = 0
+  while start < text.size {
+    spelling = spellings.at_start(text[start..]) else {
+      found.push(Found { symbol: :char(usual_char(text[start])), start, end: start + 1 })
+      start += 1
+      continue
+    }
 
-// Looks past markup that stands for nothing. Also returns the text after that symbol.
-fn first_symbol(text: Str) -> (Char, Str)? {
-  var rest = text
-  while rest.decode_char(0) is some((char, size)) {
-    spelling = spellings.at_start(rest) else return (char, rest[size..])
-    rest = rest[spelling.typed.size..]
-    if spelling.symbol.decode_char(0) is some((first, _)) { return (first, rest) }
+    end = start + spelling.size()
+    for symbol in symbols_of(spelling, text[end..]) { found.push(Found { symbol, start, end }) }
+    start = end
   }
 
-  none
+  found
 }
 
-fn begins_with_letter(text: Str) -> Bool {
-  first_symbol(text) is some((char, _)) and unicode.is_letter(char)
+// What a spelling stands for, given the text that follows it.
+fn symbols_of(spelling: Spelling, after: [Char]) -> List<Symbol> {
+  if not spelling.is_bar_suffix { return spelling.symbols }
+  if begins_with_braced_letter(after) { return [:bar_before_braces] }
+
+  // The bar of "D bar\Sigma" isn't the D's, so the two stay apart.
+  if spelling.is_detached and begins_with_letter(after) { return [:char(' '), :char(bar)] }
+  spelling.symbols
+}
+
+fn begins_with_letter(text: [Char]) -> Bool {
+  first_symbol(text) is some((:char(char), _)) and unicode.is_letter(char)
 }
 
 // Inside the braces, spaces, more braces and a bar may come before the letter.
-fn begins_with_braced_letter(text: Str) -> Bool {
-  some(('{', inside)) = first_symbol(text) else return false
+fn begins_with_braced_letter(text: [Char]) -> Bool {
+  some((:char('{'), inside)) = first_symbol(text) else return false
   var rest = inside, depth = 1
-  while depth > 0 and first_symbol(rest) is some((char, after)) {
-    match char {
-      '{' => depth += 1
-      '}' => depth -= 1
-      else => if not char.is_space() and char != bar_next { return unicode.is_letter(char) }
+  while depth > 0 and first_symbol(rest) is some((symbol, after)) {
+    match symbol {
+      :char('{') => depth += 1
+      :char('}') => depth -= 1
+      :char(char) => if not char.is_space() { return unicode.is_letter(char) }
+      :bar_on_next => {}
+      :bar_before_braces | :dash_before_suffix => return false
     }
 
     rest = after
@@ -45,64 +64,14 @@ fn begins_with_braced_letter(text: Str) -> Bool {
   false
 }
 
-// What a spelling stands for, given the text that follows it.
-fn symbol_of(spelling: Spelling, after: Str) -> Text {
-  if spelling.is_bar_suffix and begins_with_braced_letter(after) { return "{stray_bar}" }
-
-  // The bar of "D bar\Sigma" isn't the D's, so the two stay apart.
-  if spelling.is_bar_suffix and spelling.is_detached and begins_with_letter(after) {
-    return " {bar}"
+// Looks past markup that stands for nothing. Also returns the text after that symbol.
+fn first_symbol(text: [Char]) -> (Symbol, [Char])? {
+  var rest = text
+  while rest.first() is some(char) {
+    spelling = spellings.at_start(rest) else return (:char(usual_char(char)), rest[1..])
+    rest = rest[spelling.size()..]
+    if spelling.symbols.first() is some(symbol) { return (symbol, rest) }
   }
 
-  spelling.symbol
-}
-
-// Normalization would turn a full-width sign into an ASCII one. These stand-ins read the same, but
-// don't pass for a Mark.
-pub fn without_wide_signs(text: Str) -> Text {
-  var kept = ""
-  for char in text.chars {
-    kept.push_char(match char {
-      '＋' | '﹢' | '﬩' => '˖'
-      '－' | '﹣' => '–'
-      else => char
-    })
-  }
-
-  kept
-}
-
-// An ASCII +, or the first - of "-->", that ends a symbol. `rest` is what the symbol has before it,
-// such as the "-" of "-+".
-pub data Mark { char: Char, rest: Text }
-
-// `marks` is keyed by where in the text each one's symbol ends.
-pub data Standard { text: Text = "", marks: Map<Size, Mark> = Map() }
-
-// The text has to be normalized, and all at one level.
-pub fn Standard.of(text: Str) -> Standard {
-  kept = without_ignored(text)
-  typed = kept.char_list()
-  usual = with_usual_chars(kept)
-  var standard = Standard {}, rest = usual[..], chars_read = 0
-  while rest.decode_char(0) is some((char, size)) {
-    var spelled = rest[..size]
-    if spellings.at_start(rest) is some(spelling) {
-      spelled = spelling.typed
-      standard.text.add(symbol_of(spelling, rest[spelled.size..]))
-    } else {
-      standard.text.push_char(char)
-    }
-
-    rest = rest[spelled.size..]
-    chars_read += spelled.char_count()
-    if typed[chars_read - 1..] is ['+', ..] | ['-', '-', '>', ..] {
-      standard.marks[standard.text.size] = Mark {
-        char: typed[chars_read - 1],
-        rest: spelled[..spelled.size - 1].replace("{minus}", "-"),
-      }
-    }
-  }
-
-  standard
+  none
 }

@@ -1,6 +1,15 @@
 import ./spellings { greek_names }
 
-fn standardized(text: Str) -> Text { Standard.of(text).text }
+fn standardized(text: Str) -> Text {
+  shown = find_all(characters.without_ignored(text).char_list()).map(found => match found.symbol {
+    :char(char) => "{char}"
+    :bar_on_next => "[bar on next]"
+    :bar_before_braces => "[bar before braces]"
+    :dash_before_suffix => "[dash]"
+  })
+
+  shown.join("")
+}
 
 test "Greek letters can be spelled out, and their case matters" {
   expect standardized(each("pi", `\pi`, "π")) == "π"
@@ -10,7 +19,7 @@ test "Greek letters can be spelled out, and their case matters" {
 
 test "signs can be spelled out" {
   expect standardized(each("piminus", "pi minus", "π−", "π–")) == "π-"
-  expect standardized("pi-minus") == "π{hyphen}-"
+  expect standardized("pi-minus") == "π[dash]-"
   expect standardized("K star zero eta prime pbar") == "K*0 η' p\u{304}"
   expect standardized(`pi+- K-/+ mu^\pm`) == "π± K∓ μ^±"
 }
@@ -39,7 +48,7 @@ test standardized {
   "p\u{305}"                            => "p\u{304}"
   `+- +/- \pm`                          => "± ± ±"
   `-+ -/+ \mp`                          => "∓ ∓ ∓"
-  "+− +/− −+ −/+ −> +−> −−> anti−"      => "± ± ∓ ∓ → +→→ ‾"
+  "+− +/− −+ −/+ −> +−> −−> anti−"      => "± ± ∓ ∓ → +→→ [bar on next]"
   `\varphi\ell`                         => "φl"
   `$\mathrm K\!\rm S\,L$`               => "KS L"
   "K\u{ad}\u{200b}\u{2060}\u{feff}plus" => "K+"
