@@ -131,10 +131,10 @@ fn Markup.bar_at(self) -> Size? {
 
 fn Markup.add_run(edit self, run: Run) {
   text = characters.without_ignored(run.text).char_list()
-  for found in symbols.find_all(text) {
+  symbols.for_each(text, found => {
     @note_plain_mark(text, found, run.level)
     @add_symbol(found.symbol, run.level)
-  }
+  })
 }
 
 fn Markup.add_symbol(edit self, symbol: symbols.Symbol, level: Level) {

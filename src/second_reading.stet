@@ -25,11 +25,10 @@ fn is_ambiguous(known: Table, role: Role, half: Half, word: [Glyph]) -> Bool {
 // The second readings of an entry with one arrow.
 fn second_readings(known: Table, tokens: [Token]) -> List<Written> {
   words = words_of(tokens)
-  parent = MarkedWord.of(known, :parent, words[0])
-  products = marked_products(known, words[1..])
-  copies_to_try([parent] + products).map(copies => Written {
-    parent: parent.without_dash(),
-    products: cut_all(products, copies),
+  marked = [MarkedWord.of(known, :parent, words[0])] + marked_products(known, words[1..])
+  copies_to_try(marked).map(copies => Written {
+    parent: marked[0].without_dash(),
+    products: cut_all(marked[1..], copies),
     part_count: count_parts(layout_of(tokens)),
   })
 }

@@ -14,25 +14,23 @@ pub type Symbol =
 pub data Found { symbol: Symbol, start: Size, end: Size }
 
 // The text has to be normalized and all at one level, with no ignored characters.
-pub fn find_all(text: [Char]) -> List<Found> {
-  var found = List<Found>(), start: Size = 0
+pub fn for_each<E>(text: [Char], visit: fn(Found) fails E) {
+  var start: Size = 0
   while start < text.size {
     spelling = spellings.at_start(text[start..]) else {
-      found.push(Found { symbol: :char(usual_char(text[start])), start, end: start + 1 })
+      visit(Found { symbol: :char(usual_char(text[start])), start, end: start + 1 })
       start += 1
       continue
     }
 
     end = start + spelling.size()
-    for symbol in symbols_of(spelling, text[end..]) { found.push(Found { symbol, start, end }) }
+    for symbol in symbols_of(spelling, text[end..]) { visit(Found { symbol, start, end }) }
     start = end
   }
-
-  found
 }
 
 // What a spelling stands for, given the text that follows it.
-fn symbols_of(spelling: Spelling, after: [Char]) -> List<Symbol> {
+fn symbols_of(spelling: Spelling, after: [Char]) -> [Symbol] {
   if not spelling.is_bar_suffix { return spelling.symbols }
   if begins_with_braced_letter(after) { return [:bar_before_braces] }
 

@@ -1,14 +1,18 @@
 import ./spellings { greek_names }
 
 fn standardized(text: Str) -> Text {
-  shown = find_all(characters.without_ignored(text).char_list()).map(found => match found.symbol {
+  var shown = ""
+  for_each(characters.without_ignored(text).char_list(), found => shown.add(text_of(found.symbol)))
+  shown
+}
+
+fn text_of(symbol: Symbol) -> Text {
+  match symbol {
     :char(char) => "{char}"
     :bar_on_next => "[bar on next]"
     :bar_before_braces => "[bar before braces]"
     :dash_before_suffix => "[dash]"
-  })
-
-  shown.join("")
+  }
 }
 
 test "Greek letters can be spelled out, and their case matters" {
