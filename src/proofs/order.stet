@@ -21,14 +21,7 @@ pub proof fn order_is_ignored(known: Table, a: [Token], b: [Token]) {
     if first.settle(known) returns decays
         and second_readings(known, a) returns from
         and second_readings(known, b) returns to {
-      prove every at in 0..from.size {
-        if from[at].casts_doubt(known, decays) returns x
-            and to[at].casts_doubt(known, decays) returns y {
-          x == y
-        }
-      } by {
-        doubt_ignores_order(known, from[at], to[at], decays)
-      }
+      any_doubt_ignores_order(known, from, to, decays)
     }
   }
 }
@@ -190,6 +183,23 @@ proof fn joining_ignores_order<T: Exact, U: Exact>(a: [T], b: [T], parts: fn(T) 
   at = a.find(last) else never
   joining_ignores_order(a.without(at), b[..b.size - 1], parts)
   prove is_permutation(a.flat_map(parts), a.without(at).flat_map(parts) + parts(last))
+}
+
+proof fn any_doubt_ignores_order(known: Table, a: [Written], b: [Written], decays: [Decay]) {
+  require a.size == b.size, every at in 0..a.size { a[at].is_reordered_as(b[at]) }
+
+  claim if any_casts_doubt(known, a, decays) returns x
+      and any_casts_doubt(known, b, decays) returns y {
+    x == y
+  }
+
+  prove every at in 0..a.size {
+    if a[at].casts_doubt(known, decays) returns x and b[at].casts_doubt(known, decays) returns y {
+      x == y
+    }
+  } by {
+    doubt_ignores_order(known, a[at], b[at], decays)
+  }
 }
 
 proof fn doubt_ignores_order(known: Table, a: Written, b: Written, decays: [Decay]) {
