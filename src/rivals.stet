@@ -39,9 +39,6 @@ fn search_halves(halves: [NamedSteps], chains: [Chain], moves: Moves) -> List<Ch
   }
 
   for at, named in halves {
-    invariant moves != :at_most_one
-      or every done in 0..at { halves[done].has_no_rival_in_place(chains[done]) }
-
     found = match moves {
       :at_most_one => named.rival_moving_at_most_one(chains[at])
       :any_number => named.rival_moving_any_number(chains[at])

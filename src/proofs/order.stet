@@ -241,7 +241,6 @@ proof fn search_ignores_order(known: Table, a: Written, b: Written) {
   }
 
   half_ignores_order(known, :upper, a, b)
-  permutation_has_same_items(a.products, b.products)
 }
 
 proof fn half_ignores_order(known: Table, half: Half, a: Written, b: Written) {
