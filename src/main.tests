@@ -1,6 +1,6 @@
 // These tests run the real main on a simulated machine.
 import server/scenarios { CommandResult, run_command, start_command, write_file }
-import ./helpers { chain_rows }
+import ./helpers { chain_rows, sample_table }
 
 pub fn with_tool(scene: fn()) {
   scenarios.run(
@@ -20,6 +20,20 @@ pub fn expect_run(rows: Str, input: Str, expected: CommandResult, options: Str =
   with_tool(() => {
     write_file("table.csv", rows)
     expect run_command("--table table.csv {options}", input: input) == expected
+  })
+}
+
+const readme: [u8] = embed "../README.md"
+const papers: [u8] = embed "../examples/papers.txt"
+
+test "the example in README.md runs just as shown" with scenarios {
+  arguments = "--table examples/particles.csv examples/papers.txt"
+  with_tool(() => {
+    write_file("examples/particles.csv", sample_table)
+    write_file("examples/papers.txt", papers)
+    shown = "$ tmp/main {arguments}\n{run_command(arguments).stdout}"
+    indented = shown.lines().map(line => if line.is_empty() { "\n" } else { "    {line}\n" })
+    expect readme.contains(indented.join("") + "\n")
   })
 }
 
