@@ -1,9 +1,9 @@
 // Reads a settled entry again, without taking its doubtful marks for signs. A second reading casts
 // doubt if it gives other groups, or is ambiguous.
 //
-// One decay and a chain are each settled again by their own code, but share `copies_to_try` and
-// `problem_casts_doubt`. They differ only in which words are searched for an ambiguous name, and in
-// that a chain's later decays may move.
+// One decay and a chain share `copies_to_try` and `problem_casts_doubt`. Each is settled again as
+// it was the first time, so it has its own order of problems. Beyond that, they differ only in
+// which words are searched for an ambiguous name, and in that a chain's later decays may move.
 part of entry
 
 // Whether a second reading that has this problem leaves the first in doubt.
